@@ -1,0 +1,3 @@
+# Lights for Evening Study
+
+A solar sizing calculator for a school, written in Stet.
