@@ -1,0 +1,79 @@
+// The equipment that was quoted, and the systems that can be built from it.
+import json { Json }
+import ./battery { Bank, Loss, Reserve }
+
+// A sum of money, in whole units of whichever currency the quote is in.
+pub type Money = Int where 0 <= it <= 9_999_999_999, "Enter a whole amount, of up to ten digits."
+pub type Watts = Int where 1 <= it <= 5000, "Enter a whole number of watts from 1 to 5,000."
+pub type AmpHours = Int where 1 <= it <= 5000, "Enter a whole number of amp-hours from 1 to 5,000."
+
+pub table SystemVoltage | volts: Int {
+  v12                   | 12
+  v24                   | 24
+  v48                   | 48
+}
+
+pub table BatteryVoltage | volts: Int {
+  v2                     | 2
+  v6                     | 6
+  v12                    | 12
+  v24                    | 24
+  v48                    | 48
+}
+
+pub fn can_wire(system: SystemVoltage, battery: BatteryVoltage) -> Bool {
+  system.volts % battery.volts == 0
+}
+
+// Batteries are wired in series, in sets that add up to the system's voltage.
+pub data Wiring is Json { system: SystemVoltage, battery: BatteryVoltage }
+  where can_wire(system, battery)
+
+pub fn Wiring.set_size(self) -> Int { @system.volts / @battery.volts }
+
+pub data Equipment is Json {
+  panel_watts: Watts,
+  panel_price: Money,
+  battery_amp_hours: AmpHours,
+  battery_price: Money,
+  wiring: Wiring,
+  // The charge controller, the inverter, cables and labour, which every system needs once.
+  other_costs: Money,
+  reserve: Reserve,
+  charging_loss: Loss,
+  panel_loss: Loss,
+  inverter_loss: Loss,
+}
+
+pub const max_panels = 24
+pub const max_sets = 12
+
+pub type Panels = Int where 1 <= it <= max_panels
+pub type Sets = Int where 1 <= it <= max_sets
+
+// A system counts its batteries in sets, so there's no way to write down an incomplete one.
+pub data System { panels: Panels, sets: Sets }
+
+pub fn Equipment.batteries(self, system: System) -> Int {
+  // Strung together, the batteries make the system's voltage once for each set, with none left
+  // over.
+  claim result * @wiring.battery.volts == system.sets * @wiring.system.volts
+
+  system.sets * @wiring.set_size()
+}
+
+pub fn Equipment.cost(self, system: System) -> Int {
+  system.panels * @panel_price + @batteries(system) * @battery_price + @other_costs
+}
+
+pub fn Equipment.bank(self, system: System) -> Bank {
+  // The bank holds just what the batteries that are paid for hold.
+  claim result.capacity == @batteries(system) * @wiring.battery.volts * @battery_amp_hours * 1000
+  claim result.reserve == @reserve and result.charging_loss == @charging_loss
+
+  Bank {
+    capacity: system.sets * @wiring.system.volts * @battery_amp_hours * 1000,
+    reserve: @reserve,
+    charging_loss: @charging_loss,
+  }
+}

@@ -1,0 +1,14 @@
+import ./plan
+
+test "a 24 V system buys its 12 V batteries in pairs" {
+  quote = plan.example().equipment
+  system = System { panels: 5, sets: 3 }
+  expect quote.batteries(system) == 6
+  expect quote.bank(system).capacity == 7_200_000
+  expect quote.cost(system) == 950_000 + 2_520_000 + 600_000
+}
+
+test "a battery's voltage can't be above the system's" {
+  expect can_wire(:v12, :v2) and can_wire(:v24, :v24) and can_wire(:v48, :v6)
+  expect not can_wire(:v12, :v24) and not can_wire(:v24, :v48)
+}

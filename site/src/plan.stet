@@ -1,0 +1,101 @@
+// Everything that the head teacher enters.
+import json { Json }
+import ./equipment { Equipment, Money, Watts, Wiring }
+
+pub const max_study_hours = 8
+
+pub type Hour = Int where 0 <= it <= 23
+pub type RunHours = Int where 1 <= it <= 24
+pub type StudyHours = Int where 1 <= it <= max_study_hours
+pub type Count = Int where 1 <= it <= 500, "Enter a whole number from 1 to 500."
+
+// The same hours of every day. They may run on past midnight.
+pub data Span is Json { start: Hour, hours: RunHours }
+
+pub fn Span.covers(self, hour: Hour) -> Bool {
+  claim result == (@start <= hour < @start + @hours or hour + 24 < @start + @hours)
+
+  (hour + 24 - @start) % 24 < @hours
+}
+
+pub data Load is Json {
+  key id: Int,
+  name: Text,
+  count: Count,
+  watts: Watts,
+  // A load that's for study is on for as long as study lasts. Any other keeps its own hours.
+  is_for_study: Bool = false,
+  own_hours: Span = Span { start: 18, hours: 3 },
+  uses_inverter: Bool = false,
+  is_included: Bool = true,
+}
+
+pub type Tenths = Decimal(1)
+pub type SunHours = Tenths where 0.5 <= it <= 10.0, "Enter from 0.5 to 10 hours, such as 5.5."
+pub type CloudyPercent = Int where 0 <= it <= 100, "Enter a whole percentage from 0 to 100."
+pub type CloudyDays = Int where 0 <= it <= 10
+pub type RefillDays = Int where 1 <= it <= 7
+
+pub data Weather is Json {
+  // A clear day's sunshine, as hours of full sun. It's the same number as kWh per square metre.
+  sun_hours: SunHours,
+  cloudy_days: CloudyDays,
+  // How much of a clear day's sunshine gets through the cloud.
+  cloudy_percent: CloudyPercent,
+  // The clear days after the cloud, by the end of which the battery has to be back to normal.
+  refill_days: RefillDays,
+}
+
+pub type Goal = cheapest_system | fixed_budget
+
+pub data Plan is Json {
+  goal: Goal = :cheapest_system,
+  study_start: Hour,
+  study_hours: StudyHours,
+  budget: Money,
+  currency: Text,
+  loads: List<Load>,
+  weather: Weather,
+  equipment: Equipment,
+}
+
+// The first visit shows this school. Its prices are made up.
+pub fn example() -> Plan {
+  Plan {
+    study_start: 18,
+    study_hours: 3,
+    budget: 3_500_000,
+    currency: "MWK",
+    loads: [
+      Load { id: 1, name: "Classroom lights", count: 16, watts: 9, is_for_study: true },
+      Load {
+        id: 2,
+        name: "Laptops",
+        count: 4,
+        watts: 45,
+        own_hours: Span { start: 14, hours: 3 },
+        uses_inverter: true,
+      },
+      Load {
+        id: 3,
+        name: "Security light",
+        count: 1,
+        watts: 10,
+        own_hours: Span { start: 18, hours: 12 },
+      },
+    ],
+    weather: Weather { sun_hours: 5.5, cloudy_days: 3, cloudy_percent: 25, refill_days: 2 },
+    equipment: Equipment {
+      panel_watts: 150,
+      panel_price: 190_000,
+      battery_amp_hours: 100,
+      battery_price: 420_000,
+      wiring: Wiring { system: :v24, battery: :v12 },
+      other_costs: 600_000,
+      reserve: 50,
+      charging_loss: 15,
+      panel_loss: 20,
+      inverter_loss: 10,
+    },
+  }
+}
