@@ -7,13 +7,16 @@ pub type Reserve = Int where 1 <= it <= 90, "Enter a whole percentage from 1 to 
 // A loss can't be set to nothing, so there's no way to leave it out.
 pub type Loss = Int where 1 <= it <= 60, "Enter a whole percentage from 1 to 60."
 
-pub data Bank { capacity: Int, reserve: Reserve, charging_loss: Loss } where capacity > 0
+// A Size is small enough to be multiplied by a percentage without overflowing.
+pub type Energy = Size
+
+pub data Bank { capacity: Energy, reserve: Reserve, charging_loss: Loss } where capacity > 0
 
 // What the panels make in one hour, and what the loads use.
-pub data Flow { made: Int, used: Int }
+pub data Flow { made: Energy, used: Energy }
 
 // What reaches the battery when it's offered this much.
-pub fn Bank.after_loss(self, offered: Int) -> Int { offered * (100 - @charging_loss) / 100 }
+pub fn Bank.after_loss(self, offered: Energy) -> Int { offered * (100 - @charging_loss) / 100 }
 
 // The panels feed the loads first. The battery takes what's left over, or makes up what's missing.
 pub fn Bank.after_hour(self, charge: Int, flow: Flow) -> Int {
@@ -55,11 +58,11 @@ pub fn Bank.follow(self, start: Int, flows: [Flow]) -> List<Int> {
   charges
 }
 
-pub fn Bank.is_below_reserve(self, charge: Int) -> Bool { charge * 100 < @capacity * @reserve }
+pub fn Bank.is_below_reserve(self, charge: Energy) -> Bool { charge * 100 < @capacity * @reserve }
 
 // This rounds down, so a charge that's below the reserve never reads as equal to it.
-pub fn Bank.percent(self, charge: Int) -> Int {
-  claim if charge >= 0 { (result < @reserve) == @is_below_reserve(charge) }
+pub fn Bank.percent(self, charge: Energy) -> Int {
+  claim (result < @reserve) == @is_below_reserve(charge)
 
   charge * 100 / @capacity
 }
