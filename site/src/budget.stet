@@ -1,0 +1,42 @@
+// Finds the most study that a fixed budget buys.
+import ./equipment { System }
+import ./plan { Plan, StudyHours, max_study_hours }
+import ./sizing { Sizing, is_sufficient }
+import ./stretch { Stretch }
+
+// The plan, sized for each length of study from one hour up.
+pub type Ladder { plan: Plan, rungs: List<Sizing> }
+  claim @rungs.size == max_study_hours
+  claim every hours: StudyHours { @rungs[hours - 1].stretch == Stretch(@plan, hours) }
+
+pub fn Ladder.new(plan: Plan) -> Ladder {
+  claim result.plan == plan
+
+  Ladder { plan, rungs: List.filled_by(max_study_hours, at => Sizing(Stretch(plan, at + 1))) }
+}
+
+pub fn Ladder.rung(self, hours: StudyHours) -> read Sizing { @rungs[hours - 1] }
+
+spec fn Ladder.buys(self, hours: StudyHours, system: System) -> Bool {
+  stretch = @rungs[hours - 1].stretch
+  is_sufficient(stretch, system) and stretch.equipment.cost(system) <= @plan.budget
+}
+
+// The hours of study that the budget buys for every evening, or none if it can't buy even one.
+pub fn Ladder.affordable_hours(self) -> StudyHours? {
+  // The system that's offered for those hours is sufficient, and is within the budget.
+  claim if result is some(hours) { @rung(hours).best is some(system) and @buys(hours, system) }
+
+  // No system within the budget gives more.
+  claim every hours: StudyHours {
+    every system: System {
+      if @buys(hours, system) { result is some(most) and hours <= most }
+    }
+  }
+
+  for hours in reverse 1..=max_study_hours {
+    if @rung(hours).cost() is some(cost) and cost <= @plan.budget { return hours }
+  }
+
+  none
+}

@@ -1,0 +1,28 @@
+import ./plan
+
+fn hours_for(budget: equipment.Money) -> StudyHours? {
+  Ladder(Plan { ..plan.example(), budget }).affordable_hours()
+}
+
+test "a budget buys an hour only once it covers the whole price" {
+  // Three hours take 7 panels and 2 batteries: 1,330,000 + 840,000 + 600,000.
+  expect hours_for(2_770_000) == 3
+  expect hours_for(2_769_999) == 2
+}
+
+test "a budget may buy nothing, or the longest evening" {
+  expect hours_for(0) is none
+  expect hours_for(9_999_999_999) == max_study_hours
+}
+
+test "a system that covers an evening covers any shorter one" (
+  weather: plan.Weather,
+  study_start: plan.Hour,
+) {
+  ladder = Ladder(Plan { ..plan.example(), weather, study_start })
+  for hours in 2..=max_study_hours {
+    if ladder.rung(hours).best is some(system) {
+      expect is_sufficient(ladder.rung(hours - 1).stretch, system)
+    }
+  }
+}

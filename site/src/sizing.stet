@@ -1,0 +1,42 @@
+// Finds the cheapest sufficient system for a stretch.
+import ./equipment { System, max_panels, max_sets }
+import ./stretch { Stretch }
+import ./trial { Trial }
+
+pub fn is_sufficient(stretch: Stretch, system: System) -> Bool {
+  Trial(stretch, system).verdict == :sufficient
+}
+
+pub type Sizing { pub readonly stretch: Stretch, pub readonly best: System? }
+  claim if @best is some(best) { is_sufficient(@stretch, best) }
+  // No sufficient system costs less than the best, and there's a best whenever any is sufficient.
+  claim every other: System {
+    if is_sufficient(@stretch, other) {
+      @best is some(best) and @stretch.equipment.cost(best) <= @stretch.equipment.cost(other)
+    }
+  }
+
+pub fn Sizing.new(stretch: Stretch) -> Sizing {
+  claim result.stretch == stretch
+
+  // The sort is stable, so a tie goes to fewer batteries, which wear out sooner than panels do.
+  by_cost = all_systems().sorted_by(system => stretch.equipment.cost(system))
+  Sizing { stretch, best: by_cost.first_where(system => is_sufficient(stretch, system)) }
+}
+
+pub fn Sizing.cost(self) -> Int? { @stretch.equipment.cost(try @best) }
+
+fn all_systems() -> List<System> {
+  claim every system: System { result.has(system) }
+
+  systems = List.filled_by(max_sets * max_panels, at => System {
+    panels: at % max_panels + 1,
+    sets: at / max_panels + 1,
+  })
+
+  prove every system: System {
+    systems[(system.sets - 1) * max_panels + system.panels - 1] == system
+  }
+
+  systems
+}

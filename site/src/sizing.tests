@@ -1,0 +1,63 @@
+import ./equipment { Wiring }
+import ./plan { Load, Plan, Span, Weather }
+
+fn best_for(school: Plan) -> System? { Sizing(Stretch(school, school.study_hours)).best }
+
+// One 100 W load for three hours after dark, and cloud that lets no sun through at all.
+fn plain_school(cloudy_days: plan.CloudyDays) -> Plan {
+  Plan {
+    ..plan.example(),
+    loads: [Load { id: 1, name: "Lights", count: 10, watts: 10, is_for_study: true }],
+    weather: Weather { sun_hours: 5.0, cloudy_days, cloudy_percent: 0, refill_days: 1 },
+  }
+}
+
+test "the answer matches one worked out by hand" {
+  // A panel stores 150 W × 5 h × 80% × 85% = 510 Wh a day, and a set can spare 1,200 Wh.
+  // Three dark days are four evenings, or just 1,200 Wh. Putting that back takes three panels.
+  expect best_for(plain_school(3)) == System { panels: 3, sets: 1 }
+
+  // A fourth makes 1,500 Wh, which takes another set. Three panels still put back 1,530 Wh.
+  expect best_for(plain_school(4)) == System { panels: 3, sets: 2 }
+  expect best_for(plain_school(5)) == System { panels: 4, sets: 2 }
+  expect best_for(plain_school(0)) == System { panels: 1, sets: 1 }
+}
+
+test "charging losses can cost a panel" {
+  var school = plain_school(4)
+  school.equipment.charging_loss = 17
+  expect best_for(school) == System { panels: 4, sets: 2 }
+}
+
+test "the prices decide between more panels and more batteries" {
+  var school = plan.example()
+  expect best_for(school) == System { panels: 7, sets: 1 }
+  school.equipment.battery_price = 100_000
+  expect best_for(school) == System { panels: 4, sets: 2 }
+}
+
+test "with equipment that's donated, it asks for as few batteries as will do" {
+  var school = plan.example()
+  (school.equipment.battery_price, school.equipment.panel_price) = (0, 0)
+  expect best_for(school) == System { panels: 7, sets: 1 }
+}
+
+test "the largest numbers that can be entered don't overflow" {
+  var school = plain_school(10)
+  load = Load {
+    id: 1,
+    name: "",
+    count: 500,
+    watts: 5000,
+    own_hours: Span { start: 0, hours: 24 },
+    uses_inverter: true,
+  }
+
+  school.loads = List.filled(100, load)
+  school.weather = Weather { sun_hours: 10.0, cloudy_days: 10, cloudy_percent: 100, refill_days: 7 }
+  edit quote = school.equipment
+  (quote.panel_watts, quote.battery_amp_hours, quote.inverter_loss) = (5000, 5000, 60)
+  (quote.panel_price, quote.battery_price) = (9_999_999_999, 9_999_999_999)
+  quote.wiring = Wiring { system: :v48, battery: :v2 }
+  expect best_for(school) is none
+}
