@@ -1,0 +1,29 @@
+.answer {
+  display: grid;
+  align-content: center;
+  gap: 0.4rem;
+  padding: 1.5rem 1.75rem;
+}
+
+.answer > * { margin: 0 }
+
+.eyebrow {
+  color: #c3c9ee;
+  font-size: 0.8rem;
+  font-weight: 600;
+  letter-spacing: 0.06em;
+  text-transform: uppercase;
+}
+
+h2 {
+  font-size: clamp(1.6rem, 2.4vw, 2.1rem);
+  line-height: 1.12;
+}
+
+.price {
+  color: var(--lamp);
+  font-size: 1.5rem;
+  font-weight: 700;
+}
+
+.detail { color: #dde0f5 }

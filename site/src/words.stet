@@ -1,0 +1,30 @@
+// How the page writes its numbers.
+import ./equipment { Equipment, System }
+
+pub fn money(currency: Str, amount: Int) -> Text { "{currency} {amount.with_commas()}".trim() }
+
+pub fn hours(count: Int) -> Text { count.with_noun("hour", "hours") }
+pub fn panels(count: Int) -> Text { count.with_noun("panel", "panels") }
+pub fn batteries(count: Int) -> Text { count.with_noun("battery", "batteries") }
+pub fn cloudy_days(count: Int) -> Text { count.with_noun("cloudy day", "cloudy days") }
+pub fn clear_days(count: Int) -> Text { count.with_noun("clear day", "clear days") }
+
+pub fn system(quote: Equipment, chosen: System) -> Text {
+  "{panels(chosen.panels)} and {batteries(quote.batteries(chosen))}"
+}
+
+// The rules count in thousandths of a watt or a watt-hour, and the page shows whole ones.
+pub fn whole_units(thousandths: Int) -> Text { ((thousandths + 500) / 1000).with_commas() }
+
+pub fn clock(hour: Int) -> Text { "{hour.zero_pad(2)}:00" }
+
+// A moment counts hours from the first midnight. A later midnight belongs to the day that it ends.
+pub fn moment(at: Int) -> Text {
+  day = max(0, at - 1) / 24
+  "{clock(at - day * 24)} on day {day + 1}"
+}
+
+expect money("MWK", 1_250_000) == "MWK 1,250,000" and money("", 7) == "7"
+expect whole_units(1_234_499) == "1,234" and whole_units(1500) == "2"
+expect moment(0) == "00:00 on day 1" and moment(24) == "24:00 on day 1"
+expect moment(25) == "01:00 on day 2"
