@@ -4,6 +4,7 @@
 
 :root {
   --radius: 10px;
+  --axis-width: 3.1rem;
   --font-heading: "Iowan Old Style", "Palatino Linotype", Palatino, Georgia, serif;
 
   --paper: light-dark(#f7f2e8, #13131c);
@@ -11,6 +12,7 @@
   --night: #1b2050;
   --lamp: #ffcf5c;
   --sun: light-dark(#e9a213, #f2b632);
+  --cloud: light-dark(#eceef3, #2a2c3d);
   --use: light-dark(#4b53b8, #9aa1f5);
   --good: light-dark(#13795b, #55d1a4);
   --bad: light-dark(#bf3a2b, #ff8f80);
@@ -52,4 +54,20 @@ body { background: var(--paper) }
   border-radius: 1rem;
   background: var(--night);
   color: white;
+}
+
+.panel {
+  display: grid;
+  grid-template-columns: minmax(0, 1fr);
+  align-content: start;
+  gap: 0.75rem;
+  padding: clamp(0.9rem, 2vw, 1.25rem);
+  border: 1px solid var(--border);
+  border-radius: 1rem;
+  background: var(--sheet);
+
+  & > header { display: flex; flex-wrap: wrap; align-items: center; gap: 0.4rem 0.75rem }
+  & > header h2 { margin: 0; font-size: 1.2rem }
+  & > p { margin: 0 }
+  & > header + p { margin-top: -0.45rem; color: var(--muted-foreground) }
 }

@@ -1,5 +1,6 @@
 import icons { Icon }
 import ./answer { Answer }
+import ./outlook { Outlook }
 
 view Page() {
   <div class="page">
@@ -12,6 +13,7 @@ view Page() {
     </header>
     <main>
       <section class="hero" aria-label="The answer"><Answer/></section>
+      <Outlook/>
     </main>
   </div>
 }

@@ -1,5 +1,6 @@
 // How the page writes its numbers.
 import ./equipment { Equipment, System }
+import ./trial { Verdict }
 
 pub fn money(currency: Str, amount: Int) -> Text { "{currency} {amount.with_commas()}".trim() }
 
@@ -11,6 +12,12 @@ pub fn clear_days(count: Int) -> Text { count.with_noun("clear day", "clear days
 
 pub fn system(quote: Equipment, chosen: System) -> Text {
   "{panels(chosen.panels)} and {batteries(quote.batteries(chosen))}"
+}
+
+pub table verdict(judged: Verdict) -> Str {
+  :sufficient         => "Sufficient"
+  :dips_below_reserve => "Dips below the reserve"
+  :slow_refill        => "Refills too slowly"
 }
 
 // The rules count in thousandths of a watt or a watt-hour, and the page shows whole ones.

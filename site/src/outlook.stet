@@ -1,0 +1,41 @@
+// How the system that's on show gets through the stretch.
+import ./chart { Chart }
+import ./school
+import ./trial { Trial, Verdict }
+import ./words
+
+pub view Outlook() {
+  <section class="panel outlook" id="outlook">
+    <header>
+      <h2>"{words.system(school.plan.equipment, school.trial.system)}, hour by hour"</h2>
+      <VerdictBadge verdict={school.trial.verdict}/>
+    </header>
+    <p class="finding">{finding(school.trial, school.plan.weather.refill_days)}</p>
+    <Chart stretch={school.sizing.stretch} trial={school.trial}/>
+  </section>
+}
+
+pub view VerdictBadge(verdict: Verdict) {
+  <span
+    class="badge"
+    class.success={verdict == :sufficient}
+    class.warning={verdict == :slow_refill}
+    class.danger={verdict == :dips_below_reserve}
+  >
+    {words.verdict(verdict)}
+  </span>
+}
+
+fn finding(trial: Trial, refill_days: Int) -> Text {
+  (lowest, reserve) = (trial.lowest_percent(), trial.bank.reserve)
+  if trial.first_dip() is some(dip) {
+    return "The battery is below its {reserve}% reserve by {words.moment(dip)}, and falls to {lowest}%."
+  }
+
+  wait = words.clear_days(refill_days)
+  if trial.verdict == :slow_refill {
+    return "The battery keeps its reserve this time, but isn't back to normal after {wait}. It would meet the next cloud with less."
+  }
+
+  "The battery is lowest at {words.moment(trial.lowest_moment())}, with {lowest}% left, and is back to normal within {wait}."
+}

@@ -1,0 +1,50 @@
+import test_tabs { css }
+import ./helpers { open_with, plain_school }
+
+with test_tabs
+
+test "the chart draws the charge that was worked out by hand" {
+  tab = open_with(plain_school())
+  line = tab.attribute(css(".line:not(.too-low)"), "points") else ""
+  points = line.split(' ').list()
+
+  // Each evening takes an eighth of the battery, and a point's second number is how empty it is.
+  expect points.size == 5 * 24 + 1
+  expect [0, 18, 19, 24, 48, 72, 96, 114, 120].map(at => points[at]) == [
+    "0,12.5", "18,0.0", "19,4.2", "24,12.5", "48,25.0", "72,37.5", "96,50.0", "114,0.0", "120,12.5",
+  ]
+  expect tab.texts(css(".lowest")) == ["Lowest 50%"]
+  expect tab.texts(css(".finding")) == [
+    "The battery is lowest at 21:00 on day 4, with 50% left, and is back to normal within 1 clear day.",
+  ]
+}
+
+test "the chart marks the cloud, the study hours and the reserve" {
+  var school = plain_school()
+  school.equipment.reserve = 30
+  tab = open_with(school)
+  expect tab.count(css(".days li")) == 5 and tab.count(css(".days .cloudy")) == 3
+  expect tab.attribute(css("rect.cloud"), "width") == "72"
+  expect tab.count(css("rect.study")) == 15 and tab.count(css(`rect.study[x="114"]`)) == 1
+  expect tab.attribute(css("line.reserve"), "y1") == "70"
+  expect tab.is_visible("Reserve 30%")
+}
+
+test "the sunshine and the use are drawn to one scale" {
+  // At noon, three panels make 1,800 Wh × 12.9% = 232.2 W. The lights' 100 W are 43.1% of that.
+  tab = open_with(plain_school())
+  expect tab.texts(css(".power .tick")) == ["232 W"]
+  expect (tab.attribute(css(".made"), "points") else "").contains(" 12,0.0 13,0.0 ")
+  expect (tab.attribute(css(".used"), "points") else "").contains(" 18,100.0 18,56.9 19,56.9 ")
+}
+
+test "when nothing is enough, the largest system shows why" {
+  // 50 kW empties the 28.8 kWh of twelve sets in the first hour of the evening before.
+  var school = plain_school()
+  (school.loads[0].count, school.loads[0].watts) = (500, 100)
+  tab = open_with(school)
+  expect tab.texts(css(".outlook h2")) == ["24 panels and 24 batteries, hour by hour"]
+  expect tab.texts(css(".outlook .badge")) == ["Dips below the reserve"]
+  expect tab.texts(css(".finding"))
+    == ["The battery is below its 50% reserve by 00:00 on day 1, and falls to 0%."]
+}
