@@ -18,7 +18,7 @@
   --bad: light-dark(#bf3a2b, #ff8f80);
 }
 
-body { background: var(--paper) }
+html, body { background: var(--paper) }
 
 .page {
   max-width: 86rem;
@@ -49,6 +49,20 @@ body { background: var(--paper) }
   font-size: 1.4rem;
 }
 
+.desk, .results {
+  display: grid;
+  grid-template-columns: minmax(0, 1fr);
+  align-content: start;
+  gap: 1rem;
+}
+
+@media screen and (width >= 62rem) {
+  .desk { grid-template: "plan hero" auto "plan results" 1fr / 24rem minmax(0, 1fr) }
+  .hero { grid-area: hero }
+  .results { grid-area: results }
+  .planner { grid-area: plan; align-self: start }
+}
+
 .hero {
   overflow: hidden;
   border-radius: 1rem;
@@ -70,4 +84,19 @@ body { background: var(--paper) }
   & > header h2 { margin: 0; font-size: 1.2rem }
   & > p { margin: 0 }
   & > header + p { margin-top: -0.45rem; color: var(--muted-foreground) }
+}
+
+.pairs {
+  display: grid;
+  grid-template-columns: repeat(2, minmax(0, 1fr));
+  align-items: start;
+  gap: 0.6rem 0.75rem;
+
+  & > small { grid-column: 1 / -1; color: var(--muted-foreground) }
+  & > * { margin: 0 }
+}
+
+.planner {
+  & [role=tab] { flex: 1; justify-content: center }
+  & legend { margin-bottom: 0.4rem; font-weight: 700 }
 }

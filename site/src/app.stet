@@ -1,6 +1,8 @@
 import icons { Icon }
+import widgets/toasts
 import ./answer { Answer }
 import ./outlook { Outlook }
+import ./planner { Planner }
 
 view Page() {
   <div class="page">
@@ -11,9 +13,13 @@ view Page() {
         <p>"How many solar panels and batteries does your school need?"</p>
       </hgroup>
     </header>
-    <main>
+    <main class="desk">
       <section class="hero" aria-label="The answer"><Answer/></section>
-      <Outlook/>
+      <Planner/>
+      <div class="results">
+        <Outlook/>
+      </div>
     </main>
+    <toasts.ToastList/>
   </div>
 }

@@ -1,11 +1,14 @@
 // A battery bank, followed one hour at a time. Energy is counted in whole milliwatt-hours, and
 // every rounding goes against the battery, so that it can't make a system look better than it is.
 
+pub const max_reserve = 90
+pub const max_loss = 60
+
 // With a reserve of nothing, an empty battery and a dark classroom would count as sufficient.
-pub type Reserve = Int where 1 <= it <= 90, "Enter a whole percentage from 1 to 90."
+pub type Reserve = Int where 1 <= it <= max_reserve
 
 // A loss can't be set to nothing, so there's no way to leave it out.
-pub type Loss = Int where 1 <= it <= 60, "Enter a whole percentage from 1 to 60."
+pub type Loss = Int where 1 <= it <= max_loss
 
 // A Size is small enough to be multiplied by a percentage without overflowing.
 pub type Energy = Size

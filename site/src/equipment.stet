@@ -2,10 +2,14 @@
 import json { Json }
 import ./battery { Bank, Loss, Reserve }
 
+pub const max_money = 9_999_999_999
+pub const max_watts = 5000
+pub const max_amp_hours = 5000
+
 // A sum of money, in whole units of whichever currency the quote is in.
-pub type Money = Int where 0 <= it <= 9_999_999_999, "Enter a whole amount, of up to ten digits."
-pub type Watts = Int where 1 <= it <= 5000, "Enter a whole number of watts from 1 to 5,000."
-pub type AmpHours = Int where 1 <= it <= 5000, "Enter a whole number of amp-hours from 1 to 5,000."
+pub type Money = Int where 0 <= it <= max_money
+pub type Watts = Int where 1 <= it <= max_watts
+pub type AmpHours = Int where 1 <= it <= max_amp_hours
 
 pub table SystemVoltage | volts: Int {
   v12                   | 12

@@ -23,3 +23,12 @@ pub fn plain_school() -> Plan {
     weather: Weather { sun_hours: 5.0, cloudy_days: 3, cloudy_percent: 0, refill_days: 1 },
   }
 }
+
+pub fn enter(tab: BrowserTab, label: Str, text: Str) {
+  tab.type(label, text)
+  tab.press("tab")
+}
+
+pub fn saved_plan(tab: BrowserTab) -> Plan {
+  json.decode<Plan>(tab.stored(:local, "plan") else panic("no plan is saved"))
+}

@@ -3,11 +3,12 @@ import json { Json }
 import ./equipment { Equipment, Money, Watts, Wiring }
 
 pub const max_study_hours = 8
+pub const max_count = 500
 
 pub type Hour = Int where 0 <= it <= 23
 pub type RunHours = Int where 1 <= it <= 24
 pub type StudyHours = Int where 1 <= it <= max_study_hours
-pub type Count = Int where 1 <= it <= 500, "Enter a whole number from 1 to 500."
+pub type Count = Int where 1 <= it <= max_count
 
 // The same hours of every day. They may run on past midnight.
 pub data Span is Json { start: Hour, hours: RunHours }
@@ -31,8 +32,8 @@ pub data Load is Json {
 }
 
 pub type Tenths = Decimal(1)
-pub type SunHours = Tenths where 0.5 <= it <= 10.0, "Enter from 0.5 to 10 hours, such as 5.5."
-pub type CloudyPercent = Int where 0 <= it <= 100, "Enter a whole percentage from 0 to 100."
+pub type SunHours = Tenths where 0.5 <= it <= 10.0
+pub type CloudyPercent = Int where 0 <= it <= 100
 pub type CloudyDays = Int where 0 <= it <= 10
 pub type RefillDays = Int where 1 <= it <= 7
 

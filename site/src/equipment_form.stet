@@ -1,0 +1,148 @@
+// The form for the supplier's quote, and for the losses along the way.
+import ./battery { Loss, max_loss, max_reserve }
+import ./equipment { BatteryVoltage, SystemVoltage, Wiring, can_wire, max_amp_hours, max_watts }
+import ./fields { Field, MoneyField, WholeField }
+import ./school
+import ./words
+
+live quote = school.plan.equipment
+live currency = school.plan.currency
+
+pub view EquipmentForm() {
+  <div class="stack">
+    <Panel/>
+    <Battery/>
+    <fieldset class="pairs">
+      <legend>"Everything else"</legend>
+      <Field
+        label="Currency"
+        text={@currency}
+        maxlength="8"
+        on.enter={school.change(it => it.currency = value.trim())}
+      />
+      <MoneyField
+        label="Other costs"
+        currency={@currency}
+        amount={@quote.other_costs}
+        on.enter={school.change(it => it.equipment.other_costs = value)}
+      />
+      <small>"The charge controller, inverter, cables, lamps and labour."</small>
+    </fieldset>
+    <Losses/>
+  </div>
+}
+
+view Panel() {
+  <fieldset class="pairs">
+    <legend>"One panel"</legend>
+    <WholeField
+      label="Panel size"
+      unit="W"
+      number={@quote.panel_watts}
+      high={max_watts}
+      on.enter={school.change(it => it.equipment.panel_watts = value)}
+    />
+    <MoneyField
+      label="Panel price"
+      currency={@currency}
+      amount={@quote.panel_price}
+      on.enter={school.change(it => it.equipment.panel_price = value)}
+    />
+  </fieldset>
+}
+
+view Battery() {
+  <fieldset class="pairs">
+    <legend>"One battery"</legend>
+    <WholeField
+      label="Battery size"
+      unit="Ah"
+      number={@quote.battery_amp_hours}
+      high={max_amp_hours}
+      on.enter={school.change(it => it.equipment.battery_amp_hours = value)}
+    />
+    <MoneyField
+      label="Battery price"
+      currency={@currency}
+      amount={@quote.battery_price}
+      on.enter={school.change(it => it.equipment.battery_price = value)}
+    />
+    <Voltages wiring={@quote.wiring}/>
+  </fieldset>
+}
+
+view Voltages(wiring: Wiring) {
+  <label>
+    "Battery voltage"
+    <select value={wiring.battery} on.change={rewire(wiring.system, value)}>
+      for voltage in BatteryVoltage.all {
+        <option value={voltage.name} disabled={not can_wire(wiring.system, voltage)}>
+          "{voltage.volts} V"
+        </option>
+      }
+    </select>
+  </label>
+  <label>
+    "System voltage"
+    <select value={wiring.system} on.change={rewire(value, wiring.battery)}>
+      for voltage in SystemVoltage.all {
+        <option value={voltage.name} disabled={not can_wire(voltage, wiring.battery)}>
+          "{voltage.volts} V"
+        </option>
+      }
+    </select>
+  </label>
+  <small>
+    "A complete set is {words.batteries(wiring.set_size())}. "
+    "A battery's voltage can't be above the system's."
+  </small>
+}
+
+fn rewire(system: SystemVoltage, battery: BatteryVoltage) {
+  if can_wire(system, battery) {
+    school.change(it => it.equipment.wiring = Wiring { system, battery })
+  }
+}
+
+view Losses() {
+  <fieldset class="pairs">
+    <legend>"Reserve and losses"</legend>
+    <WholeField
+      label="Reserve"
+      unit="%"
+      hint="Never used. About 50 for lead-acid, 20 for lithium."
+      number={@quote.reserve}
+      high={max_reserve}
+      on.enter={school.change(it => it.equipment.reserve = value)}
+    />
+    <LossField
+      label="Charging loss"
+      hint="About 15 for lead-acid, 5 for lithium."
+      loss={@quote.charging_loss}
+      on.enter={school.change(it => it.equipment.charging_loss = value)}
+    />
+    <LossField
+      label="Panel loss"
+      hint="Heat, dust, cables and the controller."
+      loss={@quote.panel_loss}
+      on.enter={school.change(it => it.equipment.panel_loss = value)}
+    />
+    <LossField
+      label="Inverter loss"
+      hint="Only for loads that need mains power."
+      loss={@quote.inverter_loss}
+      on.enter={school.change(it => it.equipment.inverter_loss = value)}
+    />
+  </fieldset>
+}
+
+view LossField(label: Str, hint: Str, loss: Loss, on.enter: Loss) {
+  <WholeField
+    label={label}
+    unit="%"
+    hint={hint}
+    number={loss}
+    high={max_loss}
+    on.enter={on.enter(value)}
+  />
+}

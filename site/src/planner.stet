@@ -1,0 +1,61 @@
+// The column in which the plan is entered.
+import icons { Icon }
+import widgets/tabs
+import ./equipment_form { EquipmentForm }
+import ./fields { HourOptions }
+import ./plan { max_study_hours }
+import ./school
+import ./weather_form { WeatherForm }
+import ./words
+
+table Part  | label: Str  | icon: icons.Drawing {
+  weather   | "Weather"   | icons.cloud_sun
+  equipment | "Equipment" | icons.battery_charging
+}
+
+pub view Planner() {
+  var part = Part.weather
+
+  <section class="panel planner" id="plan">
+    <header><h2>"Your school"</h2></header>
+    <Study/>
+    <tabs.Tabs
+      id="parts"
+      aria-label="Parts of the plan"
+      items={Part.all}
+      selected={@part}
+      on.select={@part = value}
+    >
+      view label(tab) { <Icon name={tab.icon}/>{tab.label} }
+    </tabs.Tabs>
+    <tabs.Panel id="parts">
+      match @part {
+        :weather => <WeatherForm/>
+        :equipment => <EquipmentForm/>
+      }
+    </tabs.Panel>
+  </section>
+}
+
+view Study() {
+  <div class="pairs">
+    <label>
+      "Study starts at"
+      <select
+        value={school.plan.study_start}
+        on.change={school.change(it => it.study_start = value)}
+      >
+        <HourOptions/>
+      </select>
+    </label>
+    <label>
+      "Study lasts"
+      <select
+        value={school.plan.study_hours}
+        on.change={school.change(it => it.study_hours = value)}
+      >
+        for hours in 1..=max_study_hours { <option value="{hours}">{words.hours(hours)}</option> }
+      </select>
+    </label>
+  </div>
+}

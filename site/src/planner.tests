@@ -1,0 +1,103 @@
+import test_tabs { css, open_tab }
+import ./equipment { Equipment, Wiring }
+import ./helpers { answer, enter, open_with, plain_school, saved_plan }
+import ./plan { Weather }
+
+with test_tabs
+
+test "another cloudy day takes another set of batteries, even after a reload" {
+  tab = open_with(plain_school())
+  expect answer(tab)[..2] == ["3 panels and 2 batteries", "MWK 2,010,000"]
+  tab.click("Weather")
+  tab.type("Cloudy days in a row", "4")
+  tab.reload()
+  expect answer(tab)[..2] == ["3 panels and 4 batteries", "MWK 2,850,000"]
+}
+
+test "each study and weather field sets its own part of the plan" {
+  tab = open_tab("/")
+  tab.type("Study starts at", "19")
+  tab.type("Study lasts", "4")
+  tab.click("Weather")
+  enter(tab, "Sunshine on a clear day", "4,87")
+  tab.type("Cloudy days in a row", "10")
+  tab.type("Sun through the cloud", "15")
+  tab.type("Clear days to refill", "7")
+
+  saved = saved_plan(tab)
+  expect saved.study_start == 19 and saved.study_hours == 4
+  expect saved.weather
+    == Weather { sun_hours: 4.8, cloudy_days: 10, cloudy_percent: 15, refill_days: 7 }
+  expect tab.value("Sunshine on a clear day") == "4.8"
+}
+
+test "each equipment field sets its own part of the plan, up to its limit" {
+  tab = open_tab("/")
+  tab.click("Equipment")
+  entries = [
+    ("Panel size", "5,000"), ("Panel price", "0"), ("Battery size", "4,999"),
+    ("Battery price", "9,999,999,999"), ("Other costs", "75"), ("Currency", "$"), ("Reserve", "90"),
+    ("Charging loss", "1"), ("Panel loss", "60"), ("Inverter loss", "7"),
+  ]
+  for (label, text) in entries { enter(tab, label, text) }
+  tab.type("Battery voltage", "v6")
+  tab.type("System voltage", "v48")
+
+  for (label, text) in entries { expect tab.value(label) == text }
+  expect saved_plan(tab).equipment == Equipment {
+    panel_watts: 5000,
+    panel_price: 0,
+    battery_amp_hours: 4999,
+    battery_price: 9_999_999_999,
+    wiring: Wiring { system: :v48, battery: :v6 },
+    other_costs: 75,
+    reserve: 90,
+    charging_loss: 1,
+    panel_loss: 60,
+    inverter_loss: 7,
+  }
+
+  expect answer(tab)[..2] == ["1 panel and 8 batteries", "$ 80,000,000,067"]
+}
+
+test "the charging loss can't be left out" {
+  typed = each("0", "", "none", "61")
+  tab = open_tab("/")
+  tab.click("Equipment")
+  enter(tab, "Charging loss", typed)
+  expect tab.is_visible("“Charging loss” has to be a whole number from 1 to 60, so it's still 15.")
+  expect tab.value("Charging loss") == "15" and answer(tab)[1] == "MWK 2,770,000"
+}
+
+test "sunshine that's impossible is put back" {
+  typed = each("55", "0.4", "")
+  tab = open_tab("/")
+  tab.click("Weather")
+  enter(tab, "Sunshine on a clear day", typed)
+  expect tab.is_visible(
+    "“Sunshine on a clear day” has to be from 0.5 to 10 hours, so it's still 5.5."
+  )
+  expect tab.value("Sunshine on a clear day") == "5.5"
+}
+
+test "an entry counts if she moves to another part without pressing Enter" {
+  tab = open_tab("/")
+  tab.click("Equipment")
+  tab.type("Other costs", "0")
+  tab.click("Weather")
+  expect answer(tab)[1] == "MWK 2,170,000"
+}
+
+test "voltages that can't make a complete set can't be chosen" {
+  tab = open_tab("/")
+  tab.click("Equipment")
+  expect tab.texts(css("option[disabled]")) == ["48 V"]
+  tab.type("Battery voltage", "v24")
+  expect tab.texts(css("option[disabled]")) == ["48 V", "12 V"]
+  expect tab.is_visible(
+    "A complete set is 1 battery. A battery's voltage can't be above the system's."
+  )
+
+  // A set now costs half as much, so two sets and four panels beat one set and seven.
+  expect answer(tab)[..2] == ["4 panels and 2 batteries", "MWK 2,200,000"]
+}
