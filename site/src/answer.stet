@@ -5,7 +5,12 @@ import ./words
 
 pub view Answer() {
   <div class="answer" role="status">
-    <CheapestSystem/>
+    if school.plan.has_loads() {
+      <CheapestSystem/>
+    } else {
+      <h2>"There's nothing to power yet"</h2>
+      <p class="detail">"Add a load, or tick one in the list."</p>
+    }
   </div>
 }
 
@@ -17,7 +22,11 @@ view CheapestSystem() {
     <h2>{words.system(@plan.equipment, system)}</h2>
     <p class="price">{words.money(@plan.currency, @plan.equipment.cost(system))}</p>
     <p class="detail">
-      "Enough for {words.hours(@plan.study_hours)} of study every evening, {through_cloud(@plan.weather.cloudy_days)}."
+      if @plan.has_study_loads() {
+        "Enough for {words.hours(@plan.study_hours)} of study every evening, {through_cloud(@plan.weather.cloudy_days)}."
+      } else {
+        "Enough for these loads, {through_cloud(@plan.weather.cloudy_days)}. None of them is set to be on for study."
+      }
     </p>
   } else {
     <NothingWorks/>

@@ -3,6 +3,7 @@ import widgets/toasts
 import ./answer { Answer }
 import ./outlook { Outlook }
 import ./planner { Planner }
+import ./school
 
 view Page() {
   <div class="page">
@@ -17,7 +18,9 @@ view Page() {
       <section class="hero" aria-label="The answer"><Answer/></section>
       <Planner/>
       <div class="results">
-        <Outlook/>
+        if school.plan.has_loads() {
+          <Outlook/>
+        }
       </div>
     </main>
     <toasts.ToastList/>

@@ -19,7 +19,7 @@ pub fn answer(tab: BrowserTab) -> List<Text> { tab.texts(css(".answer > :not(.ey
 pub fn plain_school() -> Plan {
   Plan {
     ..example(),
-    loads: [Load { id: 1, name: "Lights", count: 10, watts: 10, is_for_study: true }],
+    loads: [Load { name: "Lights", count: 10, watts: 10, is_for_study: true }],
     weather: Weather { sun_hours: 5.0, cloudy_days: 3, cloudy_percent: 0, refill_days: 1 },
   }
 }

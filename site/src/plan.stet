@@ -20,7 +20,6 @@ pub fn Span.covers(self, hour: Hour) -> Bool {
 }
 
 pub data Load is Json {
-  key id: Int,
   name: Text,
   count: Count,
   watts: Watts,
@@ -60,6 +59,12 @@ pub data Plan is Json {
   equipment: Equipment,
 }
 
+pub fn Plan.has_loads(self) -> Bool { @loads.any(load => load.is_included) }
+
+pub fn Plan.has_study_loads(self) -> Bool {
+  @loads.any(load => load.is_included and load.is_for_study)
+}
+
 // The first visit shows this school. Its prices are made up.
 pub fn example() -> Plan {
   Plan {
@@ -68,9 +73,8 @@ pub fn example() -> Plan {
     budget: 3_500_000,
     currency: "MWK",
     loads: [
-      Load { id: 1, name: "Classroom lights", count: 16, watts: 9, is_for_study: true },
+      Load { name: "Classroom lights", count: 16, watts: 9, is_for_study: true },
       Load {
-        id: 2,
         name: "Laptops",
         count: 4,
         watts: 45,
@@ -78,7 +82,6 @@ pub fn example() -> Plan {
         uses_inverter: true,
       },
       Load {
-        id: 3,
         name: "Security light",
         count: 1,
         watts: 10,

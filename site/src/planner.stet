@@ -3,18 +3,20 @@ import icons { Icon }
 import widgets/tabs
 import ./equipment_form { EquipmentForm }
 import ./fields { HourOptions }
+import ./loads_form { LoadsForm }
 import ./plan { max_study_hours }
 import ./school
 import ./weather_form { WeatherForm }
 import ./words
 
 table Part  | label: Str  | icon: icons.Drawing {
+  loads     | "Loads"     | icons.lamp_ceiling
   weather   | "Weather"   | icons.cloud_sun
   equipment | "Equipment" | icons.battery_charging
 }
 
 pub view Planner() {
-  var part = Part.weather
+  var part = Part.loads
 
   <section class="panel planner" id="plan">
     <header><h2>"Your school"</h2></header>
@@ -30,6 +32,7 @@ pub view Planner() {
     </tabs.Tabs>
     <tabs.Panel id="parts">
       match @part {
+        :loads => <LoadsForm/>
         :weather => <WeatherForm/>
         :equipment => <EquipmentForm/>
       }

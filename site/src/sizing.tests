@@ -7,7 +7,7 @@ fn best_for(school: Plan) -> System? { Sizing(Stretch(school, school.study_hours
 fn plain_school(cloudy_days: plan.CloudyDays) -> Plan {
   Plan {
     ..plan.example(),
-    loads: [Load { id: 1, name: "Lights", count: 10, watts: 10, is_for_study: true }],
+    loads: [Load { name: "Lights", count: 10, watts: 10, is_for_study: true }],
     weather: Weather { sun_hours: 5.0, cloudy_days, cloudy_percent: 0, refill_days: 1 },
   }
 }
@@ -45,7 +45,6 @@ test "with equipment that's donated, it asks for as few batteries as will do" {
 test "the largest numbers that can be entered don't overflow" {
   var school = plain_school(10)
   load = Load {
-    id: 1,
     name: "",
     count: 500,
     watts: 5000,

@@ -25,7 +25,7 @@ test "a load that's left out uses nothing" {
 }
 
 test "the inverter's loss is rounded up" {
-  expect draw(Load { id: 1, name: "", count: 1, watts: 1, uses_inverter: true }, 10) == 1112
+  expect draw(Load { name: "", count: 1, watts: 1, uses_inverter: true }, 10) == 1112
 }
 
 test "the cloud comes after one clear day, and then clears" {

@@ -1,5 +1,6 @@
 // How the page writes its numbers.
 import ./equipment { Equipment, System }
+import ./plan { Span }
 import ./trial { Verdict }
 
 pub fn money(currency: Str, amount: Int) -> Text { "{currency} {amount.with_commas()}".trim() }
@@ -24,6 +25,11 @@ pub table verdict(judged: Verdict) -> Str {
 pub fn whole_units(thousandths: Int) -> Text { ((thousandths + 500) / 1000).with_commas() }
 
 pub fn clock(hour: Int) -> Text { "{hour.zero_pad(2)}:00" }
+
+pub fn span(on: Span) -> Text {
+  if on.hours == 24 { return "day and night" }
+  "{clock(on.start)} to {clock((on.start + on.hours) % 24)}"
+}
 
 // A moment counts hours from the first midnight. A later midnight belongs to the day that it ends.
 pub fn moment(at: Int) -> Text {

@@ -1,0 +1,86 @@
+import test_tabs { BrowserTab, css, open_tab }
+import ./helpers { answer, enter, open_with, plain_school, saved_plan }
+
+with test_tabs
+
+fn names(tab: BrowserTab) -> List<Text> { tab.texts(css(".summary b")) }
+
+test "each load shows its hours and a day's energy" {
+  tab = open_tab("/")
+  expect tab.texts(css(".summary small")) == [
+    "16 × 9 W, during study", "432 Wh a day",
+    "4 × 45 W, 14:00 to 17:00", "540 Wh a day",
+    "1 × 10 W, 18:00 to 06:00", "120 Wh a day",
+  ]
+  expect tab.count(css(".strip .on")) == 3 + 3 + 12
+  tab.type("Study lasts", "5")
+  expect tab.texts(css(".energy")) == ["720 Wh a day", "540 Wh a day", "120 Wh a day"]
+}
+
+test "a new load opens, and each field changes that load alone" {
+  tab = open_with(plain_school())
+  tab.click("Add a load")
+  tab.click("Laptop")
+  enter(tab, "Name", " Printer ")
+  enter(tab, "How many", "2")
+  enter(tab, "Each uses", "30")
+  tab.click("On for as long as study lasts")
+  tab.type("On from", "23")
+  tab.type("On for", "2")
+  tab.click("Needs mains power, from the inverter")
+
+  printer = Load { name: "Printer", count: 2, watts: 30, own_hours: Span { start: 23, hours: 2 } }
+  expect saved_plan(tab).loads == plain_school().loads + [printer]
+
+  // Four nights of 420 Wh are more than one set can spare, or than three panels put back.
+  expect answer(tab)[0] == "4 panels and 4 batteries"
+}
+
+test "a blank name and half a lamp are put back" {
+  tab = open_tab("/")
+  tab.click("Edit Laptops")
+  enter(tab, "Name", "  ")
+  enter(tab, "How many", "2.5")
+  expect tab.value("Name") == "Laptops" and tab.value("How many") == "4"
+  expect tab.is_visible("“How many” has to be a whole number from 1 to 500, so it's still 4.")
+}
+
+test "an unfinished entry stays with its own load when another is opened" {
+  tab = open_tab("/")
+  tab.click("Edit Laptops")
+  tab.type("How many", "6")
+  tab.click("Edit Security light")
+  expect saved_plan(tab).loads.map(load => Int(load.count)) == [16, 6, 1]
+}
+
+test "a load that's removed can be put back in its place" {
+  tab = open_tab("/")
+  tab.click("Edit Laptops")
+  tab.click("Remove")
+  expect names(tab) == ["Classroom lights", "Security light"]
+  tab.click("Undo")
+  expect saved_plan(tab) == plan.example()
+}
+
+test "Undo still works after the rest of the list has gone" {
+  tab = open_tab("/")
+  for name in ["Security light", "Laptops", "Classroom lights"] {
+    tab.click("Edit {name}")
+    tab.click("Remove")
+  }
+
+  expect tab.is_visible("There are no loads yet. Start with the lights that pupils will study by.")
+  tab.click(css(".toast:last-child button", text: "Undo"))
+  expect names(tab) == ["Security light"]
+}
+
+test "the answer doesn't promise study when nothing is on for it" {
+  tab = open_tab("/")
+  tab.click("Include Classroom lights")
+  expect answer(tab)[2]
+    == "Enough for these loads, even through 3 cloudy days in a row. None of them is set to be on for study."
+  expect tab.count(css(".chart")) == 1
+  tab.click("Include Laptops")
+  tab.click("Include Security light")
+  expect answer(tab)[0] == "There's nothing to power yet" and tab.count(css(".chart")) == 0
+}
