@@ -1,6 +1,7 @@
 import icons { Icon }
 import widgets/toasts
 import ./answer { Answer }
+import ./comparison { Comparison }
 import ./outlook { Outlook }
 import ./planner { Planner }
 import ./school
@@ -20,6 +21,7 @@ view Page() {
       <div class="results">
         if school.plan.has_loads() {
           <Outlook/>
+          <Comparison/>
         }
       </div>
     </main>

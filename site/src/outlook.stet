@@ -9,6 +9,9 @@ pub view Outlook() {
     <header>
       <h2>"{words.system(school.plan.equipment, school.trial.system)}, hour by hour"</h2>
       <VerdictBadge verdict={school.trial.verdict}/>
+      if school.sizing.best is some(best) and best != school.trial.system {
+        <button class="link end" on.click={school.pick(best)}>"Back to the cheapest"</button>
+      }
     </header>
     <p class="finding">{finding(school.trial, school.plan.weather.refill_days)}</p>
     <Chart stretch={school.sizing.stretch} trial={school.trial}/>

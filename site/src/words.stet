@@ -5,6 +5,18 @@ import ./trial { Verdict }
 
 pub fn money(currency: Str, amount: Int) -> Text { "{currency} {amount.with_commas()}".trim() }
 
+// A large number in about three digits, for where there's little room.
+pub fn short_number(number: Int) -> Text {
+  for (size, letter) in [(1_000_000_000, "B"), (1_000_000, "M"), (1000, "k")] {
+    if number < max(size, 10_000) { continue }
+    scaled = F64(number) / F64(size)
+    places = if scaled < 10.0 { 2 } else if scaled < 100.0 { 1 } else { 0 }
+    return "{scaled.to_fixed(places)}{letter}"
+  }
+
+  number.with_commas()
+}
+
 pub fn hours(count: Int) -> Text { count.with_noun("hour", "hours") }
 pub fn panels(count: Int) -> Text { count.with_noun("panel", "panels") }
 pub fn batteries(count: Int) -> Text { count.with_noun("battery", "batteries") }
@@ -38,6 +50,10 @@ pub fn moment(at: Int) -> Text {
 }
 
 expect money("MWK", 1_250_000) == "MWK 1,250,000" and money("", 7) == "7"
+
+expect [0, 9999, 12_340, 190_000, 2_776_000].map(short_number)
+  == ["0", "9,999", "12.3k", "190k", "2.78M"]
+
 expect whole_units(1_234_499) == "1,234" and whole_units(1500) == "2"
 expect moment(0) == "00:00 on day 1" and moment(24) == "24:00 on day 1"
 expect moment(25) == "01:00 on day 2"

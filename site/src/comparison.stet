@@ -1,0 +1,115 @@
+// A map of the combinations around the answer, with each one's price and verdict.
+import icons { Icon }
+import ./equipment { System, max_panels, max_sets }
+import ./outlook { VerdictBadge }
+import ./school
+import ./trial { Trial, Verdict }
+import ./words
+
+const nearby_panels = 8
+const nearby_sets = 4
+
+live quote = school.plan.equipment
+
+// That many counts in a row, from 1 to `limit`, with `middle` as near their middle as it can be.
+fn counts_around(middle: Int, size: Int, limit: Int) -> List<Int> {
+  first = (middle - size / 2).clamp(1, limit - size + 1)
+  List.filled_by(size, at => first + at)
+}
+
+pub view Comparison() {
+  var shows_all = false
+  live panel_counts = counts_around(
+    school.suggested.panels,
+    if @shows_all { max_panels } else { nearby_panels },
+    max_panels,
+  )
+  live set_counts =
+    counts_around(school.suggested.sets, if @shows_all { max_sets } else { nearby_sets }, max_sets)
+
+  <section class="panel comparison">
+    <header>
+      <h2>"Other combinations"</h2>
+      <button class="small end" on.click={@shows_all = not @shows_all}>
+        if @shows_all { "Show the nearest" } else { "Show all {max_panels * max_sets}" }
+      </button>
+    </header>
+    <p>"Each square has a whole system's price. Choose one to follow its battery in the chart."</p>
+    <div class="scroller">
+      <table aria-label="Prices of combinations">
+        <thead>
+          <tr><td></td><th class="axis" colspan={@panel_counts.size}><span>"Panels"</span></th></tr>
+          <tr>
+            <th scope="col">"Batteries"</th>
+            for panels in @panel_counts { <th scope="col">"{panels}"</th> }
+          </tr>
+        </thead>
+        <tbody>
+          for sets in @set_counts {
+            <tr>
+              <th scope="row">"{sets * @quote.wiring.set_size()}"</th>
+              for panels in @panel_counts { <Square system={System { panels, sets }}/> }
+            </tr>
+          }
+        </tbody>
+      </table>
+    </div>
+    <Legend/>
+    <Chosen system={school.trial.system}/>
+  </section>
+}
+
+view Square(system: System) {
+  live verdict = Trial(school.sizing.stretch, system).verdict
+  live cost = @quote.cost(system)
+  live is_best = school.sizing.best == system
+
+  <td>
+    <label class="square {@verdict.name}" class.best={@is_best}>
+      <input
+        type="radio"
+        name="combination"
+        aria-label="{words.system(@quote, system)}, {words.money(school.plan.currency, @cost)}. {words.verdict(@verdict)}"
+        checked={school.trial.system == system}
+        on.change={school.pick(system)}
+      />
+      <Icon name={if @is_best { icons.star } else { mark(@verdict) }}/>
+      {words.short_number(@cost)}
+    </label>
+  </td>
+}
+
+table mark(verdict: Verdict) -> icons.Drawing {
+  :sufficient         => icons.check
+  :dips_below_reserve => icons.x
+  :slow_refill        => icons.hourglass
+}
+
+view Legend() {
+  <ul class="marks">
+    <li><span class="square best"><Icon name={icons.star}/></span>"Cheapest that works"</li>
+    for verdict in Verdict.all {
+      <li>
+        <span class="square {verdict.name}"><Icon name={mark(verdict)}/></span>
+        {words.verdict(verdict)}
+      </li>
+    }
+  </ul>
+}
+
+view Chosen(system: System) {
+  live cost = @quote.cost(system)
+
+  <p class="chosen">
+    <span>
+      <b>{words.system(@quote, system)}</b>
+      ": {words.money(school.plan.currency, @cost)}"
+      if school.sizing.cost() is some(least) and least != @cost {
+        ", which is {(@cost - least).abs().with_commas()} "
+        if @cost < least { "less" } else { "more" }
+        " than the cheapest that works"
+      }
+    </span>
+    <VerdictBadge verdict={school.trial.verdict}/>
+  </p>
+}
