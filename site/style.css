@@ -97,6 +97,9 @@ html, body { background: var(--paper) }
 }
 
 .planner {
-  & [role=tab] { flex: 1; justify-content: center }
+  & .segmented { display: flex; width: 100% }
+  & [role=tab], & .segmented > * { flex: 1; justify-content: center }
   & legend { margin-bottom: 0.4rem; font-weight: 700 }
 }
+
+.badges { display: inline-flex; gap: 0.4rem }

@@ -20,7 +20,7 @@ h2 {
   line-height: 1.12;
 }
 
-.price {
+.figure {
   color: var(--lamp);
   font-size: 1.5rem;
   font-weight: 700;

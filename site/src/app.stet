@@ -4,6 +4,7 @@ import ./answer { Answer }
 import ./comparison { Comparison }
 import ./outlook { Outlook }
 import ./planner { Planner }
+import ./prices { Prices }
 import ./school
 
 view Page() {
@@ -20,6 +21,7 @@ view Page() {
       <Planner/>
       <div class="results">
         if school.plan.has_loads() {
+          if school.ladder is some(ladder) { <Prices ladder={ladder}/> }
           <Outlook/>
           <Comparison/>
         }

@@ -6,14 +6,14 @@ import ./stretch { Stretch, day_count, is_cloudy }
 import ./trial { Trial }
 import ./words
 
-pub view Chart(stretch: Stretch, trial: Trial) {
+pub view Chart(stretch: Stretch, trial: Trial, has_study: Bool) {
   <div class="chart">
     <ol class="days">
       for day in 0..day_count(stretch.weather) {
         <Day number={day + 1} is_cloudy={is_cloudy(stretch.weather, day)}/>
       }
     </ol>
-    <Charge stretch={stretch} trial={trial}/>
+    <Charge stretch={stretch} trial={trial} has_study={has_study}/>
     <Power trial={trial}/>
   </div>
   <ul class="legend">
@@ -34,7 +34,7 @@ view Day(number: Int, is_cloudy: Bool) {
   </li>
 }
 
-view Charge(stretch: Stretch, trial: Trial) {
+view Charge(stretch: Stretch, trial: Trial, has_study: Bool) {
   live hours = trial.flows.size
   live reserve = trial.bank.reserve
   live line = plot.charge_line(trial)
@@ -51,7 +51,7 @@ view Charge(stretch: Stretch, trial: Trial) {
         <rect y={100 - @reserve} width={@hours} height={@reserve + 5}/>
       </clipPath>
       <rect class="cloud" x="24" width={stretch.weather.cloudy_days * 24} height="100"/>
-      for hour in 0..@hours if stretch.study.covers(hour % 24) {
+      for hour in 0..@hours if has_study and stretch.study.covers(hour % 24) {
         <rect class="study" x={hour} width="1" height="100"/>
       }
       for day in 1..day_count(stretch.weather) {

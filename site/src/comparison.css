@@ -41,6 +41,8 @@ tr > :first-child { position: sticky; left: 0; z-index: 1; width: 4rem; vertical
 .square.best { background: var(--good); color: var(--sheet); font-weight: 700 }
 .best :global(svg) { fill: currentColor }
 
+.over-budget:not(.best) { background: none; box-shadow: inset 0 0 0 1px var(--border) }
+
 label.square:hover { box-shadow: inset 0 0 0 1px currentColor }
 .square:has(:checked) { outline: 2px solid var(--foreground) }
 .square:has(:focus-visible) { outline: 3px solid var(--use) }
@@ -57,7 +59,7 @@ label.square:hover { box-shadow: inset 0 0 0 1px currentColor }
 }
 
 .marks li { display: flex; align-items: center; gap: 0.35rem; margin: 0 }
-.marks .square { min-width: 0; padding: 0.2rem }
+.marks .square { min-width: 1.3rem; min-height: 1.3rem; padding: 0.2rem; border-radius: 0.3rem }
 
 .chosen {
   display: flex;

@@ -1,7 +1,7 @@
 // A map of the combinations around the answer, with each one's price and verdict.
 import icons { Icon }
 import ./equipment { System, max_panels, max_sets }
-import ./outlook { VerdictBadge }
+import ./outlook { Badges }
 import ./school
 import ./trial { Trial, Verdict }
 import ./words
@@ -63,13 +63,16 @@ view Square(system: System) {
   live verdict = Trial(school.sizing.stretch, system).verdict
   live cost = @quote.cost(system)
   live is_best = school.sizing.best == system
+  live is_over_budget = school.plan.is_over_budget(system)
+  live price =
+    words.money(school.plan.currency, @cost) + (if @is_over_budget { ", over budget" } else { "" })
 
   <td>
-    <label class="square {@verdict.name}" class.best={@is_best}>
+    <label class="square {@verdict.name}" class.best={@is_best} class.over-budget={@is_over_budget}>
       <input
         type="radio"
         name="combination"
-        aria-label="{words.system(@quote, system)}, {words.money(school.plan.currency, @cost)}. {words.verdict(@verdict)}"
+        aria-label="{words.system(@quote, system)}, {@price}. {words.verdict(@verdict)}"
         checked={school.trial.system == system}
         on.change={school.pick(system)}
       />
@@ -94,6 +97,9 @@ view Legend() {
         {words.verdict(verdict)}
       </li>
     }
+    if school.plan.goal == :fixed_budget {
+      <li><span class="square over-budget"></span>"Over budget"</li>
+    }
   </ul>
 }
 
@@ -110,6 +116,6 @@ view Chosen(system: System) {
         " than the cheapest that works"
       }
     </span>
-    <VerdictBadge verdict={school.trial.verdict}/>
+    <Badges/>
   </p>
 }

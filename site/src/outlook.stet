@@ -1,31 +1,49 @@
 // How the system that's on show gets through the stretch.
 import ./chart { Chart }
 import ./school
-import ./trial { Trial, Verdict }
+import ./trial { Trial }
 import ./words
 
 pub view Outlook() {
   <section class="panel outlook" id="outlook">
     <header>
-      <h2>"{words.system(school.plan.equipment, school.trial.system)}, hour by hour"</h2>
-      <VerdictBadge verdict={school.trial.verdict}/>
+      <h2>
+        "{words.system(school.plan.equipment, school.trial.system)}, "
+        if school.ladder is none {
+          "hour by hour"
+        } else {
+          "for {words.hours(school.sizing.stretch.study.hours)} of study"
+        }
+      </h2>
+      <Badges/>
       if school.sizing.best is some(best) and best != school.trial.system {
         <button class="link end" on.click={school.pick(best)}>"Back to the cheapest"</button>
       }
     </header>
     <p class="finding">{finding(school.trial, school.plan.weather.refill_days)}</p>
-    <Chart stretch={school.sizing.stretch} trial={school.trial}/>
+    <Chart
+      stretch={school.sizing.stretch}
+      trial={school.trial}
+      has_study={school.plan.has_study_loads()}
+    />
   </section>
 }
 
-pub view VerdictBadge(verdict: Verdict) {
-  <span
-    class="badge"
-    class.success={verdict == :sufficient}
-    class.warning={verdict == :slow_refill}
-    class.danger={verdict == :dips_below_reserve}
-  >
-    {words.verdict(verdict)}
+pub view Badges() {
+  live verdict = school.trial.verdict
+
+  <span class="badges">
+    <span
+      class="badge"
+      class.success={@verdict == :sufficient}
+      class.warning={@verdict == :slow_refill}
+      class.danger={@verdict == :dips_below_reserve}
+    >
+      {words.verdict(@verdict)}
+    </span>
+    if school.plan.is_over_budget(school.trial.system) {
+      <span class="badge danger">"Over budget"</span>
+    }
   </span>
 }
 

@@ -1,6 +1,6 @@
 // Everything that the head teacher enters.
 import json { Json }
-import ./equipment { Equipment, Money, Watts, Wiring }
+import ./equipment { Equipment, Money, System, Watts, Wiring }
 
 pub const max_study_hours = 8
 pub const max_count = 500
@@ -63,6 +63,10 @@ pub fn Plan.has_loads(self) -> Bool { @loads.any(load => load.is_included) }
 
 pub fn Plan.has_study_loads(self) -> Bool {
   @loads.any(load => load.is_included and load.is_for_study)
+}
+
+pub fn Plan.is_over_budget(self, system: System) -> Bool {
+  @goal == :fixed_budget and @equipment.cost(system) > @budget
 }
 
 // The first visit shows this school. Its prices are made up.

@@ -2,9 +2,9 @@
 import icons { Icon }
 import widgets/tabs
 import ./equipment_form { EquipmentForm }
-import ./fields { HourOptions }
+import ./fields { HourOptions, MoneyField }
 import ./loads_form { LoadsForm }
-import ./plan { max_study_hours }
+import ./plan { Goal, max_study_hours }
 import ./school
 import ./weather_form { WeatherForm }
 import ./words
@@ -20,6 +20,10 @@ pub view Planner() {
 
   <section class="panel planner" id="plan">
     <header><h2>"Your school"</h2></header>
+    <div class="segmented" role="group" aria-label="What to work out">
+      <GoalButton goal={:cheapest_system} label="Find the cheapest"/>
+      <GoalButton goal={:fixed_budget} label="I have a budget"/>
+    </div>
     <Study/>
     <tabs.Tabs
       id="parts"
@@ -40,6 +44,10 @@ pub view Planner() {
   </section>
 }
 
+view GoalButton(goal: Goal, label: Str) {
+  <button aria-pressed={school.plan.goal == goal} on.click={school.set_goal(goal)}>{label}</button>
+}
+
 view Study() {
   <div class="pairs">
     <label>
@@ -51,14 +59,23 @@ view Study() {
         <HourOptions/>
       </select>
     </label>
-    <label>
-      "Study lasts"
-      <select
-        value={school.plan.study_hours}
-        on.change={school.change(it => it.study_hours = value)}
-      >
-        for hours in 1..=max_study_hours { <option value="{hours}">{words.hours(hours)}</option> }
-      </select>
-    </label>
+    match school.plan.goal {
+      :cheapest_system => <StudyLength/>
+      :fixed_budget => <MoneyField
+        label="Budget"
+        currency={school.plan.currency}
+        amount={school.plan.budget}
+        on.enter={school.set_budget(value)}
+      />
+    }
   </div>
+}
+
+view StudyLength() {
+  <label>
+    "Study lasts"
+    <select value={school.plan.study_hours} on.change={school.change(it => it.study_hours = value)}>
+      for hours in 1..=max_study_hours { <option value="{hours}">{words.hours(hours)}</option> }
+    </select>
+  </label>
 }

@@ -1,7 +1,8 @@
 // The page's state: the plan, which is saved in the browser, and all that follows from it.
 import storage
-import ./equipment { System, max_panels, max_sets }
-import ./plan { Plan, example }
+import ./budget { Ladder }
+import ./equipment { Money, System, max_panels, max_sets }
+import ./plan { Goal, Plan, StudyHours, example }
 import ./sizing { Sizing }
 import ./stretch { Stretch }
 import ./trial { Trial }
@@ -10,22 +11,52 @@ const largest_system = System { panels: max_panels, sets: max_sets }
 
 live saved = storage.slot("plan", example())
 
-pub live plan = @saved.value
-pub live sizing = Sizing(Stretch(@plan, @plan.study_hours))
-
-// If no system is sufficient, the largest shows how far short they fall.
-pub live suggested = @sizing.best else largest_system
-
 // A system that she has chosen to look at. It stays as the plan changes, so that she can see what
 // it would stand up to.
 var picked: System? = none
 
+// With a fixed budget, a length of study that she has chosen to look at.
+var picked_hours: StudyHours? = none
+
+pub live plan = @saved.value
+
+pub live ladder: Ladder? = if @plan.goal == :fixed_budget and @plan.has_study_loads() {
+  Ladder(@plan)
+} else {
+  none
+}
+
+// The stretch that's on show, and its cheapest system.
+pub live sizing = match @ladder {
+  some(rungs) => rungs.rung(@picked_hours else (rungs.affordable_hours() else 1))
+  none => Sizing(Stretch(@plan, @plan.study_hours))
+}
+
+// If no system is sufficient, the largest shows how far short they fall.
+pub live suggested = @sizing.best else largest_system
+
 // The system that's on show.
 pub live trial = Trial(@sizing.stretch, @picked else @suggested)
 
-pub fn change(make_change: pure fn(edit Plan)) { @saved.change(it => make_change(edit it)) }
+pub fn change(make_change: pure fn(edit Plan)) {
+  @saved.change(it => make_change(edit it))
+  @picked_hours = none
+}
+
+// A new question is met with its own answer, and not with a system that was picked for the last.
+pub fn set_goal(goal: Goal) {
+  change(it => it.goal = goal)
+  @picked = none
+}
+
+pub fn set_budget(amount: Money) {
+  change(it => it.budget = amount)
+  @picked = none
+}
 
 // Picking the suggested system goes back to following the suggestion.
 pub fn pick(system: System) {
   @picked = if system == @suggested { none } else { system }
 }
+
+pub fn pick_hours(hours: StudyHours) { (@picked_hours, @picked) = (hours, none) }
