@@ -1,10 +1,12 @@
 .chart {
   position: relative;
   margin-left: var(--axis-width);
+  cursor: crosshair;
+  touch-action: pan-y;
   user-select: none;
 }
 
-.days, .legend {
+.days {
   display: flex;
   margin: 0;
   padding: 0;
@@ -82,18 +84,10 @@
 .lowest.leftward b { right: 0; left: auto }
 .lowest.above b { top: auto; bottom: 0.85rem }
 
-.legend { flex-wrap: wrap; justify-content: center; gap: 0.25rem 1.1rem }
-.legend li { display: flex; align-items: center; gap: 0.35rem; margin: 0 }
-
-.legend li::before {
-  content: "";
-  width: 0.75rem;
-  height: 0.75rem;
-  border-radius: 3px;
-  background: var(--key);
+.cursor {
+  position: absolute;
+  inset-block: 2.9rem 0;
+  border-right: 1.5px solid var(--foreground);
+  background: color-mix(in srgb, var(--foreground) 12%, transparent);
+  pointer-events: none;
 }
-
-.key-charge { --key: var(--good) }
-.key-study { --key: color-mix(in srgb, var(--lamp) 45%, transparent) }
-.key-made { --key: var(--sun) }
-.key-used { --key: var(--use) }

@@ -6,8 +6,14 @@ import ./stretch { Stretch, day_count, is_cloudy }
 import ./trial { Trial }
 import ./words
 
-pub view Chart(stretch: Stretch, trial: Trial, has_study: Bool) {
-  <div class="chart">
+pub view Chart(stretch: Stretch, trial: Trial, has_study: Bool, hour: Int, on.point: Int) {
+  live hours = trial.flows.size
+
+  fn point_at(event: PointerEvent) {
+    on.point((event.x / event.width * F64(@hours)).floor().to_int_clamped(0, @hours - 1))
+  }
+
+  <div class="chart" on.pointerdown={point_at(event)} on.pointermove={point_at(event)}>
     <ol class="days">
       for day in 0..day_count(stretch.weather) {
         <Day number={day + 1} is_cloudy={is_cloudy(stretch.weather, day)}/>
@@ -15,13 +21,12 @@ pub view Chart(stretch: Stretch, trial: Trial, has_study: Bool) {
     </ol>
     <Charge stretch={stretch} trial={trial} has_study={has_study}/>
     <Power trial={trial}/>
+    <span
+      class="cursor"
+      style.left="{F64(hour) * 100.0 / F64(@hours)}%"
+      style.width="{100.0 / F64(@hours)}%"
+    ></span>
   </div>
-  <ul class="legend">
-    <li class="key-charge">"Battery"</li>
-    <li class="key-study">"Study"</li>
-    <li class="key-made">"Panels make"</li>
-    <li class="key-used">"Loads use"</li>
-  </ul>
 }
 
 view Day(number: Int, is_cloudy: Bool) {

@@ -1,5 +1,6 @@
 // How the system that's on show gets through the stretch.
 import ./chart { Chart }
+import ./cursor
 import ./school
 import ./trial { Trial }
 import ./words
@@ -25,7 +26,10 @@ pub view Outlook() {
       stretch={school.sizing.stretch}
       trial={school.trial}
       has_study={school.plan.has_study_loads()}
+      hour={cursor.hour}
+      on.point={if not cursor.is_playing { cursor.move_to(value) }}
     />
+    <cursor.Controls/>
   </section>
 }
 
