@@ -64,6 +64,8 @@ html, body { background: var(--paper) }
 }
 
 .hero {
+  display: grid;
+  grid-template-columns: repeat(auto-fit, minmax(min(18rem, 100%), 1fr));
   overflow: hidden;
   border-radius: 1rem;
   background: var(--night);

@@ -2,7 +2,7 @@
   display: grid;
   align-content: center;
   gap: 0.4rem;
-  padding: 1.5rem 1.75rem;
+  padding: 1.25rem clamp(1.1rem, 2vw, 1.75rem);
 }
 
 .answer > * { margin: 0 }
@@ -16,7 +16,7 @@
 }
 
 h2 {
-  font-size: clamp(1.6rem, 2.4vw, 2.1rem);
+  font-size: clamp(1.55rem, 2.2vw, 2rem);
   line-height: 1.12;
 }
 

@@ -5,6 +5,7 @@ import ./comparison { Comparison }
 import ./outlook { Outlook }
 import ./planner { Planner }
 import ./prices { Prices }
+import ./scene { Scene }
 import ./school
 
 view Page() {
@@ -17,12 +18,12 @@ view Page() {
       </hgroup>
     </header>
     <main class="desk">
-      <section class="hero" aria-label="The answer"><Answer/></section>
+      <section class="hero" aria-label="The answer"><Answer/><Scene/></section>
       <Planner/>
       <div class="results">
         if school.plan.has_loads() {
-          if school.ladder is some(ladder) { <Prices ladder={ladder}/> }
           <Outlook/>
+          if school.ladder is some(ladder) { <Prices ladder={ladder}/> }
           <Comparison/>
         }
       </div>
