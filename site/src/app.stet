@@ -2,6 +2,7 @@ import icons { Icon }
 import widgets/toasts
 import ./answer { Answer }
 import ./comparison { Comparison }
+import ./day_table { DayTable }
 import ./outlook { Outlook }
 import ./planner { Planner }
 import ./prices { Prices }
@@ -25,6 +26,7 @@ view Page() {
           <Outlook/>
           if school.ladder is some(ladder) { <Prices ladder={ladder}/> }
           <Comparison/>
+          <DayTable/>
         }
       </div>
     </main>
