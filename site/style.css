@@ -105,3 +105,11 @@ html, body { background: var(--paper) }
 }
 
 .badges { display: inline-flex; gap: 0.4rem }
+
+/* A printout is the answer, its chart and the shopping list, to take to a supplier or a donor. */
+@media print {
+  :root { --paper: white; --sheet: white }
+  .page { padding: 0; print-color-adjust: exact }
+  .panel { break-inside: avoid }
+  .planner, .tools, .comparison, .day-table, .controls, .outlook button { display: none !important }
+}

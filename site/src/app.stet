@@ -3,11 +3,13 @@ import widgets/toasts
 import ./answer { Answer }
 import ./comparison { Comparison }
 import ./day_table { DayTable }
+import ./method { Method }
 import ./outlook { Outlook }
 import ./planner { Planner }
 import ./prices { Prices }
 import ./scene { Scene }
 import ./school
+import ./shopping { Basis, ShoppingList }
 
 view Page() {
   <div class="page">
@@ -17,6 +19,9 @@ view Page() {
         <h1>"Lights for Evening Study"</h1>
         <p>"How many solar panels and batteries does your school need?"</p>
       </hgroup>
+      <div class="row tools">
+        <button class="ghost" on.click={Window.print()}><Icon name={icons.printer}/>"Print"</button>
+      </div>
     </header>
     <main class="desk">
       <section class="hero" aria-label="The answer"><Answer/><Scene/></section>
@@ -26,10 +31,13 @@ view Page() {
           <Outlook/>
           if school.ladder is some(ladder) { <Prices ladder={ladder}/> }
           <Comparison/>
+          <ShoppingList/>
+          <Basis/>
           <DayTable/>
         }
       </div>
     </main>
+    <Method/>
     <toasts.ToastList/>
   </div>
 }

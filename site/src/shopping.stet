@@ -1,0 +1,69 @@
+// What to buy for the system that's on show, and what to tell the supplier.
+import ./outlook { Badges }
+import ./school
+import ./stretch { hours_of }
+import ./words
+
+live quote = school.plan.equipment
+live system = school.trial.system
+
+pub view ShoppingList() {
+  live batteries = @quote.batteries(@system)
+  live volts = @quote.wiring.system.volts
+  live array_watts = @system.panels * @quote.panel_watts
+  live peak = school.trial.flows.map(flow => flow.used).max() else 0
+
+  <section class="panel shopping">
+    <header><h2>"Shopping list"</h2><Badges/></header>
+    <ul class="list">
+      <Item
+        name="{words.panels(@system.panels)} of {@quote.panel_watts.with_commas()} W"
+        note="{@array_watts.with_commas()} W in all, at {@quote.panel_price.with_commas()} each"
+        cost={@system.panels * @quote.panel_price}
+      />
+      <Item
+        name="{words.batteries(@batteries)} of {@quote.wiring.battery.volts} V, {@quote.battery_amp_hours.with_commas()} Ah"
+        note="{@system.sets.with_noun("set", "sets")} of {@quote.wiring.set_size()} for {@volts} V, holding {words.whole_units(school.trial.bank.capacity)} Wh, at {@quote.battery_price.with_commas()} each"
+        cost={@batteries * @quote.battery_price}
+      />
+      <Item
+        name="Other costs"
+        note="Ask for parts that can take {@array_watts.with_commas()} W of panels at {@volts} V, and {words.whole_units(@peak)} W of loads at once"
+        cost={@quote.other_costs}
+      />
+      <li class="total">
+        <div>"Total"</div><b>{words.money(school.plan.currency, @quote.cost(@system))}</b>
+      </li>
+    </ul>
+  </section>
+}
+
+view Item(name: Str, note: Str, cost: Int) {
+  <li><div><span>{name}</span><small>{note}</small></div><b>{cost.with_commas()}</b></li>
+}
+
+// On paper there are no forms, so this says what the answer was worked out from.
+pub view Basis() {
+  live weather = school.plan.weather
+
+  <section class="panel basis">
+    <header><h2>"What this plan counts on"</h2></header>
+    <ul>
+      for i, load in school.plan.loads if load.is_included key i {
+        <li>
+          "{load.name}: {load.count} × {load.watts.with_commas()} W, "
+          {words.span(hours_of(load, school.sizing.stretch.study))}
+          if load.uses_inverter { ", from the inverter" }
+        </li>
+      }
+      <li>
+        "{@weather.sun_hours} peak sun hours, and {@weather.cloudy_percent}% of that for "
+        "{words.cloudy_days(@weather.cloudy_days)}, with {words.clear_days(@weather.refill_days)} to refill"
+      </li>
+      <li>
+        "A reserve of {@quote.reserve}%, and losses of {@quote.charging_loss}% in charging, "
+        "{@quote.panel_loss}% at the panels and {@quote.inverter_loss}% in the inverter"
+      </li>
+    </ul>
+  </section>
+}

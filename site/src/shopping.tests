@@ -1,0 +1,40 @@
+import test_tabs { css, open_tab }
+
+with test_tabs
+
+test "the list adds up for the system that's on show" {
+  tab = open_tab("/")
+  tab.click("4 panels and 6 batteries, MWK 3,880,000. Sufficient")
+  expect tab.texts(css(".shopping li span, .shopping li small, .shopping li b")) == [
+    "4 panels of 150 W",
+    "600 W in all, at 190,000 each",
+    "760,000",
+    "6 batteries of 12 V, 100 Ah",
+    "3 sets of 2 for 24 V, holding 7,200 Wh, at 420,000 each",
+    "2,520,000",
+    "Other costs",
+    "Ask for parts that can take 600 W of panels at 24 V, and 200 W of loads at once",
+    "600,000",
+    "MWK 3,880,000",
+  ]
+}
+
+test "a list for a system that falls short says so" {
+  tab = open_tab("/")
+  tab.click("3 panels and 2 batteries, MWK 2,010,000. Dips below the reserve")
+  expect tab.texts(css(".shopping .badge")) == ["Dips below the reserve"]
+}
+
+test "a printout has what the plan counts on, in place of the forms" {
+  tab = open_tab("/")
+  tab.click("Include Security light")
+  expect tab.is_visible("Your school") and not tab.is_visible("What this plan counts on")
+  tab.set_printing(true)
+  expect not tab.is_visible("Your school") and tab.is_visible("What this plan counts on")
+  expect tab.texts(css(".basis li")) == [
+    "Classroom lights: 16 × 9 W, 18:00 to 21:00",
+    "Laptops: 4 × 45 W, 14:00 to 17:00, from the inverter",
+    "5.5 peak sun hours, and 25% of that for 3 cloudy days, with 2 clear days to refill",
+    "A reserve of 50%, and losses of 15% in charging, 20% at the panels and 10% in the inverter",
+  ]
+}
