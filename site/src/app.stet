@@ -10,6 +10,7 @@ import ./prices { Prices }
 import ./scene { Scene }
 import ./school
 import ./shopping { Basis, ShoppingList }
+import ./tools { Tools }
 
 view Page() {
   <div class="page">
@@ -19,9 +20,7 @@ view Page() {
         <h1>"Lights for Evening Study"</h1>
         <p>"How many solar panels and batteries does your school need?"</p>
       </hgroup>
-      <div class="row tools">
-        <button class="ghost" on.click={Window.print()}><Icon name={icons.printer}/>"Print"</button>
-      </div>
+      <Tools/>
     </header>
     <main class="desk">
       <section class="hero" aria-label="The answer"><Answer/><Scene/></section>

@@ -54,6 +54,11 @@ pub fn set_budget(amount: Money) {
   @picked = none
 }
 
+pub fn replace_plan(new_plan: Plan) {
+  @saved.set(new_plan)
+  (@picked, @picked_hours) = (none, none)
+}
+
 // Picking the suggested system goes back to following the suggestion.
 pub fn pick(system: System) {
   @picked = if system == @suggested { none } else { system }
