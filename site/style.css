@@ -1,14 +1,14 @@
 @import "stet/look";
 
-@palette { color: #3a4196; gray: warm }
+@palette { color: #3a4196 }
 
 :root {
   --radius: 10px;
   --axis-width: 3.1rem;
   --font-heading: "Iowan Old Style", "Palatino Linotype", Palatino, Georgia, serif;
 
-  --paper: light-dark(#f7f2e8, #13131c);
-  --sheet: light-dark(#fffefb, #1d1d2a);
+  --paper: light-dark(#f7f2e8, #101018);
+  --sheet: light-dark(#fffefb, #1a1b26);
   --night: #1b2050;
   --lamp: #ffcf5c;
   --sun: light-dark(#e9a213, #f2b632);
@@ -38,6 +38,8 @@ html, body { background: var(--paper) }
   & p { margin: 0 }
 }
 
+.tools { gap: 0.25rem }
+
 .logo {
   display: grid;
   place-items: center;
@@ -60,12 +62,21 @@ html, body { background: var(--paper) }
   .desk { grid-template: "plan hero" auto "plan results" 1fr / 24rem minmax(0, 1fr) }
   .hero { grid-area: hero }
   .results { grid-area: results }
-  .planner { grid-area: plan; align-self: start }
+  .beside-chart, .running-answer { display: none !important }
+
+  .planner {
+    position: sticky;
+    top: 1rem;
+    grid-area: plan;
+    align-self: start;
+    max-height: calc(100dvh - 2rem);
+    overflow-y: auto;
+  }
 }
 
 .hero {
   display: grid;
-  grid-template-columns: repeat(auto-fit, minmax(min(18rem, 100%), 1fr));
+  grid-template-columns: repeat(auto-fit, minmax(min(17rem, 100%), 1fr));
   overflow: hidden;
   border-radius: 1rem;
   background: var(--night);
@@ -104,6 +115,8 @@ html, body { background: var(--paper) }
   & legend { margin-bottom: 0.4rem; font-weight: 700 }
 }
 
+.beside-chart { overflow: hidden; border-radius: var(--radius); color: white }
+
 .badges { display: inline-flex; gap: 0.4rem }
 
 /* A printout is the answer, its chart and the shopping list, to take to a supplier or a donor. */
@@ -111,5 +124,5 @@ html, body { background: var(--paper) }
   :root { --paper: white; --sheet: white }
   .page { padding: 0; print-color-adjust: exact }
   .panel { break-inside: avoid }
-  .planner, .tools, .comparison, .day-table, .controls, .outlook button { display: none !important }
+  .planner, .tools, .comparison, .day-table, .controls, .beside-chart, .outlook button { display: none !important }
 }

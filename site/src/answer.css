@@ -27,3 +27,18 @@ h2 {
 }
 
 .detail { color: #dde0f5 }
+
+.running-answer {
+  position: sticky;
+  bottom: 0.5rem;
+  display: flex;
+  flex-wrap: wrap;
+  justify-content: space-between;
+  gap: 0 0.75rem;
+  padding: 0.6rem 0.9rem;
+  border-radius: var(--radius);
+  background: var(--night);
+  color: white;
+}
+
+.running-answer span { color: var(--lamp); font-weight: 700 }

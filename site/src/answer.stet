@@ -37,6 +37,13 @@ pub view Answer() {
   </div>
 }
 
+// On a phone the answer is above the forms, so this keeps it in sight while she fills them in.
+pub view RunningAnswer() {
+  <p class="running-answer" aria-hidden="true">
+    <b>{@wording.headline}</b><span>{@wording.figure}</span>
+  </p>
+}
+
 fn cheapest_system(plan: Plan, best: System?) -> Wording {
   system = best else return nothing_works()
   cloud = through_cloud(plan.weather.cloudy_days)

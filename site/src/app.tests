@@ -1,5 +1,5 @@
 import test_tabs { css, open_tab }
-import ./helpers { answer, open_with }
+import ./helpers { answer, enter, open_with, saved_plan }
 import ./plan
 
 with test_tabs
@@ -16,4 +16,52 @@ test "it says so when no system is enough" {
   var school = plan.example()
   school.loads[0].count = 500
   expect answer(open_with(school))[0] == "No small system is enough"
+}
+
+test "the prices are called examples until she enters her own" {
+  note = "The prices are only made-up examples, until you enter yours under Equipment."
+  tab = open_tab("/")
+  expect tab.is_visible(note)
+  tab.click("Equipment")
+  enter(tab, "Panel price", "200,000")
+  expect not tab.is_visible(note)
+}
+
+test "a saved plan that can't be read is reported" {
+  tab = open_tab("/")
+  tab.store(:local, "plan", `{"loads":3}`)
+  tab.reload()
+  expect tab.is_visible("Your saved plan couldn't be read, so this is the example school.")
+}
+
+test "two tabs keep each other's changes" {
+  (first, second) = (open_tab("/"), open_tab("/"))
+  first.click("Edit Security light")
+  second.type("Study lasts", "5")
+  second.click("Edit Laptops")
+  second.click("Remove")
+  first.type("Study starts at", "17")
+
+  saved = saved_plan(first)
+  expect saved.study_hours == 5 and saved.study_start == 17 and saved.loads.size == 2
+  expect answer(first) == answer(second)
+}
+
+test "it fits a small phone, with the answer in sight below the forms" {
+  var school = plan.example()
+  (school.weather.cloudy_days, school.weather.refill_days, school.goal) = (10, 7, :fixed_budget)
+  tab = open_with(school)
+  tab.resize(340, 640)
+  for part in ["Show all 288", "Show each day", "Edit Laptops", "Weather", "Equipment"] {
+    tab.click(part)
+    expect not tab.overflows_horizontally(css("html"))
+  }
+
+  enter(tab, "Budget", "9,000,000")
+  expect tab.texts(css(".running-answer > *")) == answer(tab)[..2]
+}
+
+test "nothing breaks under random use" {
+  set_time_limit(3m)
+  open_tab("/").run_random_steps(150)
 }

@@ -17,6 +17,7 @@
 
 .days li {
   container-type: inline-size;
+  height: 2.9rem;
   display: flex;
   flex: 1;
   flex-direction: column;
@@ -32,6 +33,11 @@
 
 @container (width < 3rem) {
   .word { display: none }
+}
+
+@container (width < 1.2rem) {
+  .days span { font-size: 0.6rem }
+  .days :global(svg) { font-size: 0.7rem }
 }
 
 .plot { position: relative; border-bottom: 1px solid var(--input) }
@@ -59,6 +65,7 @@
 
 .tick { right: calc(100% + 0.4rem); translate: 0 50%; color: var(--muted-foreground) }
 .reserve-label { left: 0.25rem; translate: 0 110%; color: var(--bad); font-weight: 600 }
+.reserve-label.right { right: 0.25rem; left: auto }
 .reserve-label.above { translate: none }
 
 .lowest {

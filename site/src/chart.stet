@@ -70,7 +70,13 @@ view Charge(stretch: Stretch, trial: Trial, has_study: Bool) {
     for percent in [0, 50, 100] {
       <span class="tick" style.bottom="{percent}%">"{percent}%"</span>
     }
-    <span class="reserve-label" class.above={@reserve < 12} style.bottom="{@reserve}%">
+    // This label keeps to the side that's away from the lowest point's.
+    <span
+      class="reserve-label"
+      class.above={@reserve < 12}
+      class.right={@lowest * 5 < @hours * 2}
+      style.bottom="{@reserve}%"
+    >
       "Reserve {@reserve}%"
     </span>
     <LowestPoint trial={trial} moment={@lowest}/>

@@ -1,13 +1,13 @@
-.scroller { overflow-x: auto }
+.scroller { overflow-x: auto; isolation: isolate }
 
 table { display: table; width: 100%; margin: 0; border-collapse: collapse }
 tr, tr:hover { border: 0; background: none }
 
 th, td { height: auto; padding: 2px; border: 0; background: var(--sheet) }
 th { color: var(--muted-foreground); font-size: 0.8rem; font-weight: 600; text-align: center }
-tr > :first-child { position: sticky; left: 0; z-index: 1; width: 4rem; vertical-align: middle }
+tr > :first-child { position: sticky; left: 0; z-index: 2; width: 2rem; min-width: 1.4rem; vertical-align: middle }
 .axis { padding-block: 0; text-align: start }
-.axis span { position: sticky; left: 4.25rem }
+.axis span { position: sticky; left: 2.25rem }
 
 .square {
   position: relative;
@@ -73,6 +73,6 @@ label.square:hover { box-shadow: inset 0 0 0 1px currentColor }
 
 @media (width < 36rem) {
   th, td { padding: 2px 1px; font-size: 0.7rem }
-  tr > :first-child { width: 3rem }
+  tr > :first-child { width: 1.4rem }
   .square { min-width: 2.1rem; font-size: 0.66rem }
 }

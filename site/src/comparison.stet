@@ -38,9 +38,14 @@ pub view Comparison() {
     <div class="scroller">
       <table aria-label="Prices of combinations">
         <thead>
-          <tr><td></td><th class="axis" colspan={@panel_counts.size}><span>"Panels"</span></th></tr>
           <tr>
-            <th scope="col">"Batteries"</th>
+            <td></td>
+            <th class="axis" colspan={@panel_counts.size}>
+              <span>"Panels across, batteries down"</span>
+            </th>
+          </tr>
+          <tr>
+            <th scope="col" aria-label="Batteries"><Icon name={icons.battery}/></th>
             for panels in @panel_counts { <th scope="col">"{panels}"</th> }
           </tr>
         </thead>

@@ -50,11 +50,11 @@ pub view DayTable() {
 }
 
 view Days() {
-  live days =
-    data_table.table(@rows, row => "{row.day}", columns, default_sort: "day", is_paged: false)
+  live days = data_table.table(@rows, row => "{row.day}", columns, default_sort: "day")
 
   <p class="muted">
-    "In watt-hours. Sun is spare when the battery is full, and loads are unmet when it's empty."
+    "In watt-hours, with the inverter's loss counted as use. "
+    "Sun is spare when the battery is full, and loads are unmet when it's empty."
   </p>
   <data_table.Table table={@days} label="Energy on each day" cards={false} class="pin-first">
     view cell(row, field) { <Cell row={row} field={field}/> }

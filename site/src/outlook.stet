@@ -1,12 +1,13 @@
 // How the system that's on show gets through the stretch.
 import ./chart { Chart }
 import ./cursor
+import ./scene { Scene }
 import ./school
 import ./trial { Trial }
 import ./words
 
 pub view Outlook() {
-  <section class="panel outlook" id="outlook">
+  <section class="panel outlook">
     <header>
       <h2>
         "{words.system(school.plan.equipment, school.trial.system)}, "
@@ -22,6 +23,8 @@ pub view Outlook() {
       }
     </header>
     <p class="finding">{finding(school.trial, school.plan.weather.refill_days)}</p>
+    // On a phone the picture at the top is out of sight by now.
+    <div class="beside-chart"><Scene/></div>
     <Chart
       stretch={school.sizing.stretch}
       trial={school.trial}

@@ -1,10 +1,12 @@
 // The column in which the plan is entered.
 import icons { Icon }
 import widgets/tabs
+import ./answer { RunningAnswer }
+import ./equipment { Equipment }
 import ./equipment_form { EquipmentForm }
 import ./fields { HourOptions, MoneyField }
 import ./loads_form { LoadsForm }
-import ./plan { Goal, max_study_hours }
+import ./plan { Goal, example, max_study_hours }
 import ./school
 import ./weather_form { WeatherForm }
 import ./words
@@ -18,8 +20,13 @@ table Part  | label: Str  | icon: icons.Drawing {
 pub view Planner() {
   var part = Part.loads
 
-  <section class="panel planner" id="plan">
+  <section class="panel planner">
     <header><h2>"Your school"</h2></header>
+    if school.is_unreadable {
+      <p class="alert warning" role="alert">
+        "Your saved plan couldn't be read, so this is the example school."
+      </p>
+    }
     <div class="segmented" role="group" aria-label="What to work out">
       <GoalButton goal={:cheapest_system} label="Find the cheapest"/>
       <GoalButton goal={:fixed_budget} label="I have a budget"/>
@@ -41,7 +48,18 @@ pub view Planner() {
         :equipment => <EquipmentForm/>
       }
     </tabs.Panel>
+    if has_example_prices(school.plan.equipment) {
+      <small class="muted">
+        "The prices are only made-up examples, until you enter yours under Equipment."
+      </small>
+    }
+    <RunningAnswer/>
   </section>
+}
+
+fn has_example_prices(quote: Equipment) -> Bool {
+  made_up = example().equipment
+  quote.panel_price == made_up.panel_price and quote.battery_price == made_up.battery_price
 }
 
 view GoalButton(goal: Goal, label: Str) {

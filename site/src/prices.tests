@@ -58,6 +58,7 @@ test "a budget may be too small for one hour, or enough for the longest" {
     "No study hours to count on",
     "One hour needs MWK 1 more in the budget. Try leaving out a load that can wait.",
   ]
+  expect tab.texts(css(".hero .time")) == ["Day 4 · 18:00 · if you had 1 panel and 2 batteries"]
   enter(tab, "Budget", "9,000,000")
   expect answer(tab)[0] == "8 hours of study every evening"
   expect answer(tab)[2].ends_with("That's the longest evening that this page tries.")

@@ -47,7 +47,12 @@ pub view Scene() {
       <Panels count={school.trial.system.panels}/>
       <Gauge percent={school.trial.bank.percent(cursor.charge)}/>
     </svg>
-    <span class="time">"Day {cursor.hour / 24 + 1} · {words.clock(@hour_of_day)}"</span>
+    <span class="time">
+      "Day {cursor.hour / 24 + 1} · {words.clock(@hour_of_day)}"
+      if school.is_what_if {
+        " · if you had {words.system(school.plan.equipment, school.trial.system)}"
+      }
+    </span>
   </div>
 }
 

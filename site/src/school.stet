@@ -19,6 +19,7 @@ var picked: System? = none
 var picked_hours: StudyHours? = none
 
 pub live plan = @saved.value
+pub live is_unreadable = @saved.is_unreadable
 
 pub live ladder: Ladder? = if @plan.goal == :fixed_budget and @plan.has_study_loads() {
   Ladder(@plan)
@@ -37,6 +38,12 @@ pub live suggested = @sizing.best else largest_system
 
 // The system that's on show.
 pub live trial = Trial(@sizing.stretch, @picked else @suggested)
+
+// Whether the system that's on show is anything other than one that the answer tells her to buy.
+pub live is_what_if = @picked is not none
+  or @picked_hours is not none
+  or @sizing.best is none
+  or @plan.is_over_budget(@suggested)
 
 pub fn change(make_change: pure fn(edit Plan)) {
   @saved.change(it => make_change(edit it))

@@ -38,7 +38,7 @@ pub view Tools() {
     <button class="ghost" on.click={Window.print()}><Icon name={icons.printer}/>"Print"</button>
     <button
       class="ghost"
-      on.click={propose(example(), "Go back to the example school?", "Go back")}
+      on.click={propose(example(), "Start over from the example school?", "Replace my plan")}
     >
       <Icon name={icons.rotate_ccw}/>"Start over"
     </button>

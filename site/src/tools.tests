@@ -39,6 +39,6 @@ test "starting over asks first, and forgets the system that was picked" {
   tab.click("Cancel")
   expect saved_plan(tab) == plain_school()
   tab.click("Start over")
-  tab.click("Go back")
+  tab.click("Replace my plan")
   expect tab.texts(css(".outlook h2")) == ["7 panels and 2 batteries, hour by hour"]
 }
