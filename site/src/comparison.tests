@@ -16,6 +16,8 @@ test "each square has its price and its verdict" {
   school.weather.cloudy_days = 4
   tab = open_with(school)
   expect tab.texts(css(".comparison tbody th")) == ["2", "4", "6", "8"]
+  expect tab.texts(css(".comparison th[scope=col]"))[1..]
+    == ["1", "2", "3", "4", "5", "6", "7", "8"]
   expect prices_in_row(tab, 1, "dips_below_reserve").size == 8
   expect prices_in_row(tab, 2, "slow_refill") == ["2.47M", "2.66M"]
   expect prices_in_row(tab, 2, "sufficient")

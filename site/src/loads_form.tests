@@ -13,6 +13,10 @@ test "each load shows its hours and a day's energy" {
     "1 × 10 W, 18:00 to 06:00", "120 Wh a day",
   ]
   expect tab.count(css(".strip .on")) == 3 + 3 + 12
+  laptop_hours = List
+    .filled_by(24, hour => hour)
+    .filter(hour => tab.count(css(".loads li:nth-child(2) .on:nth-child({hour + 1})")) == 1)
+  expect laptop_hours == [14, 15, 16]
   tab.type("Study lasts", "5")
   expect tab.texts(css(".energy")) == ["720 Wh a day", "540 Wh a day", "120 Wh a day"]
 }

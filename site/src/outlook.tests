@@ -23,7 +23,8 @@ test "the chart marks the cloud, the study hours and the reserve" {
   var school = plain_school()
   school.equipment.reserve = 30
   tab = open_with(school)
-  expect tab.count(css(".days li")) == 5 and tab.count(css(".days .cloudy")) == 3
+  expect tab.texts(css(".days .sr-only"))
+    == [", clear", ", cloudy", ", cloudy", ", cloudy", ", clear"]
   expect tab.attribute(css("rect.cloud"), "width") == "72"
   expect tab.count(css("rect.study")) == 15 and tab.count(css(`rect.study[x="114"]`)) == 1
   expect tab.attribute(css("line.reserve"), "y1") == "70"
@@ -47,4 +48,13 @@ test "when nothing is enough, the largest system shows why" {
   expect tab.texts(css(".outlook .badge")) == ["Dips below the reserve"]
   expect tab.texts(css(".finding"))
     == ["The battery is below its 50% reserve by 00:00 on day 1, and falls to 0%."]
+}
+
+test "the lowest point and the cursor are drawn where they belong" {
+  // With two sets, the 93rd of the 120 hours ends with three quarters left.
+  tab = open_with(plain_school())
+  tab.click("3 panels and 4 batteries, MWK 2,850,000. Sufficient")
+  tab.type("Hour", "30")
+  expect tab.attribute(css(".lowest"), "style") == "left: 77.5%; bottom: 75%;"
+  expect (tab.attribute(css(".cursor"), "style") else "").contains("left: 25%;")
 }
