@@ -37,7 +37,7 @@ These are proved, for any calculation that finishes. That none overflows is only
 | Panels and batteries are whole numbers, and the batteries make complete sets at the system's voltage. The bank holds just what those batteries hold. | equipment.stet |
 | The charge is never above the capacity, or below nothing. | battery.stet, trial.stet |
 | Every hour of charging loses at least the percentage that was entered, and whatever the loads lack comes out of the battery until it's empty. | battery.stet, trial.stet |
-| A system is judged sufficient exactly when no hour ends below the reserve and the last ends no lower than the first began. | trial.stet |
+| A system is judged sufficient exactly when its charge is at or above the reserve at the start and after every hour, and ends no lower than it began. | trial.stet |
 | A sufficient system covers the whole of every hour's load. With as much sun or more in every hour, and as much use or less, it keeps its reserve and ends ready to do so again. | trial.stet |
 | The system that's found is sufficient, and no sufficient one costs less. One is found whenever there is one. | sizing.stet |
 | The hours that a budget is said to buy come with a sufficient system within that budget, and no system within it gives more. | budget.stet |
