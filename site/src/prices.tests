@@ -89,3 +89,11 @@ test "going back to the cheapest system keeps the hours that she asked for" {
   expect tab.value("Study lasts") == "3"
   expect tab.texts(css(".outlook h2")) == ["3 panels and 2 batteries, hour by hour"]
 }
+
+test "the picture is a what-if for any bar but the answer's own" {
+  tab = open_with_budget("3,000,000")
+  tab.click("2 hours: MWK 1,820,000")
+  expect tab.texts(css(".hero .time")) == ["Day 4 · 19:00 · if you had 2 panels and 2 batteries"]
+  tab.click("3 hours: MWK 2,010,000")
+  expect tab.texts(css(".hero .time")) == ["Day 4 · 19:00"]
+}

@@ -40,10 +40,9 @@ pub live suggested = @sizing.best else largest_system
 pub live trial = Trial(@sizing.stretch, @picked else @suggested)
 
 // Whether the system that's on show is anything other than one that the answer tells her to buy.
-pub live is_what_if = @picked is not none
-  or @picked_hours is not none
-  or @sizing.best is none
-  or @plan.is_over_budget(@suggested)
+pub live is_what_if = @sizing.best != @trial.system
+  or @ladder is some(rungs)
+    and rungs.affordable_hours() != StudyHours.of(@sizing.stretch.study.hours)
 
 pub fn change(make_change: pure fn(edit Plan)) {
   @saved.change(it => make_change(edit it))
