@@ -67,6 +67,9 @@ pub fn Equipment.batteries(self, system: System) -> Int {
 }
 
 pub fn Equipment.cost(self, system: System) -> Int {
+  // Every panel and every battery is paid for, and the other costs are paid once.
+  claim result == @other_costs + @panel_price * system.panels + @battery_price * @batteries(system)
+
   system.panels * @panel_price + @batteries(system) * @battery_price + @other_costs
 }
 
@@ -80,4 +83,15 @@ pub fn Equipment.bank(self, system: System) -> Bank {
     reserve: @reserve,
     charging_loss: @charging_loss,
   }
+}
+
+// The harm to rule out is a price that leaves the school short. Nothing is thrown in for free: a
+// larger system costs more by at least the price of its extra panels and of a battery for each set.
+pub proof fn more_equipment_costs_more(quote: Equipment, smaller: System, larger: System) {
+  require smaller.panels <= larger.panels and smaller.sets <= larger.sets
+
+  spec extra_panels = (larger.panels - smaller.panels) * quote.panel_price
+  spec extra_sets = (larger.sets - smaller.sets) * quote.battery_price
+  claim quote.cost(larger) >= quote.cost(smaller) + extra_panels + extra_sets
+  claim quote.cost(smaller) >= quote.panel_price + quote.battery_price + quote.other_costs
 }

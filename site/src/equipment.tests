@@ -12,3 +12,7 @@ test "a battery's voltage can't be above the system's" {
   expect can_wire(:v12, :v2) and can_wire(:v24, :v24) and can_wire(:v48, :v6)
   expect not can_wire(:v12, :v24) and not can_wire(:v24, :v48)
 }
+
+// The claims take these columns on trust, and a saved plan holds only the names.
+expect SystemVoltage.all.all(voltage => voltage.name == "v{voltage.volts}")
+expect BatteryVoltage.all.all(voltage => voltage.name == "v{voltage.volts}")

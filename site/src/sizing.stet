@@ -7,12 +7,25 @@ pub fn is_sufficient(stretch: Stretch, system: System) -> Bool {
   Trial(stretch, system).verdict == :sufficient
 }
 
+// A tie goes to fewer batteries, and then to fewer panels.
+pub spec fn wins_a_tie(system: System, other: System) -> Bool {
+  system.sets < other.sets or (system.sets == other.sets and system.panels <= other.panels)
+}
+
 pub type Sizing { pub readonly stretch: Stretch, pub readonly best: System? }
   claim if @best is some(best) { is_sufficient(@stretch, best) }
   // No sufficient system costs less than the best, and there's a best whenever any is sufficient.
   claim every other: System {
     if is_sufficient(@stretch, other) {
       @best is some(best) and @stretch.equipment.cost(best) <= @stretch.equipment.cost(other)
+    }
+  }
+  // Among those that cost the same, it's the one that wins the tie.
+  claim every other: System {
+    if @best is some(best)
+        and is_sufficient(@stretch, other)
+        and @stretch.equipment.cost(other) == @stretch.equipment.cost(best) {
+      wins_a_tie(best, other)
     }
   }
 
@@ -28,6 +41,9 @@ pub fn Sizing.cost(self) -> Int? { @stretch.equipment.cost(try @best) }
 
 fn all_systems() -> List<System> {
   claim every system: System { result.has(system) }
+  claim every later in 0..result.size {
+    every earlier in 0..=later { wins_a_tie(result[earlier], result[later]) }
+  }
 
   systems = List.filled_by(max_sets * max_panels, at => System {
     panels: at % max_panels + 1,

@@ -36,6 +36,19 @@ test "the prices decide between more panels and more batteries" {
   expect best_for(school) == System { panels: 4, sets: 2 }
 }
 
+test "a tie in price goes to fewer batteries, but a kwacha less wins" {
+  // Three panels cost 570,000, and so does a pair of batteries at 285,000 each.
+  var school = plan.example()
+  school.equipment.battery_price = 285_000
+  (more_panels, more_batteries) = (System { panels: 7, sets: 1 }, System { panels: 4, sets: 2 })
+  expect school.equipment.cost(more_panels) == school.equipment.cost(more_batteries)
+  expect is_sufficient(Stretch(school, 3), more_batteries)
+  expect best_for(school) == more_panels
+
+  school.equipment.battery_price -= 1
+  expect best_for(school) == more_batteries
+}
+
 test "with equipment that's donated, it asks for as few batteries as will do" {
   var school = plan.example()
   (school.equipment.battery_price, school.equipment.panel_price) = (0, 0)
