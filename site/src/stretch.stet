@@ -30,6 +30,10 @@ pub fn hours_of(load: Load, study: Span) -> Span {
 pub fn draw(load: Load, inverter_loss: Loss) -> Int {
   claim result >= load.count * load.watts * 1000
 
+  // What's left after the loss is enough for the load, and with a milliwatt less it wouldn't be.
+  spec kept_percent = if load.uses_inverter { 100 - inverter_loss } else { 100 }
+  claim (result - 1) * kept_percent < load.count * load.watts * 1000 * 100 <= result * kept_percent
+
   rated = load.count * load.watts * 1000
   if load.uses_inverter { (rated * 100).ceil_div(100 - inverter_loss) } else { rated }
 }
@@ -53,6 +57,12 @@ fn made_by_one_panel(plan: Plan, day: Int, hour: Hour) -> Int {
 
 // The study hours are passed apart from the plan, since a fixed budget tries each number of them.
 pub fn Stretch.new(plan: Plan, study_hours: StudyHours) -> Stretch {
+  claim result.equipment == plan.equipment and result.weather == plan.weather
+  claim result.study.start == plan.study_start and result.study.hours == study_hours
+  claim result.flows.size == (1 + plan.weather.cloudy_days + plan.weather.refill_days) * 24
+  claim every at, flow in result.flows { flow.made == sunshine(plan, at) }
+  claim every at, flow in result.flows { flow.used == demand(plan, study_hours, at) }
+
   study = Span { start: plan.study_start, hours: study_hours }
   flows = List.filled_by(day_count(plan.weather) * 24, at => Flow {
     made: made_by_one_panel(plan, at / 24, at % 24),
@@ -63,5 +73,112 @@ pub fn Stretch.new(plan: Plan, study_hours: StudyHours) -> Stretch {
 }
 
 pub fn Stretch.flows_with(self, panels: Panels) -> List<Flow> {
+  // Each panel makes the same, and the loads don't depend on how many there are.
+  claim result.size == @flows.size
+  claim every at, flow in result {
+    flow.made == panels * @flows[at].made and flow.used == @flows[at].used
+  }
+
   @flows.map(flow => Flow { made: flow.made * panels, used: flow.used })
+}
+
+// One harm to rule out is counting on sun that won't come. Over a whole day, a panel makes no more
+// than its watts for the sun hours that were entered, less the cloud and the panel's loss. Rounding
+// takes off less than a milliwatt-hour for each of the twelve hours of daylight.
+pub proof fn a_day_has_just_its_sunshine(plan: Plan, day: Int) {
+  require 0 <= day <= plan.weather.cloudy_days + plan.weather.refill_days
+
+  spec made = range_list(0, 24).sum(hour => sunshine(plan, day * 24 + hour))
+  spec percent = if is_cloudy(plan.weather, day) { plan.weather.cloudy_percent } else { 100 }
+
+  claim made * 100 <= clear_day_sunshine(plan) * percent < (made + 12) * 100
+
+  spec whole = clear_day_sunshine(plan) * percent
+  prove every hour in 0..24 {
+    sunshine(plan, day * 24 + hour) == whole * share_of_day(hour) / 100_000
+  }
+
+  sum_same(
+    range_list(0, 24),
+    hour => sunshine(plan, day * 24 + hour),
+    hour => whole * share_of_day(hour) / 100_000,
+  )
+  shares_add_up(whole)
+}
+
+proof fn shares_add_up(whole: Int) {
+  require whole >= 0
+
+  spec made = range_list(0, 24).sum(hour => whole * share_of_day(hour) / 100_000)
+  claim made * 100 <= whole < (made + 12) * 100
+
+  prove range_list(0, 24)
+    == [0, 1, 2, 3, 4, 5, 6, 7, 8, 9, 10, 11, 12, 13, 14, 15, 16, 17, 18, 19, 20, 21, 22, 23]
+}
+
+// Another is a load that's forgotten. One that's included is counted in each of its hours, at its
+// full watts or more, on any day and past midnight too.
+pub proof fn no_load_is_forgotten(
+  plan: Plan,
+  study_hours: StudyHours,
+  load: Load,
+  day: Size,
+  hour: Int,
+) {
+  require plan.loads.has(load) and load.is_included
+
+  spec in_study = plan.study_start <= hour < plan.study_start + study_hours
+  spec in_own_hours = load.own_hours.start <= hour < load.own_hours.start + load.own_hours.hours
+  claim if (load.is_for_study and in_study) or (not load.is_for_study and in_own_hours) {
+    demand(plan, study_hours, day * 24 + hour) >= load.count * load.watts * 1000
+  }
+}
+
+// What the claims mean by an hour's sunshine and use, where `at` counts hours from the first
+// midnight. These are written from README.md, and call none of the code above, so that a slip there
+// can't change them too.
+
+// The milliwatt-hours that one panel makes, rounded down.
+pub spec fn sunshine(plan: Plan, at: Int) -> Int {
+  clear_day_sunshine(plan) * sun_through_sky(plan.weather, at) * share_of_day(at % 24) / 100_000
+}
+
+// A clear day's milliwatt-hours from one panel, after its loss: watts × tenths × percent.
+spec fn clear_day_sunshine(plan: Plan) -> Int {
+  plan.equipment.panel_watts * plan.weather.sun_hours.units * (100 - plan.equipment.panel_loss)
+}
+
+// The cloud comes at the end of the first day, and stays for all of the cloudy days.
+spec fn sun_through_sky(weather: Weather, at: Int) -> Int {
+  if 24 <= at < 24 + weather.cloudy_days * 24 { weather.cloudy_percent } else { 100 }
+}
+
+// In thousandths, by how many whole hours lie between this one and noon.
+spec fn share_of_day(hour: Int) -> Int {
+  match if hour < 12 { 11 - hour } else { hour - 12 } {
+    0 => 129
+    1 => 121
+    2 => 104
+    3 => 79
+    4 => 50
+    5 => 17
+    else => 0
+  }
+}
+
+// The milliwatt-hours that all the loads take.
+pub spec fn demand(plan: Plan, study_hours: Int, at: Int) -> Int {
+  plan.loads.sum(load => if is_on(plan, load, study_hours, at) { need(plan, load) } else { 0 })
+}
+
+spec fn is_on(plan: Plan, load: Load, study_hours: Int, at: Int) -> Bool {
+  start: Int = if load.is_for_study { plan.study_start } else { load.own_hours.start }
+  hours: Int = if load.is_for_study { study_hours } else { load.own_hours.hours }
+  load.is_included and (start <= at % 24 < start + hours or at % 24 + 24 < start + hours)
+}
+
+// The inverter's loss is rounded up.
+spec fn need(plan: Plan, load: Load) -> Int {
+  kept_percent = if load.uses_inverter { 100 - plan.equipment.inverter_loss } else { 100 }
+  (load.count * load.watts * 100_000 + kept_percent - 1) / kept_percent
 }
