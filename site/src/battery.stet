@@ -65,6 +65,7 @@ pub fn Bank.is_below_reserve(self, charge: Energy) -> Bool { charge * 100 < @cap
 
 // This rounds down, so a charge that's below the reserve never reads as equal to it.
 pub fn Bank.percent(self, charge: Energy) -> Int {
+  claim result * @capacity <= charge * 100 < (result + 1) * @capacity
   claim (result < @reserve) == @is_below_reserve(charge)
 
   charge * 100 / @capacity

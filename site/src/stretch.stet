@@ -17,6 +17,8 @@ pub type Stretch {
   pub readonly flows: List<Flow>,
 }
   claim @flows.size == day_count(@weather) * 24
+  // Even at noon on the sunniest day, a panel makes less than twice its rating.
+  claim every flow in @flows { flow.made <= @equipment.panel_watts * 2000 }
 
 pub fn day_count(weather: Weather) -> Int { 1 + weather.cloudy_days + weather.refill_days }
 

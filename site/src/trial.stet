@@ -30,8 +30,12 @@ pub type Trial {
   }
 
 pub fn Trial.new(stretch: Stretch, system: System) -> Trial {
+  claim never panics
   claim result.system == system and result.bank == stretch.equipment.bank(system)
   claim result.flows == stretch.flows_with(system.panels)
+
+  // It starts with what the first day, which is clear, would leave of a full battery.
+  claim result.charges[0] == result.bank.follow(result.bank.capacity, result.flows[..24])[24]
 
   bank = stretch.equipment.bank(system)
   flows = stretch.flows_with(system.panels)
@@ -60,9 +64,16 @@ pub fn Trial.lowest_moment(self) -> Int {
   lowest
 }
 
-pub fn Trial.lowest_percent(self) -> Int { @bank.percent(@charges[@lowest_moment()]) }
+pub fn Trial.lowest_percent(self) -> Int {
+  // The figure on the chart never contradicts the verdict beside it.
+  claim (result < @bank.reserve) == (@verdict == :dips_below_reserve)
+
+  @bank.percent(@charges[@lowest_moment()])
+}
 
 pub fn Trial.first_dip(self) -> Int? {
+  claim (result is none) == (@verdict != :dips_below_reserve)
+
   @charges.find_where(charge => @bank.is_below_reserve(charge))
 }
 

@@ -1,0 +1,52 @@
+// The page's promises, stated from end to end: each begins with the plan as it was entered. This
+// file is only for the prover, and the page doesn't import it.
+import ./equipment { System }
+import ./plan { Plan, StudyHours }
+import ./stretch { Stretch, demand, sunshine }
+import ./trial { Trial }
+
+// The milliwatt-hours that the batteries on the shopping list hold.
+spec fn held(plan: Plan, system: System) -> Int {
+  quote = plan.equipment
+  quote.batteries(system) * quote.wiring.battery.volts * quote.battery_amp_hours * 1000
+}
+
+spec fn is_trial_of(trial: Trial, plan: Plan, hours: StudyHours) -> Bool {
+  Stretch(plan, hours) returns _
+    and Trial(Stretch(plan, hours), trial.system) returns _
+    and Trial(Stretch(plan, hours), trial.system) == trial
+}
+
+pub proof fn every_hour_follows_the_plan(plan: Plan, hours: StudyHours, trial: Trial, at: Int) {
+  require is_trial_of(trial, plan, hours)
+  require 0 <= at < (1 + plan.weather.cloudy_days + plan.weather.refill_days) * 24
+
+  spec system = trial.system
+  spec before = trial.charges[at]
+  spec after = trial.charges[at + 1]
+  spec spare = system.panels * sunshine(plan, at) - demand(plan, hours, at)
+
+  // The charge never exceeds what the batteries hold.
+  claim 0 <= before <= held(plan, system) and 0 <= after <= held(plan, system)
+
+  // Charging loses at least the percentage that was entered, and the battery gives what's lacking.
+  claim if spare > 0 {
+    (after - before) * 100 <= spare * (100 - plan.equipment.charging_loss)
+  }
+
+  claim if spare <= 0 { after == max(0, before + spare) }
+
+  // A sufficient system keeps the reserve that was entered, and no load goes without.
+  claim if trial.verdict == :sufficient {
+    min(before, after) * 100 >= held(plan, system) * plan.equipment.reserve and before + spare >= 0
+  }
+}
+
+// The other claims are about calculations that finish, and this says that they do. A browser's
+// storage has room for far fewer loads than this.
+pub fn nothing_overflows(plan: Plan, hours: StudyHours, system: System) {
+  require plan.loads.size <= 1_000_000
+  claim never panics
+
+  _ = Trial(Stretch(plan, hours), system)
+}
