@@ -2,7 +2,7 @@
 // file is only for the prover, and the page doesn't import it.
 import ./equipment { System }
 import ./plan { Plan, StudyHours }
-import ./stretch { Stretch, demand, sunshine }
+import ./stretch { Stretch, demand, max_loads, sunshine }
 import ./trial { Trial }
 
 // The milliwatt-hours that the batteries on the shopping list hold.
@@ -42,11 +42,39 @@ pub proof fn every_hour_follows_the_plan(plan: Plan, hours: StudyHours, trial: T
   }
 }
 
-// The other claims are about calculations that finish, and this says that they do. A browser's
-// storage has room for far fewer loads than this.
+// The other claims are about calculations that finish, and this says that they do.
 pub fn nothing_overflows(plan: Plan, hours: StudyHours, system: System) {
-  require plan.loads.size <= 1_000_000
+  require plan.loads.size <= max_loads
   claim never panics
 
   _ = Trial(Stretch(plan, hours), system)
+}
+
+// "Back to where it began" would be easy to meet if the battery began low. So this says the same
+// with no mention of the starting charge: a system that keeps its reserve is sufficient just when
+// the sun fills its battery right up at some moment of the last day.
+pub proof fn sufficient_refills(plan: Plan, hours: StudyHours, trial: Trial) {
+  require is_trial_of(trial, plan, hours) and trial.verdict != :dips_below_reserve
+  claim (trial.verdict == :sufficient) == fills_on_last_day(trial, 24)
+
+  catches_up_by_filling(trial, 24)
+}
+
+spec fn fills_on_last_day(trial: Trial, until: Int) -> Bool {
+  last_day = trial.flows.size - 24
+  any moment in last_day..=last_day + until { trial.charges[moment] == trial.bank.capacity }
+}
+
+// Through the last day, the battery stays behind one that began the day full, until it fills.
+proof fn catches_up_by_filling(trial: Trial, until: Int) {
+  require trial.flows.size >= 24 and 0 <= until <= 24 and trial.verdict != :dips_below_reserve
+  require every hour in 0..24 {
+    trial.flows[trial.flows.size - 24 + hour] == trial.flows[hour]
+  }
+
+  spec from_full = trial.bank.follow(trial.bank.capacity, trial.flows[..24])[until]
+  spec charge = trial.charges[trial.flows.size - 24 + until]
+  claim if fills_on_last_day(trial, until) { charge == from_full } else { charge < from_full }
+
+  if until > 0 { catches_up_by_filling(trial, until - 1) }
 }

@@ -1,13 +1,18 @@
 // Turns a plan into the hours that a system has to get through: one clear day, then the cloudy
 // days, and then the clear days in which it refills. Each day runs from midnight to midnight.
-import ./battery { Flow, Loss }
-import ./equipment { Equipment, Panels }
-import ./plan { Hour, Load, Plan, Span, StudyHours, Weather }
+import ./battery { Flow, Loss, max_loss }
+import ./equipment { Equipment, Panels, max_watts }
+import ./plan { Hour, Load, Plan, Span, StudyHours, Weather, max_count }
 
 // Each hour's thousandths of the day's sunshine: half a sine wave, from 06:00 to 18:00.
 const sun_shares = [
   0, 0, 0, 0, 0, 0, 17, 50, 79, 104, 121, 129, 129, 121, 104, 79, 50, 17, 0, 0, 0, 0, 0, 0,
 ]
+
+// A browser's storage has room for far fewer loads than this.
+pub const max_loads = 1_000_000
+
+const largest_draw = max_count * max_watts * 1000 * 100 / (100 - max_loss)
 
 pub type Stretch {
   pub readonly equipment: Equipment,
@@ -17,6 +22,8 @@ pub type Stretch {
   pub readonly flows: List<Flow>,
 }
   claim @flows.size == day_count(@weather) * 24
+  // The last day is just like the first, since both are clear.
+  claim every hour in 0..24 { @flows[@flows.size - 24 + hour] == @flows[hour] }
   // Even at noon on the sunniest day, a panel makes less than twice its rating.
   claim every flow in @flows { flow.made <= @equipment.panel_watts * 2000 }
 
@@ -30,7 +37,9 @@ pub fn hours_of(load: Load, study: Span) -> Span {
 
 // The milliwatts that a load takes from the system while it's on, with the inverter's loss.
 pub fn draw(load: Load, inverter_loss: Loss) -> Int {
+  claim never panics
   claim result >= load.count * load.watts * 1000
+  claim result <= largest_draw
 
   // What's left after the loss is enough for the load, and with a milliwatt less it wouldn't be.
   spec kept_percent = if load.uses_inverter { 100 - inverter_loss } else { 100 }
@@ -41,6 +50,10 @@ pub fn draw(load: Load, inverter_loss: Loss) -> Int {
 }
 
 pub fn used_in_hour(plan: Plan, study: Span, hour: Hour) -> Int {
+  require plan.loads.size <= max_loads
+  claim never panics
+  claim 0 <= result <= plan.loads.size * largest_draw
+
   plan.loads.sum(load => {
     is_on = load.is_included and hours_of(load, study).covers(hour)
     if is_on { draw(load, plan.equipment.inverter_loss) } else { 0 }
