@@ -1,9 +1,10 @@
 // The page's promises, stated from end to end: each begins with the plan as it was entered. This
 // file is only for the prover, and the page doesn't import it.
+import ./battery { Bank, Flow }
 import ./equipment { System }
 import ./plan { Plan, StudyHours }
 import ./stretch { Stretch, demand, max_loads, sunshine }
-import ./trial { Trial }
+import ./trial { Trial, is_kinder }
 
 // The milliwatt-hours that the batteries on the shopping list hold.
 spec fn held(plan: Plan, system: System) -> Int {
@@ -77,4 +78,46 @@ proof fn catches_up_by_filling(trial: Trial, until: Int) {
   claim if fills_on_last_day(trial, until) { charge == from_full } else { charge < from_full }
 
   if until > 0 { catches_up_by_filling(trial, until - 1) }
+}
+
+// The hours that a budget buys are hours to count on: the same system is sufficient for any shorter
+// evening. Nor can a spare panel make it fall short.
+pub proof fn less_study_or_more_panels_is_safe(
+  plan: Plan,
+  hours: StudyHours,
+  trial: Trial,
+  fewer_hours: StudyHours,
+  easier: Trial,
+) {
+  require is_trial_of(trial, plan, hours) and trial.verdict == :sufficient
+  require is_trial_of(easier, plan, fewer_hours) and fewer_hours <= hours
+  require easier.system.sets == trial.system.sets and easier.system.panels >= trial.system.panels
+  claim easier.verdict == :sufficient
+
+  prove every at in 0..trial.flows.size { demand(plan, fewer_hours, at) <= demand(plan, hours, at) }
+  prove is_kinder(easier.flows, trial.flows)
+  prove easier.bank == trial.bank
+
+  spec capacity = trial.bank.capacity
+  kinder_day_ends_higher(trial.bank, easier.flows[..24], trial.flows[..24], 24)
+  prove easier.charges[0] >= trial.charges[0]
+  never_behind(trial, easier, trial.flows.size)
+  prove easier.verdict != :dips_below_reserve
+  sufficient_refills(plan, hours, trial)
+  sufficient_refills(plan, fewer_hours, easier)
+}
+
+proof fn kinder_day_ends_higher(bank: Bank, kinder: [Flow], flows: [Flow], until: Int) {
+  require is_kinder(kinder, flows) and 0 <= until <= flows.size <= 24
+  claim bank.follow(bank.capacity, kinder)[until] >= bank.follow(bank.capacity, flows)[until]
+
+  if until > 0 { kinder_day_ends_higher(bank, kinder, flows, until - 1) }
+}
+
+proof fn never_behind(trial: Trial, easier: Trial, until: Int) {
+  require easier.bank == trial.bank and is_kinder(easier.flows, trial.flows)
+  require easier.charges[0] >= trial.charges[0] and 0 <= until <= trial.flows.size
+  claim every moment in 0..=until { easier.charges[moment] >= trial.charges[moment] }
+
+  if until > 0 { never_behind(trial, easier, until - 1) }
 }

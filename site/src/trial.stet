@@ -108,7 +108,7 @@ proof fn stays_ahead(trial: Trial, start: Int, flows: [Flow], until: Int) {
   if until > 0 { stays_ahead(trial, start, flows, until - 1) }
 }
 
-spec fn is_kinder(flows: [Flow], than: [Flow]) -> Bool {
+pub spec fn is_kinder(flows: [Flow], than: [Flow]) -> Bool {
   flows.size == than.size and every hour in 0..flows.size {
     flows[hour].made >= than[hour].made and flows[hour].used <= than[hour].used
   }
