@@ -4,6 +4,9 @@
 pub const max_reserve = 90
 pub const max_loss = 60
 
+// Far longer than any stretch. With a limit, the proofs know that the charges fit in a list.
+pub const max_hours = 365 * 24
+
 // With a reserve of nothing, an empty battery and a dark classroom would count as sufficient.
 pub type Reserve = Int where 1 <= it <= max_reserve
 
@@ -51,7 +54,8 @@ pub fn Bank.after_hour(self, charge: Int, flow: Flow) -> Int {
 
 // The charge at the start, and then at the end of each hour.
 pub fn Bank.follow(self, start: Int, flows: [Flow]) -> List<Int> {
-  proved require 0 <= start <= @capacity
+  proved require 0 <= start <= @capacity and flows.size <= max_hours
+  claim never panics
   claim result.size == flows.size + 1 and result[0] == start
   claim every charge in result { 0 <= charge <= @capacity }
   claim every hour in 0..flows.size { result[hour + 1] == @after_hour(result[hour], flows[hour]) }

@@ -5,9 +5,11 @@ import ./sizing { Sizing, is_sufficient }
 import ./stretch { Stretch }
 
 // The plan, sized for each length of study from one hour up.
-pub type Ladder { plan: Plan, rungs: List<Sizing> }
+pub type Ladder { pub readonly plan: Plan, rungs: List<Sizing> }
   claim @rungs.size == max_study_hours
   claim every hours: StudyHours { @rungs[hours - 1].stretch == Stretch(@plan, hours) }
+  // Each of those stretches could be worked out, so other claims can speak of them.
+  claim every hours: StudyHours { Stretch(@plan, hours) returns _ }
 
 pub fn Ladder.new(plan: Plan) -> Ladder {
   claim result.plan == plan

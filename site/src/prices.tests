@@ -97,3 +97,12 @@ test "the picture is a what-if for any bar but the answer's own" {
   tab.click("3 hours: MWK 2,010,000")
   expect tab.texts(css(".hero .time")) == ["Day 4 · 19:00"]
 }
+
+test "a budget can't buy even one hour that no small system gives" {
+  // 24 panels put back 12,240 Wh, and four evenings of 5,000 W for one hour take 20,000.
+  tab = open_with_budget("999,000,000")
+  tab.click("Edit Lights")
+  enter(tab, "How many", "500")
+  expect answer(tab)[0] == "No small system is enough"
+  expect tab.texts(css(".bar small")) == List.filled(8, "none")
+}

@@ -1,10 +1,8 @@
 // The page's state: the plan, which is saved in the browser, and all that follows from it.
 import storage
-import ./budget { Ladder }
+import ./advice { Workings }
 import ./equipment { Money, System, max_panels, max_sets }
 import ./plan { Goal, Plan, StudyHours, example }
-import ./sizing { Sizing }
-import ./stretch { Stretch }
 import ./trial { Trial }
 
 const largest_system = System { panels: max_panels, sets: max_sets }
@@ -21,16 +19,16 @@ var picked_hours: StudyHours? = none
 pub live plan = @saved.value
 pub live is_unreadable = @saved.is_unreadable
 
-pub live ladder: Ladder? = if @plan.goal == :fixed_budget and @plan.has_study_loads() {
-  Ladder(@plan)
-} else {
-  none
-}
+live workings = Workings(@plan)
+
+pub live advice = @workings.advice
+pub live ladder = @workings.ladder
 
 // The stretch that's on show, and its cheapest system.
-pub live sizing = match @ladder {
-  some(rungs) => rungs.rung(@picked_hours else (rungs.affordable_hours() else 1))
-  none => Sizing(Stretch(@plan, @plan.study_hours))
+pub live sizing = if @ladder is some(rungs) and @picked_hours is some(hours) {
+  rungs.rung(hours)
+} else {
+  @workings.sizing
 }
 
 // If no system is sufficient, the largest shows how far short they fall.

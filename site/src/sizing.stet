@@ -56,3 +56,8 @@ fn all_systems() -> List<System> {
 
   systems
 }
+
+// No system is passed over because its trial overflowed or never ended.
+pub proof fn every_system_is_judged(stretch: Stretch, system: System) {
+  claim is_sufficient(stretch, system) returns _
+}

@@ -1,5 +1,5 @@
 // Puts one system through the stretch, and judges it.
-import ./battery { Bank, Flow }
+import ./battery { Bank, Flow, max_hours }
 import ./equipment { System }
 import ./stretch { Stretch }
 
@@ -15,7 +15,7 @@ pub type Trial {
   pub readonly charges: List<Int>,
   pub readonly verdict: Verdict,
 }
-  claim @charges.size == @flows.size + 1
+  claim @charges.size == @flows.size + 1 and @flows.size <= max_hours
   // The charge never exceeds the capacity.
   claim every charge in @charges { 0 <= charge <= @bank.capacity }
   // Every hour follows the battery's rule, which counts the charging loss.
