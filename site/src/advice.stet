@@ -90,7 +90,7 @@ pub type Workings {
   pub readonly advice: Advice,
 }
   claim is_true_of(@advice, @plan)
-  claim @sizing.stretch == Stretch(@plan, @hours)
+  claim Stretch(@plan, @hours) returns _ and @sizing.stretch == Stretch(@plan, @hours)
   claim (@ladder is not none) == (@plan.goal == :fixed_budget and @plan.has_study_loads())
   claim if @ladder is some(ladder) { ladder.plan == @plan } else { @hours == @plan.study_hours }
   claim if @advice is :affords(hours, _, _, _) { @hours == hours }

@@ -3,7 +3,7 @@ import icons { Icon }
 import ./equipment { System, max_panels, max_sets }
 import ./outlook { Badges }
 import ./school
-import ./trial { Trial, Verdict }
+import ./trial { Verdict }
 import ./words
 
 const nearby_panels = 8
@@ -60,29 +60,30 @@ pub view Comparison() {
       </table>
     </div>
     <Legend/>
-    <Chosen system={school.trial.system}/>
+    <Chosen/>
   </section>
 }
 
 view Square(system: System) {
-  live verdict = Trial(school.sizing.stretch, system).verdict
-  live cost = @quote.cost(system)
-  live is_best = school.sizing.best == system
-  live is_over_budget = school.plan.is_over_budget(system)
-  live price =
-    words.money(school.plan.currency, @cost) + (if @is_over_budget { ", over budget" } else { "" })
+  live rating = school.display.rate(system)
+  live price = words.money(school.plan.currency, @rating.cost)
+    + (if @rating.is_over_budget { ", over budget" } else { "" })
 
   <td>
-    <label class="square {@verdict.name}" class.best={@is_best} class.over-budget={@is_over_budget}>
+    <label
+      class="square {@rating.verdict.name}"
+      class.best={@rating.is_best}
+      class.over-budget={@rating.is_over_budget}
+    >
       <input
         type="radio"
         name="combination"
-        aria-label="{words.system(@quote, system)}, {@price}. {words.verdict(@verdict)}"
+        aria-label="{words.system(@quote, system)}, {@price}. {words.verdict(@rating.verdict)}"
         checked={school.trial.system == system}
         on.change={school.pick(system)}
       />
-      <Icon name={if @is_best { icons.star } else { mark(@verdict) }}/>
-      {words.short_number(@cost)}
+      <Icon name={if @rating.is_best { icons.star } else { mark(@rating.verdict) }}/>
+      {words.short_number(@rating.cost)}
     </label>
   </td>
 }
@@ -108,12 +109,12 @@ view Legend() {
   </ul>
 }
 
-view Chosen(system: System) {
-  live cost = @quote.cost(system)
+view Chosen() {
+  live cost = school.rating.cost
 
   <p class="chosen">
     <span>
-      <b>{words.system(@quote, system)}</b>
+      <b>{words.system(@quote, school.trial.system)}</b>
       ": {words.money(school.plan.currency, @cost)}"
       if school.sizing.cost() is some(least) and least != @cost {
         ", which is {(@cost - least).abs().with_commas()} "

@@ -37,7 +37,7 @@ pub view Outlook() {
 }
 
 pub view Badges() {
-  live verdict = school.trial.verdict
+  live verdict = school.rating.verdict
 
   <span class="badges">
     <span
@@ -48,7 +48,7 @@ pub view Badges() {
     >
       {words.verdict(@verdict)}
     </span>
-    if school.plan.is_over_budget(school.trial.system) {
+    if school.rating.is_over_budget {
       <span class="badge danger">"Over budget"</span>
     }
   </span>

@@ -80,6 +80,7 @@ test "no hours are promised when nothing is on for study" {
   tab.click("On for as long as study lasts")
   expect answer(tab)[0] == "Nothing is on for study"
   expect tab.count(css(".bar")) == 0 and tab.count(css("rect.study")) == 0
+  expect tab.texts(css(".hero .time"))[0].contains(" · if you had ")
 }
 
 test "going back to the cheapest system keeps the hours that she asked for" {

@@ -1,11 +1,11 @@
 // The page's state: the plan, which is saved in the browser, and all that follows from it.
 import storage
 import ./advice { Workings }
-import ./equipment { Money, System, max_panels, max_sets }
+import ./display { Display }
+import ./equipment { Money, System }
 import ./plan { Goal, Plan, StudyHours, example }
+import ./stretch { Stretch }
 import ./trial { Trial }
-
-const largest_system = System { panels: max_panels, sets: max_sets }
 
 live saved = storage.slot("plan", example())
 
@@ -21,26 +21,24 @@ pub live is_unreadable = @saved.is_unreadable
 
 live workings = Workings(@plan)
 
-pub live advice = @workings.advice
 pub live ladder = @workings.ladder
 
-// The stretch that's on show, and its cheapest system.
-pub live sizing = if @ladder is some(rungs) and @picked_hours is some(hours) {
-  rungs.rung(hours)
-} else {
-  @workings.sizing
-}
+// This is kept apart from the system that's picked, so that a pick doesn't work the map out again.
+pub live display = Display(@workings, @picked_hours)
 
-// If no system is sufficient, the largest shows how far short they fall.
-pub live suggested = @sizing.best else largest_system
+pub live advice = @display.advice
+pub live sizing = @display.sizing
+pub live suggested = @display.suggested()
 
 // The system that's on show.
-pub live trial = Trial(@sizing.stretch, @picked else @suggested)
+pub live trial = @display.trial(@picked)
+pub live rating = @display.rate(@trial.system)
+pub live is_what_if = @display.is_what_if(@trial.system)
 
-// Whether the system that's on show is anything other than one that the answer tells her to buy.
-pub live is_what_if = @sizing.best != @trial.system
-  or @ladder is some(rungs)
-    and rungs.affordable_hours() != StudyHours.of(@sizing.stretch.study.hours)
+// The proofs can't see these live values, so every page test checks that they're joined up.
+tested claim @display.plan == @saved.value
+tested claim @trial == Trial(Stretch(@saved.value, @display.hours), @picked else @suggested)
+tested claim @rating.verdict == @trial.verdict
 
 pub fn change(make_change: pure fn(edit Plan)) {
   @saved.change(it => make_change(edit it))

@@ -8,31 +8,30 @@ live quote = school.plan.equipment
 live system = school.trial.system
 
 pub view ShoppingList() {
-  live batteries = @quote.batteries(@system)
+  live order = school.display.order(@system)
   live volts = @quote.wiring.system.volts
-  live array_watts = @system.panels * @quote.panel_watts
-  live peak = school.trial.flows.map(flow => flow.used).max() else 0
+  live array_watts = @order.panels.count * @quote.panel_watts
 
   <section class="panel shopping">
     <header><h2>"Shopping list"</h2><Badges/></header>
     <ul class="list">
       <Item
-        name="{words.panels(@system.panels)} of {@quote.panel_watts.with_commas()} W"
+        name="{words.panels(@order.panels.count)} of {@quote.panel_watts.with_commas()} W"
         note="{@array_watts.with_commas()} W in all, at {@quote.panel_price.with_commas()} each"
-        cost={@system.panels * @quote.panel_price}
+        cost={@order.panels.cost}
       />
       <Item
-        name="{words.batteries(@batteries)} of {@quote.wiring.battery.volts} V, {@quote.battery_amp_hours.with_commas()} Ah"
+        name="{words.batteries(@order.batteries.count)} of {@quote.wiring.battery.volts} V, {@quote.battery_amp_hours.with_commas()} Ah"
         note="{@system.sets.with_noun("set", "sets")} of {@quote.wiring.set_size()} for {@volts} V, holding {words.whole_units(school.trial.bank.capacity)} Wh, at {@quote.battery_price.with_commas()} each"
-        cost={@batteries * @quote.battery_price}
+        cost={@order.batteries.cost}
       />
       <Item
         name="Other costs"
-        note="Ask for parts that can take {@array_watts.with_commas()} W of panels at {@volts} V, and {words.whole_units(@peak)} W of loads at once"
-        cost={@quote.other_costs}
+        note="Ask for parts that can take {@array_watts.with_commas()} W of panels at {@volts} V, and {words.whole_units(@order.peak)} W of loads at once"
+        cost={@order.other_costs}
       />
       <li class="total">
-        <div>"Total"</div><b>{words.money(school.plan.currency, @quote.cost(@system))}</b>
+        <div>"Total"</div><b>{words.money(school.plan.currency, @order.total)}</b>
       </li>
     </ul>
   </section>
