@@ -1,0 +1,318 @@
+// Picks squares and bars and changes the plan, in any order, and reads the page back after each
+// step. What it should show comes from a model that tries every system. The model shares `Trial`
+// and the price with the page, which have their own proofs, but none of the choosing or the words.
+import test_tabs { BrowserTab, css, open_tab }
+import ./helpers { answer, enter, open_with, plain_school, saved_plan }
+import ./plan { Goal, Load, Span }
+
+with test_tabs
+
+type Position = Int where 0 <= it < 32
+type Days = Int where 0 <= it <= 10
+
+table Budget | amount: Int {
+  too_small  | 1_000_000
+  exact      | 2_010_000
+  generous   | 4_500_000
+}
+
+type Change =
+  | goal(Goal)
+  | budget(Budget)
+  | study(StudyHours)
+  | cloud(Days)
+  | toggle_lights
+  | toggle_fan
+  | swap_battery_price
+
+type Step = square(Position) | bar(StudyHours) | change(Change) | in_other_tab(Change) | reload
+
+type Steps = List<Step> where it.size <= 6
+
+data Model { plan: Plan, square: System? = none, bar: StudyHours? = none }
+
+fn Model.has_bars(self) -> Bool { @plan.goal == :fixed_budget and @plan.loads[0].is_included }
+
+fn Model.cheapest(self, hours: StudyHours) -> System? {
+  stretch = Stretch(@plan, hours)
+  var best: System? = none
+  for sets in 1..=12 {
+    for panels in 1..=24 {
+      system = System { panels, sets }
+      if best is some(found) and @cost(found) <= @cost(system) { continue }
+      if Trial(stretch, system).verdict == :sufficient { best = system }
+    }
+  }
+
+  best
+}
+
+fn Model.cost(self, system: System) -> Int { @plan.equipment.cost(system) }
+
+fn Model.is_over(self, system: System) -> Bool {
+  @plan.goal == :fixed_budget and @cost(system) > @plan.budget
+}
+
+// The hours that the budget buys, or none if it buys none or that isn't the question.
+fn Model.bought(self) -> StudyHours? {
+  if not @has_bars() { return none }
+  var most: StudyHours? = none
+  for hours in 1..=8 {
+    if @cheapest(hours) is some(system) and not @is_over(system) { most = hours }
+  }
+
+  most
+}
+
+fn Model.hours(self) -> StudyHours {
+  if @has_bars() { @bar else (@bought() else 1) } else { @plan.study_hours }
+}
+
+fn Model.suggested(self) -> System { @cheapest(@hours()) else System { panels: 24, sets: 12 } }
+
+// Every plan here has 12 V batteries in pairs.
+fn name(system: System) -> Text {
+  "{system.panels.with_noun("panel", "panels")} and {system.sets * 2} batteries"
+}
+
+fn kwacha(amount: Int) -> Text { "MWK {amount.with_commas()}" }
+
+table label(verdict: Verdict) -> Str {
+  :sufficient         => "Sufficient"
+  :dips_below_reserve => "Dips below the reserve"
+  :slow_refill        => "Refills too slowly"
+}
+
+fn square_at(at: Int) -> Text {
+  "tr:nth-child({at / 8 + 1}) > td:nth-child({at % 8 + 2}) > .square"
+}
+
+// The systems that the map's headings give to its squares, row by row.
+fn systems_on_map(tab: BrowserTab) -> List<System> {
+  across = tab.texts(css(".comparison th[scope=col]")).filter_map(text => text.to_int())
+  down = tab.texts(css(".comparison tbody th")).filter_map(text => text.to_int())
+  down.flat_map(batteries => across.map(panels => System { panels, sets: batteries / 2 }))
+}
+
+// Makes the change in a tab and in the plan. Returns whether that sent the page any change.
+fn make(tab: BrowserTab, edit plan: Plan, change: Change) -> Bool {
+  match change {
+    :goal(goal) => {
+      tab.click(if goal == :fixed_budget { "I have a budget" } else { "Find the cheapest" })
+      plan.goal = goal
+    }
+    :budget(budget) => {
+      if plan.goal != :fixed_budget or plan.budget == budget.amount { return false }
+      enter(tab, "Budget", "{budget.amount}")
+      plan.budget = budget.amount
+    }
+    :study(hours) => {
+      if plan.goal != :cheapest_system or plan.study_hours == hours { return false }
+      tab.type("Study lasts", "{hours}")
+      plan.study_hours = hours
+    }
+    :cloud(days) => {
+      if plan.weather.cloudy_days == days { return false }
+      tab.click("Weather")
+      tab.type("Cloudy days in a row", "{days}")
+      plan.weather.cloudy_days = days
+    }
+    :toggle_lights | :toggle_fan => {
+      edit load = plan.loads[if change == :toggle_lights { 0 } else { 1 }]
+      tab.click("Loads")
+      tab.click("Include {load.name}")
+      load.is_included = not load.is_included
+    }
+    :swap_battery_price => {
+      edit quote = plan.equipment
+      quote.battery_price = if quote.battery_price == 420_000 { 95_000 } else { 420_000 }
+      tab.click("Equipment")
+      enter(tab, "Battery price", "{quote.battery_price}")
+    }
+  }
+
+  true
+}
+
+fn Model.take_step(edit self, tab: BrowserTab, step: Step) {
+  match step {
+    :square(at) => if @plan.has_loads() {
+      // A square that's chosen already can't be chosen again.
+      (system, suggested) = (systems_on_map(tab)[at], @suggested())
+      tab.click(css(square_at(at)))
+      if system != (@square else suggested) {
+        @square = if system == suggested { none } else { system }
+      }
+    }
+    :bar(hours) => if @has_bars() {
+      tab.click(css(".bar:nth-child({hours})"))
+      (@square, @bar) = (none, hours)
+    }
+    :change(change) => if make(tab, edit @plan, change) {
+      @bar = none
+      if change is :goal(_) | :budget(_) { @square = none }
+    }
+    :in_other_tab(change) => {
+      other = open_tab("/")
+      _ = make(other, edit @plan, change)
+      other.close()
+    }
+    :reload => {
+      tab.reload()
+      (@square, @bar) = (none, none)
+    }
+  }
+}
+
+// The system that the headline names, after checking its words.
+fn Model.expect_headline(self, tab: BrowserTab) -> System? {
+  lines = answer(tab)
+  if @plan.goal == :cheapest_system and @cheapest(@plan.study_hours) is some(best) {
+    expect lines[..2] == [name(best), kwacha(@cost(best))]
+    return best
+  }
+
+  if @bought() is some(hours) and @cheapest(hours) is some(best) {
+    expect lines[..2] == ["{hours.with_noun("hour", "hours")} of study every evening", name(best)]
+    expect lines[2].starts_with("They cost {kwacha(@cost(best))} in all")
+    return if hours == @hours() { best } else { none }
+  }
+
+  expect lines[0]
+    == if @plan.goal == :fixed_budget and not @has_bars() {
+      "Nothing is on for study"
+    } else if @has_bars() and @cheapest(1) is not none {
+      "No study hours to count on"
+    } else {
+      "No small system is enough"
+    }
+
+  none
+}
+
+fn selector(part: Str, is_wanted: Bool) -> Text {
+  if is_wanted { part } else { ":not({part})" }
+}
+
+fn Model.expect_map(self, tab: BrowserTab, hours: StudyHours, shown: System) {
+  (stretch, best) = (Stretch(@plan, hours), @cheapest(hours))
+  var squares = List<Text>()
+  for at, system in systems_on_map(tab) {
+    verdict = Trial(stretch, system).verdict
+    over = if @is_over(system) { ", over budget" } else { "" }
+    parts = [
+      "{square_at(at)}.{verdict.name}",
+      selector(".best", best == system),
+      selector(".over-budget", @is_over(system)),
+      " > [aria-label='{name(system)}, {kwacha(@cost(system))}{over}. {label(verdict)}']",
+      selector(":checked", system == shown),
+    ]
+    squares.push(parts.join(""))
+  }
+
+  // Questions to the page are slow, so it's asked about each square only to say which is wrong.
+  suspects = if tab.count(css(squares.join(", "))) == 32 { squares[..0] } else { squares[..] }
+  expect squares.size == 32 and suspects.filter(square => tab.count(css(square)) != 1) == []
+  expect tab.count(css("td .best")) == if best is none { 0 } else { 1 }
+}
+
+fn Model.expect_bars(self, tab: BrowserTab, shown_hours: StudyHours) {
+  expect tab.count(css(".bar")) == if @has_bars() { 8 } else { 0 }
+  if not @has_bars() { return }
+  expect tab.texts(css(".bar[aria-pressed=true] b")) == ["{shown_hours} h"]
+  for hours in 1..=8 {
+    price = match @cheapest(hours) {
+      some(best) => kwacha(@cost(best)) + (if @is_over(best) { ", over budget" } else { "" })
+      none => "no small system is enough"
+    }
+
+    expect tab.name_of(css(".bar:nth-child({hours})"))
+      == "{hours.with_noun("hour", "hours")}: {price}"
+  }
+}
+
+fn Model.expect_shown(self, tab: BrowserTab) {
+  expect saved_plan(tab) == @plan
+  if not @plan.has_loads() {
+    expect answer(tab)[0] == "There's nothing to power yet"
+    expect tab.count(css(".badge, .square, .bar, .shopping")) == 0
+    return
+  }
+
+  (hours, shown) = (@hours(), @square else @suggested())
+  named = @expect_headline(tab)
+  expect tab.texts(css(".hero .time"))[0].ends_with("if you had {name(shown)}") == (named != shown)
+
+  length = if @has_bars() {
+    "for {hours.with_noun("hour", "hours")} of study"
+  } else {
+    "hour by hour"
+  }
+
+  expect tab.texts(css(".outlook h2, .chosen b")) == ["{name(shown)}, {length}", name(shown)]
+
+  trial = Trial(Stretch(@plan, hours), shown)
+  expect tab.texts(css(".lowest")) == ["Lowest {trial.lowest_percent()}%"]
+  var badges: List<Text> = [label(trial.verdict)]
+  if @is_over(shown) { badges.push("Over budget") }
+  for place in [".outlook", ".chosen", ".shopping"] {
+    expect tab.texts(css("{place} .badge")) == badges
+  }
+
+  expect tab.texts(css(".shopping li span, .shopping li b")) == [
+    "{shown.panels.with_noun("panel", "panels")} of 150 W",
+    (shown.panels * 190_000).with_commas(),
+    "{shown.sets * 2} batteries of 12 V, 100 Ah",
+    (shown.sets * 2 * @plan.equipment.battery_price).with_commas(),
+    "Other costs",
+    "600,000",
+    kwacha(@cost(shown)),
+  ]
+
+  @expect_map(tab, hours, shown)
+  @expect_bars(tab, hours)
+}
+
+fn expect_page_follows(goal: Goal, steps: [Step]) {
+  var school = Plan { ..plain_school(), goal, budget: 3_100_000 }
+  fan = Load { name: "Fan", count: 1, watts: 300, own_hours: Span { start: 9, hours: 8 } }
+  school.loads.push(Load { ..fan, is_included: false })
+
+  var model = Model { plan: school }
+  tab = open_with(school)
+  for step in steps {
+    model.take_step(tab, step)
+    model.expect_shown(tab)
+  }
+}
+
+test "a square, a bar and a change can come in any order" {
+  set_time_limit(3m)
+  change: Step =
+    each(:change(:cloud(5)), :change(:budget(:exact)), :in_other_tab(:swap_battery_price))
+  steps: List<Step> = [:square(9), :bar(7), change]
+  order = each([0, 1, 2], [0, 2, 1], [1, 0, 2], [1, 2, 0], [2, 0, 1], [2, 1, 0])
+  expect_page_follows(:fixed_budget, order.map(at => steps[at]))
+}
+
+test "a pick outlasts every kind of headline" {
+  set_time_limit(3m)
+  expect_page_follows(:fixed_budget, [
+    :bar(8),
+    :square(0),
+    :in_other_tab(:budget(:too_small)),
+    :in_other_tab(:toggle_lights),
+    :in_other_tab(:toggle_fan),
+    :in_other_tab(:toggle_lights),
+    :in_other_tab(:cloud(10)),
+    :in_other_tab(:goal(:cheapest_system)),
+    :change(:toggle_fan),
+    :change(:study(1)),
+    :reload,
+  ])
+}
+
+test "the page agrees with the model after any steps" (goal: Goal, steps: Steps) {
+  set_time_limit(3m)
+  expect_page_follows(goal, steps)
+}
