@@ -3,7 +3,7 @@ import ./budget { Ladder }
 import ./equipment { System }
 import ./plan { Plan, StudyHours, max_study_hours }
 import ./sizing { Sizing, is_sufficient, wins_a_tie }
-import ./stretch { Stretch }
+import ./stretch { Stretch, max_loads }
 
 // What one more hour of study would take. A shortfall is the money that the budget lacks.
 pub type NextHour = too_long | beyond_any_system | needs(shortfall: Int)
@@ -96,6 +96,8 @@ pub type Workings {
   claim if @advice is :affords(hours, _, _, _) { @hours == hours }
 
 pub fn Workings.new(plan: Plan) -> Workings {
+  require plan.loads.size <= max_loads
+  claim never panics
   claim result.plan == plan
 
   if plan.goal == :fixed_budget and plan.has_study_loads() {

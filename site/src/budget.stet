@@ -2,7 +2,7 @@
 import ./equipment { System }
 import ./plan { Plan, StudyHours, max_study_hours }
 import ./sizing { Sizing, is_sufficient }
-import ./stretch { Stretch }
+import ./stretch { Stretch, max_loads }
 
 // The plan, sized for each length of study from one hour up.
 pub type Ladder { pub readonly plan: Plan, rungs: List<Sizing> }
@@ -12,6 +12,8 @@ pub type Ladder { pub readonly plan: Plan, rungs: List<Sizing> }
   claim every hours: StudyHours { Stretch(@plan, hours) returns _ }
 
 pub fn Ladder.new(plan: Plan) -> Ladder {
+  require plan.loads.size <= max_loads
+  claim never panics
   claim result.plan == plan
 
   Ladder { plan, rungs: List.filled_by(max_study_hours, at => Sizing(Stretch(plan, at + 1))) }

@@ -1,7 +1,10 @@
 // The page's promises, stated from end to end: each begins with the plan as it was entered. This
 // file is only for the prover, and the page doesn't import it.
+import ./advice { Workings }
 import ./battery { Bank, Flow }
+import ./display { Display }
 import ./equipment { System }
+import ./ledger
 import ./plan { Plan, StudyHours }
 import ./stretch { Stretch, demand, max_loads, sunshine }
 import ./trial { Trial, is_kinder }
@@ -44,11 +47,19 @@ pub proof fn every_hour_follows_the_plan(plan: Plan, hours: StudyHours, trial: T
 }
 
 // The other claims are about calculations that finish, and this says that they do.
-pub fn nothing_overflows(plan: Plan, hours: StudyHours, system: System) {
+pub fn nothing_overflows(plan: Plan, bar: StudyHours?, square: System?, system: System, day: Size) {
   require plan.loads.size <= max_loads
   claim never panics
 
-  _ = Trial(Stretch(plan, hours), system)
+  display = Display(Workings(plan), bar)
+  _ = display.rate(system)
+  _ = display.order(system)
+  trial = display.trial(square)
+  _ = trial.lowest_percent()
+  if day < trial.flows.size / 24 {
+    _ = ledger.account_for_day(trial, day)
+    _ = ledger.lowest_percent_of_day(trial, day)
+  }
 }
 
 // "Back to where it began" would be easy to meet if the battery began low. So this says the same
