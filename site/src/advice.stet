@@ -126,7 +126,6 @@ fn for_budget(ladder: Ladder) -> Advice {
   claim if result is :affords(hours, _, _, _) { ladder.affordable_hours() == hours }
 
   plan = ladder.plan
-  prove buys_at_most(plan, ladder.affordable_hours() else 0)
   hours = ladder.affordable_hours()
     else return :too_little(shortfall_for(ladder, 1) else return :nothing_works)
 

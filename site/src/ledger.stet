@@ -33,6 +33,8 @@ pub fn account_for_day(trial: Trial, day: Int) -> Account {
     account.used += flow.used
     if flow.made > flow.used {
       lost = lost_in_hour(trial, hour)
+
+      // These steps multiply out the percentage, for the proof of the day's loss.
       spec taken = stored_in(trial, day * 24, hour) + account.lost_in_charging
       spec loss = trial.bank.charging_loss
       prove stored_in(trial, day * 24, hour + 1) == stored_in(trial, day * 24, hour) + gain

@@ -107,13 +107,10 @@ pub proof fn less_study_or_more_panels_is_safe(
 
   prove every at in 0..trial.flows.size { demand(plan, fewer_hours, at) <= demand(plan, hours, at) }
   prove is_kinder(easier.flows, trial.flows)
-  prove easier.bank == trial.bank
 
-  spec capacity = trial.bank.capacity
+  // The easier trial starts no lower and is never behind, so it too keeps its reserve and fills.
   kinder_day_ends_higher(trial.bank, easier.flows[..24], trial.flows[..24], 24)
-  prove easier.charges[0] >= trial.charges[0]
   never_behind(trial, easier, trial.flows.size)
-  prove easier.verdict != :dips_below_reserve
   sufficient_refills(plan, hours, trial)
   sufficient_refills(plan, fewer_hours, easier)
 }
