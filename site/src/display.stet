@@ -46,7 +46,10 @@ pub fn Display.trial(self, picked: System?) -> Trial {
   claim result == Trial(Stretch(@plan, @hours), result.system)
   claim if picked is some(system) { result.system == system }
 
-  // Until she picks another, it's the one that the headline names for those hours.
+  // Until she picks another, it's the cheapest that works, and so any that the headline names.
+  claim every other: System {
+    if picked is none and works(@plan, @hours, other) { is_cheapest(@plan, @hours, result.system) }
+  }
   claim if picked is none and named_system(@advice, @hours) is some(system) {
     result.system == system
   }

@@ -46,7 +46,7 @@ pub proof fn every_hour_follows_the_plan(plan: Plan, hours: StudyHours, trial: T
   }
 }
 
-// The other claims are about calculations that finish, and this says that they do.
+// The other claims say nothing of a calculation that overflows or panics. This says that none does.
 pub fn nothing_overflows(plan: Plan, bar: StudyHours?, square: System?, system: System, day: Size) {
   require plan.loads.size <= max_loads
   claim never panics

@@ -2,6 +2,15 @@ import ./plan
 
 expect sun_shares.sum() == 1000
 
+// The claims take the same shares on trust, so this works them out afresh.
+test "each hour has its share of half a sine wave from 06:00 to 18:00" {
+  for hour in 0..24 {
+    (from, until) = ((hour - 6).clamp(0, 12), (hour - 5).clamp(0, 12))
+    area = (F64(from) * 3.14159265 / 12.0).cos() - (F64(until) * 3.14159265 / 12.0).cos()
+    expect F64(sun_shares[hour]) == (area * 500.0).round()
+  }
+}
+
 test "the example's loads fall in their hours, on every day" {
   flows = Stretch(plan.example(), 3).flows
 
