@@ -22,36 +22,46 @@ The brief leaves these open.
 
 - **A sufficient system also has to refill.** Otherwise one panel and a huge battery would pass, once, just by starting full. So the stretch is one clear day, the cloudy days, and then a chosen number of clear days, and the battery has to end with the charge that it began with. It begins at midnight, with what a full battery would have left after a clear day.
 - **A charge exactly at the reserve is allowed.** The reserve and each loss are at least 1%.
-- **Small means up to 24 panels and 12 sets of batteries,** and cheapest means among those. A tie goes to fewer batteries.
+- **Small means up to 24 panels and 12 sets of batteries,** and cheapest means among those. A tie goes to fewer batteries, and then to fewer panels.
 - **A budget buys whole hours, from 1 to 8, the same on every evening.** Loads that are on for study follow those hours, and the others keep their own. The budget covers the other costs too.
 - **The sun is half a sine wave from 06:00 to 18:00,** which suits the tropics. Within an hour the panels feed the loads first, and the charging loss applies to what's left for the battery.
+- **A square that's picked stays as the plan changes, and is judged afresh.** A new goal, budget, bar or whole plan drops it. A bar that's picked is dropped by any change. A change from another tab drops neither. The picture says "if you had" for any system but the one that the headline advises.
 
 It doesn't count a battery's age or its limit on charging current, or how panels are wired. It's an estimate to take to an installer.
 
 ## The rules, and what's proved
 
-These are proved, for any calculation that finishes. That none overflows is only tested, with the largest numbers that the forms take.
+The proofs begin at the plan as it's saved, and end at the figures that are handed to the views. They hold for any plan of up to a million loads, a limit that's checked at run time. Energy is counted in whole milliwatt-hours.
 
-| Rule | In site/src |
+| What's proved | In site/src |
 |-|-|
 | Panels and batteries are whole numbers, and the batteries make complete sets at the system's voltage. The bank holds just what those batteries hold. | equipment.stet |
-| The charge is never above the capacity, or below nothing. | battery.stet, trial.stet |
-| Every hour of charging loses at least the percentage that was entered, and whatever the loads lack comes out of the battery until it's empty. | battery.stet, trial.stet |
-| A system is judged sufficient exactly when its charge is at or above the reserve at the start and after every hour, and ends no lower than it began. | trial.stet |
-| A sufficient system covers the whole of every hour's load. With as much sun or more in every hour, and as much use or less, it keeps its reserve and ends ready to do so again. | trial.stet |
-| The system that's found is sufficient, and no sufficient one costs less. One is found whenever there is one. | sizing.stet |
+| A system's price is that of every panel and every battery, with the other costs once. | equipment.stet |
+| The stretch has the plan's equipment, weather and study hours, with the cloud on just the days after the first. Each hour's sunshine follows from the panels, their loss, the sun hours and the cloud. Over a day it never adds up to more than those allow. | stretch.stet |
+| Each hour's use is that of every included load that's on then, past midnight too, with the inverter's loss rounded up. | stretch.stet |
+| The battery starts with what a clear day leaves of a full one. The charge is never above the capacity, or below nothing. | trial.stet, promises.stet |
+| Every hour of charging loses at least the percentage that was entered, and whatever the loads lack comes out of the battery until it's empty. | battery.stet, promises.stet |
+| A system is judged sufficient exactly when its charge is at or above the reserve that was entered, at the start and after every hour, and ends no lower than it began. Such a battery is full at some moment of the last day. | trial.stet, promises.stet |
+| A sufficient system covers the whole of every hour's load. With as much sun or more in every hour, and as much use or less, it keeps its reserve and ends ready to do so again. It's still sufficient for a shorter evening, or with more panels. | trial.stet, promises.stet |
+| The system that's found is sufficient, no sufficient one costs less, and a tie goes to fewer batteries. One is found whenever there is one. | sizing.stet |
 | The hours that a budget is said to buy come with a sufficient system within that budget, and no system within it gives more. | budget.stet |
-| A day's sunshine, use, losses, spare sun and unmet load add up to the change in the charge. | ledger.stet |
+| The headline's system, price and hours are those answers for the plan. The money that it says is lacking is just what the next hour takes. It says that nothing is enough only when that's so, which with a budget means for even one hour. | advice.stet |
+| Whichever square and bar are picked, the charted battery, the badges and each square's price, verdict, star and over-budget mark are for the plan and the hours on show. The headline's system, for the headline's hours, is sufficient, starred and not over budget. | display.stet |
+| The shopping list has complete sets, its lines add up to the price on the map, and the load that it asks parts for is the busiest hour's. | display.stet |
+| A day's account has that day's sunshine and use, and its charging loss is the percentage of what the battery took, give or take a milliwatt-hour an hour. Sun is spare only if the battery was full, a load is unmet only if it was empty, and neither is below nothing. The figures add up to the change in the charge. | ledger.stet |
+| None of those calculations overflows or panics. | promises.stet |
 
 These are only tested.
 
-- **What those proofs start from:** each hour's sunshine and use, the starting charge, and the sum that gives a system's price. They're checked against figures worked out by hand. The charges are also compared with a separate model, on generated plans.
-- **How a day's energy is split** between charging loss and spare sun.
-- **All that the page shows and does:** its words, chart, map, forms, saving, links and printout. Page tests read the figures and drawings back, and try bad entries, two tabs, a small phone and random use.
+- **The tables that the proofs take on trust:** each hour's share of the sun, which is compared with a sine wave, and the volts that go with each voltage's name. The charges are also compared with a separate model, on generated plans.
+- **How what's typed becomes the plan:** the forms, saving and links. The limits on a plan's numbers are checked at run time, whichever way it comes in.
+- **That the views are given the saved plan, and draw what they're given.** No proof can see a view or a live value. So school.stet has three tested claims, which every page test checks after every event. display.tests picks squares and bars and changes the plan in generated orders, from a second tab too. After each step it compares the headline, badges, map, bars and shopping list with a model that tries every system.
+- **When a pick is dropped,** which that model also follows.
+- **The rest of what the page shows and does:** its words, rounding, bars, chart, picture and printout. Page tests read the figures and drawings back, and try bad entries, two tabs, a small phone and random use.
 
 ## The code
 
-The files in the table, with plan.stet and stretch.stet, are the rules, and have no vars or views. school.stet holds the plan and all that follows from it. entry.stet, link.stet, plot.stet and words.stet read and write text, and the rest draw the page, starting from app.stet.
+The files in the table, with plan.stet, are the rules, and have no vars or views. promises.stet is only for the prover. school.stet holds the plan and the picks, and passes them to the rules. entry.stet, link.stet, plot.stet and words.stet read and write text, and the rest draw the page, starting from app.stet.
 
 The page uses Stet's look, icons, tabs, menus, toasts, dialog and data_table. It leaves these parts where they might have fitted:
 
