@@ -37,7 +37,7 @@ The proofs begin at the plan as it's saved, and end at the figures that are hand
 |-|-|
 | Panels and batteries are whole numbers, and the batteries make complete sets at the system's voltage. The bank holds just what those batteries hold. | equipment.stet |
 | A system's price is that of every panel and every battery, with the other costs once. | equipment.stet |
-| The stretch has the plan's equipment, weather and study hours, with the cloud on just the days after the first. Each hour's sunshine follows from the panels, their loss, the sun hours and the cloud. Over a day it never adds up to more than those allow. | stretch.stet |
+| The stretch has the plan's equipment, weather and study hours, with one clear day, then the cloudy days, and then the days to refill. Each hour's sunshine follows from the panels, their loss, the sun hours and the cloud. Over a day it never adds up to more than those allow. | stretch.stet |
 | Each hour's use is that of every included load that's on then, past midnight too, with the inverter's loss rounded up. | stretch.stet |
 | The battery starts with what a clear day leaves of a full one. The charge is never above the capacity, or below nothing. | trial.stet, promises.stet |
 | Every hour of charging loses at least the percentage that was entered, and whatever the loads lack comes out of the battery until it's empty. | battery.stet, promises.stet |

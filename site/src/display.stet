@@ -50,6 +50,7 @@ pub fn Display.trial(self, picked: System?) -> Trial {
   claim every other: System {
     if picked is none and works(@plan, @hours, other) { is_cheapest(@plan, @hours, result.system) }
   }
+
   claim if picked is none and named_system(@advice, @hours) is some(system) {
     result.system == system
   }
