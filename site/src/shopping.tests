@@ -38,3 +38,22 @@ test "a printout has what the plan counts on, in place of the forms" {
     "A reserve of 50%, and losses of 15% in charging, 20% at the panels and 10% in the inverter",
   ]
 }
+
+test "a list for a shorter evening than the headline's says how short" {
+  // For the headline's five hours, these five panels would let the battery dip below its reserve.
+  tab = open_tab("/")
+  tab.click("I have a budget")
+  tab.click("1 hour: MWK 2,390,000")
+  expect tab.texts(css(".answer h2")) == ["5 hours of study every evening"]
+  expect tab.texts(css(".shopping h2, .shopping .badge"))
+    == ["Shopping list, for 1 hour of study", "Sufficient"]
+}
+
+test "a printed list says when it isn't the headline's" {
+  note = "This list is only a what-if. It isn't the answer at the top of the page."
+  tab = open_tab("/")
+  expect not tab.is_visible(note)
+  tab.click("4 panels and 6 batteries, MWK 3,880,000. Sufficient")
+  tab.set_printing(true)
+  expect tab.is_visible(note)
+}
