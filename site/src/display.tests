@@ -251,6 +251,15 @@ fn Model.expect_shown(self, tab: BrowserTab) {
 
   expect tab.texts(css(".outlook h2, .chosen b")) == ["{name(shown)}, {length}", name(shown)]
 
+  // A bar can put other hours on show than the headline's, so any panel with a verdict names them.
+  judging = tab.texts(css(".panel:has(.badge, .square) h2"))
+  expect judging.size >= 3
+  if @has_bars() {
+    expect judging.filter(heading => not heading.ends_with(length)) == []
+  }
+
+  expect tab.has_text(css(".shopping"), "only a what-if") == (named != shown)
+
   trial = Trial(Stretch(@plan, hours), shown)
   expect tab.texts(css(".lowest")) == ["Lowest {trial.lowest_percent()}%"]
   var badges: List<Text> = [label(trial.verdict)]
