@@ -25,7 +25,8 @@ The brief leaves these open.
 - **Small means up to 24 panels and 12 sets of batteries,** and cheapest means among those. A tie goes to fewer batteries, and then to fewer panels.
 - **A budget buys whole hours, from 1 to 8, the same on every evening.** Loads that are on for study follow those hours, and the others keep their own. The budget covers the other costs too.
 - **The sun is half a sine wave from 06:00 to 18:00,** which suits the tropics. Within an hour the panels feed the loads first, and the charging loss applies to what's left for the battery.
-- **A square that's picked stays as the plan changes, and is judged afresh.** A new goal, budget, bar or whole plan drops it. A bar that's picked is dropped by any change. A change from another tab drops neither. The picture says "if you had" for any system but the one that the headline advises.
+- **A square that's picked stays as the plan changes, and is judged afresh.** A new goal, budget, bar or whole plan drops it. A bar that's picked is dropped by any change. A change from another tab drops neither.
+- **Only the headline is advice.** For any other system or hours, the picture says "if you had", and the shopping list says that it's a what-if. With a budget, the chart, the map and the list each name the hours that their verdicts are for.
 
 It doesn't count a battery's age or its limit on charging current, or how panels are wired. It's an estimate to take to an installer.
 

@@ -1,7 +1,7 @@
 // A map of the combinations around the answer, with each one's price and verdict.
 import icons { Icon }
 import ./equipment { System, max_panels, max_sets }
-import ./outlook { Badges }
+import ./outlook { Badges, ForHours }
 import ./school
 import ./trial { Verdict }
 import ./words
@@ -29,7 +29,7 @@ pub view Comparison() {
 
   <section class="panel comparison">
     <header>
-      <h2>"Other combinations"</h2>
+      <h2>"Other combinations"<ForHours/></h2>
       <button class="small end" on.click={@shows_all = not @shows_all}>
         if @shows_all { "Show the nearest" } else { "Show all {max_panels * max_sets}" }
       </button>

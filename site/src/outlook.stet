@@ -10,12 +10,9 @@ pub view Outlook() {
   <section class="panel outlook">
     <header>
       <h2>
-        "{words.system(school.plan.equipment, school.trial.system)}, "
-        if school.ladder is none {
-          "hour by hour"
-        } else {
-          "for {words.hours(school.sizing.stretch.study.hours)} of study"
-        }
+        {words.system(school.plan.equipment, school.trial.system)}
+        if school.ladder is none { ", hour by hour" }
+        <ForHours/>
       </h2>
       <Badges/>
       if school.sizing.best is some(best) and best != school.trial.system {
@@ -34,6 +31,12 @@ pub view Outlook() {
     />
     <cursor.Controls/>
   </section>
+}
+
+// Ends the heading of a panel that has a verdict. With a budget, that may be for other hours than
+// the headline's.
+pub view ForHours() {
+  if school.ladder is not none { ", for {words.hours(school.display.hours)} of study" }
 }
 
 pub view Badges() {

@@ -1,5 +1,5 @@
 // What to buy for the system that's on show, and what to tell the supplier.
-import ./outlook { Badges }
+import ./outlook { Badges, ForHours }
 import ./school
 import ./stretch { hours_of }
 import ./words
@@ -13,7 +13,10 @@ pub view ShoppingList() {
   live array_watts = @order.panels.count * @quote.panel_watts
 
   <section class="panel shopping">
-    <header><h2>"Shopping list"</h2><Badges/></header>
+    <header><h2>"Shopping list"<ForHours/></h2><Badges/></header>
+    if school.is_what_if {
+      <p>"This list is only a what-if. It isn't the answer at the top of the page."</p>
+    }
     <ul class="list">
       <Item
         name="{words.panels(@order.panels.count)} of {@quote.panel_watts.with_commas()} W"
