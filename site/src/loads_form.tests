@@ -1,3 +1,4 @@
+import json
 import test_tabs { BrowserTab, css, open_tab }
 import ./helpers { answer, enter, open_with, plain_school, saved_plan }
 
@@ -55,6 +56,27 @@ test "an unfinished entry stays with its own load when another is opened" {
   tab.type("How many", "6")
   tab.click("Edit Security light")
   expect saved_plan(tab).loads.map(load => Int(load.count)) == [16, 6, 1]
+}
+
+test "an entry doesn't land on the next load when another tab removes one above it" {
+  (first, second) = (open_tab("/"), open_tab("/"))
+  first.click("Edit Laptops")
+  first.type("How many", "6")
+  second.click("Edit Classroom lights")
+  second.click("Remove")
+  first.press("enter")
+  expect saved_plan(first).loads.last() == plan.example().loads.last()
+}
+
+test "Remove doesn't take another load in a tab that missed a change" {
+  tab = open_tab("/")
+  tab.click("Edit Laptops")
+  var newer = plan.example()
+  _ = newer.loads.remove(0)
+  tab.store(:local, "plan", json.encode(newer), is_heard: false)
+  tab.click("Remove")
+  expect saved_plan(tab) == newer and names(tab) == ["Laptops", "Security light"]
+  expect tab.is_visible("The loads were changed in another tab, so please try that again.")
 }
 
 test "a load that's removed can be put back in its place" {
