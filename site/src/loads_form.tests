@@ -79,6 +79,43 @@ test "Remove doesn't take another load in a tab that missed a change" {
   expect tab.is_visible("The loads were changed in another tab, so please try that again.")
 }
 
+type Deed = recount | leave_out | remove
+
+// What the deed should make of the loads, going by the name of the one that it's meant for.
+fn after(deed: Deed, name: Str, loads: [Load]) -> List<Load> {
+  loads.filter(load => load.name != name or deed != :remove).map(load => Load {
+    ..load,
+    count: if load.name == name and deed == :recount { 7 } else { load.count },
+    is_included: load.is_included and not (load.name == name and deed == :leave_out),
+  })
+}
+
+test "whatever another tab does to the list, a change reaches its own load or none" {
+  set_time_limit(3m)
+  loads = plan.example().loads
+  (position, deed, is_heard) = (each(0..3), each(Deed.all), each(true, false))
+  order: List<Int> = each([0, 1, 2], [1, 2], [0, 2], [0, 1], [2, 0, 1], [])
+  theirs = order.map(at => loads[at])
+  name = loads[position].name
+
+  tab = open_tab("/")
+  tab.click("Edit {name}")
+  if deed == :recount { tab.type("How many", "7") }
+  newer = plan.Plan { ..plan.example(), loads: theirs, study_hours: 5 }
+  tab.store(:local, "plan", json.encode(newer), is_heard: is_heard)
+  match deed {
+    :recount => tab.press("enter")
+    :leave_out => if tab.is_visible("Include {name}") { tab.click("Include {name}") }
+    :remove => if tab.is_visible("Remove") { tab.click("Remove") }
+  }
+
+  // It may come to nothing only if the load has left its place.
+  saved = saved_plan(tab)
+  has_moved = order.get(position) != position
+  expect saved == plan.Plan { ..newer, loads: after(deed, name, theirs) }
+    or (has_moved and saved == newer)
+}
+
 test "a load that's removed can be put back in its place" {
   tab = open_tab("/")
   tab.click("Edit Laptops")
