@@ -27,6 +27,7 @@ The brief leaves these open.
 - **The sun is half a sine wave from 06:00 to 18:00,** which suits the tropics. Within an hour the panels feed the loads first, and the charging loss applies to what's left for the battery.
 - **A square that's picked stays as the plan changes, and is judged afresh.** A new goal, budget, bar or whole plan drops it. A bar that's picked is dropped by any change. A change from another tab drops neither.
 - **Only the headline is advice.** For any other system or hours, the picture says "if you had", and the shopping list says that it's a what-if. With a budget, the chart, the map and the list each name the hours that their verdicts are for.
+- **A change is made only to the load that she saw.** If another tab has moved or changed that load, its editor closes, or the change is refused and she's asked to try again.
 
 It doesn't count a battery's age or its limit on charging current, or how panels are wired. It's an estimate to take to an installer.
 
@@ -51,6 +52,7 @@ The proofs begin at the plan as it's saved, and end at the figures that are hand
 | The shopping list has complete sets, its lines add up to the price on the map, and the load that it asks parts for is the busiest hour's. | display.stet |
 | A day's account has that day's sunshine and use, and its charging loss is the percentage of what the battery took, give or take a milliwatt-hour an hour. Sun is spare only if the battery was full, a load is unmet only if it was empty, and neither is below nothing. The figures add up to the change in the charge. | ledger.stet |
 | None of those calculations overflows or panics. | promises.stet |
+| Changing or removing a load touches no other load, and is done just when the load is still as she saw it, and in the same place. | plan.stet |
 
 These are only tested.
 

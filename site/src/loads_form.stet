@@ -4,7 +4,7 @@ import widgets/menus
 import widgets/toasts
 import ./equipment { max_watts }
 import ./fields { Field, HourOptions, WholeField }
-import ./plan { Load, Span, max_count }
+import ./plan { Load, Row, Span, max_count }
 import ./school
 import ./stretch { hours_of }
 import ./words
@@ -24,30 +24,36 @@ const common_loads = [
   Load { name: "Something else", count: 1, watts: 20 },
 ]
 
-// The position of the load that's open.
-var opened: Int? = none
+// The row that's open. It closes by itself if another tab moves or changes its load.
+var opened: Row? = none
 
 live study = school.sizing.stretch.study
 
 fn add(load: Load) {
   school.change(it => it.loads.push(load))
-  @opened = school.plan.loads.size - 1
+  @opened = Row { position: school.plan.loads.size - 1, load }
 }
 
-fn change(position: Int, make_change: pure fn(edit Load)) {
-  school.change(it => make_change(edit it.loads[position]))
+fn change(row: Row, make_change: pure fn(edit Load)) {
+  var load = copy row.load
+  make_change(edit load)
+  if not school.change(it => it.replace_load(row, load)) { return ask_again() }
+  if @opened == row { @opened = Row { ..row, load } }
 }
 
-action remove(position: Int) {
+action remove(row: Row) {
   overlap if running
 
-  load = copy school.plan.loads[position]
-  school.change(it => _ = it.loads.remove(position))
+  if not school.change(it => it.remove_load(row)) { return ask_again() }
   @opened = none
-  if await toasts.show_with_button("Removed “{load.name}”.", "Undo") {
-    school.change(it => it.loads.insert(min(position, it.loads.size), load))
+  if await toasts.show_with_button("Removed “{row.load.name}”.", "Undo") {
+    school.change(it => it.loads.insert(min(row.position, it.loads.size), row.load))
     @opened = none
   }
+}
+
+fn ask_again() {
+  toasts.show("The loads were changed in another tab, so please try that again.", kind: :warning)
 }
 
 pub view LoadsForm() {
@@ -59,9 +65,10 @@ pub view LoadsForm() {
     }
     <ul class="loads">
       for position, load in school.plan.loads key position {
+        row = Row { position, load }
         <li class.left-out={not load.is_included}>
-          <Summary position={position} load={load}/>
-          if @opened == position { <Editor position={position} load={load}/> }
+          <Summary row={row}/>
+          if @opened == row { <Editor row={row}/> }
         </li>
       }
     </ul>
@@ -74,94 +81,96 @@ pub view LoadsForm() {
   </div>
 }
 
-view Summary(position: Int, load: Load) {
-  live span = hours_of(load, @study)
-  live is_open = @opened == position
+view Summary(row: Row) {
+  live span = hours_of(row.load, @study)
+  live is_open = @opened == row
 
   <div class="summary">
     <input
       type="checkbox"
-      aria-label="Include {load.name}"
-      checked={load.is_included}
-      on.change={change(position, it => it.is_included = checked)}
+      aria-label="Include {row.load.name}"
+      checked={row.load.is_included}
+      on.change={change(row, it => it.is_included = checked)}
     />
     <button
       class="plain"
-      aria-label="Edit {load.name}"
+      aria-label="Edit {row.load.name}"
       aria-expanded={@is_open}
-      on.click={@opened = if @is_open { none } else { position }}
+      on.click={@opened = if @is_open { none } else { row }}
     >
-      <b>{load.name}</b>
+      <b>{row.load.name}</b>
       <Icon name={if @is_open { icons.chevron_up } else { icons.pencil }}/>
       <small>
-        "{load.count} × {load.watts.with_commas()} W, "
-        if load.is_for_study { "during study" } else { {words.span(@span)} }
+        "{row.load.count} × {row.load.watts.with_commas()} W, "
+        if row.load.is_for_study { "during study" } else { {words.span(@span)} }
       </small>
       <small class="energy">
-        "{(load.count * load.watts * @span.hours).with_commas()} Wh a day"
+        "{(row.load.count * row.load.watts * @span.hours).with_commas()} Wh a day"
       </small>
-      <span class="strip" class.for-study={load.is_for_study}>
+      <span class="strip" class.for-study={row.load.is_for_study}>
         for hour in 0..24 { <i class.on={@span.covers(hour)}></i> }
       </span>
     </button>
   </div>
 }
 
-view Editor(position: Int, load: Load) {
+view Editor(row: Row) {
   fn rename(typed: Str) {
-    if not typed.is_blank() { change(position, it => it.name = typed.trim()) }
+    if not typed.is_blank() { change(row, it => it.name = typed.trim()) }
   }
 
   <div class="editor pairs">
     <div class="whole-row">
-      <Field label="Name" text={load.name} maxlength="40" on.enter={rename(value)}/>
+      <Field label="Name" text={row.load.name} maxlength="40" on.enter={rename(value)}/>
     </div>
     <WholeField
       label="How many"
-      number={load.count}
+      number={row.load.count}
       high={max_count}
-      on.enter={change(position, it => it.count = value)}
+      on.enter={change(row, it => it.count = value)}
     />
     <WholeField
       label="Each uses"
       unit="W"
-      number={load.watts}
+      number={row.load.watts}
       high={max_watts}
-      on.enter={change(position, it => it.watts = value)}
+      on.enter={change(row, it => it.watts = value)}
     />
     <label class="whole-row">
       <input
         type="checkbox"
-        checked={load.is_for_study}
-        on.change={change(position, it => it.is_for_study = checked)}
+        checked={row.load.is_for_study}
+        on.change={change(row, it => it.is_for_study = checked)}
       />
       "On for as long as study lasts"
     </label>
-    if not load.is_for_study { <OwnHours position={position} span={load.own_hours}/> }
+    if not row.load.is_for_study { <OwnHours row={row}/> }
     <label class="whole-row">
       <input
         type="checkbox"
-        checked={load.uses_inverter}
-        on.change={change(position, it => it.uses_inverter = checked)}
+        checked={row.load.uses_inverter}
+        on.change={change(row, it => it.uses_inverter = checked)}
       />
       "Needs mains power, from the inverter"
     </label>
-    <button class="small ghost" on.click={remove(position)}>
+    <button class="small ghost" on.click={remove(row)}>
       <Icon name={icons.trash_2}/>"Remove"
     </button>
   </div>
 }
 
-view OwnHours(position: Int, span: Span) {
+view OwnHours(row: Row) {
+  live span = row.load.own_hours
+
   <label>
     "On from"
-    <select value={span.start} on.change={change(position, it => it.own_hours.start = value)}>
+    <select value={@span.start} on.change={change(row, it => it.own_hours.start = value)}>
       <HourOptions/>
     </select>
   </label>
   <label>
     "On for"
-    <select value={span.hours} on.change={change(position, it => it.own_hours.hours = value)}>
+    <select value={@span.hours} on.change={change(row, it => it.own_hours.hours = value)}>
       for hours in 1..=24 { <option value="{hours}">{words.hours(hours)}</option> }
     </select>
   </label>

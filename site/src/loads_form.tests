@@ -58,6 +58,18 @@ test "an unfinished entry stays with its own load when another is opened" {
   expect saved_plan(tab).loads.map(load => Int(load.count)) == [16, 6, 1]
 }
 
+test "one tap can finish an entry and make another change to the same load" {
+  tab = open_tab("/")
+  tab.click("Edit Laptops")
+  enter(tab, "How many", "6")
+  expect tab.is_focused("Each uses")
+  tab.type("Each uses", "30")
+  tab.tap("Include Laptops")
+
+  laptops = Load { ..plan.example().loads[1], count: 6, watts: 30, is_included: false }
+  expect saved_plan(tab).loads[1] == laptops and tab.value("Name") == "Laptops"
+}
+
 test "an entry doesn't land on the next load when another tab removes one above it" {
   (first, second) = (open_tab("/"), open_tab("/"))
   first.click("Edit Laptops")

@@ -65,6 +65,33 @@ pub fn Plan.has_study_loads(self) -> Bool {
   @loads.any(load => load.is_included and load.is_for_study)
 }
 
+// A load as she saw it, and its place in the list. Another tab may have moved or changed it since,
+// so a position alone isn't enough to name it.
+pub data Row { position: Size, load: Load }
+
+// These two return false, and change nothing, if the row no longer has that load.
+pub fn Plan.replace_load(edit self, row: Row, load: Load) -> Bool {
+  spec before = old @loads
+  claim result == (before.get(row.position) == row.load)
+  claim @loads.size == before.size and every at, other in before {
+    @loads[at] == if result and at == row.position { load } else { other }
+  }
+
+  if @loads.get(row.position) != row.load { return false }
+  @loads[row.position] = load
+  true
+}
+
+pub fn Plan.remove_load(edit self, row: Row) -> Bool {
+  spec before = old @loads
+  claim result == (before.get(row.position) == row.load)
+  claim @loads == if result { before[..row.position] + before[row.position + 1..] } else { before }
+
+  if @loads.get(row.position) != row.load { return false }
+  _ = @loads.remove(row.position)
+  true
+}
+
 pub fn Plan.is_over_budget(self, system: System) -> Bool {
   @goal == :fixed_budget and @equipment.cost(system) > @budget
 }

@@ -40,9 +40,9 @@ tested claim @display.plan == @saved.value
 tested claim @trial == Trial(Stretch(@saved.value, @display.hours), @picked else @suggested)
 tested claim @rating.verdict == @trial.verdict
 
-pub fn change(make_change: pure fn(edit Plan)) {
-  @saved.change(it => make_change(edit it))
+pub fn change<R: Owned>(make_change: pure fn(edit Plan) -> R) -> R {
   @picked_hours = none
+  @saved.change(it => make_change(edit it))
 }
 
 // A new question is met with its own answer, and not with a system that was picked for the last.
