@@ -149,6 +149,16 @@ test "Undo still works after the rest of the list has gone" {
   expect names(tab) == ["Security light"]
 }
 
+test "Undo doesn't add a second copy of a load after starting over" {
+  tab = open_tab("/")
+  tab.click("Edit Laptops")
+  tab.click("Remove")
+  tab.click("Start over")
+  tab.click("Replace my plan")
+  if tab.is_visible("Undo") { tab.click("Undo") }
+  expect names(tab) == ["Classroom lights", "Laptops", "Security light"]
+}
+
 test "the answer doesn't promise study when nothing is on for it" {
   tab = open_tab("/")
   tab.click("Include Classroom lights")
