@@ -1,6 +1,7 @@
 import json
 import test_tabs { BrowserTab, css, open_tab }
 import ./helpers { answer, enter, open_with, plain_school, saved_plan }
+import ./link
 
 with test_tabs
 
@@ -157,6 +158,30 @@ test "Undo doesn't add a second copy of a load after starting over" {
   tab.click("Replace my plan")
   if tab.is_visible("Undo") { tab.click("Undo") }
   expect names(tab) == ["Classroom lights", "Laptops", "Security light"]
+}
+
+type Replacement = start_over | shared_link
+
+test "however the plan is replaced, no earlier removal can be undone into it" {
+  (way, is_in_other_tab, removals) = (each(Replacement.all), each(false, true), each(1, 2))
+  tab = open_tab("/")
+  for name in ["Laptops", "Security light"][..removals] {
+    tab.click("Edit {name}")
+    tab.click("Remove")
+  }
+
+  expect tab.count(css(".toast button", text: "Undo")) == removals
+  replacer = if is_in_other_tab { open_tab("/") } else { tab }
+  if way == :start_over {
+    replacer.click("Start over")
+    replacer.click("Replace my plan")
+  } else {
+    replacer.visit("/#{link.pack(plain_school())}")
+    replacer.click("Open it")
+  }
+
+  expect not tab.is_visible("Undo")
+  expect saved_plan(tab) == if way == :start_over { plan.example() } else { plain_school() }
 }
 
 test "the answer doesn't promise study when nothing is on for it" {
