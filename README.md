@@ -71,4 +71,4 @@ The page uses Stet's look, icons, tabs, menus, toasts, dialog and data_table. It
 - **data_table,** for the map of combinations. That's a grid of choices on two axes, with no records to sort or filter.
 - **range_slider,** for a load's hours. Those can run past midnight, and its thumbs can't cross.
 - **tooltips,** for the hints and the chart's readings. Those are always in sight, so that a phone has them too.
-- **extra/undo.** Only removing a load can be undone, and a toast does that.
+- **extra/undo.** Only removing a load can be undone, and a toast does that, until the plan is replaced or another tab changes it.

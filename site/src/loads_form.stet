@@ -52,6 +52,13 @@ action remove(row: Row) {
   }
 }
 
+// A load goes back only into the plan that it came from.
+task withdraw_undo {
+  restart on school.replacements
+
+  remove.stop()
+}
+
 fn ask_again() {
   toasts.show("The loads were changed in another tab, so please try that again.", kind: :warning)
 }

@@ -7,7 +7,10 @@ import ./plan { Goal, Plan, StudyHours, example }
 import ./stretch { Stretch }
 import ./trial { Trial }
 
-live saved = storage.slot("plan", example())
+// Counts the plans that have taken this one's place. Any that another tab saves may be a new one.
+pub var replacements = 0
+
+live saved = storage.slot("plan", example(), on.outside_change: @replacements += 1)
 
 // A system that she has chosen to look at. It stays as the plan changes, so that she can see what
 // it would stand up to.
@@ -58,6 +61,7 @@ pub fn set_budget(amount: Money) {
 
 pub fn replace_plan(new_plan: Plan) {
   @saved.set(new_plan)
+  @replacements += 1
   (@picked, @picked_hours) = (none, none)
 }
 
