@@ -1,3 +1,4 @@
+import json
 import test_tabs { css, open_tab }
 import ./helpers { answer, open_with, plain_school, saved_plan }
 
@@ -41,4 +42,18 @@ test "starting over asks first, and forgets the system that was picked" {
   tab.click("Start over")
   tab.click("Replace my plan")
   expect tab.texts(css(".outlook h2")) == ["7 panels and 2 batteries, hour by hour"]
+}
+
+test "a tab that still shows the example asks before replacing work that it hasn't heard of" {
+  tab = open_tab("/")
+  tab.store(:local, "plan", json.encode(plain_school()), is_heard: false)
+  if each(true, false) {
+    tab.click("Start over")
+  } else {
+    tab.visit("/#{link.pack(Plan { ..example(), study_hours: 5 })}")
+  }
+
+  expect saved_plan(tab) == plain_school()
+  tab.click("Cancel")
+  expect answer(tab)[0] == "3 panels and 2 batteries"
 }
