@@ -61,6 +61,22 @@ pub fn set_budget(amount: Money) {
 
 pub fn replace_plan(new_plan: Plan) {
   @saved.set(new_plan)
+  forget_old_plan()
+}
+
+// Returns false if that would lose any of her work. It goes by the newest saved plan, which this
+// tab may not have heard of.
+pub fn replace_untouched_plan(new_plan: Plan) -> Bool {
+  is_replaced = @saved.change(it => {
+    if it == example() { it = new_plan }
+    it == new_plan
+  })
+
+  if is_replaced { forget_old_plan() }
+  is_replaced
+}
+
+fn forget_old_plan() {
   @replacements += 1
   (@picked, @picked_hours) = (none, none)
 }

@@ -48,8 +48,7 @@ pub view Tools() {
 
 // Replaces the plan, but asks first if that would lose any of her work.
 fn propose(plan: Plan, question: Str, accept: Str) {
-  if school.plan == example() or school.plan == plan { return school.replace_plan(plan) }
-  @offered = Offer { plan, question, accept }
+  if not school.replace_untouched_plan(plan) { @offered = Offer { plan, question, accept } }
 }
 
 view Question(offer: Offer) {

@@ -57,3 +57,12 @@ test "a tab that still shows the example asks before replacing work that it hasn
   tab.click("Cancel")
   expect answer(tab)[0] == "3 panels and 2 batteries"
 }
+
+test "starting over asks about work that couldn't be saved" {
+  tab = open_tab("/")
+  tab.set_storage_full(true)
+  tab.type("Study lasts", "5")
+  tab.click("Start over")
+  tab.click("Cancel")
+  expect tab.value("Study lasts") == "5"
+}
