@@ -24,7 +24,16 @@ test "the prices are called examples until she enters her own" {
   expect tab.is_visible(note)
   tab.click("Equipment")
   enter(tab, "Panel price", "200,000")
-  expect not tab.is_visible(note)
+  enter(tab, "Battery price", "400,000")
+  expect tab.has_text(css(".planner"), "made-up")
+  enter(tab, "Other costs", "250,000")
+  expect not tab.has_text(css("body"), "made-up")
+}
+
+test "a printout says that its prices are made up" {
+  tab = open_tab("/")
+  tab.set_printing(true)
+  expect tab.has_text(css("body"), "made-up")
 }
 
 test "a saved plan that can't be read is reported" {
