@@ -30,6 +30,21 @@ test "the prices are called examples until she enters her own" {
   expect not tab.has_text(css("body"), "made-up")
 }
 
+test "each price is called made up, by the form and on the shopping list, until it's entered" {
+  tab = open_tab("/")
+  tab.click("Equipment")
+  var left = List<Text>()
+  for label in ["Panel price", "Battery price", "Other costs"] {
+    if each(true, false) { enter(tab, label, "1,000") } else { left.push(label.lower_ascii()) }
+  }
+
+  note = "Still as in the made-up example: {left.join(", ")}."
+  for place in [".planner", ".shopping"] {
+    expect tab.has_text(css(place), "made-up") == not left.is_empty()
+    expect left.is_empty() or tab.has_text(css(place), note)
+  }
+}
+
 test "a printout says that its prices are made up" {
   tab = open_tab("/")
   tab.set_printing(true)
