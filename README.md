@@ -12,7 +12,7 @@ It's a web page with no server, written in Stet. Stet's pages are experimental, 
 ## Using it
 
 1. Choose **Find the cheapest** or **I have a budget**.
-2. Enter the loads and their hours, the weather and the supplier's quote. The school that you start with is an example, and its prices are made up.
+2. Enter the loads and their hours, the weather and the supplier's quote. The school that you start with is an example, and its prices are made up. The form and the shopping list name any that you haven't replaced.
 3. Point at the chart or press play to see any hour. Choose a square under **Other combinations** to see why a cheaper system falls short.
 4. Print the shopping list, or copy a link that holds the whole plan. The plan is also saved in the browser.
 

@@ -19,7 +19,7 @@ test "it says so when no system is enough" {
 }
 
 test "the prices are called examples until she enters her own" {
-  note = "The prices are only made-up examples, until you enter yours under Equipment."
+  note = "Still as in the made-up example: panel price, battery price, other costs."
   tab = open_tab("/")
   expect tab.is_visible(note)
   tab.click("Equipment")

@@ -2,11 +2,10 @@
 import icons { Icon }
 import widgets/tabs
 import ./answer { RunningAnswer }
-import ./equipment { Equipment }
 import ./equipment_form { EquipmentForm }
 import ./fields { HourOptions, MoneyField }
 import ./loads_form { LoadsForm }
-import ./plan { Goal, example, max_study_hours }
+import ./plan { Goal, max_study_hours }
 import ./school
 import ./weather_form { WeatherForm }
 import ./words
@@ -48,18 +47,11 @@ pub view Planner() {
         :equipment => <EquipmentForm/>
       }
     </tabs.Panel>
-    if has_example_prices(school.plan.equipment) {
-      <small class="muted">
-        "The prices are only made-up examples, until you enter yours under Equipment."
-      </small>
+    if words.example_prices(school.plan.equipment) is some(note) {
+      <small class="muted">"{note} Enter yours under Equipment."</small>
     }
     <RunningAnswer/>
   </section>
-}
-
-fn has_example_prices(quote: Equipment) -> Bool {
-  made_up = example().equipment
-  quote.panel_price == made_up.panel_price and quote.battery_price == made_up.battery_price
 }
 
 view GoalButton(goal: Goal, label: Str) {

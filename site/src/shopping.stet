@@ -37,6 +37,7 @@ pub view ShoppingList() {
         <div>"Total"</div><b>{words.money(school.plan.currency, @order.total)}</b>
       </li>
     </ul>
+    if words.example_prices(@quote) is some(note) { <small class="muted">{note}</small> }
   </section>
 }
 

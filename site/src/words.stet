@@ -1,6 +1,6 @@
 // How the page writes its numbers.
 import ./equipment { Equipment, System }
-import ./plan { Span }
+import ./plan { Span, example }
 import ./trial { Verdict }
 
 pub fn money(currency: Str, amount: Int) -> Text { "{currency} {amount.with_commas()}".trim() }
@@ -25,6 +25,16 @@ pub fn clear_days(count: Int) -> Text { count.with_noun("clear day", "clear days
 
 pub fn system(quote: Equipment, chosen: System) -> Text {
   "{panels(chosen.panels)} and {batteries(quote.batteries(chosen))}"
+}
+
+// Names the prices that she hasn't yet replaced with her own, if there are any.
+pub fn example_prices(quote: Equipment) -> Text? {
+  made_up = example().equipment
+  var left = List<Text>()
+  if quote.panel_price == made_up.panel_price { left.push("panel price") }
+  if quote.battery_price == made_up.battery_price { left.push("battery price") }
+  if quote.other_costs == made_up.other_costs { left.push("other costs") }
+  if left.is_empty() { none } else { "Still as in the made-up example: {left.join(", ")}." }
 }
 
 pub table verdict(judged: Verdict) -> Str {
