@@ -44,6 +44,7 @@ The proofs begin at the plan as it's saved, and end at the figures that are hand
 | The battery starts with what a clear day leaves of a full one. The charge is never above the capacity, or below nothing. | trial.stet, promises.stet |
 | Every hour of charging loses at least the percentage that was entered, and whatever the loads lack comes out of the battery until it's empty. | battery.stet, promises.stet |
 | A system is judged sufficient exactly when its charge is at or above the reserve that was entered, at the start and after every hour, and ends no lower than it began. Such a battery is full at some moment of the last day. | trial.stet, promises.stet |
+| The lowest charge that's reported is the lowest at the start or after any hour, and the dip that's reported is the first. | trial.stet |
 | A sufficient system covers the whole of every hour's load. With as much sun or more in every hour, and as much use or less, it keeps its reserve and ends ready to do so again. It's still sufficient for a shorter evening, or with more panels. | trial.stet, promises.stet |
 | The system that's found is sufficient, no sufficient one costs less, and a tie goes to fewer batteries. One is found whenever there is one. | sizing.stet |
 | The hours that a budget is said to buy come with a sufficient system within that budget, and no system within it gives more. | budget.stet |

@@ -94,6 +94,7 @@ pub type Workings {
   claim (@ladder is not none) == (@plan.goal == :fixed_budget and @plan.has_study_loads())
   claim if @ladder is some(ladder) { ladder.plan == @plan } else { @hours == @plan.study_hours }
   claim if @advice is :affords(hours, _, _, _) { @hours == hours }
+  claim if @ladder is not none and @advice is not :affords(_, _, _, _) { @hours == 1 }
 
 pub fn Workings.new(plan: Plan) -> Workings {
   require plan.loads.size <= max_loads

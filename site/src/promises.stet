@@ -56,6 +56,7 @@ pub fn nothing_overflows(plan: Plan, bar: StudyHours?, square: System?, system: 
   _ = display.order(system)
   trial = display.trial(square)
   _ = trial.lowest_percent()
+  _ = trial.first_dip()
   if day < trial.flows.size / 24 {
     _ = ledger.account_for_day(trial, day)
     _ = ledger.lowest_percent_of_day(trial, day)

@@ -65,6 +65,9 @@ pub fn Trial.lowest_moment(self) -> Int {
 }
 
 pub fn Trial.lowest_percent(self) -> Int {
+  claim every charge in @charges { result <= @bank.percent(charge) }
+  claim any charge in @charges { result == @bank.percent(charge) }
+
   // The figure on the chart never contradicts the verdict beside it.
   claim (result < @bank.reserve) == (@verdict == :dips_below_reserve)
 
@@ -73,6 +76,9 @@ pub fn Trial.lowest_percent(self) -> Int {
 
 pub fn Trial.first_dip(self) -> Int? {
   claim (result is none) == (@verdict != :dips_below_reserve)
+  claim if result is some(dip) {
+    every moment in 0..=dip { @bank.is_below_reserve(@charges[moment]) == (moment == dip) }
+  }
 
   @charges.find_where(charge => @bank.is_below_reserve(charge))
 }
