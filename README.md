@@ -27,6 +27,7 @@ The brief leaves these open.
 - **The sun is half a sine wave from 06:00 to 18:00,** which suits the tropics. Within an hour the panels feed the loads first, and the charging loss applies to what's left for the battery.
 - **A square that's picked stays as the plan changes, and is judged afresh.** A new goal, budget, bar or whole plan drops it. A bar that's picked is dropped by any change. A change from another tab drops neither.
 - **Only the headline is advice.** For any other system or hours, the picture says "if you had", and the shopping list says that it's a what-if. With a budget, the chart, the map and the list each name the hours that their verdicts are for.
+- **A typed entry counts once it's finished,** by Enter or by leaving the field. A reload before then drops it.
 - **A change is made only to the load that she saw.** If another tab has moved or changed that load, its editor closes, or the change is refused and she's asked to try again.
 
 It doesn't count a battery's age or its limit on charging current, or how panels are wired. It's an estimate to take to an installer.
@@ -58,7 +59,7 @@ The proofs begin at the plan as it's saved, and end at the figures that are hand
 These are only tested.
 
 - **The tables that the proofs take on trust:** each hour's share of the sun, which is compared with a sine wave, and the volts that go with each voltage's name. The charges are also compared with a separate model, on generated plans.
-- **How what's typed becomes the plan:** the forms, saving and links. The limits on a plan's numbers are checked at run time, whichever way it comes in.
+- **How what's typed becomes the plan:** the forms, saving and links, with Undo, the question before a plan is replaced, and that the form passes the load that she saw. The limits on a plan's numbers are checked at run time, whichever way it comes in.
 - **That the views are given the saved plan, and draw what they're given.** No proof can see a view or a live value. So school.stet has three tested claims, which every page test checks after every event. display.tests picks squares and bars and changes the plan in generated orders, from a second tab too. After each step it compares the headline, badges, map, bars and shopping list with a model that tries every system.
 - **When a pick is dropped,** which that model also follows.
 - **The rest of what the page shows and does:** its words, rounding, bars, chart, picture and printout. Page tests read the figures and drawings back, and try bad entries, two tabs, a small phone and random use.

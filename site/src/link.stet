@@ -7,7 +7,8 @@ pub const prefix = "plan="
 
 pub fn pack(plan: Plan) -> Text { "{prefix}{codec.base64_url(json.encode(plan))}" }
 
-// A link is held to the same limits as the forms, since they're on the plan's types.
+// A link's numbers are held to the same limits as the forms', since those are on the plan's types.
+// Its names and its currency can be any text.
 pub fn unpack(fragment: Str) -> Plan? {
   bytes = try codec.from_base64_exact(try fragment.strip_prefix(prefix), codec.base64_url_safe)
   json.try_decode<Plan>(try bytes.utf8())
