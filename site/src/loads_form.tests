@@ -160,6 +160,16 @@ test "Undo doesn't add a second copy of a load after starting over" {
   expect names(tab) == ["Classroom lights", "Laptops", "Security light"]
 }
 
+test "a removal can be undone in a tab that only then hears of another's change" {
+  tab = open_tab("/")
+  tab.click("Edit Laptops")
+  newer = plan.Plan { ..plan.example(), study_hours: 5 }
+  tab.store(:local, "plan", json.encode(newer), is_heard: false)
+  tab.click("Remove")
+  tab.click("Undo")
+  expect saved_plan(tab) == newer
+}
+
 type Replacement = start_over | shared_link
 
 test "however the plan is replaced, no earlier removal can be undone into it" {
