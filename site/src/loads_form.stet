@@ -46,17 +46,22 @@ action remove(row: Row) {
 
   if not school.change(it => it.remove_load(row)) { return ask_again() }
   @opened = none
-  if await toasts.show_with_button("Removed “{row.load.name}”.", "Undo") {
+  if await wants_undo(row.load) {
     school.change(it => it.loads.insert(min(row.position, it.loads.size), row.load))
     @opened = none
   }
 }
 
-// A load goes back only into the plan that it came from.
-task withdraw_undo {
-  restart on school.replacements
-
-  remove.stop()
+// A load goes back only into the plan that it came from, so the offer ends if that's replaced.
+fn wants_undo(load: Load) -> Bool {
+  replacements = school.replacements
+  await race(
+    () => await toasts.show_with_button("Removed “{load.name}”.", "Undo"),
+    () => {
+      await until school.replacements != replacements
+      false
+    },
+  )
 }
 
 fn ask_again() {
