@@ -1,6 +1,6 @@
 # Lights for Evening Study
 
-A solar sizing calculator for a school. It follows the battery hour by hour through a spell of cloudy days, and finds the cheapest count of panels and batteries that keeps the lights on. With a fixed budget, it shows how many hours of study that buys instead.
+A solar sizing calculator for a school. It follows the battery hour by hour through a spell of cloudy days, and finds the cheapest count of panels and batteries that keeps the lights on. With a fixed budget, it shows how many hours of study that buys instead. It compares up to four suppliers' quotes side by side.
 
 It's a web page with no server, written in Stet. Stet's pages are experimental, and this one has only been tried in Chromium.
 
@@ -13,8 +13,26 @@ It's a web page with no server, written in Stet. Stet's pages are experimental, 
 
 1. Choose **Find the cheapest** or **I have a budget**.
 2. Enter the loads and their hours, the weather and the supplier's quote. The school that you start with is an example, and its prices are made up. The form and the shopping list name any that you haven't replaced.
-3. Point at the chart or press play to see any hour. Choose a square under **Other combinations** to see why a cheaper system falls short.
-4. Print the shopping list, or copy a link that holds the whole plan. The plan is also saved in the browser.
+3. To compare suppliers, choose **Add a quote** under Equipment. Choose a row of the table to open its quote.
+4. Point at the chart or press play to see any hour. Choose a square under **Other combinations** to see why a cheaper system falls short.
+5. Print the shopping list, or copy a link that holds the whole plan. The plan is also saved in the browser, though a power cut can lose the last minute's changes.
+
+## Quotes
+
+- **A plan holds one to four quotes.** Each has a name, and its own copy of everything under Equipment except the currency. A new one is a copy of the open one, comes last, and is named "Quote N" with the lowest unused N. Any but the only one can be removed, with Undo. A plan or link from before there were quotes opens as "Quote 1".
+- **A name has 1 to 30 characters once trimmed,** and a repeated one is refused.
+- **Each quote is sized alone, and the lowest price wins.** With a budget, the most hours win, and then the lowest price. The money lacking for another hour, or the first, is the least that any quote needs. Every tie goes to the earlier quote. "No small system is enough" heads the page only when that's true of them all.
+- **With several quotes, a table has a row for each,** unless the headline is asking for a load. The headline then names the quote behind each figure.
+- **The cost over ten years** is shown for a quote that has a battery life, of 1 to 20 whole years. It's the price, plus all the batteries again whenever they wear out before ten years are up. It never decides the winner or counts against the budget. If the winner has that figure, and rows with the same hours have lower ones, a line under the table names the lowest and the saving.
+- **One quote is open,** and the form, picture, chart, bars, map, daily account and shopping list follow it. Unless it's the winner, it's a what-if. Choosing a row or adding a quote opens it. When a page or plan opens, or the open quote is removed, the winner opens, or else the first. An edit never switches it.
+- **An entry lands only on the quote that she saw.** If another tab has changed or removed that quote since she began typing, or without this tab hearing, the entry is refused and she's asked to try again.
+
+The ticket for quotes left these open.
+
+- **Names are compared exactly,** so "Acme" and "ACME" are two names. A character is a Unicode code point.
+- **Undo puts a quote back without opening it.** If its name has been taken meanwhile, it comes back as the lowest unused "Quote N". If there are four again, it can't come back. She's told in both cases.
+- **A row whose quote can't buy one hour** gives the system and prices for one hour, beside what it lacks. It has no hours, so the line under the table never names it.
+- **A plan that's opened in another tab counts here as an edit.** The open quote stays open if the new plan has it too, and every plan begins with the same first quote.
 
 ## What was decided
 
@@ -25,12 +43,12 @@ The brief leaves these open.
 - **Small means up to 24 panels and 12 sets of batteries,** and cheapest means among those. A tie goes to fewer batteries, and then to fewer panels.
 - **A budget buys whole hours, from 1 to 8, the same on every evening.** Loads that are on for study follow those hours, and the others keep their own. The budget covers the other costs too.
 - **The sun is half a sine wave from 06:00 to 18:00,** which suits the tropics. Within an hour the panels feed the loads first, and the charging loss applies to what's left for the battery.
-- **A square that's picked stays as the plan changes, and is judged afresh.** A new goal, budget, bar or whole plan drops it. A bar that's picked is dropped by any change. A change from another tab drops neither.
-- **Only the headline is advice.** For any other system or hours, the picture says "if you had", and the shopping list says that it's a what-if. With a budget, the chart, the map and the list each name the hours that their verdicts are for.
+- **A square that's picked stays as the plan changes, and is judged afresh.** A new goal, budget, bar or whole plan drops it, and so does choosing, adding or removing a quote. A bar that's picked is dropped by those, and by any change. A change from another tab drops neither.
+- **Only the headline is advice.** For any other quote, system or hours, the picture says "if you had", and the shopping list says that it's a what-if. With a budget, the chart, the map and the list each name the hours that their verdicts are for.
 - **A typed entry counts once it's finished,** by Enter or by leaving the field. A reload before then drops it.
 - **A change is made only to the load that she saw.** If another tab has moved or changed that load, its editor closes, or the change is refused and she's asked to try again.
 
-It doesn't count a battery's age or its limit on charging current, or how panels are wired. It's an estimate to take to an installer.
+The sizing doesn't count a battery's age or its limit on charging current, or how panels are wired. It's an estimate to take to an installer.
 
 ## The rules, and what's proved
 
