@@ -48,7 +48,7 @@ fn put_in_words(advice: Advice, plan: Plan) -> Wording {
     :cheapest(system, cost) => Wording {
       headline: words.system(plan.equipment, system),
       figure: words.money(plan.currency, cost),
-      detail: if plan.has_study_loads() {
+      detail: if plan.proposal().has_study_loads() {
         "Enough for {words.hours(plan.study_hours)} of study every evening, {cloud}."
       } else {
         "Enough for these loads, {cloud}. None of them is set to be on for study."

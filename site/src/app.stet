@@ -26,7 +26,7 @@ view Page() {
       <section class="hero" aria-label="The answer"><Answer/><Scene/></section>
       <Planner/>
       <div class="results">
-        if school.plan.has_loads() {
+        if school.proposal.has_loads() {
           <Outlook/>
           if school.ladder is some(ladder) { <Prices ladder={ladder}/> }
           <Comparison/>

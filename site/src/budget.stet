@@ -1,29 +1,32 @@
 // Finds the most study that a fixed budget buys.
 import ./equipment { System }
-import ./plan { Plan, StudyHours, max_study_hours }
+import ./plan { Proposal, StudyHours, max_study_hours }
 import ./sizing { Sizing, is_sufficient }
 import ./stretch { Stretch, max_loads }
 
-// The plan, sized for each length of study from one hour up.
-pub type Ladder { pub readonly plan: Plan, rungs: List<Sizing> }
+// The proposal, sized for each length of study from one hour up.
+pub type Ladder { pub readonly proposal: Proposal, rungs: List<Sizing> }
   claim @rungs.size == max_study_hours
-  claim every hours: StudyHours { @rungs[hours - 1].stretch == Stretch(@plan, hours) }
+  claim every hours: StudyHours { @rungs[hours - 1].stretch == Stretch(@proposal, hours) }
   // Each of those stretches could be worked out, so other claims can speak of them.
-  claim every hours: StudyHours { Stretch(@plan, hours) returns _ }
+  claim every hours: StudyHours { Stretch(@proposal, hours) returns _ }
 
-pub fn Ladder.new(plan: Plan) -> Ladder {
-  require plan.loads.size <= max_loads
+pub fn Ladder.new(proposal: Proposal) -> Ladder {
+  require proposal.loads.size <= max_loads
   claim never panics
-  claim result.plan == plan
+  claim result.proposal == proposal
 
-  Ladder { plan, rungs: List.filled_by(max_study_hours, at => Sizing(Stretch(plan, at + 1))) }
+  Ladder {
+    proposal,
+    rungs: List.filled_by(max_study_hours, at => Sizing(Stretch(proposal, at + 1))),
+  }
 }
 
 pub fn Ladder.rung(self, hours: StudyHours) -> read Sizing { @rungs[hours - 1] }
 
 spec fn Ladder.buys(self, hours: StudyHours, system: System) -> Bool {
   stretch = @rungs[hours - 1].stretch
-  is_sufficient(stretch, system) and stretch.equipment.cost(system) <= @plan.budget
+  is_sufficient(stretch, system) and stretch.equipment.cost(system) <= @proposal.budget
 }
 
 // The hours of study that the budget buys for every evening, or none if it can't buy even one.
@@ -39,7 +42,7 @@ pub fn Ladder.affordable_hours(self) -> StudyHours? {
   }
 
   for hours in reverse 1..=max_study_hours {
-    if @rung(hours).cost() is some(cost) and cost <= @plan.budget { return hours }
+    if @rung(hours).cost() is some(cost) and cost <= @proposal.budget { return hours }
   }
 
   none

@@ -9,7 +9,7 @@ import ./words
 const nearby_panels = 8
 const nearby_sets = 4
 
-live quote = school.plan.equipment
+live quote = school.proposal.equipment
 
 // That many counts in a row, from 1 to `limit`, with `middle` as near their middle as it can be.
 fn counts_around(middle: Int, size: Int, limit: Int) -> List<Int> {

@@ -3,7 +3,7 @@
 // picking and changing the plan can leave one of them speaking of another plan.
 import ./advice { Advice, Workings, is_cheapest, is_true_of, works }
 import ./equipment { System, max_panels, max_sets }
-import ./plan { Plan, StudyHours }
+import ./plan { Proposal, StudyHours }
 import ./sizing { Sizing }
 import ./stretch { Stretch, demand }
 import ./trial { Trial, Verdict }
@@ -12,29 +12,29 @@ const largest_system = System { panels: max_panels, sets: max_sets }
 
 // A plan, with the length of study that's on show.
 pub type Display {
-  pub readonly plan: Plan,
+  pub readonly proposal: Proposal,
   pub readonly advice: Advice,
   pub readonly hours: StudyHours,
   pub readonly sizing: Sizing,
 }
-  claim is_true_of(@advice, @plan)
-  claim Stretch(@plan, @hours) returns _ and @sizing.stretch == Stretch(@plan, @hours)
+  claim is_true_of(@advice, @proposal)
+  claim Stretch(@proposal, @hours) returns _ and @sizing.stretch == Stretch(@proposal, @hours)
   // A bar that was picked for a budget can't change the hours of a plan that asks for a price.
-  claim if @plan.goal == :cheapest_system { @hours == @plan.study_hours }
+  claim if @proposal.goal == :cheapest_system { @hours == @proposal.study_hours }
 
 pub fn Display.new(workings: Workings, picked_hours: StudyHours?) -> Display {
-  claim result.plan == workings.plan and result.advice == workings.advice
+  claim result.proposal == workings.proposal and result.advice == workings.advice
   claim if workings.ladder is not none and picked_hours is some(hours) {
     result.hours == hours
   } else {
     result.hours == workings.hours
   }
 
-  (plan, advice) = (workings.plan, workings.advice)
+  (proposal, advice) = (workings.proposal, workings.advice)
   if workings.ladder is some(ladder) and picked_hours is some(hours) {
-    Display { plan, advice, hours, sizing: ladder.rung(hours) }
+    Display { proposal, advice, hours, sizing: ladder.rung(hours) }
   } else {
-    Display { plan, advice, hours: workings.hours, sizing: workings.sizing }
+    Display { proposal, advice, hours: workings.hours, sizing: workings.sizing }
   }
 }
 
@@ -43,12 +43,14 @@ pub fn Display.suggested(self) -> System { @sizing.best else largest_system }
 
 // The system that's on show, put through the plan's stretch.
 pub fn Display.trial(self, picked: System?) -> Trial {
-  claim result == Trial(Stretch(@plan, @hours), result.system)
+  claim result == Trial(Stretch(@proposal, @hours), result.system)
   claim if picked is some(system) { result.system == system }
 
   // Until she picks another, it's the cheapest that works, and so any that the headline names.
   claim every other: System {
-    if picked is none and works(@plan, @hours, other) { is_cheapest(@plan, @hours, result.system) }
+    if picked is none and works(@proposal, @hours, other) {
+      is_cheapest(@proposal, @hours, result.system)
+    }
   }
 
   claim if picked is none and named_system(@advice, @hours) is some(system) {
@@ -81,11 +83,12 @@ spec fn named_system(advice: Advice, shown_hours: StudyHours) -> System? {
 pub data Rating { cost: Int, verdict: Verdict, is_best: Bool, is_over_budget: Bool }
 
 pub fn Display.rate(self, system: System) -> Rating {
-  claim result.cost == @plan.equipment.cost(system)
-  claim result.verdict == Trial(Stretch(@plan, @hours), system).verdict
-  claim (result.verdict == :sufficient) == works(@plan, @hours, system)
-  claim result.is_best == is_cheapest(@plan, @hours, system)
-  claim result.is_over_budget == (@plan.goal == :fixed_budget and result.cost > @plan.budget)
+  claim result.cost == @proposal.equipment.cost(system)
+  claim result.verdict == Trial(Stretch(@proposal, @hours), system).verdict
+  claim (result.verdict == :sufficient) == works(@proposal, @hours, system)
+  claim result.is_best == is_cheapest(@proposal, @hours, system)
+  claim result.is_over_budget
+    == (@proposal.goal == :fixed_budget and result.cost > @proposal.budget)
 
   // The map and the badges never contradict the headline.
   claim if named_system(@advice, @hours) == system {
@@ -93,10 +96,10 @@ pub fn Display.rate(self, system: System) -> Rating {
   }
 
   Rating {
-    cost: @plan.equipment.cost(system),
+    cost: @proposal.equipment.cost(system),
     verdict: Trial(@sizing.stretch, system).verdict,
     is_best: @sizing.best == system,
-    is_over_budget: @plan.is_over_budget(system),
+    is_over_budget: @proposal.is_over_budget(system),
   }
 }
 
@@ -107,7 +110,7 @@ pub data Order { panels: Line, batteries: Line, other_costs: Int, total: Int, pe
 
 // The shopping list for a system.
 pub fn Display.order(self, system: System) -> Order {
-  spec quote = @plan.equipment
+  spec quote = @proposal.equipment
   claim result.panels.count == system.panels
   claim result.batteries.count * quote.wiring.battery.volts
     == system.sets * quote.wiring.system.volts
@@ -120,10 +123,10 @@ pub fn Display.order(self, system: System) -> Order {
   claim result.total == quote.cost(system)
 
   // The parts that she's told to ask for can take the busiest hour's loads.
-  claim every at in 0..@sizing.stretch.flows.size { demand(@plan, @hours, at) <= result.peak }
-  claim any at in 0..@sizing.stretch.flows.size { demand(@plan, @hours, at) == result.peak }
+  claim every at in 0..@sizing.stretch.flows.size { demand(@proposal, @hours, at) <= result.peak }
+  claim any at in 0..@sizing.stretch.flows.size { demand(@proposal, @hours, at) == result.peak }
 
-  equipment = @plan.equipment
+  equipment = @proposal.equipment
   batteries = equipment.batteries(system)
   Order {
     panels: Line { count: system.panels, cost: system.panels * equipment.panel_price },

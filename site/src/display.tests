@@ -3,7 +3,7 @@
 // and the price with the page, which have their own proofs, but none of the choosing or the words.
 import test_tabs { BrowserTab, css, open_tab }
 import ./helpers { answer, enter, open_with, plain_school, saved_plan }
-import ./plan { Goal, Load, Span }
+import ./plan { Goal, Load, Plan, Span }
 
 with test_tabs
 
@@ -34,7 +34,7 @@ data Model { plan: Plan, square: System? = none, bar: StudyHours? = none }
 fn Model.has_bars(self) -> Bool { @plan.goal == :fixed_budget and @plan.loads[0].is_included }
 
 fn Model.cheapest(self, hours: StudyHours) -> System? {
-  stretch = Stretch(@plan, hours)
+  stretch = Stretch(@plan.proposal(), hours)
   var best: System? = none
   for sets in 1..=12 {
     for panels in 1..=24 {
@@ -136,7 +136,7 @@ fn make(tab: BrowserTab, edit plan: Plan, change: Change) -> Bool {
 
 fn Model.take_step(edit self, tab: BrowserTab, step: Step) {
   match step {
-    :square(at) => if @plan.has_loads() {
+    :square(at) => if @plan.proposal().has_loads() {
       // A square that's chosen already can't be chosen again.
       (system, suggested) = (systems_on_map(tab)[at], @suggested())
       tab.click(css(square_at(at)))
@@ -195,7 +195,7 @@ fn selector(part: Str, is_wanted: Bool) -> Text {
 }
 
 fn Model.expect_map(self, tab: BrowserTab, hours: StudyHours, shown: System) {
-  (stretch, best) = (Stretch(@plan, hours), @cheapest(hours))
+  (stretch, best) = (Stretch(@plan.proposal(), hours), @cheapest(hours))
   var squares = List<Text>()
   for at, system in systems_on_map(tab) {
     verdict = Trial(stretch, system).verdict
@@ -233,7 +233,7 @@ fn Model.expect_bars(self, tab: BrowserTab, shown_hours: StudyHours) {
 
 fn Model.expect_shown(self, tab: BrowserTab) {
   expect saved_plan(tab) == @plan
-  if not @plan.has_loads() {
+  if not @plan.proposal().has_loads() {
     expect answer(tab)[0] == "There's nothing to power yet"
     expect tab.count(css(".badge, .square, .bar, .shopping")) == 0
     return
@@ -260,7 +260,7 @@ fn Model.expect_shown(self, tab: BrowserTab) {
 
   expect tab.has_text(css(".shopping"), "only a what-if") == (named != shown)
 
-  trial = Trial(Stretch(@plan, hours), shown)
+  trial = Trial(Stretch(@plan.proposal(), hours), shown)
   expect tab.texts(css(".lowest")) == ["Lowest {trial.lowest_percent()}%"]
   var badges: List<Text> = [label(trial.verdict)]
   if @is_over(shown) { badges.push("Over budget") }

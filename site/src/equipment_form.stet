@@ -5,7 +5,7 @@ import ./fields { Field, MoneyField, WholeField }
 import ./school
 import ./words
 
-live quote = school.plan.equipment
+live quote = school.proposal.equipment
 live currency = school.plan.currency
 
 pub view EquipmentForm() {

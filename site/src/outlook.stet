@@ -10,7 +10,7 @@ pub view Outlook() {
   <section class="panel outlook">
     <header>
       <h2>
-        {words.system(school.plan.equipment, school.trial.system)}
+        {words.system(school.proposal.equipment, school.trial.system)}
         if school.ladder is none { ", hour by hour" }
         <ForHours/>
       </h2>
@@ -25,7 +25,7 @@ pub view Outlook() {
     <Chart
       stretch={school.sizing.stretch}
       trial={school.trial}
-      has_study={school.plan.has_study_loads()}
+      has_study={school.proposal.has_study_loads()}
       hour={cursor.hour}
       on.point={if not cursor.is_playing { cursor.move_to(value) }}
     />

@@ -59,10 +59,37 @@ pub data Plan is Json {
   equipment: Equipment,
 }
 
-pub fn Plan.has_loads(self) -> Bool { @loads.any(load => load.is_included) }
+// What's sized: the school's needs, with one quote's equipment. It has nothing of any other quote.
+pub data Proposal {
+  goal: Goal,
+  study_start: Hour,
+  study_hours: StudyHours,
+  budget: Money,
+  loads: List<Load>,
+  weather: Weather,
+  equipment: Equipment,
+}
 
-pub fn Plan.has_study_loads(self) -> Bool {
+pub fn Plan.proposal(self) -> Proposal {
+  Proposal {
+    goal: @goal,
+    study_start: @study_start,
+    study_hours: @study_hours,
+    budget: @budget,
+    loads: @loads,
+    weather: @weather,
+    equipment: @equipment,
+  }
+}
+
+pub fn Proposal.has_loads(self) -> Bool { @loads.any(load => load.is_included) }
+
+pub fn Proposal.has_study_loads(self) -> Bool {
   @loads.any(load => load.is_included and load.is_for_study)
+}
+
+pub fn Proposal.is_over_budget(self, system: System) -> Bool {
+  @goal == :fixed_budget and @equipment.cost(system) > @budget
 }
 
 // A load as she saw it, and its place in the list. Another tab may have moved or changed it since,
@@ -90,10 +117,6 @@ pub fn Plan.remove_load(edit self, row: Row) -> Bool {
   if @loads.get(row.position) != row.load { return false }
   _ = @loads.remove(row.position)
   true
-}
-
-pub fn Plan.is_over_budget(self, system: System) -> Bool {
-  @goal == :fixed_budget and @equipment.cost(system) > @budget
 }
 
 // The first visit shows this school. Its prices are made up.

@@ -47,7 +47,7 @@ pub view Planner() {
         :equipment => <EquipmentForm/>
       }
     </tabs.Panel>
-    if words.example_prices(school.plan.equipment) is some(note) {
+    if words.example_prices(school.proposal.equipment) is some(note) {
       <small class="muted">"{note} Enter yours under Equipment."</small>
     }
     <RunningAnswer/>

@@ -5,53 +5,65 @@ import ./battery { Bank, Flow }
 import ./display { Display }
 import ./equipment { System }
 import ./ledger
-import ./plan { Plan, StudyHours }
+import ./plan { Proposal, StudyHours }
 import ./stretch { Stretch, demand, max_loads, sunshine }
 import ./trial { Trial, is_kinder }
 
 // The milliwatt-hours that the batteries on the shopping list hold.
-spec fn held(plan: Plan, system: System) -> Int {
-  quote = plan.equipment
+spec fn held(proposal: Proposal, system: System) -> Int {
+  quote = proposal.equipment
   quote.batteries(system) * quote.wiring.battery.volts * quote.battery_amp_hours * 1000
 }
 
-spec fn is_trial_of(trial: Trial, plan: Plan, hours: StudyHours) -> Bool {
-  Stretch(plan, hours) returns _
-    and Trial(Stretch(plan, hours), trial.system) returns _
-    and Trial(Stretch(plan, hours), trial.system) == trial
+spec fn is_trial_of(trial: Trial, proposal: Proposal, hours: StudyHours) -> Bool {
+  Stretch(proposal, hours) returns _
+    and Trial(Stretch(proposal, hours), trial.system) returns _
+    and Trial(Stretch(proposal, hours), trial.system) == trial
 }
 
-pub proof fn every_hour_follows_the_plan(plan: Plan, hours: StudyHours, trial: Trial, at: Int) {
-  require is_trial_of(trial, plan, hours)
-  require 0 <= at < (1 + plan.weather.cloudy_days + plan.weather.refill_days) * 24
+pub proof fn every_hour_follows_the_plan(
+  proposal: Proposal,
+  hours: StudyHours,
+  trial: Trial,
+  at: Int,
+) {
+  require is_trial_of(trial, proposal, hours)
+  require 0 <= at < (1 + proposal.weather.cloudy_days + proposal.weather.refill_days) * 24
 
   spec system = trial.system
   spec before = trial.charges[at]
   spec after = trial.charges[at + 1]
-  spec spare = system.panels * sunshine(plan, at) - demand(plan, hours, at)
+  spec spare = system.panels * sunshine(proposal, at) - demand(proposal, hours, at)
 
   // The charge never exceeds what the batteries hold.
-  claim 0 <= before <= held(plan, system) and 0 <= after <= held(plan, system)
+  claim 0 <= before <= held(proposal, system) and 0 <= after <= held(proposal, system)
 
   // Charging loses at least the percentage that was entered, and the battery gives what's lacking.
   claim if spare > 0 {
-    (after - before) * 100 <= spare * (100 - plan.equipment.charging_loss)
+    (after - before) * 100 <= spare * (100 - proposal.equipment.charging_loss)
   }
 
   claim if spare <= 0 { after == max(0, before + spare) }
 
   // A sufficient system keeps the reserve that was entered, and no load goes without.
   claim if trial.verdict == :sufficient {
-    min(before, after) * 100 >= held(plan, system) * plan.equipment.reserve and before + spare >= 0
+    min(before, after) * 100 >= held(proposal, system) * proposal.equipment.reserve
+      and before + spare >= 0
   }
 }
 
 // The other claims say nothing of a calculation that overflows or panics. This says that none does.
-pub fn nothing_overflows(plan: Plan, bar: StudyHours?, square: System?, system: System, day: Size) {
-  require plan.loads.size <= max_loads
+pub fn nothing_overflows(
+  proposal: Proposal,
+  bar: StudyHours?,
+  square: System?,
+  system: System,
+  day: Size,
+) {
+  require proposal.loads.size <= max_loads
   claim never panics
 
-  display = Display(Workings(plan), bar)
+  display = Display(Workings(proposal), bar)
   _ = display.rate(system)
   _ = display.order(system)
   trial = display.trial(square)
@@ -66,8 +78,8 @@ pub fn nothing_overflows(plan: Plan, bar: StudyHours?, square: System?, system: 
 // "Back to where it began" would be easy to meet if the battery began low. So this says the same
 // with no mention of the starting charge: a system that keeps its reserve is sufficient just when
 // the sun fills its battery right up at some moment of the last day.
-pub proof fn sufficient_refills(plan: Plan, hours: StudyHours, trial: Trial) {
-  require is_trial_of(trial, plan, hours) and trial.verdict != :dips_below_reserve
+pub proof fn sufficient_refills(proposal: Proposal, hours: StudyHours, trial: Trial) {
+  require is_trial_of(trial, proposal, hours) and trial.verdict != :dips_below_reserve
   claim (trial.verdict == :sufficient) == fills_on_last_day(trial, 24)
 
   catches_up_by_filling(trial, 24)
@@ -95,25 +107,28 @@ proof fn catches_up_by_filling(trial: Trial, until: Int) {
 // The hours that a budget buys are hours to count on: the same system is sufficient for any shorter
 // evening. Nor can a spare panel make it fall short.
 pub proof fn less_study_or_more_panels_is_safe(
-  plan: Plan,
+  proposal: Proposal,
   hours: StudyHours,
   trial: Trial,
   fewer_hours: StudyHours,
   easier: Trial,
 ) {
-  require is_trial_of(trial, plan, hours) and trial.verdict == :sufficient
-  require is_trial_of(easier, plan, fewer_hours) and fewer_hours <= hours
+  require is_trial_of(trial, proposal, hours) and trial.verdict == :sufficient
+  require is_trial_of(easier, proposal, fewer_hours) and fewer_hours <= hours
   require easier.system.sets == trial.system.sets and easier.system.panels >= trial.system.panels
   claim easier.verdict == :sufficient
 
-  prove every at in 0..trial.flows.size { demand(plan, fewer_hours, at) <= demand(plan, hours, at) }
+  prove every at in 0..trial.flows.size {
+    demand(proposal, fewer_hours, at) <= demand(proposal, hours, at)
+  }
+
   prove is_kinder(easier.flows, trial.flows)
 
   // The easier trial starts no lower and is never behind, so it too keeps its reserve and fills.
   kinder_day_ends_higher(trial.bank, easier.flows[..24], trial.flows[..24], 24)
   never_behind(trial, easier, trial.flows.size)
-  sufficient_refills(plan, hours, trial)
-  sufficient_refills(plan, fewer_hours, easier)
+  sufficient_refills(proposal, hours, trial)
+  sufficient_refills(proposal, fewer_hours, easier)
 }
 
 proof fn kinder_day_ends_higher(bank: Bank, kinder: [Flow], flows: [Flow], until: Int) {

@@ -24,7 +24,7 @@ live is_overcast = is_cloudy(school.plan.weather, cursor.hour / 24)
 live is_below_reserve = school.trial.bank.is_below_reserve(cursor.charge)
 
 live is_study_time =
-  school.plan.has_study_loads() and school.sizing.stretch.study.covers(@hour_of_day)
+  school.proposal.has_study_loads() and school.sizing.stretch.study.covers(@hour_of_day)
 
 live lamps: Lamps = if not @is_study_time or cursor.charge == 0 {
   :off
@@ -50,7 +50,7 @@ pub view Scene() {
     <span class="time">
       "Day {cursor.hour / 24 + 1} · {words.clock(@hour_of_day)}"
       if school.is_what_if {
-        " · if you had {words.system(school.plan.equipment, school.trial.system)}"
+        " · if you had {words.system(school.proposal.equipment, school.trial.system)}"
       }
     </span>
   </div>

@@ -22,13 +22,14 @@ var picked_hours: StudyHours? = none
 pub live plan = @saved.value
 pub live is_unreadable = @saved.is_unreadable
 
-live workings = Workings(@plan)
+live workings = Workings(@plan.proposal())
 
 pub live ladder = @workings.ladder
 
 // This is kept apart from the system that's picked, so that a pick doesn't work the map out again.
 pub live display = Display(@workings, @picked_hours)
 
+pub live proposal = @display.proposal
 pub live advice = @display.advice
 pub live sizing = @display.sizing
 pub live suggested = @display.suggested()
@@ -39,8 +40,8 @@ pub live rating = @display.rate(@trial.system)
 pub live is_what_if = @display.is_what_if(@trial.system)
 
 // The proofs can't see these live values, so every page test checks that they're joined up.
-tested claim @display.plan == @saved.value
-tested claim @trial == Trial(Stretch(@saved.value, @display.hours), @picked else @suggested)
+tested claim @display.proposal == @saved.value.proposal()
+tested claim @trial == Trial(Stretch(@proposal, @display.hours), @picked else @suggested)
 tested claim @rating.verdict == @trial.verdict
 
 pub fn change<R: Owned>(make_change: pure fn(edit Plan) -> R) -> R {

@@ -4,7 +4,7 @@ import ./school
 import ./stretch { hours_of }
 import ./words
 
-live quote = school.plan.equipment
+live quote = school.proposal.equipment
 live system = school.trial.system
 
 pub view ShoppingList() {

@@ -1,8 +1,8 @@
-// Turns a plan into the hours that a system has to get through: one clear day, then the cloudy
+// Turns a proposal into the hours that a system has to get through: one clear day, then the cloudy
 // days, and then the clear days in which it refills. Each day runs from midnight to midnight.
 import ./battery { Flow, Loss, max_loss }
 import ./equipment { Equipment, Panels, max_watts }
-import ./plan { Hour, Load, Plan, Span, StudyHours, Weather, max_count }
+import ./plan { Hour, Load, Proposal, Span, StudyHours, Weather, max_count }
 
 // Each hour's thousandths of the day's sunshine: half a sine wave, from 06:00 to 18:00.
 const sun_shares = [
@@ -49,19 +49,19 @@ pub fn draw(load: Load, inverter_loss: Loss) -> Int {
   if load.uses_inverter { (rated * 100).ceil_div(100 - inverter_loss) } else { rated }
 }
 
-pub fn used_in_hour(plan: Plan, study: Span, hour: Hour) -> Int {
-  require plan.loads.size <= max_loads
+pub fn used_in_hour(proposal: Proposal, study: Span, hour: Hour) -> Int {
+  require proposal.loads.size <= max_loads
   claim never panics
-  claim 0 <= result <= plan.loads.size * largest_draw
+  claim 0 <= result <= proposal.loads.size * largest_draw
 
-  plan.loads.sum(load => {
+  proposal.loads.sum(load => {
     is_on = load.is_included and hours_of(load, study).covers(hour)
-    if is_on { draw(load, plan.equipment.inverter_loss) } else { 0 }
+    if is_on { draw(load, proposal.equipment.inverter_loss) } else { 0 }
   })
 }
 
-fn made_by_one_panel(plan: Plan, day: Int, hour: Hour) -> Int {
-  (weather, equipment) = (plan.weather, plan.equipment)
+fn made_by_one_panel(proposal: Proposal, day: Int, hour: Hour) -> Int {
+  (weather, equipment) = (proposal.weather, proposal.equipment)
   sky_percent = if is_cloudy(weather, day) { weather.cloudy_percent } else { 100 }
 
   // Watts times thousandths of an hour are milliwatt-hours. That leaves the tenths and two
@@ -70,21 +70,22 @@ fn made_by_one_panel(plan: Plan, day: Int, hour: Hour) -> Int {
   at_best * sky_percent * (100 - equipment.panel_loss) / (10 * 100 * 100)
 }
 
-// The study hours are passed apart from the plan, since a fixed budget tries each number of them.
-pub fn Stretch.new(plan: Plan, study_hours: StudyHours) -> Stretch {
-  claim result.equipment == plan.equipment and result.weather == plan.weather
-  claim result.study.start == plan.study_start and result.study.hours == study_hours
-  claim result.flows.size == (1 + plan.weather.cloudy_days + plan.weather.refill_days) * 24
-  claim every at, flow in result.flows { flow.made == sunshine(plan, at) }
-  claim every at, flow in result.flows { flow.used == demand(plan, study_hours, at) }
+// The study hours are passed apart from the proposal, since a fixed budget tries each number of
+// them.
+pub fn Stretch.new(proposal: Proposal, study_hours: StudyHours) -> Stretch {
+  claim result.equipment == proposal.equipment and result.weather == proposal.weather
+  claim result.study.start == proposal.study_start and result.study.hours == study_hours
+  claim result.flows.size == (1 + proposal.weather.cloudy_days + proposal.weather.refill_days) * 24
+  claim every at, flow in result.flows { flow.made == sunshine(proposal, at) }
+  claim every at, flow in result.flows { flow.used == demand(proposal, study_hours, at) }
 
-  study = Span { start: plan.study_start, hours: study_hours }
-  flows = List.filled_by(day_count(plan.weather) * 24, at => Flow {
-    made: made_by_one_panel(plan, at / 24, at % 24),
-    used: used_in_hour(plan, study, at % 24),
+  study = Span { start: proposal.study_start, hours: study_hours }
+  flows = List.filled_by(day_count(proposal.weather) * 24, at => Flow {
+    made: made_by_one_panel(proposal, at / 24, at % 24),
+    used: used_in_hour(proposal, study, at % 24),
   })
 
-  Stretch { equipment: plan.equipment, weather: plan.weather, study, flows }
+  Stretch { equipment: proposal.equipment, weather: proposal.weather, study, flows }
 }
 
 pub fn Stretch.flows_with(self, panels: Panels) -> List<Flow> {
@@ -100,17 +101,21 @@ pub fn Stretch.flows_with(self, panels: Panels) -> List<Flow> {
 // One harm to rule out is counting on sun that won't come. Over a whole day, a panel makes no more
 // than its watts for the sun hours that were entered, less the cloud and the panel's loss. Rounding
 // takes off less than a milliwatt-hour for each of the twelve hours of daylight.
-pub proof fn a_day_has_just_its_sunshine(plan: Plan, day: Int) {
-  require 0 <= day <= plan.weather.cloudy_days + plan.weather.refill_days
+pub proof fn a_day_has_just_its_sunshine(proposal: Proposal, day: Int) {
+  require 0 <= day <= proposal.weather.cloudy_days + proposal.weather.refill_days
 
-  spec made = range_list(0, 24).sum(hour => sunshine(plan, day * 24 + hour))
-  spec percent = if is_cloudy(plan.weather, day) { plan.weather.cloudy_percent } else { 100 }
+  spec made = range_list(0, 24).sum(hour => sunshine(proposal, day * 24 + hour))
+  spec percent = if is_cloudy(proposal.weather, day) {
+    proposal.weather.cloudy_percent
+  } else {
+    100
+  }
 
-  claim made * 100 <= clear_day_sunshine(plan) * percent < (made + 12) * 100
+  claim made * 100 <= clear_day_sunshine(proposal) * percent < (made + 12) * 100
 
-  spec whole = clear_day_sunshine(plan) * percent
+  spec whole = clear_day_sunshine(proposal) * percent
   prove every hour in 0..24 {
-    sunshine(plan, day * 24 + hour) == whole * share_of_day(hour) / 100_000
+    sunshine(proposal, day * 24 + hour) == whole * share_of_day(hour) / 100_000
   }
 
   shares_add_up(whole)
@@ -130,18 +135,18 @@ proof fn shares_add_up(whole: Int) {
 // Another is a load that's forgotten. One that's included is counted in each of its hours, at its
 // full watts or more, on any day and past midnight too.
 pub proof fn no_load_is_forgotten(
-  plan: Plan,
+  proposal: Proposal,
   study_hours: StudyHours,
   load: Load,
   day: Size,
   hour: Int,
 ) {
-  require plan.loads.has(load) and load.is_included
+  require proposal.loads.has(load) and load.is_included
 
-  spec in_study = plan.study_start <= hour < plan.study_start + study_hours
+  spec in_study = proposal.study_start <= hour < proposal.study_start + study_hours
   spec in_own_hours = load.own_hours.start <= hour < load.own_hours.start + load.own_hours.hours
   claim if (load.is_for_study and in_study) or (not load.is_for_study and in_own_hours) {
-    demand(plan, study_hours, day * 24 + hour) >= load.count * load.watts * 1000
+    demand(proposal, study_hours, day * 24 + hour) >= load.count * load.watts * 1000
   }
 }
 
@@ -150,13 +155,15 @@ pub proof fn no_load_is_forgotten(
 // can't change them too.
 
 // The milliwatt-hours that one panel makes, rounded down.
-pub spec fn sunshine(plan: Plan, at: Int) -> Int {
-  clear_day_sunshine(plan) * sun_through_sky(plan.weather, at) * share_of_day(at % 24) / 100_000
+pub spec fn sunshine(proposal: Proposal, at: Int) -> Int {
+  clear_day_sunshine(proposal) * sun_through_sky(proposal.weather, at) * share_of_day(at % 24)
+    / 100_000
 }
 
 // A clear day's milliwatt-hours from one panel, after its loss: watts × tenths × percent.
-spec fn clear_day_sunshine(plan: Plan) -> Int {
-  plan.equipment.panel_watts * plan.weather.sun_hours.units * (100 - plan.equipment.panel_loss)
+spec fn clear_day_sunshine(proposal: Proposal) -> Int {
+  proposal.equipment.panel_watts * proposal.weather.sun_hours.units
+    * (100 - proposal.equipment.panel_loss)
 }
 
 // The cloud comes at the end of the first day, and stays for all of the cloudy days.
@@ -178,18 +185,22 @@ spec fn share_of_day(hour: Int) -> Int {
 }
 
 // The milliwatt-hours that all the loads take.
-pub spec fn demand(plan: Plan, study_hours: Int, at: Int) -> Int {
-  plan.loads.sum(load => if is_on(plan, load, study_hours, at) { need(plan, load) } else { 0 })
+pub spec fn demand(proposal: Proposal, study_hours: Int, at: Int) -> Int {
+  proposal.loads.sum(load => if is_on(proposal, load, study_hours, at) {
+    need(proposal, load)
+  } else {
+    0
+  })
 }
 
-spec fn is_on(plan: Plan, load: Load, study_hours: Int, at: Int) -> Bool {
-  start: Int = if load.is_for_study { plan.study_start } else { load.own_hours.start }
+spec fn is_on(proposal: Proposal, load: Load, study_hours: Int, at: Int) -> Bool {
+  start: Int = if load.is_for_study { proposal.study_start } else { load.own_hours.start }
   hours: Int = if load.is_for_study { study_hours } else { load.own_hours.hours }
   load.is_included and (start <= at % 24 < start + hours or at % 24 + 24 < start + hours)
 }
 
 // The inverter's loss is rounded up.
-spec fn need(plan: Plan, load: Load) -> Int {
-  kept_percent = if load.uses_inverter { 100 - plan.equipment.inverter_loss } else { 100 }
+spec fn need(proposal: Proposal, load: Load) -> Int {
+  kept_percent = if load.uses_inverter { 100 - proposal.equipment.inverter_loss } else { 100 }
   (load.count * load.watts * 100_000 + kept_percent - 1) / kept_percent
 }

@@ -1,6 +1,6 @@
-import ./plan { Plan }
+import ./plan { Proposal }
 
-fn example_trial(system: System) -> Trial { Trial(Stretch(plan.example(), 3), system) }
+fn example_trial(system: System) -> Trial { Trial(Stretch(plan.example().proposal(), 3), system) }
 
 test "the battery starts with what a clear day's evening leaves" {
   // After dark the lights use 3 × 154 Wh and then 3 × 10 Wh, out of 4,800 Wh.
@@ -20,7 +20,7 @@ test "a large battery doesn't make up for too few panels" {
 
 // This model is written from the page's description, in floating point, and shares no code with
 // the rules. It gives the charges in watt-hours.
-fn model_charges(school: Plan, system: System) -> List<F64> {
+fn model_charges(school: Proposal, system: System) -> List<F64> {
   (weather, quote) = (school.weather, school.equipment)
   capacity = F64(system.sets * quote.wiring.system.volts * quote.battery_amp_hours)
   shares = [1.7, 5.0, 7.9, 10.4, 12.1, 12.9, 12.9, 12.1, 10.4, 7.9, 5.0, 1.7]
@@ -52,7 +52,7 @@ fn model_charges(school: Plan, system: System) -> List<F64> {
   charges[23..]
 }
 
-fn expect_matches_model(school: Plan, system: System) {
+fn expect_matches_model(school: Proposal, system: System) {
   charges = Trial(Stretch(school, school.study_hours), system).charges
   expected = model_charges(school, system)
   expect charges.size == expected.size
@@ -64,10 +64,10 @@ fn expect_matches_model(school: Plan, system: System) {
   }
 }
 
-test "the charges match a plain model, and never flatter" (school: Plan, system: System) {
+test "the charges match a plain model, and never flatter" (school: Proposal, system: System) {
   expect_matches_model(school, system)
 }
 
 test "the example's charges match it too" (system: System) {
-  expect_matches_model(plan.example(), system)
+  expect_matches_model(plan.example().proposal(), system)
 }
