@@ -46,9 +46,9 @@ fn put_in_words(advice: Advice, plan: Plan) -> Wording {
       detail: "Even {max_panels} panels and {max_sets} sets of batteries fall short. Try larger ones, fewer loads or fewer cloudy days.",
     }
     :cheapest(system, cost) => Wording {
-      headline: words.system(plan.equipment, system),
+      headline: words.system(plan.quotes[0].equipment, system),
       figure: words.money(plan.currency, cost),
-      detail: if plan.proposal().has_study_loads() {
+      detail: if plan.proposal(0).has_study_loads() {
         "Enough for {words.hours(plan.study_hours)} of study every evening, {cloud}."
       } else {
         "Enough for these loads, {cloud}. None of them is set to be on for study."
@@ -60,7 +60,7 @@ fn put_in_words(advice: Advice, plan: Plan) -> Wording {
     }
     :affords(hours, system, cost, next) => Wording {
       headline: "{words.hours(hours)} of study every evening",
-      figure: words.system(plan.equipment, system),
+      figure: words.system(plan.quotes[0].equipment, system),
       detail: "They cost {words.money(plan.currency, cost)} in all, and last {cloud}. {next_hour(next, plan.currency)}",
     }
   }

@@ -1,7 +1,7 @@
 import ./plan
 
 fn hours_for(budget: equipment.Money) -> StudyHours? {
-  Ladder(Proposal { ..plan.example().proposal(), budget }).affordable_hours()
+  Ladder(Proposal { ..plan.example().proposal(0), budget }).affordable_hours()
 }
 
 test "a budget buys an hour only once it covers the whole price" {
@@ -19,7 +19,7 @@ test "a system that covers an evening covers any shorter one" (
   weather: plan.Weather,
   study_start: plan.Hour,
 ) {
-  ladder = Ladder(Proposal { ..plan.example().proposal(), weather, study_start })
+  ladder = Ladder(Proposal { ..plan.example().proposal(0), weather, study_start })
   for hours in 2..=max_study_hours {
     if ladder.rung(hours).best is some(system) {
       expect is_sufficient(ladder.rung(hours - 1).stretch, system)

@@ -34,7 +34,7 @@ data Model { plan: Plan, square: System? = none, bar: StudyHours? = none }
 fn Model.has_bars(self) -> Bool { @plan.goal == :fixed_budget and @plan.loads[0].is_included }
 
 fn Model.cheapest(self, hours: StudyHours) -> System? {
-  stretch = Stretch(@plan.proposal(), hours)
+  stretch = Stretch(@plan.proposal(0), hours)
   var best: System? = none
   for sets in 1..=12 {
     for panels in 1..=24 {
@@ -47,7 +47,7 @@ fn Model.cheapest(self, hours: StudyHours) -> System? {
   best
 }
 
-fn Model.cost(self, system: System) -> Int { @plan.equipment.cost(system) }
+fn Model.cost(self, system: System) -> Int { @plan.quotes[0].equipment.cost(system) }
 
 fn Model.is_over(self, system: System) -> Bool {
   @plan.goal == :fixed_budget and @cost(system) > @plan.budget
@@ -124,7 +124,7 @@ fn make(tab: BrowserTab, edit plan: Plan, change: Change) -> Bool {
       load.is_included = not load.is_included
     }
     :swap_battery_price => {
-      edit quote = plan.equipment
+      edit quote = plan.quotes[0].equipment
       quote.battery_price = if quote.battery_price == 420_000 { 95_000 } else { 420_000 }
       tab.click("Equipment")
       enter(tab, "Battery price", "{quote.battery_price}")
@@ -136,7 +136,7 @@ fn make(tab: BrowserTab, edit plan: Plan, change: Change) -> Bool {
 
 fn Model.take_step(edit self, tab: BrowserTab, step: Step) {
   match step {
-    :square(at) => if @plan.proposal().has_loads() {
+    :square(at) => if @plan.proposal(0).has_loads() {
       // A square that's chosen already can't be chosen again.
       (system, suggested) = (systems_on_map(tab)[at], @suggested())
       tab.click(css(square_at(at)))
@@ -195,7 +195,7 @@ fn selector(part: Str, is_wanted: Bool) -> Text {
 }
 
 fn Model.expect_map(self, tab: BrowserTab, hours: StudyHours, shown: System) {
-  (stretch, best) = (Stretch(@plan.proposal(), hours), @cheapest(hours))
+  (stretch, best) = (Stretch(@plan.proposal(0), hours), @cheapest(hours))
   var squares = List<Text>()
   for at, system in systems_on_map(tab) {
     verdict = Trial(stretch, system).verdict
@@ -233,7 +233,7 @@ fn Model.expect_bars(self, tab: BrowserTab, shown_hours: StudyHours) {
 
 fn Model.expect_shown(self, tab: BrowserTab) {
   expect saved_plan(tab) == @plan
-  if not @plan.proposal().has_loads() {
+  if not @plan.proposal(0).has_loads() {
     expect answer(tab)[0] == "There's nothing to power yet"
     expect tab.count(css(".badge, .square, .bar, .shopping")) == 0
     return
@@ -260,7 +260,7 @@ fn Model.expect_shown(self, tab: BrowserTab) {
 
   expect tab.has_text(css(".shopping"), "only a what-if") == (named != shown)
 
-  trial = Trial(Stretch(@plan.proposal(), hours), shown)
+  trial = Trial(Stretch(@plan.proposal(0), hours), shown)
   expect tab.texts(css(".lowest")) == ["Lowest {trial.lowest_percent()}%"]
   var badges: List<Text> = [label(trial.verdict)]
   if @is_over(shown) { badges.push("Over budget") }
@@ -272,7 +272,7 @@ fn Model.expect_shown(self, tab: BrowserTab) {
     "{shown.panels.with_noun("panel", "panels")} of 150 W",
     (shown.panels * 190_000).with_commas(),
     "{shown.sets * 2} batteries of 12 V, 100 Ah",
-    (shown.sets * 2 * @plan.equipment.battery_price).with_commas(),
+    (shown.sets * 2 * @plan.quotes[0].equipment.battery_price).with_commas(),
     "Other costs",
     "600,000",
     kwacha(@cost(shown)),

@@ -1,7 +1,7 @@
 import ./plan
 
 test "a 24 V system buys its 12 V batteries in pairs" {
-  quote = plan.example().equipment
+  quote = plan.example().quotes[0].equipment
   system = System { panels: 5, sets: 3 }
   expect quote.batteries(system) == 6
   expect quote.bank(system).capacity == 7_200_000

@@ -21,7 +21,7 @@ test "the chart draws the charge that was worked out by hand" {
 
 test "the chart marks the cloud, the study hours and the reserve" {
   var school = plain_school()
-  school.equipment.reserve = 30
+  school.quotes[0].equipment.reserve = 30
   tab = open_with(school)
   expect tab.texts(css(".days .sr-only"))
     == [", clear", ", cloudy", ", cloudy", ", cloudy", ", clear"]

@@ -1,6 +1,7 @@
 // Everything that the head teacher enters.
 import json { Json }
 import ./equipment { Equipment, Money, System, Watts, Wiring }
+import ./quote { Quotes }
 
 pub const max_study_hours = 8
 pub const max_count = 500
@@ -48,7 +49,37 @@ pub data Weather is Json {
 
 pub type Goal = cheapest_system | fixed_budget
 
-pub data Plan is Json {
+pub data Plan {
+  goal: Goal = :cheapest_system,
+  study_start: Hour,
+  study_hours: StudyHours,
+  budget: Money,
+  currency: Text,
+  loads: List<Load>,
+  weather: Weather,
+  quotes: Quotes,
+}
+
+pub Plan is Json {
+  is_saved = true
+  version = 2
+
+  fn upgrade(take old: PlanV1) -> Plan {
+    Plan {
+      goal: old.goal,
+      study_start: old.study_start,
+      study_hours: old.study_hours,
+      budget: old.budget,
+      currency: old.currency,
+      loads: old.loads,
+      weather: old.weather,
+      quotes: quote.only(old.equipment),
+    }
+  }
+}
+
+// A plan as it was saved, or put in a link, before it could hold several quotes.
+pub data PlanV1 is Json {
   goal: Goal = :cheapest_system,
   study_start: Hour,
   study_hours: StudyHours,
@@ -70,7 +101,7 @@ pub data Proposal {
   equipment: Equipment,
 }
 
-pub fn Plan.proposal(self) -> Proposal {
+pub fn Plan.proposal(self, position: Int) -> Proposal {
   Proposal {
     goal: @goal,
     study_start: @study_start,
@@ -78,7 +109,7 @@ pub fn Plan.proposal(self) -> Proposal {
     budget: @budget,
     loads: @loads,
     weather: @weather,
-    equipment: @equipment,
+    equipment: @quotes[position].equipment,
   }
 }
 
@@ -143,7 +174,7 @@ pub fn example() -> Plan {
       },
     ],
     weather: Weather { sun_hours: 5.5, cloudy_days: 3, cloudy_percent: 25, refill_days: 2 },
-    equipment: Equipment {
+    quotes: quote.only(Equipment {
       panel_watts: 150,
       panel_price: 190_000,
       battery_amp_hours: 100,
@@ -154,6 +185,6 @@ pub fn example() -> Plan {
       charging_loss: 15,
       panel_loss: 20,
       inverter_loss: 10,
-    },
+    }),
   }
 }

@@ -44,7 +44,7 @@ test "each equipment field sets its own part of the plan, up to its limit" {
   tab.type("System voltage", "v48")
 
   for (label, text) in entries { expect tab.value(label) == text }
-  expect saved_plan(tab).equipment == Equipment {
+  expect saved_plan(tab).quotes[0].equipment == Equipment {
     panel_watts: 5000,
     panel_price: 0,
     battery_amp_hours: 4999,

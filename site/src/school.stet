@@ -22,7 +22,7 @@ var picked_hours: StudyHours? = none
 pub live plan = @saved.value
 pub live is_unreadable = @saved.is_unreadable
 
-live workings = Workings(@plan.proposal())
+live workings = Workings(@plan.proposal(0))
 
 pub live ladder = @workings.ladder
 
@@ -40,7 +40,7 @@ pub live rating = @display.rate(@trial.system)
 pub live is_what_if = @display.is_what_if(@trial.system)
 
 // The proofs can't see these live values, so every page test checks that they're joined up.
-tested claim @display.proposal == @saved.value.proposal()
+tested claim @display.proposal == @saved.value.proposal(0)
 tested claim @trial == Trial(Stretch(@proposal, @display.hours), @picked else @suggested)
 tested claim @rating.verdict == @trial.verdict
 

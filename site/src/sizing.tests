@@ -6,7 +6,7 @@ fn best_for(school: Proposal) -> System? { Sizing(Stretch(school, school.study_h
 // One 100 W load for three hours after dark, and cloud that lets no sun through at all.
 fn plain_school(cloudy_days: plan.CloudyDays) -> Proposal {
   Proposal {
-    ..plan.example().proposal(),
+    ..plan.example().proposal(0),
     loads: [Load { name: "Lights", count: 10, watts: 10, is_for_study: true }],
     weather: Weather { sun_hours: 5.0, cloudy_days, cloudy_percent: 0, refill_days: 1 },
   }
@@ -30,7 +30,7 @@ test "charging losses can cost a panel" {
 }
 
 test "the prices decide between more panels and more batteries" {
-  var school = plan.example().proposal()
+  var school = plan.example().proposal(0)
   expect best_for(school) == System { panels: 7, sets: 1 }
   school.equipment.battery_price = 100_000
   expect best_for(school) == System { panels: 4, sets: 2 }
@@ -38,7 +38,7 @@ test "the prices decide between more panels and more batteries" {
 
 test "a tie in price goes to fewer batteries, but a kwacha less wins" {
   // Three panels cost 570,000, and so does a pair of batteries at 285,000 each.
-  var school = plan.example().proposal()
+  var school = plan.example().proposal(0)
   school.equipment.battery_price = 285_000
   (more_panels, more_batteries) = (System { panels: 7, sets: 1 }, System { panels: 4, sets: 2 })
   expect school.equipment.cost(more_panels) == school.equipment.cost(more_batteries)
@@ -50,7 +50,7 @@ test "a tie in price goes to fewer batteries, but a kwacha less wins" {
 }
 
 test "with equipment that's donated, it asks for as few batteries as will do" {
-  var school = plan.example().proposal()
+  var school = plan.example().proposal(0)
   (school.equipment.battery_price, school.equipment.panel_price) = (0, 0)
   expect best_for(school) == System { panels: 7, sets: 1 }
 }

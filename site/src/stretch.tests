@@ -12,7 +12,7 @@ test "each hour has its share of half a sine wave from 06:00 to 18:00" {
 }
 
 test "the example's loads fall in their hours, on every day" {
-  flows = Stretch(plan.example().proposal(), 3).flows
+  flows = Stretch(plan.example().proposal(0), 3).flows
 
   // The security light is 10 W, the laptops are 180 W / 0.9, and the classroom lights are 144 W.
   watts = [
@@ -23,12 +23,12 @@ test "the example's loads fall in their hours, on every day" {
 }
 
 test "study that runs past midnight lights the early hours" {
-  flows = Stretch(plan.example().proposal(), 8).flows
+  flows = Stretch(plan.example().proposal(0), 8).flows
   expect flows[1].used == 154_000 and flows[2].used == 10_000
 }
 
 test "a load that's left out uses nothing" {
-  var school = plan.example().proposal()
+  var school = plan.example().proposal(0)
   school.loads[1].is_included = false
   expect Stretch(school, 3).flows[15].used == 0
 }
@@ -39,7 +39,7 @@ test "the inverter's loss is rounded up" {
 
 test "the cloud comes after one clear day, and then clears" {
   // Two panels make 300 W × 5.5 h × 80% = 1,320 Wh on a clear day, and a quarter of it in cloud.
-  flows = Stretch(plan.example().proposal(), 3).flows_with(2)
+  flows = Stretch(plan.example().proposal(0), 3).flows_with(2)
   made = List.filled_by(6, day => flows[day * 24..day * 24 + 24].sum(flow => flow.made) / 1000)
   expect made == [1320, 330, 330, 330, 1320, 1320]
   expect flows[5].made == 0 and flows[6].made == 22_440 and flows[18].made == 0

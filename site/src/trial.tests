@@ -1,6 +1,6 @@
 import ./plan { Proposal }
 
-fn example_trial(system: System) -> Trial { Trial(Stretch(plan.example().proposal(), 3), system) }
+fn example_trial(system: System) -> Trial { Trial(Stretch(plan.example().proposal(0), 3), system) }
 
 test "the battery starts with what a clear day's evening leaves" {
   // After dark the lights use 3 × 154 Wh and then 3 × 10 Wh, out of 4,800 Wh.
@@ -69,5 +69,5 @@ test "the charges match a plain model, and never flatter" (school: Proposal, sys
 }
 
 test "the example's charges match it too" (system: System) {
-  expect_matches_model(plan.example().proposal(), system)
+  expect_matches_model(plan.example().proposal(0), system)
 }

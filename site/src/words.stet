@@ -29,7 +29,7 @@ pub fn system(quote: Equipment, chosen: System) -> Text {
 
 // Names the prices that she hasn't yet replaced with her own, if there are any.
 pub fn example_prices(quote: Equipment) -> Text? {
-  made_up = example().equipment
+  made_up = example().quotes[0].equipment
   var left = List<Text>()
   if quote.panel_price == made_up.panel_price { left.push("panel price") }
   if quote.battery_price == made_up.battery_price { left.push("battery price") }
