@@ -1,22 +1,20 @@
-// Decides what the headline says about a plan.
+// Works out the answer that one quote gives.
 import ./budget { Ladder }
 import ./equipment { System }
-import ./plan { Proposal, StudyHours, max_study_hours }
+import ./plan { Proposal, StudyHours }
 import ./sizing { Sizing, is_sufficient, wins_a_tie }
 import ./stretch { Stretch, max_loads }
 
-// What one more hour of study would take. A shortfall is the money that the budget lacks.
-pub type NextHour = too_long | beyond_any_system | needs(shortfall: Int)
-
+// A shortfall is the money that the budget lacks for one hour of study.
 pub type Advice =
   | no_loads
   | no_study_loads
   | nothing_works
   | cheapest(system: System, cost: Int)
   | too_little(shortfall: Int)
-  | affords(hours: StudyHours, system: System, cost: Int, next: NextHour)
+  | affords(hours: StudyHours, system: System, cost: Int)
 
-// What each piece of advice promises. No two of them can be true of the same plan.
+// What each piece of advice promises. No two of them can be true of the same proposal.
 pub spec fn is_true_of(advice: Advice, proposal: Proposal) -> Bool {
   has_loads = any load in proposal.loads { load.is_included }
   has_study = any load in proposal.loads { load.is_included and load.is_for_study }
@@ -33,20 +31,11 @@ pub spec fn is_true_of(advice: Advice, proposal: Proposal) -> Bool {
       and cost == proposal.equipment.cost(system)
     :too_little(shortfall) =>
       asks_hours and buys_at_most(proposal, 0) and lacks(proposal, 1, shortfall)
-    :affords(hours, system, cost, next) => asks_hours
+    :affords(hours, system, cost) => asks_hours
       and is_cheapest(proposal, hours, system)
       and cost == proposal.equipment.cost(system)
       and cost <= proposal.budget
       and buys_at_most(proposal, hours)
-      and is_next_hour(next, proposal, hours)
-  }
-}
-
-spec fn is_next_hour(next: NextHour, proposal: Proposal, hours: StudyHours) -> Bool {
-  match next {
-    :too_long => hours == max_study_hours
-    :beyond_any_system => hours < max_study_hours and none_works(proposal, hours + 1)
-    :needs(shortfall) => hours < max_study_hours and lacks(proposal, hours + 1, shortfall)
   }
 }
 
@@ -54,7 +43,7 @@ pub spec fn works(proposal: Proposal, hours: StudyHours, system: System) -> Bool
   is_sufficient(Stretch(proposal, hours), system)
 }
 
-spec fn none_works(proposal: Proposal, hours: StudyHours) -> Bool {
+pub spec fn none_works(proposal: Proposal, hours: StudyHours) -> Bool {
   every system: System { not works(proposal, hours, system) }
 }
 
@@ -65,7 +54,7 @@ pub spec fn is_cheapest(proposal: Proposal, hours: StudyHours, system: System) -
   }
 }
 
-spec fn buys_at_most(proposal: Proposal, most: Int) -> Bool {
+pub spec fn buys_at_most(proposal: Proposal, most: Int) -> Bool {
   every hours: StudyHours {
     every system: System {
       if works(proposal, hours, system) and proposal.equipment.cost(system) <= proposal.budget {
@@ -76,19 +65,19 @@ spec fn buys_at_most(proposal: Proposal, most: Int) -> Bool {
 }
 
 // With that much more in the budget, she could just pay for the cheapest system for those hours.
-spec fn lacks(proposal: Proposal, hours: StudyHours, shortfall: Int) -> Bool {
+pub spec fn lacks(proposal: Proposal, hours: StudyHours, shortfall: Int) -> Bool {
   shortfall > 0 and any system: System {
     is_cheapest(proposal, hours, system)
       and proposal.equipment.cost(system) == proposal.budget + shortfall
   }
 }
 
-// The searches that a plan calls for. They're slow, so they're done once for each plan.
+// The searches that a proposal calls for. They're slow, so they're done once for each.
 pub type Workings {
   pub readonly proposal: Proposal,
   // Each length of study, if the question is how many hours a budget buys.
   pub readonly ladder: Ladder?,
-  // The length of study that the headline is about, and its cheapest system.
+  // The length of study that the advice is about, and its cheapest system.
   pub readonly hours: StudyHours,
   pub readonly sizing: Sizing,
   pub readonly advice: Advice,
@@ -101,8 +90,8 @@ pub type Workings {
   } else {
     @hours == @proposal.study_hours
   }
-  claim if @advice is :affords(hours, _, _, _) { @hours == hours }
-  claim if @ladder is not none and @advice is not :affords(_, _, _, _) { @hours == 1 }
+  claim if @advice is :affords(hours, _, _) { @hours == hours }
+  claim if @ladder is not none and @advice is not :affords(_, _, _) { @hours == 1 }
 
 pub fn Workings.new(proposal: Proposal) -> Workings {
   require proposal.loads.size <= max_loads
@@ -135,25 +124,28 @@ pub fn Workings.new(proposal: Proposal) -> Workings {
   Workings { proposal, ladder: none, hours: proposal.study_hours, sizing, advice }
 }
 
+pub fn Workings.cheapest_for(self, hours: StudyHours) -> System? {
+  proved require @ladder is not none or hours == @hours
+  claim if result is some(system) {
+    is_cheapest(@proposal, hours, system)
+  } else {
+    none_works(@proposal, hours)
+  }
+
+  if @ladder is some(ladder) { cheapest_for(ladder, hours) } else { @sizing.best }
+}
+
 fn for_budget(ladder: Ladder) -> Advice {
   proved require ladder.proposal.goal == :fixed_budget and ladder.proposal.has_study_loads()
   claim is_true_of(result, ladder.proposal)
-  claim if result is :affords(hours, _, _, _) { ladder.affordable_hours() == hours }
+  claim if result is :affords(hours, _, _) { ladder.affordable_hours() == hours }
 
   proposal = ladder.proposal
   hours = ladder.affordable_hours()
     else return :too_little(shortfall_for(ladder, 1) else return :nothing_works)
 
   system = cheapest_for(ladder, hours) else panic("hours that are affordable have a system")
-  :affords(hours, system, proposal.equipment.cost(system), next_hour(ladder, hours))
-}
-
-fn next_hour(ladder: Ladder, hours: StudyHours) -> NextHour {
-  proved require buys_at_most(ladder.proposal, hours)
-  claim is_next_hour(result, ladder.proposal, hours)
-
-  if hours == max_study_hours { return :too_long }
-  :needs(shortfall_for(ladder, hours + 1) else return :beyond_any_system)
+  :affords(hours, system, proposal.equipment.cost(system))
 }
 
 fn shortfall_for(ladder: Ladder, hours: StudyHours) -> Int? {

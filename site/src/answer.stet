@@ -1,5 +1,5 @@
 // The answer to the head teacher's question, in a headline and a sentence.
-import ./advice { Advice, NextHour }
+import ./contest { Headline, NextHour, Offer, Shortfall }
 import ./equipment { max_panels, max_sets }
 import ./plan { Plan }
 import ./school
@@ -7,7 +7,7 @@ import ./words
 
 data Wording { headline: Text, figure: Text = "", detail: Text }
 
-live wording = put_in_words(school.advice, school.plan)
+live wording = put_in_words(school.headline, school.plan)
 
 pub view Answer() {
   <div class="answer" role="status">
@@ -30,9 +30,10 @@ pub view RunningAnswer() {
   </p>
 }
 
-fn put_in_words(advice: Advice, plan: Plan) -> Wording {
+fn put_in_words(headline: Headline, plan: Plan) -> Wording {
   cloud = through_cloud(plan.weather.cloudy_days)
-  match advice {
+  whichever = if plan.quotes.size > 1 { ", with every quote" } else { "" }
+  match headline {
     :no_loads => Wording {
       headline: "There's nothing to power yet",
       detail: "Add a load, or tick one in the list.",
@@ -43,11 +44,11 @@ fn put_in_words(advice: Advice, plan: Plan) -> Wording {
     }
     :nothing_works => Wording {
       headline: "No small system is enough",
-      detail: "Even {max_panels} panels and {max_sets} sets of batteries fall short. Try larger ones, fewer loads or fewer cloudy days.",
+      detail: "Even {max_panels} panels and {max_sets} sets of batteries fall short{whichever}. Try larger ones, fewer loads or fewer cloudy days.",
     }
-    :cheapest(system, cost) => Wording {
-      headline: words.system(plan.quotes[0].equipment, system),
-      figure: words.money(plan.currency, cost),
+    :cheapest(winner) => Wording {
+      headline: system_of(winner, plan),
+      figure: words.money(plan.currency, winner.cost) + words.from_quote(plan, winner.position),
       detail: if plan.proposal(0).has_study_loads() {
         "Enough for {words.hours(plan.study_hours)} of study every evening, {cloud}."
       } else {
@@ -56,21 +57,34 @@ fn put_in_words(advice: Advice, plan: Plan) -> Wording {
     }
     :too_little(shortfall) => Wording {
       headline: "No study hours to count on",
-      detail: "One hour needs {words.money(plan.currency, shortfall)} more in the budget. Try leaving out a load that can wait.",
+      detail: "One hour needs {more_money(shortfall, plan)}. Try leaving out a load that can wait.",
     }
-    :affords(hours, system, cost, next) => Wording {
-      headline: "{words.hours(hours)} of study every evening",
-      figure: words.system(plan.quotes[0].equipment, system),
-      detail: "They cost {words.money(plan.currency, cost)} in all, and last {cloud}. {next_hour(next, plan.currency)}",
+    :affords(winner, next) => Wording {
+      headline: "{words.hours(winner.hours)} of study every evening",
+      figure: system_of(winner, plan) + words.from_quote(plan, winner.position),
+      detail: "They cost {words.money(plan.currency, winner.cost)} in all, and last {cloud}. {next_hour(next, plan)}",
     }
   }
 }
 
-fn next_hour(next: NextHour, currency: Str) -> Text {
+fn system_of(offer: Offer, plan: Plan) -> Text {
+  words.system(plan.quotes[offer.position].equipment, offer.system)
+}
+
+fn more_money(shortfall: Shortfall, plan: Plan) -> Text {
+  amount = "{words.money(plan.currency, shortfall.amount)} more in the budget"
+  if plan.quotes.size == 1 {
+    amount
+  } else {
+    "{amount}, with {plan.quotes[shortfall.position].name}"
+  }
+}
+
+fn next_hour(next: NextHour, plan: Plan) -> Text {
   match next {
     :too_long => "That's the longest evening that this page tries."
     :beyond_any_system => "No small system gives another hour."
-    :needs(shortfall) => "Another hour needs {words.money(currency, shortfall)} more in the budget."
+    :needs(shortfall) => "Another hour needs {more_money(shortfall, plan)}."
   }
 }
 

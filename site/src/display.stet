@@ -1,40 +1,52 @@
 // Works out what the chart, the badges, the map and the shopping list show. Each is a function of
 // the plan and of what has been picked, and its claims hold whatever that is. So no order of
 // picking and changing the plan can leave one of them speaking of another plan.
-import ./advice { Advice, Workings, is_cheapest, is_true_of, works }
+import ./advice { is_cheapest, works }
+import ./contest { Contest, Headline, is_true_of }
 import ./equipment { System, max_panels, max_sets }
-import ./plan { Proposal, StudyHours }
+import ./plan { Plan, Proposal, StudyHours }
 import ./sizing { Sizing }
 import ./stretch { Stretch, demand }
 import ./trial { Trial, Verdict }
 
 const largest_system = System { panels: max_panels, sets: max_sets }
 
-// A plan, with the length of study that's on show.
+// A plan, with the quote that's open and the length of study that's on show.
 pub type Display {
+  pub readonly plan: Plan,
+  pub readonly headline: Headline,
+  pub readonly position: Size,
   pub readonly proposal: Proposal,
-  pub readonly advice: Advice,
   pub readonly hours: StudyHours,
   pub readonly sizing: Sizing,
 }
-  claim is_true_of(@advice, @proposal)
+  claim is_true_of(@headline, @plan)
+  claim @position < @plan.quotes.size and @proposal == @plan.proposal(@position)
   claim Stretch(@proposal, @hours) returns _ and @sizing.stretch == Stretch(@proposal, @hours)
   // A bar that was picked for a budget can't change the hours of a plan that asks for a price.
   claim if @proposal.goal == :cheapest_system { @hours == @proposal.study_hours }
 
-pub fn Display.new(workings: Workings, picked_hours: StudyHours?) -> Display {
-  claim result.proposal == workings.proposal and result.advice == workings.advice
-  claim if workings.ladder is not none and picked_hours is some(hours) {
+pub fn Display.new(contest: Contest, position: Size, picked_hours: StudyHours?) -> Display {
+  require position < contest.plan.quotes.size
+  claim result.plan == contest.plan and result.headline == contest.headline
+  claim result.position == position
+  claim if contest.workings[position].ladder is not none and picked_hours is some(hours) {
     result.hours == hours
   } else {
-    result.hours == workings.hours
+    result.hours == contest.workings[position].hours
   }
 
-  (proposal, advice) = (workings.proposal, workings.advice)
+  // Until she picks a bar, the winner is shown for the headline's hours.
+  claim if picked_hours is none and contest.headline.winner() is some(winner) {
+    if winner.position == position { result.hours == winner.hours }
+  }
+
+  (plan, headline, workings) = (contest.plan, contest.headline, contest.workings[position])
+  proposal = workings.proposal
   if workings.ladder is some(ladder) and picked_hours is some(hours) {
-    Display { proposal, advice, hours, sizing: ladder.rung(hours) }
+    Display { plan, headline, position, proposal, hours, sizing: ladder.rung(hours) }
   } else {
-    Display { proposal, advice, hours: workings.hours, sizing: workings.sizing }
+    Display { plan, headline, position, proposal, hours: workings.hours, sizing: workings.sizing }
   }
 }
 
@@ -53,28 +65,25 @@ pub fn Display.trial(self, picked: System?) -> Trial {
     }
   }
 
-  claim if picked is none and named_system(@advice, @hours) is some(system) {
-    result.system == system
-  }
+  claim if picked is none and named_system(self) is some(system) { result.system == system }
 
   Trial(@sizing.stretch, picked else @suggested())
 }
 
 // Whether a system is anything other than one that the headline tells her to buy.
 pub fn Display.is_what_if(self, system: System) -> Bool {
-  claim result == (named_system(@advice, @hours) != system)
+  claim result == (named_system(self) != system)
 
-  match @advice {
-    :cheapest(best, _) => system != best
-    :affords(hours, best, _, _) => hours != @hours or system != best
-    else => true
-  }
+  winner = @headline.winner() else return true
+  winner.position != @position or winner.hours != @hours or winner.system != system
 }
 
-spec fn named_system(advice: Advice, shown_hours: StudyHours) -> System? {
-  match advice {
-    :cheapest(system, _) => system
-    :affords(hours, system, _, _) if hours == shown_hours => system
+// The system that the headline names, if that's from the open quote and for the hours on show.
+spec fn named_system(display: Display) -> System? {
+  match display.headline {
+    :cheapest(offer) if offer.position == display.position => offer.system
+    :affords(offer, _) if offer.position == display.position and offer.hours == display.hours =>
+      offer.system
     else => none
   }
 }
@@ -91,7 +100,7 @@ pub fn Display.rate(self, system: System) -> Rating {
     == (@proposal.goal == :fixed_budget and result.cost > @proposal.budget)
 
   // The map and the badges never contradict the headline.
-  claim if named_system(@advice, @hours) == system {
+  claim if named_system(self) == system {
     result.verdict == :sufficient and result.is_best and not result.is_over_budget
   }
 

@@ -1,6 +1,8 @@
 import json
 import test_tabs { BrowserTab, css, open_blank_tab }
+import ./equipment { Equipment, Wiring }
 import ./plan { Load, Plan, Weather, example }
+import ./quote { Quote }
 
 // Opens the page with this plan already saved.
 pub fn open_with(school: Plan) -> BrowserTab {
@@ -21,6 +23,29 @@ pub fn plain_school() -> Plan {
     ..example(),
     loads: [Load { name: "Lights", count: 10, watts: 10, is_for_study: true }],
     weather: Weather { sun_hours: 5.0, cloudy_days: 3, cloudy_percent: 0, refill_days: 1 },
+  }
+}
+
+// The example school, with a quote for larger panels, and one that has a lithium battery too.
+pub fn three_quotes() -> Plan {
+  first = example().quotes[0]
+  larger = Equipment { ..first.equipment, panel_watts: 330, panel_price: 300_000 }
+  lithium = Equipment {
+    ..larger,
+    wiring: Wiring { system: :v24, battery: :v24 },
+    battery_price: 1_400_000,
+    reserve: 20,
+    charging_loss: 5,
+    other_costs: 650_000,
+  }
+
+  Plan {
+    ..example(),
+    quotes: [
+      first,
+      Quote { id: "second", name: "Quote 2", equipment: larger },
+      Quote { id: "third", name: "Quote 3", equipment: lithium },
+    ],
   }
 }
 

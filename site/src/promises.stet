@@ -1,11 +1,11 @@
 // The page's promises, stated from end to end: each begins with the plan as it was entered. This
 // file is only for the prover, and the page doesn't import it.
-import ./advice { Workings }
 import ./battery { Bank, Flow }
+import ./contest { Contest }
 import ./display { Display }
 import ./equipment { System }
 import ./ledger
-import ./plan { Proposal, StudyHours }
+import ./plan { Plan, Proposal, StudyHours }
 import ./stretch { Stretch, demand, max_loads, sunshine }
 import ./trial { Trial, is_kinder }
 
@@ -54,16 +54,17 @@ pub proof fn every_hour_follows_the_plan(
 
 // The other claims say nothing of a calculation that overflows or panics. This says that none does.
 pub fn nothing_overflows(
-  proposal: Proposal,
+  plan: Plan,
+  position: Size,
   bar: StudyHours?,
   square: System?,
   system: System,
   day: Size,
 ) {
-  require proposal.loads.size <= max_loads
+  require plan.loads.size <= max_loads and position < plan.quotes.size
   claim never panics
 
-  display = Display(Workings(proposal), bar)
+  display = Display(Contest(plan), position, bar)
   _ = display.rate(system)
   _ = display.order(system)
   trial = display.trial(square)

@@ -1,6 +1,6 @@
 // The page's state: the plan, which is saved in the browser, and all that follows from it.
 import storage
-import ./advice { Workings }
+import ./contest { Contest }
 import ./display { Display }
 import ./equipment { Money, System }
 import ./plan { Goal, Plan, StudyHours, example }
@@ -22,15 +22,18 @@ var picked_hours: StudyHours? = none
 pub live plan = @saved.value
 pub live is_unreadable = @saved.is_unreadable
 
-live workings = Workings(@plan.proposal(0))
+pub live contest = Contest(@plan)
 
-pub live ladder = @workings.ladder
+// The open quote.
+live position = @contest.leader()
+pub live quote = @plan.quotes[@position]
+pub live ladder = @contest.workings[@position].ladder
 
 // This is kept apart from the system that's picked, so that a pick doesn't work the map out again.
-pub live display = Display(@workings, @picked_hours)
+pub live display = Display(@contest, @position, @picked_hours)
 
 pub live proposal = @display.proposal
-pub live advice = @display.advice
+pub live headline = @display.headline
 pub live sizing = @display.sizing
 pub live suggested = @display.suggested()
 
@@ -40,7 +43,7 @@ pub live rating = @display.rate(@trial.system)
 pub live is_what_if = @display.is_what_if(@trial.system)
 
 // The proofs can't see these live values, so every page test checks that they're joined up.
-tested claim @display.proposal == @saved.value.proposal(0)
+tested claim @display.plan == @saved.value and @display.plan.quotes[@display.position] == @quote
 tested claim @trial == Trial(Stretch(@proposal, @display.hours), @picked else @suggested)
 tested claim @rating.verdict == @trial.verdict
 

@@ -1,6 +1,6 @@
 // How the page writes its numbers.
 import ./equipment { Equipment, System }
-import ./plan { Span, example }
+import ./plan { Plan, Span, example }
 import ./trial { Verdict }
 
 pub fn money(currency: Str, amount: Int) -> Text { "{currency} {amount.with_commas()}".trim() }
@@ -25,6 +25,11 @@ pub fn clear_days(count: Int) -> Text { count.with_noun("clear day", "clear days
 
 pub fn system(quote: Equipment, chosen: System) -> Text {
   "{panels(chosen.panels)} and {batteries(quote.batteries(chosen))}"
+}
+
+// Ends a phrase with the name of a quote, if there's more than one that it could be about.
+pub fn from_quote(plan: Plan, position: Int) -> Text {
+  if plan.quotes.size == 1 { "" } else { " from {plan.quotes[position].name}" }
 }
 
 // Names the prices that she hasn't yet replaced with her own, if there are any.

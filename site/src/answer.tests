@@ -1,0 +1,56 @@
+import test_tabs { css }
+import ./helpers { answer, open_with, three_quotes }
+
+with test_tabs
+
+fn answer_for(budget: equipment.Money) -> List<Text> {
+  answer(open_with(Plan { ..three_quotes(), goal: :fixed_budget, budget }))
+}
+
+test "the lowest price wins, and the headline names its quote" {
+  tab = open_with(three_quotes())
+  expect answer(tab)[..2] == ["4 panels and 2 batteries", "MWK 2,640,000 from Quote 2"]
+  tab.resize(340, 640)
+  expect tab.texts(css(".running-answer > *")) == answer(tab)[..2]
+}
+
+test "with a budget the most hours win, and then the lowest price" {
+  expect answer_for(3_500_000)[..2]
+    == ["6 hours of study every evening", "5 panels and 2 batteries from Quote 2"]
+}
+
+test "another hour may be nearest with another quote" {
+  lines = answer_for(3_540_000)
+  expect lines[..2] == ["7 hours of study every evening", "7 panels and 2 batteries from Quote 2"]
+  expect lines[2].contains("MWK 3,540,000")
+  expect lines[2].ends_with("Another hour needs MWK 10,000 more in the budget, with Quote 3.")
+}
+
+test "the quote with the most hours wins though it costs more" {
+  expect answer_for(3_550_000)[..2]
+    == ["8 hours of study every evening", "5 panels and 1 battery from Quote 3"]
+}
+
+test "the first hour's shortfall is the least of any quote's" {
+  expect answer_for(2_000_000) == [
+    "No study hours to count on",
+    "One hour needs MWK 40,000 more in the budget, with Quote 2. Try leaving out a load that can wait.",
+  ]
+}
+
+test "no small system is enough only when that's so for every quote" {
+  var school = Plan { ..three_quotes(), goal: each(plan.Goal.all), budget: 0 }
+  for at in 0..2 { school.quotes[at].equipment.panel_watts = 10 }
+  expect answer(open_with(school))[0]
+    == if school.goal == :fixed_budget {
+      "No study hours to count on"
+    } else {
+      "3 panels and 1 battery"
+    }
+
+  school.quotes[2].equipment.panel_watts = 10
+  expect answer(open_with(school)) == [
+    "No small system is enough",
+    "Even 24 panels and 12 sets of batteries fall short, with every quote. Try larger ones, fewer loads or fewer cloudy days.",
+  ]
+}

@@ -1,0 +1,166 @@
+// Sizes each of a plan's quotes, finds the winner, and decides what the headline says.
+import ./advice { Workings, buys_at_most, is_cheapest, none_works, works }
+import ./equipment { System }
+import ./plan { Plan, StudyHours, max_study_hours }
+import ./stretch { max_loads }
+
+// A quote's system for some hours of study. `position` is that quote's place in the plan.
+pub data Offer { position: Size, hours: StudyHours, system: System, cost: Int }
+
+// The money that the budget lacks, with the quote that comes nearest.
+pub data Shortfall { position: Size, amount: Int }
+
+// What one more hour of study would take.
+pub type NextHour = too_long | beyond_any_system | needs(Shortfall)
+
+pub type Headline =
+  | no_loads
+  | no_study_loads
+  | nothing_works
+  | cheapest(Offer)
+  | too_little(Shortfall)
+  | affords(Offer, NextHour)
+
+pub fn Headline.winner(self) -> Offer? {
+  match self {
+    :cheapest(offer) | :affords(offer, _) => offer
+    else => none
+  }
+}
+
+// What each headline promises.
+pub spec fn is_true_of(headline: Headline, plan: Plan) -> Bool {
+  has_loads = any load in plan.loads { load.is_included }
+  has_study = any load in plan.loads { load.is_included and load.is_for_study }
+  asks_price = has_loads and plan.goal == :cheapest_system
+  asks_hours = has_study and plan.goal == :fixed_budget
+
+  match headline {
+    :no_loads => not has_loads
+    :no_study_loads => has_loads and not has_study and plan.goal == :fixed_budget
+    :nothing_works => (asks_price and no_quote_works(plan, plan.study_hours))
+      or (asks_hours and all_buy_at_most(plan, 0) and no_quote_works(plan, 1))
+    :cheapest(offer) => asks_price and offer.hours == plan.study_hours and is_lowest(plan, offer)
+    :too_little(shortfall) => asks_hours and all_buy_at_most(plan, 0) and lacks(plan, 1, shortfall)
+    :affords(offer, next) => asks_hours
+      and is_lowest(plan, offer)
+      and offer.cost <= plan.budget
+      and all_buy_at_most(plan, offer.hours)
+      and is_next_hour(next, plan, offer.hours)
+  }
+}
+
+spec fn is_next_hour(next: NextHour, plan: Plan, hours: StudyHours) -> Bool {
+  match next {
+    :too_long => hours == max_study_hours
+    :beyond_any_system => hours < max_study_hours and no_quote_works(plan, hours + 1)
+    :needs(shortfall) => hours < max_study_hours and lacks(plan, hours + 1, shortfall)
+  }
+}
+
+// The system comes whole from one quote, at that quote's prices, and works with its reserve and
+// losses. No quote gives those hours for less, and no earlier one gives them for the same.
+spec fn is_lowest(plan: Plan, offer: Offer) -> Bool {
+  offer.position < plan.quotes.size
+    and is_cheapest(plan.proposal(offer.position), offer.hours, offer.system)
+    and offer.cost == plan.quotes[offer.position].equipment.cost(offer.system)
+    and is_unbeaten(plan, offer.hours, offer.position, offer.cost)
+}
+
+spec fn is_unbeaten(plan: Plan, hours: StudyHours, position: Int, cost: Int) -> Bool {
+  every at in 0..plan.quotes.size {
+    every other: System {
+      saving = cost - plan.quotes[at].equipment.cost(other)
+      if works(plan.proposal(at), hours, other) { saving < 0 or (saving == 0 and position <= at) }
+    }
+  }
+}
+
+// With that much more in the budget, she could just pay for the lowest offer for those hours.
+spec fn lacks(plan: Plan, hours: StudyHours, shortfall: Shortfall) -> Bool {
+  shortfall.position < plan.quotes.size
+    and advice.lacks(plan.proposal(shortfall.position), hours, shortfall.amount)
+    and is_unbeaten(plan, hours, shortfall.position, plan.budget + shortfall.amount)
+}
+
+spec fn no_quote_works(plan: Plan, hours: StudyHours) -> Bool {
+  every at in 0..plan.quotes.size { none_works(plan.proposal(at), hours) }
+}
+
+spec fn all_buy_at_most(plan: Plan, most: Int) -> Bool {
+  every at in 0..plan.quotes.size { buys_at_most(plan.proposal(at), most) }
+}
+
+pub type Contest {
+  pub readonly plan: Plan,
+  // One for each quote, in the plan's order.
+  pub readonly workings: List<Workings>,
+  pub readonly headline: Headline,
+}
+  claim are_workings_of(@workings, @plan)
+  claim is_true_of(@headline, @plan)
+
+spec fn are_workings_of(workings: [Workings], plan: Plan) -> Bool {
+  workings.size == plan.quotes.size
+    and every at in 0..workings.size { workings[at].proposal == plan.proposal(at) }
+}
+
+pub fn Contest.new(plan: Plan) -> Contest {
+  require plan.loads.size <= max_loads
+  claim never panics
+  claim result.plan == plan
+
+  workings = List.filled_by(plan.quotes.size, at => Workings(plan.proposal(at)))
+  Contest { plan, headline: headline_for(plan, workings), workings }
+}
+
+// The position of the winner, or else of the first quote.
+pub fn Contest.leader(self) -> Size {
+  claim result < @plan.quotes.size
+
+  @headline.winner()?.position else 0
+}
+
+fn headline_for(plan: Plan, workings: [Workings]) -> Headline {
+  proved require are_workings_of(workings, plan)
+  claim is_true_of(result, plan)
+
+  // The loads are the same for every quote.
+  if workings[0].advice == :no_loads { return :no_loads }
+  if workings[0].advice == :no_study_loads { return :no_study_loads }
+  if plan.goal == :cheapest_system {
+    return :cheapest(lowest_offer(plan, workings, plan.study_hours) else return :nothing_works)
+  }
+
+  var next = NextHour.too_long
+  for hours in reverse 1..=max_study_hours {
+    next = match lowest_offer(plan, workings, hours) {
+      some(offer) if offer.cost <= plan.budget => return :affords(offer, next)
+      some(offer) =>
+        :needs(Shortfall { position: offer.position, amount: offer.cost - plan.budget })
+      none => :beyond_any_system
+    }
+  }
+
+  if next is :needs(shortfall) { :too_little(shortfall) } else { :nothing_works }
+}
+
+fn lowest_offer(plan: Plan, workings: [Workings], hours: StudyHours) -> Offer? {
+  proved require are_workings_of(workings, plan)
+  proved require every sized in workings { sized.ladder is not none or sized.hours == hours }
+  claim if result is some(offer) {
+    offer.hours == hours and is_lowest(plan, offer)
+  } else {
+    no_quote_works(plan, hours)
+  }
+
+  var lowest: Offer? = none
+  for position, sized in workings {
+    system = sized.cheapest_for(hours) else continue
+    cost = sized.proposal.equipment.cost(system)
+    if lowest is some(earlier) and earlier.cost <= cost { continue }
+    lowest = Offer { position, hours, system, cost }
+  }
+
+  lowest
+}
