@@ -51,7 +51,7 @@ html, body { background: var(--paper) }
   font-size: 1.4rem;
 }
 
-.desk, .results {
+.desk, .overview, .results {
   display: grid;
   grid-template-columns: minmax(0, 1fr);
   align-content: start;
@@ -59,8 +59,8 @@ html, body { background: var(--paper) }
 }
 
 @media screen and (width >= 62rem) {
-  .desk { grid-template: "plan hero" auto "plan results" 1fr / 24rem minmax(0, 1fr) }
-  .hero { grid-area: hero }
+  .desk { grid-template: "plan overview" auto "plan results" 1fr / 24rem minmax(0, 1fr) }
+  .overview { grid-area: overview }
   .results { grid-area: results }
   .beside-chart, .running-answer { display: none !important }
 
@@ -116,6 +116,9 @@ html, body { background: var(--paper) }
 }
 
 .beside-chart { overflow: hidden; border-radius: var(--radius); color: white }
+
+/* These can hold a quote's name, which may be one long word. */
+.hero, .running-answer, .panel > :is(p, small), .panel > header h2 { overflow-wrap: anywhere }
 
 .badges { display: inline-flex; gap: 0.4rem }
 

@@ -7,6 +7,7 @@ import ./method { Method }
 import ./outlook { Outlook }
 import ./planner { Planner }
 import ./prices { Prices }
+import ./quote_table { QuoteTable }
 import ./scene { Scene }
 import ./school
 import ./shopping { Basis, ShoppingList }
@@ -23,7 +24,10 @@ view Page() {
       <Tools/>
     </header>
     <main class="desk">
-      <section class="hero" aria-label="The answer"><Answer/><Scene/></section>
+      <div class="overview">
+        <section class="hero" aria-label="The answer"><Answer/><Scene/></section>
+        <QuoteTable/>
+      </div>
       <Planner/>
       <div class="results">
         if school.proposal.has_loads() {

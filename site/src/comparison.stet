@@ -29,7 +29,7 @@ pub view Comparison() {
 
   <section class="panel comparison">
     <header>
-      <h2>"Other combinations"<ForHours/></h2>
+      <h2>"Other combinations{school.from_quote}"<ForHours/></h2>
       <button class="small end" on.click={@shows_all = not @shows_all}>
         if @shows_all { "Show the nearest" } else { "Show all {max_panels * max_sets}" }
       </button>

@@ -24,7 +24,7 @@ pub view EquipmentForm() {
         label="Other costs"
         currency={@currency}
         amount={@quote.other_costs}
-        on.enter={school.change(it => it.quotes[0].equipment.other_costs = value)}
+        on.enter={school.change_equipment(it => it.other_costs = value)}
       />
       <small>"The charge controller, inverter, cables, lamps and labour."</small>
     </fieldset>
@@ -40,13 +40,13 @@ view Panel() {
       unit="W"
       number={@quote.panel_watts}
       high={max_watts}
-      on.enter={school.change(it => it.quotes[0].equipment.panel_watts = value)}
+      on.enter={school.change_equipment(it => it.panel_watts = value)}
     />
     <MoneyField
       label="Panel price"
       currency={@currency}
       amount={@quote.panel_price}
-      on.enter={school.change(it => it.quotes[0].equipment.panel_price = value)}
+      on.enter={school.change_equipment(it => it.panel_price = value)}
     />
   </fieldset>
 }
@@ -59,13 +59,13 @@ view Battery() {
       unit="Ah"
       number={@quote.battery_amp_hours}
       high={max_amp_hours}
-      on.enter={school.change(it => it.quotes[0].equipment.battery_amp_hours = value)}
+      on.enter={school.change_equipment(it => it.battery_amp_hours = value)}
     />
     <MoneyField
       label="Battery price"
       currency={@currency}
       amount={@quote.battery_price}
-      on.enter={school.change(it => it.quotes[0].equipment.battery_price = value)}
+      on.enter={school.change_equipment(it => it.battery_price = value)}
     />
     <Voltages wiring={@quote.wiring}/>
   </fieldset>
@@ -100,7 +100,7 @@ view Voltages(wiring: Wiring) {
 
 fn rewire(system: SystemVoltage, battery: BatteryVoltage) {
   if can_wire(system, battery) {
-    school.change(it => it.quotes[0].equipment.wiring = Wiring { system, battery })
+    school.change_equipment(it => it.wiring = Wiring { system, battery })
   }
 }
 
@@ -113,25 +113,25 @@ view Losses() {
       hint="Never used. About 50 for lead-acid, 20 for lithium."
       number={@quote.reserve}
       high={max_reserve}
-      on.enter={school.change(it => it.quotes[0].equipment.reserve = value)}
+      on.enter={school.change_equipment(it => it.reserve = value)}
     />
     <LossField
       label="Charging loss"
       hint="About 15 for lead-acid, 5 for lithium."
       loss={@quote.charging_loss}
-      on.enter={school.change(it => it.quotes[0].equipment.charging_loss = value)}
+      on.enter={school.change_equipment(it => it.charging_loss = value)}
     />
     <LossField
       label="Panel loss"
       hint="Heat, dust, cables and the controller."
       loss={@quote.panel_loss}
-      on.enter={school.change(it => it.quotes[0].equipment.panel_loss = value)}
+      on.enter={school.change_equipment(it => it.panel_loss = value)}
     />
     <LossField
       label="Inverter loss"
       hint="Only for loads that need mains power."
       loss={@quote.inverter_loss}
-      on.enter={school.change(it => it.quotes[0].equipment.inverter_loss = value)}
+      on.enter={school.change_equipment(it => it.inverter_loss = value)}
     />
   </fieldset>
 }

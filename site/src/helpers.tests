@@ -12,6 +12,23 @@ pub fn open_with(school: Plan) -> BrowserTab {
   tab
 }
 
+// The same, but the page opens with the plan, and doesn't hear of it from another tab.
+pub fn load_with(school: Plan) -> BrowserTab {
+  tab = open_with(school)
+  tab.reload()
+  tab
+}
+
+// The name on the row that's marked as open.
+pub fn open_quote(tab: BrowserTab) -> Text { tab.texts(css(".quotes [aria-current=true]")).join("") }
+
+pub fn winner(tab: BrowserTab) -> Text { tab.texts(css(".quotes .name:has(.badge) button")).join("") }
+
+// A column of the table of quotes, counting from 1.
+pub fn cells(tab: BrowserTab, number: Int) -> List<Text> {
+  tab.texts(css(".quotes tbody td:nth-child({number})"))
+}
+
 // The answer's headline, and the lines below it.
 pub fn answer(tab: BrowserTab) -> List<Text> { tab.texts(css(".answer > :not(.eyebrow)")) }
 

@@ -11,6 +11,7 @@ pub view Outlook() {
     <header>
       <h2>
         {words.system(school.proposal.equipment, school.trial.system)}
+        {school.from_quote}
         if school.ladder is none { ", hour by hour" }
         <ForHours/>
       </h2>

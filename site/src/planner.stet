@@ -48,7 +48,10 @@ pub view Planner() {
       }
     </tabs.Panel>
     if words.example_prices(school.proposal.equipment) is some(note) {
-      <small class="muted">"{note} Enter yours under Equipment."</small>
+      <small class="muted">
+        if school.plan.quotes.size > 1 { "{school.quote.name}. " }
+        "{note} Enter yours under Equipment."
+      </small>
     }
     <RunningAnswer/>
   </section>

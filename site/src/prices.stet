@@ -11,7 +11,7 @@ pub view Prices(ladder: Ladder) {
   live tallest = max(max(1, @budget), @costs.map(cost => cost else 0).max() else 0)
 
   <section class="panel">
-    <header><h2>"What each hour of study costs"</h2></header>
+    <header><h2>"What each hour of study costs{school.from_quote}"</h2></header>
     <p>"The dashed line is your budget. Choose a bar to see the system that it takes."</p>
     <div class="bars" style.--budget={F64(@budget) / F64(@tallest)}>
       for at, cost in @costs key at { <Bar hours={at + 1} cost={cost} tallest={@tallest}/> }

@@ -60,6 +60,7 @@ svg { display: block; width: 100%; max-height: 16rem; overflow: visible }
   position: absolute;
   top: 0.75rem;
   left: 0.75rem;
+  margin-right: 0.75rem;
   padding: 0.1rem 0.6rem;
   border-radius: 1rem;
   background: rgb(16 20 58 / 0.7);

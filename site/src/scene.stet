@@ -50,7 +50,7 @@ pub view Scene() {
     <span class="time">
       "Day {cursor.hour / 24 + 1} · {words.clock(@hour_of_day)}"
       if school.is_what_if {
-        " · if you had {words.system(school.proposal.equipment, school.trial.system)}"
+        " · if you had {words.system(school.proposal.equipment, school.trial.system)}{school.from_quote}"
       }
     </span>
   </div>

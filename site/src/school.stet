@@ -2,15 +2,19 @@
 import storage
 import ./contest { Contest }
 import ./display { Display }
-import ./equipment { Money, System }
+import ./equipment { Equipment, Money, System }
 import ./plan { Goal, Plan, StudyHours, example }
 import ./stretch { Stretch }
 import ./trial { Trial }
+import ./words
 
 // Counts the plans that have taken this one's place. Any that another tab saves may be a new one.
 pub var replacements = 0
 
 live saved = storage.slot("plan", example(), on.outside_change: @replacements += 1)
+
+// The id of the quote that's open. If the plan has no such quote, its leader opens.
+var opened: Text? = none
 
 // A system that she has chosen to look at. It stays as the plan changes, so that she can see what
 // it would stand up to.
@@ -25,8 +29,9 @@ pub live is_unreadable = @saved.is_unreadable
 pub live contest = Contest(@plan)
 
 // The open quote.
-live position = @contest.leader()
+live position = @plan.quotes.find_where(quote => quote.id == @opened) else @contest.leader()
 pub live quote = @plan.quotes[@position]
+pub live from_quote = words.from_quote(@plan, @position)
 pub live ladder = @contest.workings[@position].ladder
 
 // This is kept apart from the system that's picked, so that a pick doesn't work the map out again.
@@ -46,6 +51,20 @@ pub live is_what_if = @display.is_what_if(@trial.system)
 tested claim @display.plan == @saved.value and @display.plan.quotes[@display.position] == @quote
 tested claim @trial == Trial(Stretch(@proposal, @display.hours), @picked else @suggested)
 tested claim @rating.verdict == @trial.verdict
+
+// A quote that opened because it led stays open, though an edit may take the lead from it.
+task keep_open {
+  run while @opened != @quote.id
+
+  @opened = @quote.id
+}
+
+pub fn open(id: Text?) { (@opened, @picked, @picked_hours) = (id, none, none) }
+
+pub fn change_equipment(make_change: pure fn(edit Equipment)) {
+  at = @position
+  change(it => make_change(edit it.quotes[at].equipment))
+}
 
 pub fn change<R: Owned>(make_change: pure fn(edit Plan) -> R) -> R {
   @picked_hours = none
@@ -82,7 +101,7 @@ pub fn replace_untouched_plan(new_plan: Plan) -> Bool {
 
 fn forget_old_plan() {
   @replacements += 1
-  (@picked, @picked_hours) = (none, none)
+  open(none)
 }
 
 // Picking the suggested system goes back to following the suggestion.

@@ -13,7 +13,7 @@ pub view ShoppingList() {
   live array_watts = @order.panels.count * @quote.panel_watts
 
   <section class="panel shopping">
-    <header><h2>"Shopping list"<ForHours/></h2><Badges/></header>
+    <header><h2>"Shopping list{school.from_quote}"<ForHours/></h2><Badges/></header>
     if school.is_what_if {
       <p>"This list is only a what-if. It isn't the answer at the top of the page."</p>
     }
@@ -66,6 +66,7 @@ pub view Basis() {
       <li>
         "A reserve of {@quote.reserve}%, and losses of {@quote.charging_loss}% in charging, "
         "{@quote.panel_loss}% at the panels and {@quote.inverter_loss}% in the inverter"
+        if school.plan.quotes.size > 1 { ", as in {school.quote.name}" }
       </li>
     </ul>
   </section>

@@ -1,0 +1,14 @@
+.name { display: flex; flex-wrap: wrap; align-items: center; gap: 0.25rem 0.5rem }
+.name button { max-width: 100%; font-weight: 700; overflow-wrap: anywhere; text-align: start; white-space: normal }
+.name small { flex-basis: 100%; font-weight: 400 }
+
+.quotes :global(:is(th, td)) { white-space: normal }
+
+/* On a phone each row is a card, which has room for only two figures abreast. */
+.quotes :global(td + td) { flex-basis: 7.5rem }
+
+.price { font-variant-numeric: tabular-nums }
+
+@media print {
+  .hint { display: none }
+}

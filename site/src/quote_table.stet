@@ -1,0 +1,86 @@
+// The quotes side by side, with the winner marked. Choosing a row opens its quote.
+import fields as records
+import extra/data_table
+import ./quote { Quote }
+import ./school
+import ./standings { Standing, standing }
+import ./words
+
+// The table is given only the quotes' places, and each cell looks up its own figures.
+data QuoteRow { position: Size }
+QuoteRow is records.Fields
+
+live rows = List.filled_by(school.plan.quotes.size, position => QuoteRow { position })
+
+live columns = [
+  column("name", "Quote"),
+  column("system", "System"),
+  column("price", "Price"),
+  match school.plan.goal {
+    :cheapest_system => column("extra", "Against the winner")
+    :fixed_budget => column("hours", "Study")
+  },
+]
+
+fn column(field: Str, label: Str) -> data_table.Column {
+  data_table.column(field, label, sortable: false, has_data: false)
+}
+
+pub view QuoteTable() {
+  if school.plan.quotes.size > 1 and school.headline is not (:no_loads | :no_study_loads) {
+    <Quotes/>
+  }
+}
+
+view Quotes() {
+  live quotes = data_table.table(@rows, row => "{row.position}", @columns)
+
+  <section class="panel quotes">
+    <header><h2>"Your quotes"</h2></header>
+    <p class="hint">"Choose one to look at it or change it."</p>
+    <data_table.Table table={@quotes} label="Quotes">
+      view cell(row, field) {
+        if school.plan.quotes.get(row.position) is some(quote) {
+          <Cell quote={quote} standing={standing(school.contest, row.position)} field={field}/>
+        }
+      }
+    </data_table.Table>
+  </section>
+}
+
+view Cell(quote: Quote, standing: Standing, field: Str) {
+  match field {
+    "name" => <Name quote={quote} is_winner={standing.is_winner}/>
+    "system" => if standing.offer is some(offer) {
+      {words.system(quote.equipment, offer.system)}
+    } else {
+      "No small system is enough"
+    }
+    "price" => if standing.offer is some(offer) { <b class="price">{money(offer.cost)}</b> }
+    "extra" => if standing.extra is some(extra) and not standing.is_winner {
+      if extra == 0 { "The same price" } else { "{money(extra)} more" }
+    }
+    else => match standing.advice {
+      :affords(hours, _, _) => "{words.hours(hours)}"
+      :too_little(shortfall) => "One hour needs {money(shortfall)} more"
+      else => {}
+    }
+  }
+}
+
+view Name(quote: Quote, is_winner: Bool) {
+  <div class="name">
+    <button
+      class="plain row-link"
+      aria-label="Open {quote.name}"
+      aria-current={quote.id == school.quote.id}
+      on.click={school.open(quote.id)}
+    >
+      {quote.name}
+    </button>
+    if is_winner { <span class="badge success">"Winner"</span> }
+    if words.example_prices(quote.equipment) is some(note) { <small class="muted">{note}</small> }
+  </div>
+}
+
+fn money(amount: Int) -> Text { words.money(school.plan.currency, amount) }
