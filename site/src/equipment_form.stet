@@ -1,7 +1,8 @@
-// The form for the supplier's quote, and for the losses along the way.
+// The form for the quote that's open, and for the losses along the way.
 import ./battery { Loss, max_loss, max_reserve }
 import ./equipment { BatteryVoltage, SystemVoltage, Wiring, can_wire, max_amp_hours, max_watts }
 import ./fields { Field, MoneyField, WholeField }
+import ./quote_form { QuoteForm, change_equipment }
 import ./school
 import ./words
 
@@ -9,13 +10,14 @@ live quote = school.proposal.equipment
 live currency = school.plan.currency
 
 pub view EquipmentForm() {
-  <div class="stack">
+  <QuoteForm>
     <Panel/>
     <Battery/>
     <fieldset class="pairs">
       <legend>"Everything else"</legend>
       <Field
         label="Currency"
+        hint={if school.plan.quotes.size > 1 { "The same for every quote." } else { "" }}
         text={@currency}
         maxlength="8"
         on.enter={school.change(it => it.currency = value.trim())}
@@ -24,12 +26,12 @@ pub view EquipmentForm() {
         label="Other costs"
         currency={@currency}
         amount={@quote.other_costs}
-        on.enter={school.change_equipment(it => it.other_costs = value)}
+        on.enter={change_equipment(it => it.other_costs = value)}
       />
       <small>"The charge controller, inverter, cables, lamps and labour."</small>
     </fieldset>
     <Losses/>
-  </div>
+  </QuoteForm>
 }
 
 view Panel() {
@@ -40,13 +42,13 @@ view Panel() {
       unit="W"
       number={@quote.panel_watts}
       high={max_watts}
-      on.enter={school.change_equipment(it => it.panel_watts = value)}
+      on.enter={change_equipment(it => it.panel_watts = value)}
     />
     <MoneyField
       label="Panel price"
       currency={@currency}
       amount={@quote.panel_price}
-      on.enter={school.change_equipment(it => it.panel_price = value)}
+      on.enter={change_equipment(it => it.panel_price = value)}
     />
   </fieldset>
 }
@@ -59,13 +61,13 @@ view Battery() {
       unit="Ah"
       number={@quote.battery_amp_hours}
       high={max_amp_hours}
-      on.enter={school.change_equipment(it => it.battery_amp_hours = value)}
+      on.enter={change_equipment(it => it.battery_amp_hours = value)}
     />
     <MoneyField
       label="Battery price"
       currency={@currency}
       amount={@quote.battery_price}
-      on.enter={school.change_equipment(it => it.battery_price = value)}
+      on.enter={change_equipment(it => it.battery_price = value)}
     />
     <Voltages wiring={@quote.wiring}/>
   </fieldset>
@@ -100,7 +102,7 @@ view Voltages(wiring: Wiring) {
 
 fn rewire(system: SystemVoltage, battery: BatteryVoltage) {
   if can_wire(system, battery) {
-    school.change_equipment(it => it.wiring = Wiring { system, battery })
+    change_equipment(it => it.wiring = Wiring { system, battery })
   }
 }
 
@@ -113,25 +115,25 @@ view Losses() {
       hint="Never used. About 50 for lead-acid, 20 for lithium."
       number={@quote.reserve}
       high={max_reserve}
-      on.enter={school.change_equipment(it => it.reserve = value)}
+      on.enter={change_equipment(it => it.reserve = value)}
     />
     <LossField
       label="Charging loss"
       hint="About 15 for lead-acid, 5 for lithium."
       loss={@quote.charging_loss}
-      on.enter={school.change_equipment(it => it.charging_loss = value)}
+      on.enter={change_equipment(it => it.charging_loss = value)}
     />
     <LossField
       label="Panel loss"
       hint="Heat, dust, cables and the controller."
       loss={@quote.panel_loss}
-      on.enter={school.change_equipment(it => it.panel_loss = value)}
+      on.enter={change_equipment(it => it.panel_loss = value)}
     />
     <LossField
       label="Inverter loss"
       hint="Only for loads that need mains power."
       loss={@quote.inverter_loss}
-      on.enter={school.change_equipment(it => it.inverter_loss = value)}
+      on.enter={change_equipment(it => it.inverter_loss = value)}
     />
   </fieldset>
 }

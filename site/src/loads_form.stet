@@ -7,6 +7,7 @@ import ./fields { Field, HourOptions, WholeField }
 import ./plan { Load, Row, Span, max_count }
 import ./school
 import ./stretch { hours_of }
+import ./undo { wants_undo }
 import ./words
 
 const common_loads = [
@@ -46,22 +47,10 @@ action remove(row: Row) {
 
   if not school.change(it => it.remove_load(row)) { return ask_again() }
   @opened = none
-  if await wants_undo(row.load) {
+  if await wants_undo(row.load.name) {
     school.change(it => it.loads.insert(min(row.position, it.loads.size), row.load))
     @opened = none
   }
-}
-
-// A load goes back only into the plan that it came from, so the offer ends if that's replaced.
-fn wants_undo(load: Load) -> Bool {
-  replacements = school.replacements
-  await race(
-    () => await toasts.show_with_button("Removed “{load.name}”.", "Undo"),
-    () => {
-      await until school.replacements != replacements
-      false
-    },
-  )
 }
 
 fn ask_again() {

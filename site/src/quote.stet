@@ -25,3 +25,93 @@ fn are_distinct(quotes: [Quote]) -> Bool {
 
 // The quotes that a plan begins with.
 pub fn only(equipment: Equipment) -> Quotes { [Quote { id: "first", name: "Quote 1", equipment }] }
+
+pub fn read_name(typed: Str) -> Name? { Name.of("{unicode.trim(typed)}") }
+
+// How a change to the list ends. One that isn't `done` changes nothing.
+pub type Outcome = done | not_as_seen | name_is_taken | no_room | only_quote
+
+// `seen` is the quote as she saw it. Another tab may have moved, changed or removed it since.
+pub fn replace(edit quotes: Quotes, seen: Quote, changed: Quote) -> Outcome {
+  require changed.id == seen.id
+
+  spec before = old quotes
+  spec is_taken = any other in before { other != seen and other.name == changed.name }
+  claim never panics
+  claim (result == :done) == (before.has(seen) and not is_taken)
+  claim quotes.size == before.size and every at, other in before {
+    quotes[at] == if result == :done and other == seen { changed } else { other }
+  }
+
+  position = quotes.find(seen) else return :not_as_seen
+  if quotes.any(other => other.id != seen.id and other.name == changed.name) { return :name_is_taken }
+  quotes[position] = changed
+  :done
+}
+
+pub fn remove(edit quotes: Quotes, seen: Quote) -> Outcome {
+  spec before = old quotes
+  claim never panics
+  claim (result == :done) == (before.has(seen) and before.size > 1)
+  claim if result == :done and before.find(seen) is some(at) {
+    quotes == before[..at] + before[at + 1..]
+  } else {
+    quotes == before
+  }
+
+  position = quotes.find(seen) else return :not_as_seen
+  if quotes.size == 1 { return :only_quote }
+  _ = quotes.remove(position)
+  :done
+}
+
+pub fn add_copy(edit quotes: Quotes, original: Quote, id: Str) -> Outcome {
+  spec before = old quotes
+  claim never panics
+  claim (result == :done) == (before.size < max_quotes and every other in before { other.id != id })
+  claim if result == :done {
+    quotes == before + [Quote { ..original, id, name: unused_name(before) }]
+  } else {
+    quotes == before
+  }
+
+  if quotes.size == max_quotes { return :no_room }
+  put_back(edit quotes, Quote { ..original, id, name: unused_name(quotes) }, quotes.size)
+}
+
+// The list may have got shorter since the quote left it, and its name may have been taken.
+pub fn put_back(edit quotes: Quotes, quote: Quote, position: Size) -> Outcome {
+  spec before = old quotes
+  spec at = min(position, before.size)
+  spec is_taken = any other in before { other.name == quote.name }
+  claim never panics
+  claim (result == :done)
+    == (before.size < max_quotes and every other in before { other.id != quote.id })
+  claim if result == :done {
+    restored = if is_taken { Quote { ..quote, name: unused_name(before) } } else { quote }
+    quotes == before[..at] + [restored] + before[at..]
+  } else {
+    quotes == before
+  }
+
+  if quotes.size == max_quotes { return :no_room }
+  if quotes.any(other => other.id == quote.id) { return :not_as_seen }
+  name = if has_name(quotes, quote.name) { unused_name(quotes) } else { quote.name }
+  quotes.insert(min(position, quotes.size), Quote { ..quote, name })
+  :done
+}
+
+fn has_name(quotes: [Quote], name: Str) -> Bool { quotes.any(quote => quote.name == name) }
+
+const numbered_names: [Name; 4] = ["Quote 1", "Quote 2", "Quote 3", "Quote 4"]
+
+fn unused_name(quotes: [Quote]) -> Name {
+  proved require quotes.size < max_quotes
+  claim never panics
+  claim every quote in quotes { quote.name != result }
+  claim any at in 0..max_quotes {
+    result == numbered_names[at] and every lower in 0..at { has_name(quotes, numbered_names[lower]) }
+  }
+
+  numbered_names.first_where(name => not has_name(quotes, name)) else panic("one is always unused")
+}

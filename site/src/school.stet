@@ -2,7 +2,7 @@
 import storage
 import ./contest { Contest }
 import ./display { Display }
-import ./equipment { Equipment, Money, System }
+import ./equipment { Money, System }
 import ./plan { Goal, Plan, StudyHours, example }
 import ./stretch { Stretch }
 import ./trial { Trial }
@@ -29,7 +29,7 @@ pub live is_unreadable = @saved.is_unreadable
 pub live contest = Contest(@plan)
 
 // The open quote.
-live position = @plan.quotes.find_where(quote => quote.id == @opened) else @contest.leader()
+pub live position = @plan.quotes.find_where(quote => quote.id == @opened) else @contest.leader()
 pub live quote = @plan.quotes[@position]
 pub live from_quote = words.from_quote(@plan, @position)
 pub live ladder = @contest.workings[@position].ladder
@@ -60,11 +60,6 @@ task keep_open {
 }
 
 pub fn open(id: Text?) { (@opened, @picked, @picked_hours) = (id, none, none) }
-
-pub fn change_equipment(make_change: pure fn(edit Equipment)) {
-  at = @position
-  change(it => make_change(edit it.quotes[at].equipment))
-}
 
 pub fn change<R: Owned>(make_change: pure fn(edit Plan) -> R) -> R {
   @picked_hours = none

@@ -1,0 +1,1 @@
+.remove { color: var(--bad) }

@@ -1,0 +1,116 @@
+import json
+import test_tabs { BrowserTab, css, open_tab }
+import ./helpers { answer, cells, enter, load_with, open_quote, saved_plan, three_quotes, winner }
+import ./plan { Plan, example }
+
+with test_tabs
+
+const try_again = "The quotes were changed in another tab, so please try that again."
+
+fn names(tab: BrowserTab) -> List<Text> { saved_plan(tab).quotes.map(quote => "{quote.name}") }
+
+fn form_for(school: Plan) -> BrowserTab {
+  tab = load_with(school)
+  tab.click("Equipment")
+  tab
+}
+
+fn remove_quote(tab: BrowserTab, name: Str) {
+  tab.click("Open {name}")
+  tab.click("Remove this quote")
+}
+
+test "a new quote is a copy that opens, and loses the tie" {
+  tab = form_for(example())
+  expect tab.value("Quote name") == "Quote 1" and not tab.is_visible("Remove this quote")
+  tab.click("4 panels and 6 batteries, MWK 3,880,000. Sufficient")
+  tab.click("Add a quote")
+  expect tab.value("Quote name") == "Quote 2" and open_quote(tab) == "Quote 2"
+  expect cells(tab, 3) == ["MWK 2,770,000", "MWK 2,770,000"] and winner(tab) == "Quote 1"
+  expect cells(tab, 4) == ["", "The same price"]
+  expect tab.texts(css(".shopping h2, .total b")) == ["Shopping list from Quote 2", "MWK 2,770,000"]
+  expect tab.has_text(css(".shopping"), "only a what-if")
+}
+
+test "a fifth quote can't be added, even by a tab that hasn't heard of the fourth" {
+  tab = form_for(three_quotes())
+  tab.click("Add a quote")
+  expect tab.is_disabled("Add a quote")
+  four = saved_plan(tab)
+  expect four.quotes[3].equipment == four.quotes[1].equipment
+
+  tab.store(:local, "plan", json.encode(three_quotes()))
+  tab.store(:local, "plan", json.encode(four), is_heard: false)
+  tab.click("Add a quote")
+  expect tab.is_visible("There's no room for it, since a plan holds up to 4 quotes.")
+  expect saved_plan(tab) == four
+}
+
+test "a name that's repeated, blank or too long is put back" {
+  (different, length) = ("different from the other quotes'", "1 to 30 characters long")
+  (typed, rule) = each(
+    ("Quote 1", different),
+    (" Quote 1 ", different),
+    ("", length),
+    ("\u{a0} ", length),
+    ("x".repeat(31), length),
+  )
+
+  tab = form_for(three_quotes())
+  enter(tab, "Quote name", typed)
+  expect tab.is_visible("“Quote name” has to be {rule}, so it's still Quote 2.")
+  expect tab.value("Quote name") == "Quote 2" and saved_plan(tab) == three_quotes()
+}
+
+test "a name is trimmed and counted in characters, and frees its number" {
+  name = "ŵ".repeat(30)
+  tab = form_for(three_quotes())
+  tab.click("Open Quote 1")
+  enter(tab, "Quote name", "  {name} ")
+  expect open_quote(tab) == name and tab.is_focused("Panel size")
+  tab.click("Add a quote")
+  expect names(tab) == [name, "Quote 2", "Quote 3", "Quote 1"]
+}
+
+test "removing the open quote opens the winner, and Undo puts it back in its place" {
+  tab = form_for(three_quotes())
+  tab.click("Open Quote 1")
+  tab.click("Add a quote")
+  enter(tab, "Panel size", "10")
+  expect cells(tab, 2)[3] == "No small system is enough"
+  expect answer(tab)[..2] == ["4 panels and 2 batteries", "MWK 2,640,000 from Quote 2"]
+
+  four = saved_plan(tab)
+  remove_quote(tab, "Quote 2")
+  expect winner(tab) == "Quote 1" and open_quote(tab) == "Quote 1"
+  tab.click("Undo")
+  expect saved_plan(tab) == four and winner(tab) == "Quote 2" and open_quote(tab) == "Quote 1"
+
+  remove_quote(tab, "Quote 2")
+  tab.click("Add a quote")
+  expect names(tab) == ["Quote 1", "Quote 3", "Quote 4", "Quote 2"]
+
+  tab.click("Undo")
+  expect tab.is_visible("There's no room for it, since a plan holds up to 4 quotes.")
+  expect names(tab) == ["Quote 1", "Quote 3", "Quote 4", "Quote 2"]
+}
+
+test "a quote whose name has been taken comes back under another" {
+  tab = form_for(three_quotes())
+  remove_quote(tab, "Quote 2")
+  tab.click("Add a quote")
+  tab.click("Undo")
+  expect names(tab) == ["Quote 1", "Quote 4", "Quote 3", "Quote 2"]
+  expect saved_plan(tab).quotes[1].equipment == three_quotes().quotes[1].equipment
+  expect tab.is_visible("Another quote is now called “Quote 2”, so this one is back as “Quote 4”.")
+}
+
+test "a quote can't be put back into a plan that it never came from" {
+  tab = form_for(three_quotes())
+  remove_quote(tab, "Quote 3")
+  expect tab.is_visible("Undo") and open_quote(tab) == "Quote 2"
+  replacer = if each(true, false) { open_tab("/") } else { tab }
+  replacer.click("Start over")
+  replacer.click("Replace my plan")
+  expect not tab.is_visible("Undo") and saved_plan(tab) == example()
+}
