@@ -72,6 +72,13 @@ fn warn(text: Str) { toasts.show(text, kind: :warning) }
 pub view QuoteForm(children: view()) {
   live count = school.plan.quotes.size
 
+  task report_dropped_entry {
+    run while @typed_for is some(quote) and quote.id != school.quote.id
+
+    @typed_for = none
+    explain(:not_as_seen)
+  }
+
   <div class="stack" tabindex="-1">
     <div class="row">
       <button class="small" disabled={@count == max_quotes} on.click={add()}>
@@ -93,6 +100,7 @@ pub view QuoteForm(children: view()) {
       key={school.quote.id}
       on.input={@typed_for = quote_as_seen()}
       on.change={@typed_for = none}
+      on.focusout={@typed_for = none}
     >
       <Field label="Quote name" text={school.quote.name} on.enter={rename(value)}/>
       children()

@@ -114,3 +114,103 @@ test "a quote can't be put back into a plan that it never came from" {
   replacer.click("Replace my plan")
   expect not tab.is_visible("Undo") and saved_plan(tab) == example()
 }
+
+test "an entry reaches the open quote after another tab removes one above it" {
+  (first, is_typed_first) = (form_for(three_quotes()), each(true, false))
+  if is_typed_first { first.type("Panel price", "310,000") }
+  if each(true, false) {
+    second = open_tab("/")
+    second.click("Equipment")
+    remove_quote(second, "Quote 1")
+  } else {
+    newer = Plan { ..three_quotes(), quotes: three_quotes().quotes[1..] }
+    first.store(:local, "plan", json.encode(newer), is_heard: false)
+  }
+
+  if not is_typed_first { first.type("Panel price", "310,000") }
+  first.press("enter")
+  expect names(first) == ["Quote 2", "Quote 3"] and open_quote(first) == "Quote 2"
+  expect saved_plan(first).quotes.map(quote => Int(quote.equipment.panel_price))
+    == [310_000, 300_000]
+}
+
+test "another tab's rename doesn't switch the open quote, but its removal does" {
+  (first, second) = (form_for(three_quotes()), form_for(three_quotes()))
+  for tab in [first, second] { tab.click("Open Quote 3") }
+  enter(second, "Quote name", "Lithium")
+  expect open_quote(first) == "Lithium"
+  second.click("Remove this quote")
+  expect open_quote(first) == "Quote 2"
+  second.click("Undo")
+  expect open_quote(first) == "Quote 2"
+}
+
+// What another tab may do to Quote 2, which this one has open.
+type Meddling = moves_it | removes_it | leaves_only_it | swaps_names | adds_a_twin | replaces_it
+
+fn after(meddling: Meddling) -> Plan {
+  [one, two, three] = three_quotes().quotes else panic("there are three")
+  var school = Plan { ..three_quotes(), study_start: 17 }
+  school.quotes = match meddling {
+    :moves_it => [three, one, two]
+    :removes_it => [one, three]
+    :leaves_only_it => [two]
+    :swaps_names => [one, Quote { ..two, name: three.name }, Quote { ..three, name: two.name }]
+    :adds_a_twin => [one, Quote { ..two, id: "twin" }, three]
+    :replaces_it => [one, Quote { ..three, id: two.id, name: two.name }]
+  }
+
+  school
+}
+
+type Deed = reprice | rename_it | remove_it
+
+test "whatever another tab does, a change reaches the quote that she saw or none" {
+  set_time_limit(3m)
+  (meddling, deed) = (each(Meddling.all), each(Deed.all))
+
+  // A button acts on what's on show, so only a typed entry can be out of date in a tab that hears.
+  is_heard = deed != :remove_it and each(true, false)
+  (seen, newer) = (three_quotes().quotes[1], after(meddling))
+  tab = form_for(three_quotes())
+  if deed == :reprice { tab.type("Panel price", "310,000") }
+  if deed == :rename_it { tab.type("Quote name", "Hers") }
+  tab.store(:local, "plan", json.encode(newer), is_heard: is_heard)
+  if deed == :remove_it { tab.click("Remove this quote") } else { tab.press("enter") }
+
+  var expected = copy newer
+  if newer.quotes.find(seen) is some(at) {
+    match deed {
+      :reprice => expected.quotes[at].equipment.panel_price = 310_000
+      :rename_it => expected.quotes[at].name = "Hers"
+      :remove_it => if newer.quotes.size > 1 { _ = expected.quotes.remove(at) }
+    }
+  }
+
+  expect saved_plan(tab) == expected
+  expect tab.is_visible(try_again) == (expected == newer)
+
+  // The tab has caught up, and its form has no trace of an entry that was refused.
+  shown = expected.quotes.first_where(quote => quote.name == tab.value("Quote name"))
+  expect shown?.equipment.panel_price.with_commas() == tab.value("Panel price")
+}
+
+test "an entry that she takes back leaves nothing behind" {
+  tab = form_for(three_quotes())
+  tab.type("Panel price", "1")
+  tab.type("Panel price", "300,000")
+  tab.click("Open Quote 3")
+  enter(tab, "Panel price", "310,000")
+  expect saved_plan(tab).quotes.map(quote => Int(quote.equipment.panel_price))
+    == [190_000, 300_000, 310_000]
+  expect not tab.is_visible(try_again)
+}
+
+test "one tap can finish an entry and open another quote" {
+  tab = form_for(three_quotes())
+  tab.type("Panel price", "310,000")
+  tab.tap("Open Quote 3")
+  expect saved_plan(tab).quotes.map(quote => Int(quote.equipment.panel_price))
+    == [190_000, 310_000, 300_000]
+  expect open_quote(tab) == "Quote 3" and tab.value("Panel price") == "300,000"
+}
