@@ -3,13 +3,16 @@
 import ./helpers { plain_school, three_quotes }
 import ./plan { Goal, Weather }
 import ./quote { Quote }
+import ./standings { Saving, best_saving, standing }
 import ./stretch { Stretch }
 import ./trial { Trial }
 
 // With so few kinds, ties are common.
 type Supplier = small_panels | large_panels | lithium | bargain | too_weak
 
-data Bid { supplier: Supplier }
+type Life = Int where 1 <= it <= 11
+
+data Bid { supplier: Supplier, life: Life? = none }
 
 type Bids = List<Bid> where 1 <= it.size <= 4
 
@@ -28,7 +31,12 @@ fn plan_with(goal: Goal, purse: Purse, bids: Bids) -> Plan {
     var equipment = copy three_quotes().quotes[kind].equipment
     if bid.supplier == :bargain { equipment.battery_price = 250_000 }
     if bid.supplier == :too_weak { equipment.panel_watts = 10 }
-    quotes.push(Quote { id: "{at}", name: "Shop {at}", equipment })
+    quotes.push(Quote {
+      id: "{at}",
+      name: "Shop {at}",
+      equipment,
+      battery_life: bid.life.map(years => Int(years)),
+    })
   }
 
   weather = Weather { ..plain_school().weather, cloudy_days: 2 }
@@ -83,12 +91,45 @@ fn model_headline(school: Plan, winner: Offer?) -> Headline {
   :affords(best, :needs(next))
 }
 
+// Walks through the years, and buys the batteries again each time that they've worn out.
+fn over_ten_years(school: Plan, offer: Offer) -> Int? {
+  quote = school.quotes[offer.position]
+  life = try quote.battery_life
+  var cost = offer.cost, worn_out_after: Int = life
+  while worn_out_after < 10 {
+    cost += quote.equipment.batteries(offer.system) * quote.equipment.battery_price
+    worn_out_after += life
+  }
+
+  cost
+}
+
+fn model_saving(school: Plan, able: [Offer]) -> Saving? {
+  winner = try able.first()
+  theirs = try over_ten_years(school, winner)
+  savings = able.filter(offer => offer.hours == winner.hours).filter_map(offer => {
+    some(Saving { position: offer.position, amount: theirs - try over_ten_years(school, offer) })
+  })
+
+  best = try savings.min_by(saving => (-saving.amount, saving.position))
+  if best.amount > 0 { best } else { none }
+}
+
 test "the contest agrees with the model" (goal: Goal, purse: Purse, bids: Bids) {
   set_time_limit(2m)
   school = plan_with(goal, purse, bids)
   contest = Contest(school)
   able = entries(school)
   expect contest.headline == model_headline(school, able.first())
+  expect best_saving(contest) == model_saving(school, able)
+
+  for position in 0..bids.size {
+    own = able.first_where(offer => offer.position == position) else continue
+    row = standing(contest, position)
+    expect row.offer == own and row.is_winner == (own == able[0])
+    expect row.ten_year_cost == over_ten_years(school, own)
+    expect goal == :fixed_budget or row.extra == own.cost - able[0].cost
+  }
 }
 
 test "a tie goes to the earlier quote, for the winner and for the money that's lacking" {

@@ -115,7 +115,14 @@ pub fn Display.rate(self, system: System) -> Rating {
 pub data Line { count: Int, cost: Int }
 
 // `peak` is in milliwatts.
-pub data Order { panels: Line, batteries: Line, other_costs: Int, total: Int, peak: Int }
+pub data Order {
+  panels: Line,
+  batteries: Line,
+  other_costs: Int,
+  total: Int,
+  ten_year_cost: Int?,
+  peak: Int,
+}
 
 // The shopping list for a system.
 pub fn Display.order(self, system: System) -> Order {
@@ -130,6 +137,7 @@ pub fn Display.order(self, system: System) -> Order {
   // The lines add up to the total, which is the price on the map.
   claim result.total == result.panels.cost + result.batteries.cost + result.other_costs
   claim result.total == quote.cost(system)
+  claim result.ten_year_cost == @plan.quotes[@position].ten_year_cost(system)
 
   // The parts that she's told to ask for can take the busiest hour's loads.
   claim every at in 0..@sizing.stretch.flows.size { demand(@proposal, @hours, at) <= result.peak }
@@ -142,6 +150,7 @@ pub fn Display.order(self, system: System) -> Order {
     batteries: Line { count: batteries, cost: batteries * equipment.battery_price },
     other_costs: equipment.other_costs,
     total: equipment.cost(system),
+    ten_year_cost: @plan.quotes[@position].ten_year_cost(system),
     peak: @sizing.stretch.flows.map(flow => flow.used).max() else panic("a stretch has hours"),
   }
 }

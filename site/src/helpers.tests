@@ -20,9 +20,13 @@ pub fn load_with(school: Plan) -> BrowserTab {
 }
 
 // The name on the row that's marked as open.
-pub fn open_quote(tab: BrowserTab) -> Text { tab.texts(css(".quotes [aria-current=true]")).join("") }
+pub fn open_quote(tab: BrowserTab) -> Text {
+  tab.texts(css(".quotes [aria-current=true]")).join("")
+}
 
-pub fn winner(tab: BrowserTab) -> Text { tab.texts(css(".quotes .name:has(.badge) button")).join("") }
+pub fn winner(tab: BrowserTab) -> Text {
+  tab.texts(css(".quotes .name:has(.badge) button")).join("")
+}
 
 // A column of the table of quotes, counting from 1.
 pub fn cells(tab: BrowserTab, number: Int) -> List<Text> {
@@ -59,9 +63,9 @@ pub fn three_quotes() -> Plan {
   Plan {
     ..example(),
     quotes: [
-      first,
-      Quote { id: "second", name: "Quote 2", equipment: larger },
-      Quote { id: "third", name: "Quote 3", equipment: lithium },
+      Quote { ..first, battery_life: 3 },
+      Quote { id: "second", name: "Quote 2", equipment: larger, battery_life: 3 },
+      Quote { id: "third", name: "Quote 3", equipment: lithium, battery_life: 10 },
     ],
   }
 }

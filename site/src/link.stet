@@ -22,6 +22,7 @@ test "a link can't break the rules" {
     (`"battery":"v12"`, `"battery":"v48"`),
     (`"Quote 1"`, `""`),
     (`"Quote 1"`, `" Quote 1"`),
+    (`"id":"first"`, `"id":"first","battery_life":0`),
     (`"count":16`, `"count":1.5`),
     (`"sun_hours":5.5`, `"sun_hours":55`),
   )

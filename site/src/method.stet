@@ -22,8 +22,8 @@ pub view Method() {
     <section>
       <h2>"Before you buy"</h2>
       <p>
-        "Batteries hold less as they age, and can only charge so fast. Neither is counted here, and "
-        "nor is the wiring of the panels. Raise the reserve for a margin, and have an installer "
+        "Batteries hold less as they age, and can only charge so fast. The sizing counts neither, "
+        "nor the wiring of the panels. Raise the reserve for a margin, and have an installer "
         "check the plan."
       </p>
     </section>

@@ -1,15 +1,33 @@
 // A supplier's quote, and the rules for a plan's list of them.
 import json { Json }
 import unicode
-import ./equipment { Equipment }
+import ./equipment { Equipment, System }
 
 pub const max_quotes = 4
 pub const max_name_length = 30
+pub const max_battery_life = 20
 
 pub type Name = Text where 1 <= it.char_count() <= max_name_length and unicode.trim(it) == it
 
+pub type Years = Int where 1 <= it <= max_battery_life
+
 // The id tells a quote from the others, however another tab renames or moves it.
-pub data Quote is Json { id: Text, name: Name, equipment: Equipment }
+pub data Quote is Json { id: Text, name: Name, equipment: Equipment, battery_life: Years? = none }
+
+pub fn Quote.ten_year_cost(self, system: System) -> Int? {
+  claim (result is none) == (@battery_life is none)
+
+  // All the batteries are bought again in each year that they wear out, but not in the tenth.
+  claim if @battery_life is some(life) {
+    purchases = [1, 2, 3, 4, 5, 6, 7, 8, 9].count(year => year % life == 0)
+    result
+      == @equipment.cost(system)
+        + purchases * @equipment.batteries(system) * @equipment.battery_price
+  }
+
+  replacements = 9 / try @battery_life
+  @equipment.cost(system) + replacements * @equipment.batteries(system) * @equipment.battery_price
+}
 
 pub type Quotes = List<Quote> where 1 <= it.size <= max_quotes and are_distinct(it)
 
@@ -44,7 +62,10 @@ pub fn replace(edit quotes: Quotes, seen: Quote, changed: Quote) -> Outcome {
   }
 
   position = quotes.find(seen) else return :not_as_seen
-  if quotes.any(other => other.id != seen.id and other.name == changed.name) { return :name_is_taken }
+  if quotes.any(other => other.id != seen.id and other.name == changed.name) {
+    return :name_is_taken
+  }
+
   quotes[position] = changed
   :done
 }
@@ -110,7 +131,8 @@ fn unused_name(quotes: [Quote]) -> Name {
   claim never panics
   claim every quote in quotes { quote.name != result }
   claim any at in 0..max_quotes {
-    result == numbered_names[at] and every lower in 0..at { has_name(quotes, numbered_names[lower]) }
+    result == numbered_names[at]
+      and every lower in 0..at { has_name(quotes, numbered_names[lower]) }
   }
 
   numbered_names.first_where(name => not has_name(quotes, name)) else panic("one is always unused")

@@ -3,7 +3,7 @@ import fields as records
 import extra/data_table
 import ./quote { Quote }
 import ./school
-import ./standings { Standing, standing }
+import ./standings { Standing, best_saving, standing }
 import ./words
 
 // The table is given only the quotes' places, and each cell looks up its own figures.
@@ -12,15 +12,23 @@ QuoteRow is records.Fields
 
 live rows = List.filled_by(school.plan.quotes.size, position => QuoteRow { position })
 
-live columns = [
-  column("name", "Quote"),
-  column("system", "System"),
-  column("price", "Price"),
-  match school.plan.goal {
-    :cheapest_system => column("extra", "Against the winner")
-    :fixed_budget => column("hours", "Study")
-  },
-]
+live columns = {
+  var shown: List<data_table.Column> = [
+    column("name", "Quote"),
+    column("system", "System"),
+    column("price", "Price"),
+    match school.plan.goal {
+      :cheapest_system => column("extra", "Against the winner")
+      :fixed_budget => column("hours", "Study")
+    },
+  ]
+
+  if school.plan.quotes.any(quote => quote.battery_life is not none) {
+    shown.push(column("ten_years", "Over ten years"))
+  }
+
+  shown
+}
 
 fn column(field: Str, label: Str) -> data_table.Column {
   data_table.column(field, label, sortable: false, has_data: false)
@@ -45,6 +53,12 @@ view Quotes() {
         }
       }
     </data_table.Table>
+    if best_saving(school.contest) is some(saving) {
+      <p class="saving">
+        "Over ten years, " <b>{school.plan.quotes[saving.position].name}</b>
+        " saves {money(saving.amount)} against the winner."
+      </p>
+    }
   </section>
 }
 
@@ -60,6 +74,7 @@ view Cell(quote: Quote, standing: Standing, field: Str) {
     "extra" => if standing.extra is some(extra) and not standing.is_winner {
       if extra == 0 { "The same price" } else { "{money(extra)} more" }
     }
+    "ten_years" => if standing.ten_year_cost is some(cost) { "{money(cost)}" }
     else => match standing.advice {
       :affords(hours, _, _) => "{words.hours(hours)}"
       :too_little(shortfall) => "One hour needs {money(shortfall)} more"

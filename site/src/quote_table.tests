@@ -138,3 +138,62 @@ test "the table prints, and fits a small phone" {
   expect prices(tab).size == 3 and winner(tab) == school.quotes[1].name
   expect not tab.overflows_horizontally(css(".quotes .data-table"))
 }
+
+fn saving(tab: BrowserTab) -> Text { tab.texts(css(".saving")).join("") }
+
+test "a battery life gives the cost over ten years, and the row that saves the most" {
+  tab = load_with(three_quotes())
+  expect cells(tab, 5) == ["MWK 5,290,000", "MWK 5,160,000", "MWK 2,950,000"]
+  expect saving(tab) == "Over ten years, Quote 3 saves MWK 2,210,000 against the winner."
+
+  tab.click("Equipment")
+  for (life, cost, saved) in [
+    ("1", "10,200,000", "7,250,000"), ("4", "4,320,000", "1,370,000"),
+    ("5", "3,480,000", "530,000"), ("9", "3,480,000", "530,000"), ("10", "2,640,000", ""),
+    ("20", "2,640,000", ""),
+  ] {
+    enter(tab, "Battery life", life)
+    expect cells(tab, 5)[1] == "MWK {cost}" and tab.texts(css(".ten-years b")) == ["MWK {cost}"]
+    expect saving(tab)
+      == if saved == "" {
+        ""
+      } else {
+        "Over ten years, Quote 3 saves MWK {saved} against the winner."
+      }
+
+    expect winner(tab) == "Quote 2"
+  }
+
+  enter(tab, "Battery life", "")
+  expect cells(tab, 5) == ["MWK 5,290,000", "", "MWK 2,950,000"] and saving(tab) == ""
+  expect tab.count(css(".ten-years")) == 0 and winner(tab) == "Quote 2"
+}
+
+test "a battery life that isn't 1 to 20 whole years is put back" {
+  tab = load_with(three_quotes())
+  tab.click("Equipment")
+  enter(tab, "Battery life", each("0", "21", "2.5"))
+  expect tab.is_visible(
+    "“Battery life” has to be blank or a whole number from 1 to 20, so it's still 3."
+  )
+  expect tab.value("Battery life") == "3" and saved_plan(tab) == three_quotes()
+}
+
+test "only a row with the winner's hours is said to save, whatever the budget" {
+  expect saving(with_budget(3_500_000))
+    == "Over ten years, Quote 3 saves MWK 2,210,000 against the winner."
+
+  // Quote 3 now has an hour less than the winner.
+  expect saving(with_budget(3_540_000)) == ""
+
+  // The winner has one hour, and Quote 3 lacks the money for one.
+  tab = with_budget(2_040_000)
+  expect cells(tab, 4)[1..] == ["1 hour", "One hour needs MWK 610,000 more"]
+  expect cells(tab, 5)[1..] == ["MWK 4,560,000", "MWK 2,650,000"] and saving(tab) == ""
+}
+
+test "the earlier of two rows that save the same is named" {
+  var school = three_quotes()
+  school.quotes[0] = Quote { ..school.quotes[2], id: "twin", name: "Twin" }
+  expect saving(load_with(school)) == "Over ten years, Twin saves MWK 2,210,000 against the winner."
+}

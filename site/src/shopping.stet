@@ -37,6 +37,12 @@ pub view ShoppingList() {
         <div>"Total"</div><b>{words.money(school.plan.currency, @order.total)}</b>
       </li>
     </ul>
+    if @order.ten_year_cost is some(cost) and school.quote.battery_life is some(life) {
+      <p class="ten-years">
+        "Over ten years it costs " <b>{words.money(school.plan.currency, cost)}</b>
+        ", with batteries that last {words.years(life)}."
+      </p>
+    }
     if words.example_prices(@quote) is some(note) { <small class="muted">{note}</small> }
   </section>
 }

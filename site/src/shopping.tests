@@ -1,4 +1,5 @@
 import test_tabs { css, open_tab }
+import ./helpers { enter }
 
 with test_tabs
 
@@ -56,4 +57,14 @@ test "a printed list says when it isn't the headline's" {
   tab.click("4 panels and 6 batteries, MWK 3,880,000. Sufficient")
   tab.set_printing(true)
   expect tab.is_visible(note)
+}
+
+test "with a battery life, the list has the ten-year cost of the system on show" {
+  tab = open_tab("/")
+  tab.click("Equipment")
+  expect tab.value("Battery life") == "" and tab.count(css(".ten-years")) == 0
+  enter(tab, "Battery life", "4")
+  tab.click("4 panels and 6 batteries, MWK 3,880,000. Sufficient")
+  expect tab.texts(css(".ten-years"))
+    == ["Over ten years it costs MWK 8,920,000, with batteries that last 4 years."]
 }

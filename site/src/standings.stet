@@ -9,6 +9,7 @@ pub data Standing {
   is_winner: Bool,
   // With no budget, how much more that costs than the winner's.
   extra: Int?,
+  ten_year_cost: Int?,
 }
 
 pub fn standing(contest: Contest, position: Size) -> Standing {
@@ -29,6 +30,12 @@ pub fn standing(contest: Contest, position: Size) -> Standing {
       and offer.cost == proposal.equipment.cost(offer.system)
   } else {
     none_works(proposal, hours)
+  }
+
+  claim if result.offer is some(offer) {
+    result.ten_year_cost == contest.plan.quotes[position].ten_year_cost(offer.system)
+  } else {
+    result.ten_year_cost is none
   }
 
   // Just the winner's row is marked, and it says what the headline does.
@@ -55,5 +62,61 @@ pub fn standing(contest: Contest, position: Size) -> Standing {
   }
 
   is_winner = contest.headline.winner()?.position == position
-  Standing { advice: workings.advice, offer, is_winner, extra }
+  ten_year_cost: Int? = if offer is some(own) {
+    contest.plan.quotes[position].ten_year_cost(own.system)
+  } else {
+    none
+  }
+
+  Standing { advice: workings.advice, offer, is_winner, extra, ten_year_cost }
+}
+
+// How much less than the winner a quote costs over ten years.
+pub data Saving { position: Size, amount: Int }
+
+pub fn best_saving(contest: Contest) -> Saving? {
+  claim if result is some(best) {
+    best.position < contest.plan.quotes.size
+      and best.amount > 0
+      and saving_of(contest, best.position) == best.amount
+  }
+
+  // No row saves more, no earlier one saves as much, and one is named whenever any saves.
+  claim every at in 0..contest.plan.quotes.size {
+    if saving_of(contest, at) is some(amount) and amount > 0 {
+      result is some(best)
+        and (best.amount > amount or (best.amount == amount and best.position <= at))
+    }
+  }
+
+  var best: Saving? = none
+  for position in 0..contest.plan.quotes.size {
+    amount = saving_of(contest, position) else continue
+    if amount > (best?.amount else 0) { best = Saving { position, amount } }
+  }
+
+  best
+}
+
+fn saving_of(contest: Contest, position: Size) -> Int? {
+  require position < contest.plan.quotes.size
+
+  // A row is compared just when it has the winner's hours, and both have a ten-year cost.
+  spec row = standing(contest, position)
+  claim if contest.headline.winner() is some(winner)
+      and standing(contest, winner.position).ten_year_cost is some(theirs)
+      and row.ten_year_cost is some(own)
+      and (row.advice is :cheapest(_, _)
+        or (row.advice is :affords(hours, _, _) and hours == winner.hours)) {
+    result == theirs - own
+  } else {
+    result is none
+  }
+
+  winner = try contest.headline.winner()
+  rival = standing(contest, position)
+
+  // A row that can't buy one hour has an offer for one hour all the same.
+  if rival.advice is :too_little(_) or rival.offer?.hours != winner.hours { return none }
+  (try standing(contest, winner.position).ten_year_cost) - (try rival.ten_year_cost)
 }

@@ -18,6 +18,7 @@ pub fn short_number(number: Int) -> Text {
 }
 
 pub fn hours(count: Int) -> Text { count.with_noun("hour", "hours") }
+pub fn years(count: Int) -> Text { count.with_noun("year", "years") }
 pub fn panels(count: Int) -> Text { count.with_noun("panel", "panels") }
 pub fn batteries(count: Int) -> Text { count.with_noun("battery", "batteries") }
 pub fn cloudy_days(count: Int) -> Text { count.with_noun("cloudy day", "cloudy days") }
