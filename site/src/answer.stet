@@ -62,7 +62,7 @@ fn put_in_words(headline: Headline, plan: Plan) -> Wording {
     :affords(winner, next) => Wording {
       headline: "{words.hours(winner.hours)} of study every evening",
       figure: system_of(winner, plan) + words.from_quote(plan, winner.position),
-      detail: "They cost {words.money(plan.currency, winner.cost)} in all, and last {cloud}. {next_hour(next, plan)}",
+      detail: "The whole system costs {words.money(plan.currency, winner.cost)}. It keeps the lights on {cloud}. {next_hour(next, plan)}",
     }
   }
 }

@@ -47,6 +47,10 @@ fn Model.cheapest(self, hours: StudyHours) -> System? {
   best
 }
 
+fn Model.draws_bars(self) -> Bool {
+  @has_bars() and List.filled_by(8, at => at + 1).any(hours => @cheapest(hours) is not none)
+}
+
 fn Model.cost(self, system: System) -> Int { @plan.quotes[0].equipment.cost(system) }
 
 fn Model.is_over(self, system: System) -> Bool {
@@ -144,7 +148,7 @@ fn Model.take_step(edit self, tab: BrowserTab, step: Step) {
         @square = if system == suggested { none } else { system }
       }
     }
-    :bar(hours) => if @has_bars() {
+    :bar(hours) => if @draws_bars() {
       tab.click(css(".bar:nth-child({hours})"))
       (@square, @bar) = (none, hours)
     }
@@ -174,7 +178,7 @@ fn Model.expect_headline(self, tab: BrowserTab) -> System? {
 
   if @bought() is some(hours) and @cheapest(hours) is some(best) {
     expect lines[..2] == ["{hours.with_noun("hour", "hours")} of study every evening", name(best)]
-    expect lines[2].starts_with("They cost {kwacha(@cost(best))} in all")
+    expect lines[2].starts_with("The whole system costs {kwacha(@cost(best))}. ")
     return if hours == @hours() { best } else { none }
   }
 
@@ -217,8 +221,10 @@ fn Model.expect_map(self, tab: BrowserTab, hours: StudyHours, shown: System) {
 }
 
 fn Model.expect_bars(self, tab: BrowserTab, shown_hours: StudyHours) {
-  expect tab.count(css(".bar")) == if @has_bars() { 8 } else { 0 }
-  if not @has_bars() { return }
+  expect tab.count(css(".bar")) == if @draws_bars() { 8 } else { 0 }
+  expect tab.is_visible("No small system is enough for even one hour of study.")
+    == (@has_bars() and not @draws_bars())
+  if not @draws_bars() { return }
   expect tab.texts(css(".bar[aria-pressed=true] b")) == ["{shown_hours} h"]
   for hours in 1..=8 {
     price = match @cheapest(hours) {

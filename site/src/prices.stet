@@ -12,10 +12,14 @@ pub view Prices(ladder: Ladder) {
 
   <section class="panel">
     <header><h2>"What each hour of study costs{school.from_quote}"</h2></header>
-    <p>"The dashed line is your budget. Choose a bar to see the system that it takes."</p>
-    <div class="bars" style.--budget={F64(@budget) / F64(@tallest)}>
-      for at, cost in @costs key at { <Bar hours={at + 1} cost={cost} tallest={@tallest}/> }
-    </div>
+    if @costs.all(cost => cost is none) {
+      <p>"No small system{school.from_quote} is enough for even one hour of study."</p>
+    } else {
+      <p>"The dashed line is your budget. Choose a bar to see the system that it takes."</p>
+      <div class="bars" style.--budget={F64(@budget) / F64(@tallest)}>
+        for at, cost in @costs key at { <Bar hours={at + 1} cost={cost} tallest={@tallest}/> }
+      </div>
+    }
   </section>
 }
 

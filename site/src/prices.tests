@@ -1,5 +1,5 @@
 import test_tabs { BrowserTab, css }
-import ./helpers { answer, enter, open_with, plain_school }
+import ./helpers { answer, enter, load_with, open_with, plain_school, three_quotes }
 
 with test_tabs
 
@@ -18,7 +18,7 @@ test "a budget gives the study hours, and the price of one more" {
   expect answer(tab) == [
     "3 hours of study every evening",
     "3 panels and 2 batteries",
-    "They cost MWK 2,010,000 in all, and last even through 3 cloudy days in a row. Another hour needs MWK 40,000 more in the budget.",
+    "The whole system costs MWK 2,010,000. It keeps the lights on even through 3 cloudy days in a row. Another hour needs MWK 40,000 more in the budget.",
   ]
 
   // That's exactly enough for four panels and a second set, which stretch to a fifth hour too.
@@ -105,5 +105,16 @@ test "a budget can't buy even one hour that no small system gives" {
   tab.click("Edit Lights")
   enter(tab, "How many", "500")
   expect answer(tab)[0] == "No small system is enough"
-  expect tab.texts(css(".bar small")) == List.filled(8, "none")
+  expect tab.is_visible("No small system is enough for even one hour of study.")
+  expect tab.count(css(".bars")) == 0
+}
+
+test "the bars give way to a sentence only for a quote that has none" {
+  var school = three_quotes()
+  (school.goal, school.quotes[0].equipment.panel_watts) = (:fixed_budget, 10)
+  tab = load_with(school)
+  expect tab.count(css(".bar")) == 8
+  tab.click("Open Quote 1")
+  expect tab.is_visible("No small system from Quote 1 is enough for even one hour of study.")
+  expect tab.count(css(".bars")) == 0
 }
