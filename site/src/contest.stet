@@ -58,20 +58,28 @@ spec fn is_next_hour(next: NextHour, plan: Plan, hours: StudyHours) -> Bool {
   }
 }
 
-// The system comes whole from one quote, at that quote's prices, and works with its reserve and
-// losses. No quote gives those hours for less, and no earlier one gives them for the same.
 spec fn is_lowest(plan: Plan, offer: Offer) -> Bool {
+  is_offered(plan, offer) and is_unbeaten(plan, offer.hours, offer.position, offer.cost)
+}
+
+// The system comes whole from one quote, at that quote's prices, and works with its reserve and
+// losses.
+spec fn is_offered(plan: Plan, offer: Offer) -> Bool {
   offer.position < plan.quotes.size
     and is_cheapest(plan.proposal(offer.position), offer.hours, offer.system)
     and offer.cost == plan.quotes[offer.position].equipment.cost(offer.system)
-    and is_unbeaten(plan, offer.hours, offer.position, offer.cost)
 }
 
+// No quote gives those hours for less, and no earlier one gives them for the same.
 spec fn is_unbeaten(plan: Plan, hours: StudyHours, position: Int, cost: Int) -> Bool {
-  every at in 0..plan.quotes.size {
-    every other: System {
-      saving = cost - plan.quotes[at].equipment.cost(other)
-      if works(plan.proposal(at), hours, other) { saving < 0 or (saving == 0 and position <= at) }
+  every rival in 0..plan.quotes.size { beats(plan, hours, position, cost, rival) }
+}
+
+spec fn beats(plan: Plan, hours: StudyHours, position: Int, cost: Int, rival: Int) -> Bool {
+  every other: System {
+    saving = cost - plan.quotes[rival].equipment.cost(other)
+    if works(plan.proposal(rival), hours, other) {
+      saving < 0 or (saving == 0 and position <= rival)
     }
   }
 }
@@ -89,6 +97,20 @@ spec fn no_quote_works(plan: Plan, hours: StudyHours) -> Bool {
 
 spec fn all_buy_at_most(plan: Plan, most: Int) -> Bool {
   every at in 0..plan.quotes.size { buys_at_most(plan.proposal(at), most) }
+}
+
+// Those promises leave no choice, so nothing that they don't mention can sway the headline.
+pub proof fn only_one_is_true(plan: Plan, one: Headline, other: Headline) {
+  require is_true_of(one, plan) and is_true_of(other, plan)
+  claim one == other
+
+  if one.winner() is some(a) and other.winner() is some(b) {
+    prove works(plan.proposal(a.position), a.hours, a.system)
+    prove works(plan.proposal(b.position), b.hours, b.system)
+    prove a.hours == b.hours
+    prove a.position == b.position and a.cost == b.cost
+    prove a == b
+  }
 }
 
 pub type Contest {
@@ -156,6 +178,15 @@ fn lowest_offer(plan: Plan, workings: [Workings], hours: StudyHours) -> Offer? {
 
   var lowest: Offer? = none
   for position, sized in workings {
+    invariant if lowest is some(offer) {
+      offer.hours == hours
+        and offer.position < position
+        and is_offered(plan, offer)
+        and every at in 0..position { beats(plan, hours, offer.position, offer.cost, at) }
+    } else {
+      every at in 0..position { none_works(plan.proposal(at), hours) }
+    }
+
     system = sized.cheapest_for(hours) else continue
     cost = sized.proposal.equipment.cost(system)
     if lowest is some(earlier) and earlier.cost <= cost { continue }

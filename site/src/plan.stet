@@ -102,6 +102,11 @@ pub data Proposal {
 }
 
 pub fn Plan.proposal(self, position: Int) -> Proposal {
+  claim result.goal == @goal and result.budget == @budget
+  claim result.study_start == @study_start and result.study_hours == @study_hours
+  claim result.loads == @loads and result.weather == @weather
+  claim result.equipment == @quotes[position].equipment
+
   Proposal {
     goal: @goal,
     study_start: @study_start,

@@ -1,11 +1,12 @@
 // The page's promises, stated from end to end: each begins with the plan as it was entered. This
 // file is only for the prover, and the page doesn't import it.
 import ./battery { Bank, Flow }
-import ./contest { Contest }
+import ./contest { Contest, is_true_of, only_one_is_true }
 import ./display { Display }
 import ./equipment { System }
 import ./ledger
 import ./plan { Plan, Proposal, StudyHours }
+import ./standings { best_saving, standing }
 import ./stretch { Stretch, demand, max_loads, sunshine }
 import ./trial { Trial, is_kinder }
 
@@ -64,7 +65,10 @@ pub fn nothing_overflows(
   require plan.loads.size <= max_loads and position < plan.quotes.size
   claim never panics
 
-  display = Display(Contest(plan), position, bar)
+  contest = Contest(plan)
+  _ = standing(contest, position)
+  _ = best_saving(contest)
+  display = Display(contest, position, bar)
   _ = display.rate(system)
   _ = display.order(system)
   trial = display.trial(square)
@@ -74,6 +78,44 @@ pub fn nothing_overflows(
     _ = ledger.account_for_day(trial, day)
     _ = ledger.lowest_percent_of_day(trial, day)
   }
+}
+
+// Whatever is done to the other quotes, and wherever this one ends up in the list, it keeps its
+// system, its hours and its price.
+pub proof fn other_quotes_change_nothing(
+  before: Contest,
+  was_at: Size,
+  after: Contest,
+  is_at: Size,
+) {
+  require was_at < before.plan.quotes.size and is_at < after.plan.quotes.size
+  require after.plan == Plan { ..before.plan, quotes: after.plan.quotes }
+  require after.plan.quotes[is_at].equipment == before.plan.quotes[was_at].equipment
+
+  spec was = standing(before, was_at)
+  spec now = standing(after, is_at)
+  claim now.advice == was.advice
+  claim now.offer?.system == was.offer?.system
+  claim now.offer?.hours == was.offer?.hours and now.offer?.cost == was.offer?.cost
+}
+
+// Neither a name nor a battery's life has any say in the headline.
+pub proof fn only_equipment_decides(before: Contest, after: Contest) {
+  require after.plan == Plan { ..before.plan, quotes: after.plan.quotes }
+  require after.plan.quotes.size == before.plan.quotes.size
+  require every at, quote in after.plan.quotes {
+    quote.equipment == before.plan.quotes[at].equipment
+  }
+
+  claim after.headline == before.headline
+
+  prove every at in 0..after.plan.quotes.size {
+    after.plan.proposal(at) == before.plan.proposal(at)
+  }
+
+  prove is_true_of(after.headline, before.plan)
+
+  only_one_is_true(before.plan, before.headline, after.headline)
 }
 
 // "Back to where it began" would be easy to meet if the battery began low. So this says the same

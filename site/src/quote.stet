@@ -17,6 +17,9 @@ pub data Quote is Json { id: Text, name: Name, equipment: Equipment, battery_lif
 pub fn Quote.ten_year_cost(self, system: System) -> Int? {
   claim (result is none) == (@battery_life is none)
 
+  // The harm to rule out is a figure that flatters: it's never less than the price.
+  claim if result is some(cost) { cost >= @equipment.cost(system) }
+
   // All the batteries are bought again in each year that they wear out, but not in the tenth.
   claim if @battery_life is some(life) {
     purchases = [1, 2, 3, 4, 5, 6, 7, 8, 9].count(year => year % life == 0)
@@ -25,7 +28,9 @@ pub fn Quote.ten_year_cost(self, system: System) -> Int? {
         + purchases * @equipment.batteries(system) * @equipment.battery_price
   }
 
-  replacements = 9 / try @battery_life
+  years = try @battery_life
+  replacements = 9 / years
+  prove [1, 2, 3, 4, 5, 6, 7, 8, 9].count(year => year % years == 0) == replacements
   @equipment.cost(system) + replacements * @equipment.batteries(system) * @equipment.battery_price
 }
 
