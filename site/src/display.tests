@@ -1,13 +1,16 @@
-// Picks squares and bars and changes the plan, in any order, and reads the page back after each
-// step. What it should show comes from a model that tries every system. The model shares `Trial`
-// and the price with the page, which have their own proofs, but none of the choosing or the words.
+// Picks quotes, squares and bars and changes the plan, in any order, and reads the page back after
+// each step. What it should show comes from a model that tries every system. The model shares
+// `Trial` and the price with the page, which have their own proofs, but none of the choosing or the
+// words.
 import test_tabs { BrowserTab, css, open_tab }
-import ./helpers { answer, enter, open_with, plain_school, saved_plan }
+import ./helpers { answer, enter, load_with, open_quote, plain_school, saved_plan, winner }
 import ./plan { Goal, Load, Plan, Span }
+import ./quote { Quote }
 
 with test_tabs
 
 type Position = Int where 0 <= it < 32
+type Place = Int where 0 <= it < 4
 type Days = Int where 0 <= it <= 10
 
 table Budget | amount: Int {
@@ -24,17 +27,25 @@ type Change =
   | toggle_lights
   | toggle_fan
   | swap_battery_price
+  | add_quote
+  | remove_quote
 
-type Step = square(Position) | bar(StudyHours) | change(Change) | in_other_tab(Change) | reload
+type Step =
+  | row(Place)
+  | square(Position)
+  | bar(StudyHours)
+  | change(Change)
+  | in_other_tab(Change)
+  | reload
 
 type Steps = List<Step> where it.size <= 6
 
-data Model { plan: Plan, square: System? = none, bar: StudyHours? = none }
+data Model { plan: Plan, open: Int, square: System? = none, bar: StudyHours? = none }
 
 fn Model.has_bars(self) -> Bool { @plan.goal == :fixed_budget and @plan.loads[0].is_included }
 
 fn Model.cheapest(self, hours: StudyHours) -> System? {
-  stretch = Stretch(@plan.proposal(0), hours)
+  stretch = Stretch(@plan.proposal(@open), hours)
   var best: System? = none
   for sets in 1..=12 {
     for panels in 1..=24 {
@@ -51,7 +62,7 @@ fn Model.draws_bars(self) -> Bool {
   @has_bars() and List.filled_by(8, at => at + 1).any(hours => @cheapest(hours) is not none)
 }
 
-fn Model.cost(self, system: System) -> Int { @plan.quotes[0].equipment.cost(system) }
+fn Model.cost(self, system: System) -> Int { @plan.quotes[@open].equipment.cost(system) }
 
 fn Model.is_over(self, system: System) -> Bool {
   @plan.goal == :fixed_budget and @cost(system) > @plan.budget
@@ -73,6 +84,32 @@ fn Model.hours(self) -> StudyHours {
 }
 
 fn Model.suggested(self) -> System { @cheapest(@hours()) else System { panels: 24, sets: 12 } }
+
+// The model as it would be with each quote open in turn.
+fn Model.each_quote(self) -> List<Model> {
+  List.filled_by(@plan.quotes.size, open => Model { plan: @plan, open })
+}
+
+// The open quote's place in the contest, lowest first, or none if it has nothing to enter.
+fn Model.rank(self) -> (Int, Int)? {
+  if not @plan.loads.any(load => load.is_included) { return none }
+  hours = if @plan.goal == :fixed_budget { try @bought() } else { @plan.study_hours }
+  (-Int(hours), @cost(try @cheapest(hours)))
+}
+
+fn Model.winner(self) -> Int? {
+  ranks = @each_quote().filter_map(quote => some((try quote.rank(), quote.open)))
+  (try ranks.min()).1
+}
+
+fn Model.from_quote(self) -> Text {
+  if @plan.quotes.size > 1 { " from {@plan.quotes[@open].name}" } else { "" }
+}
+
+fn Model.has_table(self) -> Bool {
+  is_asked = if @plan.goal == :fixed_budget { @has_bars() } else { @plan.proposal(0).has_loads() }
+  is_asked and @plan.quotes.size > 1
+}
 
 // Every plan here has 12 V batteries in pairs.
 fn name(system: System) -> Text {
@@ -99,7 +136,7 @@ fn systems_on_map(tab: BrowserTab) -> List<System> {
 }
 
 // Makes the change in a tab and in the plan. Returns whether that sent the page any change.
-fn make(tab: BrowserTab, edit plan: Plan, change: Change) -> Bool {
+fn make(tab: BrowserTab, edit plan: Plan, open: Int, change: Change) -> Bool {
   match change {
     :goal(goal) => {
       tab.click(if goal == :fixed_budget { "I have a budget" } else { "Find the cheapest" })
@@ -128,10 +165,25 @@ fn make(tab: BrowserTab, edit plan: Plan, change: Change) -> Bool {
       load.is_included = not load.is_included
     }
     :swap_battery_price => {
-      edit quote = plan.quotes[0].equipment
+      edit quote = plan.quotes[open].equipment
       quote.battery_price = if quote.battery_price == 420_000 { 95_000 } else { 420_000 }
       tab.click("Equipment")
       enter(tab, "Battery price", "{quote.battery_price}")
+    }
+    :add_quote => {
+      if plan.quotes.size == 4 { return false }
+      tab.click("Equipment")
+      tab.click("Add a quote")
+      var number = 1
+      while plan.quotes.any(quote => quote.name == "Quote {number}") { number += 1 }
+      id = saved_plan(tab).quotes[plan.quotes.size].id
+      plan.quotes.push(Quote { ..plan.quotes[open], id, name: "Quote {number}" })
+    }
+    :remove_quote => {
+      if plan.quotes.size == 1 { return false }
+      tab.click("Equipment")
+      tab.click("Remove this quote")
+      _ = plan.quotes.remove(open)
     }
   }
 
@@ -140,6 +192,10 @@ fn make(tab: BrowserTab, edit plan: Plan, change: Change) -> Bool {
 
 fn Model.take_step(edit self, tab: BrowserTab, step: Step) {
   match step {
+    :row(at) => if @has_table() and at < @plan.quotes.size {
+      tab.click("Open {@plan.quotes[at].name}")
+      (@open, @square, @bar) = (at, none, none)
+    }
     :square(at) => if @plan.proposal(0).has_loads() {
       // A square that's chosen already can't be chosen again.
       (system, suggested) = (systems_on_map(tab)[at], @suggested())
@@ -152,40 +208,48 @@ fn Model.take_step(edit self, tab: BrowserTab, step: Step) {
       tab.click(css(".bar:nth-child({hours})"))
       (@square, @bar) = (none, hours)
     }
-    :change(change) => if make(tab, edit @plan, change) {
+    :change(change) => if make(tab, edit @plan, @open, change) {
       @bar = none
-      if change is :goal(_) | :budget(_) { @square = none }
+      if change is :goal(_) | :budget(_) | :add_quote | :remove_quote { @square = none }
+      if change == :add_quote { @open = @plan.quotes.size - 1 }
+      if change == :remove_quote { @open = @winner() else 0 }
     }
     :in_other_tab(change) => {
-      other = open_tab("/")
-      _ = make(other, edit @plan, change)
+      (other, theirs, id) = (open_tab("/"), @winner() else 0, copy @plan.quotes[@open].id)
+      _ = make(other, edit @plan, theirs, change)
       other.close()
+      @open = @plan.quotes.find_where(quote => quote.id == id) else (@winner() else 0)
     }
     :reload => {
       tab.reload()
-      (@square, @bar) = (none, none)
+      (@open, @square, @bar) = (@winner() else 0, none, none)
     }
   }
 }
 
-// The system that the headline names, after checking its words.
+// The system that the headline names, if it's for the quote and hours on show, after checking its
+// words.
 fn Model.expect_headline(self, tab: BrowserTab) -> System? {
   lines = answer(tab)
-  if @plan.goal == :cheapest_system and @cheapest(@plan.study_hours) is some(best) {
-    expect lines[..2] == [name(best), kwacha(@cost(best))]
-    return best
+  leader = Model { plan: @plan, open: @winner() else 0 }
+  if @plan.goal == :cheapest_system and leader.cheapest(@plan.study_hours) is some(best) {
+    expect lines[..2] == [name(best), kwacha(leader.cost(best)) + leader.from_quote()]
+    return if leader.open == @open { best } else { none }
   }
 
-  if @bought() is some(hours) and @cheapest(hours) is some(best) {
-    expect lines[..2] == ["{hours.with_noun("hour", "hours")} of study every evening", name(best)]
-    expect lines[2].starts_with("The whole system costs {kwacha(@cost(best))}. ")
-    return if hours == @hours() { best } else { none }
+  if leader.bought() is some(hours) and leader.cheapest(hours) is some(best) {
+    expect lines[..2] == [
+      "{hours.with_noun("hour", "hours")} of study every evening",
+      name(best) + leader.from_quote(),
+    ]
+    expect lines[2].starts_with("The whole system costs {kwacha(leader.cost(best))}. ")
+    return if leader.open == @open and hours == @hours() { best } else { none }
   }
 
   expect lines[0]
     == if @plan.goal == :fixed_budget and not @has_bars() {
       "Nothing is on for study"
-    } else if @has_bars() and @cheapest(1) is not none {
+    } else if @has_bars() and @each_quote().any(quote => quote.cheapest(1) is not none) {
       "No study hours to count on"
     } else {
       "No small system is enough"
@@ -199,7 +263,7 @@ fn selector(part: Str, is_wanted: Bool) -> Text {
 }
 
 fn Model.expect_map(self, tab: BrowserTab, hours: StudyHours, shown: System) {
-  (stretch, best) = (Stretch(@plan.proposal(0), hours), @cheapest(hours))
+  (stretch, best) = (Stretch(@plan.proposal(@open), hours), @cheapest(hours))
   var squares = List<Text>()
   for at, system in systems_on_map(tab) {
     verdict = Trial(stretch, system).verdict
@@ -222,7 +286,7 @@ fn Model.expect_map(self, tab: BrowserTab, hours: StudyHours, shown: System) {
 
 fn Model.expect_bars(self, tab: BrowserTab, shown_hours: StudyHours) {
   expect tab.count(css(".bar")) == if @draws_bars() { 8 } else { 0 }
-  expect tab.is_visible("No small system is enough for even one hour of study.")
+  expect tab.is_visible("No small system{@from_quote()} is enough for even one hour of study.")
     == (@has_bars() and not @draws_bars())
   if not @draws_bars() { return }
   expect tab.texts(css(".bar[aria-pressed=true] b")) == ["{shown_hours} h"]
@@ -239,6 +303,10 @@ fn Model.expect_bars(self, tab: BrowserTab, shown_hours: StudyHours) {
 
 fn Model.expect_shown(self, tab: BrowserTab) {
   expect saved_plan(tab) == @plan
+  expect open_quote(tab) == if @has_table() { "{@plan.quotes[@open].name}" } else { "" }
+  expect winner(tab)
+    == if @has_table() and @winner() is some(at) { "{@plan.quotes[at].name}" } else { "" }
+
   if not @plan.proposal(0).has_loads() {
     expect answer(tab)[0] == "There's nothing to power yet"
     expect tab.count(css(".badge, .square, .bar, .shopping")) == 0
@@ -247,7 +315,8 @@ fn Model.expect_shown(self, tab: BrowserTab) {
 
   (hours, shown) = (@hours(), @square else @suggested())
   named = @expect_headline(tab)
-  expect tab.texts(css(".hero .time"))[0].ends_with("if you had {name(shown)}") == (named != shown)
+  expect tab.texts(css(".hero .time"))[0].ends_with("if you had {name(shown)}{@from_quote()}")
+    == (named != shown)
 
   length = if @has_bars() {
     "for {hours.with_noun("hour", "hours")} of study"
@@ -255,10 +324,12 @@ fn Model.expect_shown(self, tab: BrowserTab) {
     "hour by hour"
   }
 
-  expect tab.texts(css(".outlook h2, .chosen b")) == ["{name(shown)}, {length}", name(shown)]
+  expect tab.texts(css(".outlook h2, .chosen b"))
+    == ["{name(shown)}{@from_quote()}, {length}", name(shown)]
 
   // A bar can put other hours on show than the headline's, so any panel with a verdict names them.
-  judging = tab.texts(css(".panel:has(.badge, .square) h2"))
+  // The table of quotes has a badge too, but there each row gives its own hours.
+  judging = tab.texts(css(".panel:not(.quotes):has(.badge, .square) h2"))
   expect judging.size >= 3
   if @has_bars() {
     expect judging.filter(heading => not heading.ends_with(length)) == []
@@ -266,7 +337,7 @@ fn Model.expect_shown(self, tab: BrowserTab) {
 
   expect tab.has_text(css(".shopping"), "only a what-if") == (named != shown)
 
-  trial = Trial(Stretch(@plan.proposal(0), hours), shown)
+  trial = Trial(Stretch(@plan.proposal(@open), hours), shown)
   expect tab.texts(css(".lowest")) == ["Lowest {trial.lowest_percent()}%"]
   var badges: List<Text> = [label(trial.verdict)]
   if @is_over(shown) { badges.push("Over budget") }
@@ -278,7 +349,7 @@ fn Model.expect_shown(self, tab: BrowserTab) {
     "{shown.panels.with_noun("panel", "panels")} of 150 W",
     (shown.panels * 190_000).with_commas(),
     "{shown.sets * 2} batteries of 12 V, 100 Ah",
-    (shown.sets * 2 * @plan.quotes[0].equipment.battery_price).with_commas(),
+    (shown.sets * 2 * @plan.quotes[@open].equipment.battery_price).with_commas(),
     "Other costs",
     "600,000",
     kwacha(@cost(shown)),
@@ -288,13 +359,20 @@ fn Model.expect_shown(self, tab: BrowserTab) {
   @expect_bars(tab, hours)
 }
 
-fn expect_page_follows(goal: Goal, steps: [Step]) {
+fn expect_page_follows(goal: Goal, steps: [Step], has_rival: Bool = false) {
   var school = Plan { ..plain_school(), goal, budget: 3_100_000 }
   fan = Load { name: "Fan", count: 1, watts: 300, own_hours: Span { start: 9, hours: 8 } }
   school.loads.push(Load { ..fan, is_included: false })
 
-  var model = Model { plan: school }
-  tab = open_with(school)
+  if has_rival {
+    var rival = Quote { ..school.quotes[0], id: "rival", name: "Rival" }
+    (rival.equipment.battery_price, rival.equipment.reserve) = (300_000, 30)
+    school.quotes.push(rival)
+  }
+
+  var model = Model { plan: school, open: 0 }
+  model.open = model.winner() else 0
+  tab = load_with(school)
   for step in steps {
     model.take_step(tab, step)
     model.expect_shown(tab)
@@ -327,7 +405,26 @@ test "a pick outlasts every kind of headline" {
   ])
 }
 
-test "the page agrees with the model after any steps" (goal: Goal, steps: Steps) {
+test "a pick outlasts another tab's changes to the quotes, but not her own" {
   set_time_limit(3m)
-  expect_page_follows(goal, steps)
+  steps: List<Step> = [
+    :square(3),
+    :bar(2),
+    :square(9),
+    :in_other_tab(:remove_quote),
+    :in_other_tab(:add_quote),
+    :change(:add_quote),
+    :change(:swap_battery_price),
+    :square(12),
+    :change(:remove_quote),
+    :square(5),
+    :row(1),
+    :reload,
+  ]
+  expect_page_follows(each(Goal.all), steps, has_rival: true)
+}
+
+test "the page agrees with the model after any steps" (goal: Goal, has_rival: Bool, steps: Steps) {
+  set_time_limit(3m)
+  expect_page_follows(goal, steps, has_rival: has_rival)
 }
