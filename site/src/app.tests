@@ -1,5 +1,5 @@
 import test_tabs { css, open_tab }
-import ./helpers { answer, enter, open_with, saved_plan }
+import ./helpers { answer, enter, open_with, saved_plan, three_quotes }
 import ./plan
 
 with test_tabs
@@ -88,4 +88,11 @@ test "it fits a small phone, with the answer in sight below the forms" {
 test "nothing breaks under random use" {
   set_time_limit(3m)
   open_tab("/").run_random_steps(150)
+}
+
+test "nothing breaks under random use of several quotes" {
+  set_time_limit(3m)
+  tab = open_with(three_quotes())
+  tab.click("Equipment")
+  tab.run_random_steps(80)
 }

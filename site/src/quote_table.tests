@@ -197,3 +197,17 @@ test "the earlier of two rows that save the same is named" {
   school.quotes[0] = Quote { ..school.quotes[2], id: "twin", name: "Twin" }
   expect saving(load_with(school)) == "Over ten years, Twin saves MWK 2,210,000 against the winner."
 }
+
+test "a price has room on a small phone, with or without the ten-year column" {
+  set_time_limit(3m)
+  var school = three_quotes()
+  if each(true, false) {
+    for at in 0..3 { school.quotes[at].battery_life = none }
+  }
+
+  tab = load_with(school)
+  for width in [320, 340, 390] {
+    tab.resize(width, 640)
+    expect tab.bounding_box(css(".quotes tr:first-child .price")).height < 30.0
+  }
+}
