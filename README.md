@@ -32,6 +32,7 @@ The ticket for quotes left these open.
 - **Names are compared exactly,** so "Acme" and "ACME" are two names. A character is a Unicode code point.
 - **Undo puts a quote back without opening it.** If its name has been taken meanwhile, it comes back as the lowest unused "Quote N". If there are four again, it can't come back. She's told in both cases.
 - **A row whose quote can't buy one hour** gives the system and prices for one hour, beside what it lacks. It has no hours, so the line under the table never names it.
+- **The page from before there were quotes can't read today's plans or links.** Reload any tab that still has it.
 - **A plan that's opened in another tab counts here as an edit.** The open quote stays open if the new plan has it too, and every plan begins with the same first quote.
 
 ## What was decided
@@ -58,7 +59,7 @@ The proofs begin at the plan as it's saved, and end at the figures that are hand
 |-|-|
 | Panels and batteries are whole numbers, and the batteries make complete sets at the system's voltage. The bank holds just what those batteries hold. | equipment.stet |
 | A system's price is that of every panel and every battery, with the other costs once. | equipment.stet |
-| The stretch has the plan's equipment, weather and study hours, with one clear day, then the cloudy days, and then the days to refill. Each hour's sunshine follows from the panels, their loss, the sun hours and the cloud. Over a day it never adds up to more than those allow. | stretch.stet |
+| The stretch has the quote's equipment and the plan's weather and study hours, with one clear day, then the cloudy days, and then the days to refill. Each hour's sunshine follows from the panels, their loss, the sun hours and the cloud. Over a day it never adds up to more than those allow. | stretch.stet |
 | Each hour's use is that of every included load that's on then, past midnight too, with the inverter's loss rounded up. | stretch.stet |
 | The battery starts with what a clear day leaves of a full one. The charge is never above the capacity, or below nothing. | trial.stet, promises.stet |
 | Every hour of charging loses at least the percentage that was entered, and whatever the loads lack comes out of the battery until it's empty. | battery.stet, promises.stet |
@@ -67,28 +68,35 @@ The proofs begin at the plan as it's saved, and end at the figures that are hand
 | A sufficient system covers the whole of every hour's load. With as much sun or more in every hour, and as much use or less, it keeps its reserve and ends ready to do so again. It's still sufficient for a shorter evening, or with more panels. | trial.stet, promises.stet |
 | The system that's found is sufficient, no sufficient one costs less, and a tie goes to fewer batteries. One is found whenever there is one. | sizing.stet |
 | The hours that a budget is said to buy come with a sufficient system within that budget, and no system within it gives more. | budget.stet |
-| The headline's system, price and hours are those answers for the plan. The money that it says is lacking is just what the next hour takes. It says that nothing is enough only when that's so, which with a budget means for even one hour. | advice.stet |
-| Whichever square and bar are picked, the charted battery, the badges and each square's price, verdict, star and over-budget mark are for the plan and the hours on show. The headline's system, for the headline's hours, is sufficient, starred and not over budget. | display.stet |
+| Each quote's system, price and hours are those answers for the plan's needs and that quote's equipment. | plan.stet, advice.stet |
+| The headline's system comes whole from one quote, and is sufficient by that quote's reserve and losses. No quote gives those hours for less, or more hours within the budget, and a tie goes to the earlier. | contest.stet |
+| The money that the headline says is lacking is the least that any quote needs for the next hour. It says that nothing is enough only when that's so of every quote, which with a budget means for even one hour. | contest.stet |
+| Each row has its own quote's answer, and with no budget, how much more that costs. Just the winner's is marked, and it agrees with the headline. | standings.stet |
+| The cost over ten years is the price, and all the batteries again for each time that they wear out before ten years are up. A saving is named just when a row with the winner's hours has a lower figure than the winner's, and it's the largest, or the earlier of equals. | quote.stet, standings.stet |
+| What's done to other quotes never changes a quote's system, hours or price. Names and battery lives never change the headline's winner or figures. | promises.stet |
+| Whichever square and bar are picked, the charted battery, the badges and each square's price, verdict, star and over-budget mark are for the open quote and the hours on show. The headline's system, for the headline's quote and hours, is sufficient, starred and not over budget, and anything else is a what-if. | display.stet |
 | The shopping list has complete sets, its lines add up to the price on the map, and the load that it asks parts for is the busiest hour's. | display.stet |
 | A day's account has that day's sunshine and use, and its charging loss is the percentage of what the battery took, give or take a milliwatt-hour an hour. Sun is spare only if the battery was full, a load is unmet only if it was empty, and neither is below nothing. The figures add up to the change in the charge. | ledger.stet |
 | None of those calculations overflows or panics. | promises.stet |
 | Changing or removing a load touches no other load, and is done just when the load is still as she saw it, and in the same place. | plan.stet |
+| Adding, changing, removing or putting back a quote touches no other. A change or a removal is made just when the quote is still as she saw it, unless it would repeat a name or leave no quote. A copy comes last, under the lowest unused number. | quote.stet |
 
 These are only tested.
 
 - **The tables that the proofs take on trust:** each hour's share of the sun, which is compared with a sine wave, and the volts that go with each voltage's name. The charges are also compared with a separate model, on generated plans.
-- **How what's typed becomes the plan:** the forms, saving and links, with Undo, the question before a plan is replaced, and that the form passes the load that she saw. The limits on a plan's numbers are checked at run time, whichever way it comes in.
-- **That the views are given the saved plan, and draw what they're given.** No proof can see a view or a live value. So school.stet has three tested claims, which every page test checks after every event. display.tests picks squares and bars and changes the plan in generated orders, from a second tab too. After each step it compares the headline, badges, map, bars and shopping list with a model that tries every system.
-- **When a pick is dropped,** which that model also follows.
-- **The rest of what the page shows and does:** its words, rounding, bars, chart, picture and printout. Page tests read the figures and drawings back, and try bad entries, two tabs, a small phone and random use.
+- **How what's typed becomes the plan:** the forms, saving and links, with Undo, the question before a plan is replaced, and that the form passes the load or quote that she saw. The limits on a plan's numbers, and on its quotes' count and names, are checked at run time, whichever way it comes in.
+- **That a plan or link from before keeps every entry,** as Quote 1, and so its answer.
+- **That the views are given the saved plan, and draw what they're given.** No proof can see a view or a live value. So school.stet has three tested claims, which every page test checks after every event. display.tests picks quotes, squares and bars and changes the plan in generated orders, from a second tab too. After each step it compares the headline, the winner's mark, badges, map, bars and shopping list with a model that tries every system.
+- **Which quote is open, and when a pick is dropped,** which that model also follows.
+- **The rest of what the page shows and does:** its words, rounding, table, the list of made-up prices, bars, chart, picture and printout. Page tests read the figures and drawings back, and try bad entries, two tabs, a small phone and random use.
 
 ## The code
 
-The files in the table, with plan.stet, are the rules, and have no vars or views. promises.stet is only for the prover. school.stet holds the plan and the picks, and passes them to the rules. entry.stet, link.stet, plot.stet and words.stet read and write text, and the rest draw the page, starting from app.stet.
+The files in the table are the rules, and have no vars or views. They size one `Proposal` at a time, which is the school's needs with one quote's equipment, and contest.stet compares the results. promises.stet is only for the prover. school.stet holds the plan and the picks, and passes them to the rules. entry.stet, link.stet, plot.stet and words.stet read and write text, and the rest draw the page, starting from app.stet.
 
 The page uses Stet's look, icons, tabs, menus, toasts, dialog and data_table. It leaves these parts where they might have fitted:
 
 - **data_table,** for the map of combinations. That's a grid of choices on two axes, with no records to sort or filter.
 - **range_slider,** for a load's hours. Those can run past midnight, and its thumbs can't cross.
 - **tooltips,** for the hints and the chart's readings. Those are always in sight, so that a phone has them too.
-- **extra/undo.** Only removing a load can be undone, and a toast does that, until the plan is replaced or another tab changes it.
+- **extra/undo.** Only removing a load or a quote can be undone, and a toast does that, until the plan is replaced or another tab changes it.
