@@ -35,6 +35,23 @@ The ticket for quotes left these open.
 - **The page from before there were quotes can't read today's plans or links.** Reload any tab that still has it.
 - **A plan that's opened in another tab counts here as an edit.** The open quote stays open if the new plan has it too, and every plan begins with the same first quote.
 
+## Batteries in stock
+
+- **A quote may give its "Batteries in stock",** a whole number from 1 to 999. Blank means no limit, and every plan or link from before opens with it blank. It's saved, linked and copied with its quote.
+- **A quote's answer is its cheapest sufficient small system with no more batteries than that.** The winner, the rows, the bars, a budget's hours and the money lacking all follow from those answers.
+- **The page says that too few batteries are in stock** where it would say that no small system is enough, or gives another hour, though one would but for the stock.
+- **If the open quote has nothing sufficient, the most that its supplier can do is shown,** as a what-if. That's 24 panels and the batteries in stock, up to 12 sets.
+- **A square that needs more than the stock is marked "Not in stock", and is never starred.** It keeps its price and verdict, and can be picked as a what-if with that badge.
+
+The ticket for the stock left these open.
+
+- **Batteries still come in complete sets.** With 3 in stock and 2 to a set, the most that's shown is 2. With too few for even one set, it's 24 panels and one set, with the badge "Not in stock".
+- **The stock is blamed whatever the missing system would cost,** even if that's over the budget. With several quotes, the headline blames it if nothing in stock will do, and any one quote would but for its stock.
+- **Once a stock is given, "the cheapest that works" reads "the cheapest in stock that works",** since a cheaper square may be sufficient too.
+- **The printout gives the open quote's stock,** as it does that quote's reserve and losses.
+- **The cost over ten years doesn't count replacements against the stock.**
+- **The page from before there was a stock reads today's plans and links, but ignores it,** and an edit there blanks it. Reload any tab that still has that page.
+
 ## What was decided
 
 The brief leaves these open.
