@@ -5,11 +5,13 @@ import ./battery { Bank, Loss, Reserve }
 pub const max_money = 9_999_999_999
 pub const max_watts = 5000
 pub const max_amp_hours = 5000
+pub const max_stock = 999
 
 // A sum of money, in whole units of whichever currency the quote is in.
 pub type Money = Int where 0 <= it <= max_money
 pub type Watts = Int where 1 <= it <= max_watts
 pub type AmpHours = Int where 1 <= it <= max_amp_hours
+pub type Stock = Int where 1 <= it <= max_stock
 
 pub table SystemVoltage | volts: Int {
   v12                   | 12
@@ -40,6 +42,8 @@ pub data Equipment is Json {
   panel_price: Money,
   battery_amp_hours: AmpHours,
   battery_price: Money,
+  // How many batteries the supplier has, or none if there's no limit.
+  stock: Stock? = none,
   wiring: Wiring,
   // The charge controller, the inverter, cables and labour, which every system needs once.
   other_costs: Money,

@@ -1,9 +1,10 @@
 // The form for the quote that's open, and for the losses along the way.
 import ./battery { Loss, max_loss, max_reserve }
-import ./equipment { BatteryVoltage, SystemVoltage, Wiring, can_wire, max_amp_hours, max_watts }
-import ./entry
-import ./fields { Field, MoneyField, WholeField, refuse }
-import ./quote { Years, max_battery_life }
+import ./equipment {
+  BatteryVoltage, SystemVoltage, Wiring, can_wire, max_amp_hours, max_stock, max_watts,
+}
+import ./fields { Field, MoneyField, OptionalField, WholeField }
+import ./quote { max_battery_life }
 import ./quote_form { QuoteForm, change_equipment, change_quote }
 import ./school
 import ./words
@@ -72,34 +73,24 @@ view Battery() {
       on.enter={change_equipment(it => it.battery_price = value)}
     />
     <Voltages wiring={@quote.wiring}/>
-    <BatteryLife years={school.quote.battery_life}/>
+    <OptionalField
+      label="Battery life"
+      unit="years"
+      number={school.quote.battery_life}
+      high={max_battery_life}
+      on.enter={change_quote(it => it.battery_life = value)}
+    />
+    <OptionalField
+      label="Batteries in stock"
+      number={@quote.stock}
+      high={max_stock}
+      on.enter={change_equipment(it => it.stock = value)}
+    />
     <small>
-      "Battery life is optional. It gives the cost over ten years, which doesn't pick the winner."
+      "Battery life is optional. It gives the cost over ten years, which doesn't pick the winner. "
+      "Leave the stock blank if the supplier has as many batteries as you need."
     </small>
   </fieldset>
-}
-
-view BatteryLife(years: Years?) {
-  live text = if years is some(number) { "{number}" } else { "" }
-
-  fn enter(typed: Str) {
-    if typed.is_blank() {
-      change_quote(it => it.battery_life = none)
-    } else if entry.read_whole(typed, 1, max_battery_life) is some(entered) {
-      change_quote(it => it.battery_life = entered)
-    } else {
-      kept = if years is none { "blank" } else { @text }
-      refuse("Battery life", "blank or a whole number from 1 to {max_battery_life}", kept)
-    }
-  }
-
-  <Field
-    label="Battery life"
-    unit="years"
-    text={@text}
-    inputmode="numeric"
-    on.enter={enter(value)}
-  />
 }
 
 view Voltages(wiring: Wiring) {

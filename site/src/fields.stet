@@ -50,6 +50,24 @@ pub view WholeField(
   />
 }
 
+// A whole number from 1 to `high`, which may be left blank.
+pub view OptionalField(label: Str, unit: Str = "", number: Int?, high: Int, on.enter: Int?) {
+  live text = number?.with_commas() else ""
+
+  fn enter(typed: Str) {
+    if typed.is_blank() {
+      on.enter(none)
+    } else if entry.read_whole(typed, 1, high) is some(entered) {
+      on.enter(entered)
+    } else {
+      kept = if number is none { "blank" } else { @text }
+      refuse(label, "blank or a whole number from 1 to {high.with_commas()}", kept)
+    }
+  }
+
+  <Field label={label} unit={unit} text={@text} inputmode="numeric" on.enter={enter(value)}/>
+}
+
 pub view MoneyField(label: Str, currency: Str, amount: Money, on.enter: Money) {
   <WholeField
     label={label}

@@ -23,6 +23,8 @@ test "a link can't break the rules" {
     (`"Quote 1"`, `""`),
     (`"Quote 1"`, `" Quote 1"`),
     (`"id":"first"`, `"id":"first","battery_life":0`),
+    (`"reserve":50`, `"reserve":50,"stock":0`),
+    (`"reserve":50`, `"reserve":50,"stock":1000`),
     (`"count":16`, `"count":1.5`),
     (`"sun_hours":5.5`, `"sun_hours":55`),
   )

@@ -7,14 +7,18 @@ import ./link
 // The example, just as the page saved it before a plan could hold several quotes.
 const old_example = `{"goal":"cheapest_system","study_start":18,"study_hours":3,"budget":3500000,"currency":"MWK","loads":[{"name":"Classroom lights","count":16,"watts":9,"is_for_study":true,"own_hours":{"start":18,"hours":3},"uses_inverter":false,"is_included":true},{"name":"Laptops","count":4,"watts":45,"is_for_study":false,"own_hours":{"start":14,"hours":3},"uses_inverter":true,"is_included":true},{"name":"Security light","count":1,"watts":10,"is_for_study":false,"own_hours":{"start":18,"hours":12},"uses_inverter":false,"is_included":true}],"weather":{"sun_hours":5.5,"cloudy_days":3,"cloudy_percent":25,"refill_days":2},"equipment":{"panel_watts":150,"panel_price":190000,"battery_amp_hours":100,"battery_price":420000,"wiring":{"system":"v24","battery":"v12"},"other_costs":600000,"reserve":50,"charging_loss":15,"panel_loss":20,"inverter_loss":10}}`
 
+// The same, as the page saved it before a quote could have a stock.
+const stockless_example = `{"stet_version":2,"goal":"cheapest_system","study_start":18,"study_hours":3,"budget":3500000,"currency":"MWK","loads":[{"name":"Classroom lights","count":16,"watts":9,"is_for_study":true,"own_hours":{"start":18,"hours":3},"uses_inverter":false,"is_included":true},{"name":"Laptops","count":4,"watts":45,"is_for_study":false,"own_hours":{"start":14,"hours":3},"uses_inverter":true,"is_included":true},{"name":"Security light","count":1,"watts":10,"is_for_study":false,"own_hours":{"start":18,"hours":12},"uses_inverter":false,"is_included":true}],"weather":{"sun_hours":5.5,"cloudy_days":3,"cloudy_percent":25,"refill_days":2},"quotes":[{"id":"first","name":"Quote 1","equipment":{"panel_watts":150,"panel_price":190000,"battery_amp_hours":100,"battery_price":420000,"wiring":{"system":"v24","battery":"v12"},"other_costs":600000,"reserve":50,"charging_loss":15,"panel_loss":20,"inverter_loss":10}}]}`
+
 fn link_to(saved: Str) -> Text { "plan={codec.base64_url(saved)}" }
 
 test "a plan or link from before opens with the answer that it had" with test_tabs {
+  before = each(old_example, stockless_example)
   (saved, headline, figure) = each(
-    (old_example, "7 panels and 2 batteries", "MWK 2,770,000"),
-    (old_example.replace("420000", "100000"), "4 panels and 4 batteries", "MWK 1,760,000"),
+    (before, "7 panels and 2 batteries", "MWK 2,770,000"),
+    (before.replace("420000", "100000"), "4 panels and 4 batteries", "MWK 1,760,000"),
     (
-      old_example.replace("cheapest_system", "fixed_budget"),
+      before.replace("cheapest_system", "fixed_budget"),
       "5 hours of study every evening",
       "10 panels and 2 batteries",
     ),
@@ -29,6 +33,8 @@ test "a plan or link from before opens with the answer that it had" with test_ta
   }
 
   expect answer(tab)[..2] == [headline, figure]
+  tab.click("Equipment")
+  expect tab.value("Batteries in stock") == ""
 
   // The next change saves it in today's form.
   tab.type("Study starts at", "17")
@@ -39,6 +45,7 @@ test "a plan or link from before opens with the answer that it had" with test_ta
 }
 
 expect link.unpack(link_to(old_example)) == example()
+expect link.unpack(link_to(stockless_example)) == example()
 
 test "an old link keeps every entry" (before: PlanV1) {
   after = link.unpack(link_to(json.encode(before))) else panic("it can't be read")

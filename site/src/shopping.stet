@@ -74,6 +74,9 @@ pub view Basis() {
         "{@quote.panel_loss}% at the panels and {@quote.inverter_loss}% in the inverter"
         if school.plan.quotes.size > 1 { ", as in {school.quote.name}" }
       </li>
+      if @quote.stock is some(stock) {
+        <li>"{words.batteries(stock)} in stock{school.from_quote}"</li>
+      }
     </ul>
   </section>
 }
