@@ -24,8 +24,8 @@ pub spec fn is_true_of(advice: Advice, proposal: Proposal) -> Bool {
   match advice {
     :no_loads => not has_loads
     :no_study_loads => has_loads and not has_study and proposal.goal == :fixed_budget
-    :nothing_works => (asks_price and none_works(proposal, proposal.study_hours))
-      or (asks_hours and buys_at_most(proposal, 0) and none_works(proposal, 1))
+    :nothing_works => (asks_price and none_in_stock_works(proposal, proposal.study_hours))
+      or (asks_hours and buys_at_most(proposal, 0) and none_in_stock_works(proposal, 1))
     :cheapest(system, cost) => asks_price
       and is_cheapest(proposal, proposal.study_hours, system)
       and cost == proposal.equipment.cost(system)
@@ -43,21 +43,25 @@ pub spec fn works(proposal: Proposal, hours: StudyHours, system: System) -> Bool
   is_sufficient(Stretch(proposal, hours), system)
 }
 
-pub spec fn none_works(proposal: Proposal, hours: StudyHours) -> Bool {
-  every system: System { not works(proposal, hours, system) }
+pub spec fn works_in_stock(proposal: Proposal, hours: StudyHours, system: System) -> Bool {
+  proposal.equipment.has_in_stock(system) and works(proposal, hours, system)
+}
+
+pub spec fn none_in_stock_works(proposal: Proposal, hours: StudyHours) -> Bool {
+  every system: System { not works_in_stock(proposal, hours, system) }
 }
 
 pub spec fn is_cheapest(proposal: Proposal, hours: StudyHours, system: System) -> Bool {
-  works(proposal, hours, system) and every other: System {
+  works_in_stock(proposal, hours, system) and every other: System {
     saving = proposal.equipment.cost(system) - proposal.equipment.cost(other)
-    if works(proposal, hours, other) { saving < 0 or (saving == 0 and wins_a_tie(system, other)) }
+    if works_in_stock(proposal, hours, other) { saving < 0 or (saving == 0 and wins_a_tie(system, other)) }
   }
 }
 
 pub spec fn buys_at_most(proposal: Proposal, most: Int) -> Bool {
   every hours: StudyHours {
     every system: System {
-      if works(proposal, hours, system) and proposal.equipment.cost(system) <= proposal.budget {
+      if works_in_stock(proposal, hours, system) and proposal.equipment.cost(system) <= proposal.budget {
         hours <= most
       }
     }
@@ -129,7 +133,7 @@ pub fn Workings.cheapest_for(self, hours: StudyHours) -> System? {
   claim if result is some(system) {
     is_cheapest(@proposal, hours, system)
   } else {
-    none_works(@proposal, hours)
+    none_in_stock_works(@proposal, hours)
   }
 
   if @ladder is some(ladder) { cheapest_for(ladder, hours) } else { @sizing.best }
@@ -153,7 +157,7 @@ fn shortfall_for(ladder: Ladder, hours: StudyHours) -> Int? {
   claim if result is some(shortfall) {
     lacks(ladder.proposal, hours, shortfall)
   } else {
-    none_works(ladder.proposal, hours)
+    none_in_stock_works(ladder.proposal, hours)
   }
 
   ladder.proposal.equipment.cost(try cheapest_for(ladder, hours)) - ladder.proposal.budget
@@ -164,7 +168,7 @@ fn cheapest_for(ladder: Ladder, hours: StudyHours) -> System? {
   claim if result is some(system) {
     is_cheapest(ladder.proposal, hours, system)
   } else {
-    none_works(ladder.proposal, hours)
+    none_in_stock_works(ladder.proposal, hours)
   }
 
   ladder.rung(hours).best

@@ -1,7 +1,7 @@
 // Finds the most study that a fixed budget buys.
 import ./equipment { System }
 import ./plan { Proposal, StudyHours, max_study_hours }
-import ./sizing { Sizing, is_sufficient }
+import ./sizing { Sizing, is_candidate }
 import ./stretch { Stretch, max_loads }
 
 // The proposal, sized for each length of study from one hour up.
@@ -26,15 +26,15 @@ pub fn Ladder.rung(self, hours: StudyHours) -> read Sizing { @rungs[hours - 1] }
 
 spec fn Ladder.buys(self, hours: StudyHours, system: System) -> Bool {
   stretch = @rungs[hours - 1].stretch
-  is_sufficient(stretch, system) and stretch.equipment.cost(system) <= @proposal.budget
+  is_candidate(stretch, system) and stretch.equipment.cost(system) <= @proposal.budget
 }
 
 // The hours of study that the budget buys for every evening, or none if it can't buy even one.
 pub fn Ladder.affordable_hours(self) -> StudyHours? {
-  // The system that's offered for those hours is sufficient, and is within the budget.
+  // The system that's offered for those hours is sufficient, in stock and within the budget.
   claim if result is some(hours) { @rung(hours).best is some(system) and @buys(hours, system) }
 
-  // No system within the budget gives more.
+  // No system that's in stock and within the budget gives more.
   claim every hours: StudyHours {
     every system: System {
       if @buys(hours, system) { result is some(most) and hours <= most }

@@ -1,5 +1,5 @@
 // Sizes each of a plan's quotes, finds the winner, and decides what the headline says.
-import ./advice { Workings, buys_at_most, is_cheapest, none_works, works }
+import ./advice { Workings, buys_at_most, is_cheapest, none_in_stock_works, works_in_stock }
 import ./equipment { System }
 import ./plan { Plan, StudyHours, max_study_hours }
 import ./stretch { max_loads }
@@ -38,8 +38,8 @@ pub spec fn is_true_of(headline: Headline, plan: Plan) -> Bool {
   match headline {
     :no_loads => not has_loads
     :no_study_loads => has_loads and not has_study and plan.goal == :fixed_budget
-    :nothing_works => (asks_price and no_quote_works(plan, plan.study_hours))
-      or (asks_hours and all_buy_at_most(plan, 0) and no_quote_works(plan, 1))
+    :nothing_works => (asks_price and no_stock_works(plan, plan.study_hours))
+      or (asks_hours and all_buy_at_most(plan, 0) and no_stock_works(plan, 1))
     :cheapest(offer) => asks_price and offer.hours == plan.study_hours and is_lowest(plan, offer)
     :too_little(shortfall) => asks_hours and all_buy_at_most(plan, 0) and lacks(plan, 1, shortfall)
     :affords(offer, next) => asks_hours
@@ -53,7 +53,7 @@ pub spec fn is_true_of(headline: Headline, plan: Plan) -> Bool {
 spec fn is_next_hour(next: NextHour, plan: Plan, hours: StudyHours) -> Bool {
   match next {
     :too_long => hours == max_study_hours
-    :beyond_any_system => hours < max_study_hours and no_quote_works(plan, hours + 1)
+    :beyond_any_system => hours < max_study_hours and no_stock_works(plan, hours + 1)
     :needs(shortfall) => hours < max_study_hours and lacks(plan, hours + 1, shortfall)
   }
 }
@@ -62,8 +62,8 @@ spec fn is_lowest(plan: Plan, offer: Offer) -> Bool {
   is_offered(plan, offer) and is_unbeaten(plan, offer.hours, offer.position, offer.cost)
 }
 
-// The system comes whole from one quote, at that quote's prices, and works with its reserve and
-// losses.
+// The system comes whole from one quote, at that quote's prices and out of its stock, and works
+// with its reserve and losses.
 spec fn is_offered(plan: Plan, offer: Offer) -> Bool {
   offer.position < plan.quotes.size
     and is_cheapest(plan.proposal(offer.position), offer.hours, offer.system)
@@ -78,7 +78,7 @@ spec fn is_unbeaten(plan: Plan, hours: StudyHours, position: Int, cost: Int) -> 
 spec fn beats(plan: Plan, hours: StudyHours, position: Int, cost: Int, rival: Int) -> Bool {
   every other: System {
     saving = cost - plan.quotes[rival].equipment.cost(other)
-    if works(plan.proposal(rival), hours, other) {
+    if works_in_stock(plan.proposal(rival), hours, other) {
       saving < 0 or (saving == 0 and position <= rival)
     }
   }
@@ -91,8 +91,8 @@ spec fn lacks(plan: Plan, hours: StudyHours, shortfall: Shortfall) -> Bool {
     and is_unbeaten(plan, hours, shortfall.position, plan.budget + shortfall.amount)
 }
 
-spec fn no_quote_works(plan: Plan, hours: StudyHours) -> Bool {
-  every at in 0..plan.quotes.size { none_works(plan.proposal(at), hours) }
+spec fn no_stock_works(plan: Plan, hours: StudyHours) -> Bool {
+  every at in 0..plan.quotes.size { none_in_stock_works(plan.proposal(at), hours) }
 }
 
 spec fn all_buy_at_most(plan: Plan, most: Int) -> Bool {
@@ -105,8 +105,8 @@ pub proof fn only_one_is_true(plan: Plan, one: Headline, other: Headline) {
   claim one == other
 
   if one.winner() is some(a) and other.winner() is some(b) {
-    prove works(plan.proposal(a.position), a.hours, a.system)
-    prove works(plan.proposal(b.position), b.hours, b.system)
+    prove works_in_stock(plan.proposal(a.position), a.hours, a.system)
+    prove works_in_stock(plan.proposal(b.position), b.hours, b.system)
     prove a.hours == b.hours
     prove a.position == b.position and a.cost == b.cost
     prove a == b
@@ -173,7 +173,7 @@ fn lowest_offer(plan: Plan, workings: [Workings], hours: StudyHours) -> Offer? {
   claim if result is some(offer) {
     offer.hours == hours and is_lowest(plan, offer)
   } else {
-    no_quote_works(plan, hours)
+    no_stock_works(plan, hours)
   }
 
   var lowest: Offer? = none
@@ -184,7 +184,7 @@ fn lowest_offer(plan: Plan, workings: [Workings], hours: StudyHours) -> Offer? {
         and is_offered(plan, offer)
         and every at in 0..position { beats(plan, hours, offer.position, offer.cost, at) }
     } else {
-      every at in 0..position { none_works(plan.proposal(at), hours) }
+      every at in 0..position { none_in_stock_works(plan.proposal(at), hours) }
     }
 
     system = sized.cheapest_for(hours) else continue

@@ -1,15 +1,13 @@
 // Works out what the chart, the badges, the map and the shopping list show. Each is a function of
 // the plan and of what has been picked, and its claims hold whatever that is. So no order of
 // picking and changing the plan can leave one of them speaking of another plan.
-import ./advice { is_cheapest, works }
+import ./advice { is_cheapest, none_in_stock_works, works, works_in_stock }
 import ./contest { Contest, Headline, is_true_of }
-import ./equipment { System, max_panels, max_sets }
+import ./equipment { System }
 import ./plan { Plan, Proposal, StudyHours }
 import ./sizing { Sizing }
 import ./stretch { Stretch, demand }
 import ./trial { Trial, Verdict }
-
-const largest_system = System { panels: max_panels, sets: max_sets }
 
 // A plan, with the quote that's open and the length of study that's on show.
 pub type Display {
@@ -50,19 +48,24 @@ pub fn Display.new(contest: Contest, position: Size, picked_hours: StudyHours?) 
   }
 }
 
-// If no system is sufficient, the largest shows how far short they fall.
-pub fn Display.suggested(self) -> System { @sizing.best else largest_system }
+// If no system in stock is sufficient, the largest shows how far short they fall.
+pub fn Display.suggested(self) -> System { @sizing.best else @proposal.equipment.largest_system() }
 
 // The system that's on show, put through the plan's stretch.
 pub fn Display.trial(self, picked: System?) -> Trial {
   claim result == Trial(Stretch(@proposal, @hours), result.system)
   claim if picked is some(system) { result.system == system }
 
-  // Until she picks another, it's the cheapest that works, and so any that the headline names.
+  // Until she picks another, it's the cheapest in stock that works, and so any that the headline
+  // names.
   claim every other: System {
-    if picked is none and works(@proposal, @hours, other) {
+    if picked is none and works_in_stock(@proposal, @hours, other) {
       is_cheapest(@proposal, @hours, result.system)
     }
+  }
+
+  claim if picked is none and none_in_stock_works(@proposal, @hours) {
+    result.system == @proposal.equipment.largest_system()
   }
 
   claim if picked is none and named_system(self) is some(system) { result.system == system }

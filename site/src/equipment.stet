@@ -70,6 +70,22 @@ pub fn Equipment.batteries(self, system: System) -> Int {
   system.sets * @wiring.set_size()
 }
 
+pub fn Equipment.has_in_stock(self, system: System) -> Bool {
+  if @stock is some(stock) { @batteries(system) <= stock } else { true }
+}
+
+// The most that the supplier can do. If that isn't even one set, it's the one that they lack.
+pub fn Equipment.largest_system(self) -> System {
+  claim result.panels == max_panels
+  claim @has_in_stock(result) or result.sets == 1
+  claim every other: System {
+    if @has_in_stock(other) { other.sets <= result.sets }
+  }
+
+  sets = if @stock is some(stock) { stock / @wiring.set_size() } else { max_sets }
+  System { panels: max_panels, sets: sets.clamp(1, max_sets) }
+}
+
 pub fn Equipment.cost(self, system: System) -> Int {
   // Every panel and every battery is paid for, and the other costs are paid once.
   claim result == @other_costs + @panel_price * system.panels + @battery_price * @batteries(system)

@@ -16,7 +16,8 @@ pub view Method() {
       <p>
         "The charge has to be at or above the reserve at the end of every hour, and be back where "
         "it began by the last midnight, ready for more cloud. The answer is the cheapest such "
-        "system with up to {max_panels} panels and {max_sets} sets of batteries."
+        "system with up to {max_panels} panels and {max_sets} sets of batteries, and no more "
+        "batteries than are in stock."
       </p>
     </section>
     <section>

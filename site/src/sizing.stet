@@ -1,4 +1,4 @@
-// Finds the cheapest sufficient system for a stretch.
+// Finds the cheapest sufficient system that's in stock, for a stretch.
 import ./equipment { System, max_panels, max_sets }
 import ./stretch { Stretch }
 import ./trial { Trial }
@@ -7,23 +7,27 @@ pub fn is_sufficient(stretch: Stretch, system: System) -> Bool {
   Trial(stretch, system).verdict == :sufficient
 }
 
+pub fn is_candidate(stretch: Stretch, system: System) -> Bool {
+  stretch.equipment.has_in_stock(system) and is_sufficient(stretch, system)
+}
+
 // A tie goes to fewer batteries, and then to fewer panels.
 pub spec fn wins_a_tie(system: System, other: System) -> Bool {
   system.sets < other.sets or (system.sets == other.sets and system.panels <= other.panels)
 }
 
 pub type Sizing { pub readonly stretch: Stretch, pub readonly best: System? }
-  claim if @best is some(best) { is_sufficient(@stretch, best) }
-  // No sufficient system costs less than the best, and there's a best whenever any is sufficient.
+  claim if @best is some(best) { is_candidate(@stretch, best) }
+  // No candidate costs less than the best, and there's a best whenever there's a candidate.
   claim every other: System {
-    if is_sufficient(@stretch, other) {
+    if is_candidate(@stretch, other) {
       @best is some(best) and @stretch.equipment.cost(best) <= @stretch.equipment.cost(other)
     }
   }
   // Among those that cost the same, it's the one that wins the tie.
   claim every other: System {
     if @best is some(best)
-        and is_sufficient(@stretch, other)
+        and is_candidate(@stretch, other)
         and @stretch.equipment.cost(other) == @stretch.equipment.cost(best) {
       wins_a_tie(best, other)
     }
@@ -34,7 +38,7 @@ pub fn Sizing.new(stretch: Stretch) -> Sizing {
 
   // The sort is stable, so a tie goes to fewer batteries, which wear out sooner than panels do.
   by_cost = all_systems().sorted_by(system => stretch.equipment.cost(system))
-  Sizing { stretch, best: by_cost.first_where(system => is_sufficient(stretch, system)) }
+  Sizing { stretch, best: by_cost.first_where(system => is_candidate(stretch, system)) }
 }
 
 pub fn Sizing.cost(self) -> Int? { @stretch.equipment.cost(try @best) }

@@ -1,5 +1,5 @@
 // Works out what the table of quotes says of each.
-import ./advice { Advice, is_cheapest, is_true_of, none_works }
+import ./advice { Advice, is_cheapest, is_true_of, none_in_stock_works }
 import ./contest { Contest, Offer }
 
 pub data Standing {
@@ -29,7 +29,7 @@ pub fn standing(contest: Contest, position: Size) -> Standing {
       and is_cheapest(proposal, hours, offer.system)
       and offer.cost == proposal.equipment.cost(offer.system)
   } else {
-    none_works(proposal, hours)
+    none_in_stock_works(proposal, hours)
   }
 
   claim if result.offer is some(offer) {

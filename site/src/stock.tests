@@ -10,6 +10,12 @@ fn set_stock(tab: BrowserTab, typed: Str) {
   enter(tab, "Batteries in stock", typed)
 }
 
+fn open_for(hours: plan.StudyHours, stock: Str) -> BrowserTab {
+  tab = load_with(Plan { ..example(), study_hours: hours })
+  set_stock(tab, stock)
+  tab
+}
+
 // Each saved quote's stock, as its field would have it.
 fn stocks(tab: BrowserTab) -> List<Text> {
   saved_plan(tab).quotes.map(quote => quote.equipment.stock?.with_commas() else "")
@@ -50,4 +56,58 @@ test "a printout gives the open quote's stock, if it has one" {
   tab.set_printing(true)
   expect tab.texts(css(".basis li")).filter(line => line.contains("stock")).join("")
     == if is_limited { "6 batteries in stock from Quote 2" } else { "" }
+}
+
+test "more panels make up for batteries that aren't in stock" {
+  unlimited: List<Text> = ["9 panels and 4 batteries", "MWK 3,990,000"]
+  tab = open_for(7, each("", "4"))
+  expect answer(tab)[..2] == unlimited
+
+  // A third battery is no use, since a set takes two.
+  set_stock(tab, each("2", "3"))
+  expect answer(tab)[..2] == ["14 panels and 2 batteries", "MWK 4,100,000"]
+  expect tab.texts(css(".lowest")) == ["Lowest 50%"]
+
+  set_stock(tab, "")
+  expect answer(tab)[..2] == unlimited
+}
+
+test "a reload, a link and a printout all keep the stock" {
+  tab = open_for(7, "2")
+  tab.click("Copy link")
+  address = tab.copied() else panic("nothing was copied")
+  other = open_tab("/#{address.cut('#').1 else ""}", browser: "phone")
+  tab.reload()
+  for opened in [tab, other] {
+    expect answer(opened)[..2] == ["14 panels and 2 batteries", "MWK 4,100,000"]
+    expect stocks(opened) == ["2"]
+  }
+
+  tab.set_printing(true)
+  expect tab.is_visible("2 batteries in stock")
+}
+
+test "a budget buys only what's in stock" {
+  tab = open_for(3, "2")
+  tab.click("I have a budget")
+  enter(tab, "Budget", "4,000,000")
+  expect answer(tab) == [
+    "6 hours of study every evening",
+    "11 panels and 2 batteries",
+    "The whole system costs MWK 3,530,000. It keeps the lights on even through 3 cloudy days in a row. Another hour needs MWK 100,000 more in the budget.",
+  ]
+  expect tab.texts(css(".bar small"))[5..] == ["3.53M", "4.10M", "none"]
+
+  set_stock(tab, "")
+  expect answer(tab)[0] == "7 hours of study every evening"
+  enter(tab, "Budget", "4,400,000")
+  expect answer(tab)[0] == "8 hours of study every evening"
+}
+
+test "when no system is enough, the chart has the complete sets in stock, up to twelve" {
+  (stock, shown) = each(("2", 2), ("5", 4), ("23", 22), ("24", 24), ("100", 24))
+  tab = open_for(3, stock)
+  enter(tab, "Panel size", "10")
+  expect answer(tab)[0] == "No small system is enough"
+  expect tab.texts(css(".outlook h2")) == ["24 panels and {shown} batteries, hour by hour"]
 }
