@@ -10,6 +10,7 @@ pub type Advice =
   | no_loads
   | no_study_loads
   | nothing_works
+  | short_of_stock
   | cheapest(system: System, cost: Int)
   | too_little(shortfall: Int)
   | affords(hours: StudyHours, system: System, cost: Int)
@@ -24,8 +25,10 @@ pub spec fn is_true_of(advice: Advice, proposal: Proposal) -> Bool {
   match advice {
     :no_loads => not has_loads
     :no_study_loads => has_loads and not has_study and proposal.goal == :fixed_budget
-    :nothing_works => (asks_price and none_in_stock_works(proposal, proposal.study_hours))
-      or (asks_hours and buys_at_most(proposal, 0) and none_in_stock_works(proposal, 1))
+    :nothing_works => (asks_price and none_works(proposal, proposal.study_hours))
+      or (asks_hours and buys_at_most(proposal, 0) and none_works(proposal, 1))
+    :short_of_stock => (asks_price and lacks_stock(proposal, proposal.study_hours))
+      or (asks_hours and buys_at_most(proposal, 0) and lacks_stock(proposal, 1))
     :cheapest(system, cost) => asks_price
       and is_cheapest(proposal, proposal.study_hours, system)
       and cost == proposal.equipment.cost(system)
@@ -43,12 +46,20 @@ pub spec fn works(proposal: Proposal, hours: StudyHours, system: System) -> Bool
   is_sufficient(Stretch(proposal, hours), system)
 }
 
+pub spec fn none_works(proposal: Proposal, hours: StudyHours) -> Bool {
+  every system: System { not works(proposal, hours, system) }
+}
+
 pub spec fn works_in_stock(proposal: Proposal, hours: StudyHours, system: System) -> Bool {
   proposal.equipment.has_in_stock(system) and works(proposal, hours, system)
 }
 
 pub spec fn none_in_stock_works(proposal: Proposal, hours: StudyHours) -> Bool {
   every system: System { not works_in_stock(proposal, hours, system) }
+}
+
+pub spec fn lacks_stock(proposal: Proposal, hours: StudyHours) -> Bool {
+  none_in_stock_works(proposal, hours) and not none_works(proposal, hours)
 }
 
 pub spec fn is_cheapest(proposal: Proposal, hours: StudyHours, system: System) -> Bool {
@@ -122,7 +133,7 @@ pub fn Workings.new(proposal: Proposal) -> Workings {
   } else if sizing.best is some(best) {
     :cheapest(best, proposal.equipment.cost(best))
   } else {
-    :nothing_works
+    why_none(sizing)
   }
 
   Workings { proposal, ladder: none, hours: proposal.study_hours, sizing, advice }
@@ -139,6 +150,17 @@ pub fn Workings.cheapest_for(self, hours: StudyHours) -> System? {
   if @ladder is some(ladder) { cheapest_for(ladder, hours) } else { @sizing.best }
 }
 
+pub fn Workings.is_short_of_stock(self, hours: StudyHours) -> Bool {
+  proved require @ladder is not none or hours == @hours
+  claim result == lacks_stock(@proposal, hours)
+
+  if @ladder is some(ladder) { ladder.rung(hours).is_short_of_stock } else { @sizing.is_short_of_stock }
+}
+
+fn why_none(sizing: Sizing) -> Advice {
+  if sizing.is_short_of_stock { :short_of_stock } else { :nothing_works }
+}
+
 fn for_budget(ladder: Ladder) -> Advice {
   proved require ladder.proposal.goal == :fixed_budget and ladder.proposal.has_study_loads()
   claim is_true_of(result, ladder.proposal)
@@ -146,7 +168,7 @@ fn for_budget(ladder: Ladder) -> Advice {
 
   proposal = ladder.proposal
   hours = ladder.affordable_hours()
-    else return :too_little(shortfall_for(ladder, 1) else return :nothing_works)
+    else return :too_little(shortfall_for(ladder, 1) else return why_none(ladder.rung(1)))
 
   system = cheapest_for(ladder, hours) else panic("hours that are affordable have a system")
   :affords(hours, system, proposal.equipment.cost(system))

@@ -46,6 +46,10 @@ fn put_in_words(headline: Headline, plan: Plan) -> Wording {
       headline: "No small system is enough",
       detail: "Even {max_panels} panels and {max_sets} sets of batteries fall short{whichever}. Try larger ones, fewer loads or fewer cloudy days.",
     }
+    :short_of_stock => Wording {
+      headline: "Too few batteries are in stock",
+      detail: "Every small system that's enough needs more batteries than its supplier has. Try another supplier, larger batteries, fewer loads or fewer cloudy days.",
+    }
     :cheapest(winner) => Wording {
       headline: system_of(winner, plan),
       figure: words.money(plan.currency, winner.cost) + words.from_quote(plan, winner.position),
@@ -84,6 +88,7 @@ fn next_hour(next: NextHour, plan: Plan) -> Text {
   match next {
     :too_long => "That's the longest evening that this page tries."
     :beyond_any_system => "No small system gives another hour."
+    :short_of_stock => "Too few batteries are in stock for another hour."
     :needs(shortfall) => "Another hour needs {more_money(shortfall, plan)}."
   }
 }

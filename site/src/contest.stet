@@ -1,5 +1,7 @@
 // Sizes each of a plan's quotes, finds the winner, and decides what the headline says.
-import ./advice { Workings, buys_at_most, is_cheapest, none_in_stock_works, works_in_stock }
+import ./advice {
+  Workings, buys_at_most, is_cheapest, none_in_stock_works, none_works, works_in_stock,
+}
 import ./equipment { System }
 import ./plan { Plan, StudyHours, max_study_hours }
 import ./stretch { max_loads }
@@ -11,12 +13,13 @@ pub data Offer { position: Size, hours: StudyHours, system: System, cost: Int }
 pub data Shortfall { position: Size, amount: Int }
 
 // What one more hour of study would take.
-pub type NextHour = too_long | beyond_any_system | needs(Shortfall)
+pub type NextHour = too_long | beyond_any_system | short_of_stock | needs(Shortfall)
 
 pub type Headline =
   | no_loads
   | no_study_loads
   | nothing_works
+  | short_of_stock
   | cheapest(Offer)
   | too_little(Shortfall)
   | affords(Offer, NextHour)
@@ -38,8 +41,10 @@ pub spec fn is_true_of(headline: Headline, plan: Plan) -> Bool {
   match headline {
     :no_loads => not has_loads
     :no_study_loads => has_loads and not has_study and plan.goal == :fixed_budget
-    :nothing_works => (asks_price and no_stock_works(plan, plan.study_hours))
-      or (asks_hours and all_buy_at_most(plan, 0) and no_stock_works(plan, 1))
+    :nothing_works => (asks_price and no_quote_works(plan, plan.study_hours))
+      or (asks_hours and all_buy_at_most(plan, 0) and no_quote_works(plan, 1))
+    :short_of_stock => (asks_price and lacks_stock(plan, plan.study_hours))
+      or (asks_hours and all_buy_at_most(plan, 0) and lacks_stock(plan, 1))
     :cheapest(offer) => asks_price and offer.hours == plan.study_hours and is_lowest(plan, offer)
     :too_little(shortfall) => asks_hours and all_buy_at_most(plan, 0) and lacks(plan, 1, shortfall)
     :affords(offer, next) => asks_hours
@@ -53,7 +58,8 @@ pub spec fn is_true_of(headline: Headline, plan: Plan) -> Bool {
 spec fn is_next_hour(next: NextHour, plan: Plan, hours: StudyHours) -> Bool {
   match next {
     :too_long => hours == max_study_hours
-    :beyond_any_system => hours < max_study_hours and no_stock_works(plan, hours + 1)
+    :beyond_any_system => hours < max_study_hours and no_quote_works(plan, hours + 1)
+    :short_of_stock => hours < max_study_hours and lacks_stock(plan, hours + 1)
     :needs(shortfall) => hours < max_study_hours and lacks(plan, hours + 1, shortfall)
   }
 }
@@ -91,8 +97,17 @@ spec fn lacks(plan: Plan, hours: StudyHours, shortfall: Shortfall) -> Bool {
     and is_unbeaten(plan, hours, shortfall.position, plan.budget + shortfall.amount)
 }
 
+spec fn no_quote_works(plan: Plan, hours: StudyHours) -> Bool {
+  every at in 0..plan.quotes.size { none_works(plan.proposal(at), hours) }
+}
+
 spec fn no_stock_works(plan: Plan, hours: StudyHours) -> Bool {
   every at in 0..plan.quotes.size { none_in_stock_works(plan.proposal(at), hours) }
+}
+
+// Nothing in stock works, though some quote would but for its stock.
+spec fn lacks_stock(plan: Plan, hours: StudyHours) -> Bool {
+  no_stock_works(plan, hours) and not no_quote_works(plan, hours)
 }
 
 spec fn all_buy_at_most(plan: Plan, most: Int) -> Bool {
@@ -151,7 +166,11 @@ fn headline_for(plan: Plan, workings: [Workings]) -> Headline {
   if workings[0].advice == :no_loads { return :no_loads }
   if workings[0].advice == :no_study_loads { return :no_study_loads }
   if plan.goal == :cheapest_system {
-    return :cheapest(lowest_offer(plan, workings, plan.study_hours) else return :nothing_works)
+    return match lowest_offer(plan, workings, plan.study_hours) {
+      some(offer) => :cheapest(offer)
+      none if workings.any(sized => sized.is_short_of_stock(plan.study_hours)) => :short_of_stock
+      none => :nothing_works
+    }
   }
 
   var next = NextHour.too_long
@@ -160,11 +179,16 @@ fn headline_for(plan: Plan, workings: [Workings]) -> Headline {
       some(offer) if offer.cost <= plan.budget => return :affords(offer, next)
       some(offer) =>
         :needs(Shortfall { position: offer.position, amount: offer.cost - plan.budget })
+      none if workings.any(sized => sized.is_short_of_stock(hours)) => :short_of_stock
       none => :beyond_any_system
     }
   }
 
-  if next is :needs(shortfall) { :too_little(shortfall) } else { :nothing_works }
+  match next {
+    :needs(shortfall) => :too_little(shortfall)
+    :short_of_stock => :short_of_stock
+    else => :nothing_works
+  }
 }
 
 fn lowest_offer(plan: Plan, workings: [Workings], hours: StudyHours) -> Offer? {

@@ -67,6 +67,8 @@ view Cell(quote: Quote, standing: Standing, field: Str) {
     "name" => <Name quote={quote} is_winner={standing.is_winner}/>
     "system" => if standing.offer is some(offer) {
       {words.system(quote.equipment, offer.system)}
+    } else if standing.advice == :short_of_stock {
+      "Too few batteries are in stock"
     } else {
       "No small system is enough"
     }

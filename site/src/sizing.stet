@@ -16,7 +16,12 @@ pub spec fn wins_a_tie(system: System, other: System) -> Bool {
   system.sets < other.sets or (system.sets == other.sets and system.panels <= other.panels)
 }
 
-pub type Sizing { pub readonly stretch: Stretch, pub readonly best: System? }
+pub type Sizing {
+  pub readonly stretch: Stretch,
+  pub readonly best: System?,
+  // There's no best, though there would be but for the stock.
+  pub readonly is_short_of_stock: Bool,
+}
   claim if @best is some(best) { is_candidate(@stretch, best) }
   // No candidate costs less than the best, and there's a best whenever there's a candidate.
   claim every other: System {
@@ -32,13 +37,23 @@ pub type Sizing { pub readonly stretch: Stretch, pub readonly best: System? }
       wins_a_tie(best, other)
     }
   }
+  claim @is_short_of_stock
+    == (@best is none and any other: System { is_sufficient(@stretch, other) })
 
 pub fn Sizing.new(stretch: Stretch) -> Sizing {
   claim result.stretch == stretch
 
   // The sort is stable, so a tie goes to fewer batteries, which wear out sooner than panels do.
   by_cost = all_systems().sorted_by(system => stretch.equipment.cost(system))
-  Sizing { stretch, best: by_cost.first_where(system => is_candidate(stretch, system)) }
+  best = by_cost.first_where(system => is_candidate(stretch, system))
+
+  // If there's no best, those in stock have all been tried already.
+  is_short_of_stock = best is none
+    and by_cost.any(
+      system => not stretch.equipment.has_in_stock(system) and is_sufficient(stretch, system)
+    )
+
+  Sizing { stretch, best, is_short_of_stock }
 }
 
 pub fn Sizing.cost(self) -> Int? { @stretch.equipment.cost(try @best) }

@@ -18,7 +18,7 @@ pub fn standing(contest: Contest, position: Size) -> Standing {
   spec proposal = contest.plan.proposal(position)
   spec hours = match result.advice {
     :affords(bought, _, _) => bought
-    :too_little(_) | :nothing_works if proposal.goal == :fixed_budget => 1
+    :too_little(_) | :nothing_works | :short_of_stock if proposal.goal == :fixed_budget => 1
     else => proposal.study_hours
   }
 

@@ -1,9 +1,11 @@
 // Follows a supplier's stock of batteries through the whole page.
 import test_tabs { BrowserTab, css, open_tab }
-import ./helpers { answer, enter, load_with, saved_plan, three_quotes }
+import ./helpers { answer, cells, enter, load_with, plain_school, saved_plan, three_quotes, winner }
 import ./plan { Plan, example }
 
 with test_tabs
+
+const too_few = "Too few batteries are in stock"
 
 fn set_stock(tab: BrowserTab, typed: Str) {
   tab.click("Equipment")
@@ -110,4 +112,72 @@ test "when no system is enough, the chart has the complete sets in stock, up to 
   enter(tab, "Panel size", "10")
   expect answer(tab)[0] == "No small system is enough"
   expect tab.texts(css(".outlook h2")) == ["24 panels and {shown} batteries, hour by hour"]
+}
+
+test "when too few are in stock, it says so, and shows the most that the supplier can do" {
+  tab = open_for(8, "2")
+  expect answer(tab)[0] == too_few
+  expect tab.texts(css(".outlook h2, .outlook .badge, .lowest"))
+    == ["24 panels and 2 batteries, hour by hour", "Dips below the reserve", "Lowest 47%"]
+  expect tab.texts(css(".hero .time"))[0].ends_with("if you had 24 panels and 2 batteries")
+  expect tab.has_text(css(".shopping"), "only a what-if")
+  expect tab.texts(css(".total b")) == ["MWK 6,000,000"]
+}
+
+test "too few may be in stock for another hour, whether or not she could pay for it" {
+  tab = open_for(3, "2")
+  tab.click("I have a budget")
+  enter(tab, "Budget", each("4,400,000", "4,100,000"))
+  expect answer(tab) == [
+    "7 hours of study every evening",
+    "14 panels and 2 batteries",
+    "The whole system costs MWK 4,100,000. It keeps the lights on even through 3 cloudy days in a row. {too_few} for another hour.",
+  ]
+  expect tab.is_visible("{too_few} for 8 hours.")
+  tab.click("8 hours: too few batteries are in stock")
+  expect tab.texts(css(".outlook h2")) == ["24 panels and 2 batteries, for 8 hours of study"]
+}
+
+test "the stock is blamed only for hours that more batteries would give" {
+  // Four evenings of 1,000 W take 4,000 Wh for each hour. A set spares 1,200, and 24 panels put
+  // back 12,240.
+  var school = Plan { ..plain_school(), goal: :fixed_budget, budget: 999_000_000 }
+  school.loads[0].count = 100
+  tab = load_with(school)
+  set_stock(tab, "20")
+  expect answer(tab)[2].ends_with("No small system gives another hour.")
+  expect not tab.has_text(css("body"), too_few)
+
+  set_stock(tab, "19")
+  expect answer(tab)[2].ends_with("{too_few} for another hour.")
+  expect tab.is_visible("3 hours: too few batteries are in stock")
+  expect tab.is_visible("4 hours: no small system is enough")
+
+  set_stock(tab, "7")
+  expect answer(tab)[0] == too_few and tab.count(css(".bars")) == 0
+  expect tab.is_visible("{too_few} for even one hour of study.")
+}
+
+test "a quote with too few in stock says so, and loses" {
+  tab = open_for(8, "")
+  tab.click("Add a quote")
+  enter(tab, "Panel size", "330")
+  enter(tab, "Panel price", "300,000")
+  expect answer(tab)[..2] == ["5 panels and 4 batteries", "MWK 3,780,000 from Quote 2"]
+
+  set_stock(tab, "2")
+  expect cells(tab, 2) == ["11 panels and 4 batteries", too_few] and winner(tab) == "Quote 1"
+  expect answer(tab)[..2] == ["11 panels and 4 batteries", "MWK 4,370,000 from Quote 1"]
+
+  tab.click("Add a quote")
+  expect stocks(tab) == ["", "2", "2"]
+}
+
+test "the headline blames the stock if any one quote would do but for that" {
+  var school = Plan { ..three_quotes(), goal: each(plan.Goal.all) }
+  for at in [0, 2] { school.quotes[at].equipment.panel_watts = 10 }
+  school.quotes[1].equipment.stock = 1
+  tab = load_with(school)
+  expect answer(tab)[0] == too_few
+  expect cells(tab, 2) == ["No small system is enough", too_few, "No small system is enough"]
 }
