@@ -120,7 +120,7 @@ html, body { background: var(--paper) }
 /* These can hold a quote's name, which may be one long word. */
 .hero, .running-answer, .panel > :is(p, small), .panel > header h2 { overflow-wrap: anywhere }
 
-.badges { display: inline-flex; gap: 0.4rem }
+.badges { display: inline-flex; flex-wrap: wrap; gap: 0.4rem }
 
 /* A printout is the answer, its chart and the shopping list, to take to a supplier or a donor. */
 @media print {

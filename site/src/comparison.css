@@ -43,6 +43,9 @@ tr > :first-child { position: sticky; left: 0; z-index: 2; width: 2rem; min-widt
 
 .over-budget:not(.best) { background: none; box-shadow: inset 0 0 0 1px var(--border) }
 
+.not-in-stock { display: flex; color: var(--foreground) }
+.square .not-in-stock { position: absolute; top: 2px; inset-inline-end: 2px; font-size: 0.85em }
+
 label.square:hover { box-shadow: inset 0 0 0 1px currentColor }
 .square:has(:checked) { outline: 2px solid var(--foreground) }
 .square:has(:focus-visible) { outline: 3px solid var(--use) }
@@ -75,4 +78,5 @@ label.square:hover { box-shadow: inset 0 0 0 1px currentColor }
   th, td { padding: 2px 1px; font-size: 0.7rem }
   tr > :first-child { width: 1.4rem }
   .square { min-width: 2.1rem; font-size: 0.66rem }
+  .square .not-in-stock { top: 1px; inset-inline-end: 1px; font-size: 0.75em }
 }

@@ -11,6 +11,9 @@ const nearby_sets = 4
 
 live quote = school.proposal.equipment
 
+// A square that isn't in stock may work too, and cost less than the star's.
+live in_stock = if @quote.stock is none { "" } else { " in stock" }
+
 // That many counts in a row, from 1 to `limit`, with `middle` as near their middle as it can be.
 fn counts_around(middle: Int, size: Int, limit: Int) -> List<Int> {
   first = (middle - size / 2).clamp(1, limit - size + 1)
@@ -68,6 +71,7 @@ view Square(system: System) {
   live rating = school.display.rate(system)
   live price = words.money(school.plan.currency, @rating.cost)
     + (if @rating.is_over_budget { ", over budget" } else { "" })
+    + (if @rating.is_in_stock { "" } else { ", not in stock" })
 
   <td>
     <label
@@ -84,9 +88,12 @@ view Square(system: System) {
       />
       <Icon name={if @rating.is_best { icons.star } else { mark(@rating.verdict) }}/>
       {words.short_number(@rating.cost)}
+      if not @rating.is_in_stock { <NotInStock/> }
     </label>
   </td>
 }
+
+view NotInStock() { <span class="not-in-stock"><Icon name={icons.ban}/></span> }
 
 table mark(verdict: Verdict) -> icons.Drawing {
   :sufficient         => icons.check
@@ -96,7 +103,9 @@ table mark(verdict: Verdict) -> icons.Drawing {
 
 view Legend() {
   <ul class="marks">
-    <li><span class="square best"><Icon name={icons.star}/></span>"Cheapest that works"</li>
+    <li>
+      <span class="square best"><Icon name={icons.star}/></span>"Cheapest{@in_stock} that works"
+    </li>
     for verdict in Verdict.all {
       <li>
         <span class="square {verdict.name}"><Icon name={mark(verdict)}/></span>
@@ -106,6 +115,7 @@ view Legend() {
     if school.plan.goal == :fixed_budget {
       <li><span class="square over-budget"></span>"Over budget"</li>
     }
+    if @quote.stock is not none { <li><NotInStock/>"Not in stock"</li> }
   </ul>
 }
 
@@ -119,7 +129,7 @@ view Chosen() {
       if school.sizing.cost() is some(least) and least != @cost {
         ", which is {(@cost - least).abs().with_commas()} "
         if @cost < least { "less" } else { "more" }
-        " than the cheapest that works"
+        " than the cheapest{@in_stock} that works"
       }
     </span>
     <Badges/>

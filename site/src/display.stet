@@ -92,7 +92,7 @@ spec fn named_system(display: Display) -> System? {
 }
 
 // What a square of the map says of its system. The badges say the same of the one that's on show.
-pub data Rating { cost: Int, verdict: Verdict, is_best: Bool, is_over_budget: Bool }
+pub data Rating { cost: Int, verdict: Verdict, is_best: Bool, is_over_budget: Bool, is_in_stock: Bool }
 
 pub fn Display.rate(self, system: System) -> Rating {
   claim result.cost == @proposal.equipment.cost(system)
@@ -101,6 +101,8 @@ pub fn Display.rate(self, system: System) -> Rating {
   claim result.is_best == is_cheapest(@proposal, @hours, system)
   claim result.is_over_budget
     == (@proposal.goal == :fixed_budget and result.cost > @proposal.budget)
+  claim result.is_in_stock == @proposal.equipment.has_in_stock(system)
+  claim if result.is_best { result.is_in_stock }
 
   // The map and the badges never contradict the headline.
   claim if named_system(self) == system {
@@ -112,6 +114,7 @@ pub fn Display.rate(self, system: System) -> Rating {
     verdict: Trial(@sizing.stretch, system).verdict,
     is_best: @sizing.best == system,
     is_over_budget: @proposal.is_over_budget(system),
+    is_in_stock: @proposal.equipment.has_in_stock(system),
   }
 }
 

@@ -55,6 +55,7 @@ pub view Badges() {
     if school.rating.is_over_budget {
       <span class="badge danger">"Over budget"</span>
     }
+    if not school.rating.is_in_stock { <span class="badge danger">"Not in stock"</span> }
   </span>
 }
 

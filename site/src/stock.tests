@@ -181,3 +181,53 @@ test "the headline blames the stock if any one quote would do but for that" {
   expect answer(tab)[0] == too_few
   expect cells(tab, 2) == ["No small system is enough", too_few, "No small system is enough"]
 }
+
+test "a square that's not in stock is marked and never starred, but can be picked" {
+  square = "9 panels and 4 batteries, MWK 3,990,000, not in stock. Sufficient"
+  tab = open_for(7, "2")
+  tab.click("Show all 288")
+  expect tab.name_of(css("td .best input"))
+    == "14 panels and 2 batteries, MWK 4,100,000. Sufficient"
+  expect tab.count(css("tr:first-child .not-in-stock")) == 0
+  expect tab.count(css("td .not-in-stock")) == 11 * 24
+  expect tab.texts(css(".marks li:has(.not-in-stock)")) == ["Not in stock"]
+  expect tab.texts(css(".shopping .badge")) == ["Sufficient"]
+
+  tab.click(square)
+  expect tab.texts(css(".square.sufficient:has(:checked):has(.not-in-stock)")) == ["3.99M"]
+  expect tab.texts(css(".shopping .badge, .total b"))
+    == ["Sufficient", "Not in stock", "MWK 3,990,000"]
+  expect tab.has_text(css(".shopping"), "only a what-if")
+  expect tab.has_text(css(".chosen"), "110,000 less than the cheapest in stock that works")
+  expect answer(tab)[..2] == ["14 panels and 2 batteries", "MWK 4,100,000"]
+  expect tab.texts(css(".eyebrow")) == ["The cheapest system in stock that works"]
+
+  set_stock(tab, "")
+  expect tab.count(css(".not-in-stock")) == 0 and not tab.has_text(css(".results"), "in stock")
+  expect tab.texts(css(".eyebrow")) == ["The cheapest system that works"]
+}
+
+test "with too few for one set, one set is shown as not in stock" {
+  tab = open_for(3, "1")
+  expect answer(tab)[0] == too_few and tab.count(css("td .best")) == 0
+  expect tab.texts(css(".outlook h2, .outlook .badge"))
+    == ["24 panels and 2 batteries, hour by hour", "Sufficient", "Not in stock"]
+  expect tab.has_text(css(".shopping"), "only a what-if")
+
+  // At 12 V one battery is a whole set, and can spare 600 Wh for a night that takes 552.
+  tab.type("System voltage", "12 V")
+  expect tab.texts(css(".outlook h2, .outlook .badge"))
+    == ["15 panels and 1 battery, hour by hour", "Sufficient"]
+}
+
+test "a system with three badges fits a small phone" {
+  tab = open_for(3, "1")
+  tab.click("I have a budget")
+  enter(tab, "Panel size", "10")
+  tab.resize(320, 640)
+  expect tab.texts(css(".shopping .badge"))
+    == ["Dips below the reserve", "Over budget", "Not in stock"]
+  for part in ["html", ".outlook", ".comparison", ".shopping"] {
+    expect not tab.overflows_horizontally(css(part))
+  }
+}
