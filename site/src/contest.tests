@@ -12,7 +12,10 @@ type Supplier = small_panels | large_panels | lithium | bargain | too_weak
 
 type Life = Int where 1 <= it <= 11
 
-data Bid { supplier: Supplier, life: Life? = none }
+// Few enough that the stock often matters.
+type Shelf = Int where 1 <= it <= 6
+
+data Bid { supplier: Supplier, life: Life? = none, stock: Shelf? = none }
 
 type Bids = List<Bid> where 1 <= it.size <= 4
 
@@ -31,6 +34,7 @@ fn plan_with(goal: Goal, purse: Purse, bids: Bids) -> Plan {
     var equipment = copy three_quotes().quotes[kind].equipment
     if bid.supplier == :bargain { equipment.battery_price = 250_000 }
     if bid.supplier == :too_weak { equipment.panel_watts = 10 }
+    equipment.stock = bid.stock.map(count => Int(count))
     quotes.push(Quote {
       id: "{at}",
       name: "Shop {at}",
@@ -43,13 +47,15 @@ fn plan_with(goal: Goal, purse: Purse, bids: Bids) -> Plan {
   Plan { ..plain_school(), goal, budget: purse * 10_000, weather, quotes }
 }
 
-// Each quote's cheapest system for those hours, if it has one.
+// Each quote's cheapest system in stock for those hours, if it has one.
 fn offers_for(school: Plan, hours: StudyHours) -> List<Offer> {
   var offers = List<Offer>()
   for position, quote in school.quotes {
     stretch = Stretch(Plan { ..school, quotes: [quote] }.proposal(0), hours)
     var best: Offer? = none
     for sets in 1..=12 {
+      batteries = sets * quote.equipment.wiring.system.volts / quote.equipment.wiring.battery.volts
+      if quote.equipment.stock is some(stock) and batteries > stock { break }
       for panels in 1..=24 {
         system = System { panels, sets }
         cost = quote.equipment.cost(system)
@@ -83,12 +89,27 @@ fn least_lacking(school: Plan, hours: StudyHours) -> Shortfall? {
   Shortfall { position: nearest.position, amount: nearest.cost - school.budget }
 }
 
+// The offers that there would be but for the stock.
+fn offers_with_no_limit(school: Plan, hours: StudyHours) -> List<Offer> {
+  var unlimited = copy school
+  for at in 0..school.quotes.size { unlimited.quotes[at].equipment.stock = none }
+  offers_for(unlimited, hours)
+}
+
+fn excuse(school: Plan, hours: StudyHours) -> Headline {
+  if offers_with_no_limit(school, hours).is_empty() { :nothing_works } else { :short_of_stock }
+}
+
 fn model_headline(school: Plan, winner: Offer?) -> Headline {
-  if school.goal == :cheapest_system { return :cheapest(winner else return :nothing_works) }
-  best = winner else return :too_little(least_lacking(school, 1) else return :nothing_works)
+  if school.goal == :cheapest_system {
+    return :cheapest(winner else return excuse(school, school.study_hours))
+  }
+
+  best = winner else return :too_little(least_lacking(school, 1) else return excuse(school, 1))
   if best.hours == 8 { return :affords(best, :too_long) }
-  next = least_lacking(school, best.hours + 1) else return :affords(best, :beyond_any_system)
-  :affords(best, :needs(next))
+  if least_lacking(school, best.hours + 1) is some(next) { return :affords(best, :needs(next)) }
+  is_short = excuse(school, best.hours + 1) == :short_of_stock
+  :affords(best, if is_short { :short_of_stock } else { :beyond_any_system })
 }
 
 // Walks through the years, and buys the batteries again each time that they've worn out.
@@ -123,9 +144,16 @@ test "the contest agrees with the model" (goal: Goal, purse: Purse, bids: Bids) 
   expect contest.headline == model_headline(school, able.first())
   expect best_saving(contest) == model_saving(school, able)
 
+  least_hours: StudyHours = if goal == :fixed_budget { 1 } else { school.study_hours }
+  (in_stock, unlimited) =
+    (offers_for(school, least_hours), offers_with_no_limit(school, least_hours))
   for position in 0..bids.size {
-    own = able.first_where(offer => offer.position == position) else continue
     row = standing(contest, position)
+    expect (row.advice == :short_of_stock)
+      == (unlimited.any(offer => offer.position == position)
+        and not in_stock.any(offer => offer.position == position))
+
+    own = able.first_where(offer => offer.position == position) else continue
     expect row.offer == own and row.is_winner == (own == able[0])
     expect row.ten_year_cost == over_ten_years(school, own)
     expect goal == :fixed_budget or row.extra == own.cost - able[0].cost

@@ -92,7 +92,13 @@ spec fn named_system(display: Display) -> System? {
 }
 
 // What a square of the map says of its system. The badges say the same of the one that's on show.
-pub data Rating { cost: Int, verdict: Verdict, is_best: Bool, is_over_budget: Bool, is_in_stock: Bool }
+pub data Rating {
+  cost: Int,
+  verdict: Verdict,
+  is_best: Bool,
+  is_over_budget: Bool,
+  is_in_stock: Bool,
+}
 
 pub fn Display.rate(self, system: System) -> Rating {
   claim result.cost == @proposal.equipment.cost(system)

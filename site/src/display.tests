@@ -12,6 +12,7 @@ with test_tabs
 type Position = Int where 0 <= it < 32
 type Place = Int where 0 <= it < 4
 type Days = Int where 0 <= it <= 10
+type Shelf = Int where 1 <= it <= 7
 
 table Budget | amount: Int {
   too_small  | 1_000_000
@@ -27,6 +28,7 @@ type Change =
   | toggle_lights
   | toggle_fan
   | swap_battery_price
+  | stock(Shelf?)
   | add_quote
   | remove_quote
 
@@ -44,10 +46,19 @@ data Model { plan: Plan, open: Int, square: System? = none, bar: StudyHours? = n
 
 fn Model.has_bars(self) -> Bool { @plan.goal == :fixed_budget and @plan.loads[0].is_included }
 
-fn Model.cheapest(self, hours: StudyHours) -> System? {
+// The complete sets in stock, up to twelve. Every plan here has 12 V batteries in pairs.
+fn Model.sets_in_stock(self) -> Int { min(12, (@plan.quotes[@open].equipment.stock else 24) / 2) }
+
+fn Model.is_short_of_stock(self, hours: StudyHours) -> Bool {
+  @sets_in_stock() < 12 and @cheapest(hours) is none and @cheapest_within(12, hours) is not none
+}
+
+fn Model.cheapest(self, hours: StudyHours) -> System? { @cheapest_within(@sets_in_stock(), hours) }
+
+fn Model.cheapest_within(self, most_sets: Int, hours: StudyHours) -> System? {
   stretch = Stretch(@plan.proposal(@open), hours)
   var best: System? = none
-  for sets in 1..=12 {
+  for sets in 1..=most_sets {
     for panels in 1..=24 {
       system = System { panels, sets }
       if best is some(found) and @cost(found) <= @cost(system) { continue }
@@ -83,7 +94,9 @@ fn Model.hours(self) -> StudyHours {
   if @has_bars() { @bar else (@bought() else 1) } else { @plan.study_hours }
 }
 
-fn Model.suggested(self) -> System { @cheapest(@hours()) else System { panels: 24, sets: 12 } }
+fn Model.suggested(self) -> System {
+  @cheapest(@hours()) else System { panels: 24, sets: max(1, @sets_in_stock()) }
+}
 
 // The model as it would be with each quote open in turn.
 fn Model.each_quote(self) -> List<Model> {
@@ -111,7 +124,6 @@ fn Model.has_table(self) -> Bool {
   is_asked and @plan.quotes.size > 1
 }
 
-// Every plan here has 12 V batteries in pairs.
 fn name(system: System) -> Text {
   "{system.panels.with_noun("panel", "panels")} and {system.sets * 2} batteries"
 }
@@ -169,6 +181,13 @@ fn make(tab: BrowserTab, edit plan: Plan, open: Int, change: Change) -> Bool {
       quote.battery_price = if quote.battery_price == 420_000 { 95_000 } else { 420_000 }
       tab.click("Equipment")
       enter(tab, "Battery price", "{quote.battery_price}")
+    }
+    :stock(count) => {
+      stock: equipment.Stock? = count.map(number => Int(number))
+      if plan.quotes[open].equipment.stock == stock { return false }
+      tab.click("Equipment")
+      enter(tab, "Batteries in stock", stock?.with_commas() else "")
+      plan.quotes[open].equipment.stock = stock
     }
     :add_quote => {
       if plan.quotes.size == 4 { return false }
@@ -246,11 +265,14 @@ fn Model.expect_headline(self, tab: BrowserTab) -> System? {
     return if leader.open == @open and hours == @hours() { best } else { none }
   }
 
+  least_hours: StudyHours = if @has_bars() { 1 } else { @plan.study_hours }
   expect lines[0]
     == if @plan.goal == :fixed_budget and not @has_bars() {
       "Nothing is on for study"
     } else if @has_bars() and @each_quote().any(quote => quote.cheapest(1) is not none) {
       "No study hours to count on"
+    } else if @each_quote().any(quote => quote.is_short_of_stock(least_hours)) {
+      "Too few batteries are in stock"
     } else {
       "No small system is enough"
     }
@@ -268,11 +290,14 @@ fn Model.expect_map(self, tab: BrowserTab, hours: StudyHours, shown: System) {
   for at, system in systems_on_map(tab) {
     verdict = Trial(stretch, system).verdict
     over = if @is_over(system) { ", over budget" } else { "" }
+    is_missing = system.sets > @sets_in_stock()
+    missing = if is_missing { ", not in stock" } else { "" }
     parts = [
       "{square_at(at)}.{verdict.name}",
       selector(".best", best == system),
       selector(".over-budget", @is_over(system)),
-      " > [aria-label='{name(system)}, {kwacha(@cost(system))}{over}. {label(verdict)}']",
+      selector(":has(.not-in-stock)", is_missing),
+      " > [aria-label='{name(system)}, {kwacha(@cost(system))}{over}{missing}. {label(verdict)}']",
       selector(":checked", system == shown),
     ]
     squares.push(parts.join(""))
@@ -286,13 +311,17 @@ fn Model.expect_map(self, tab: BrowserTab, hours: StudyHours, shown: System) {
 
 fn Model.expect_bars(self, tab: BrowserTab, shown_hours: StudyHours) {
   expect tab.count(css(".bar")) == if @draws_bars() { 8 } else { 0 }
+  is_bare = @has_bars() and not @draws_bars()
   expect tab.is_visible("No small system{@from_quote()} is enough for even one hour of study.")
-    == (@has_bars() and not @draws_bars())
+    == (is_bare and not @is_short_of_stock(1))
+  expect tab.is_visible("Too few batteries{@from_quote()} are in stock for even one hour of study.")
+    == (is_bare and @is_short_of_stock(1))
   if not @draws_bars() { return }
   expect tab.texts(css(".bar[aria-pressed=true] b")) == ["{shown_hours} h"]
   for hours in 1..=8 {
     price = match @cheapest(hours) {
       some(best) => kwacha(@cost(best)) + (if @is_over(best) { ", over budget" } else { "" })
+      none if @is_short_of_stock(hours) => "too few batteries are in stock"
       none => "no small system is enough"
     }
 
@@ -341,6 +370,7 @@ fn Model.expect_shown(self, tab: BrowserTab) {
   expect tab.texts(css(".lowest")) == ["Lowest {trial.lowest_percent()}%"]
   var badges: List<Text> = [label(trial.verdict)]
   if @is_over(shown) { badges.push("Over budget") }
+  if shown.sets > @sets_in_stock() { badges.push("Not in stock") }
   for place in [".outlook", ".chosen", ".shopping"] {
     expect tab.texts(css("{place} .badge")) == badges
   }
@@ -420,6 +450,25 @@ test "a pick outlasts another tab's changes to the quotes, but not her own" {
     :square(5),
     :row(1),
     :reload,
+  ]
+  expect_page_follows(each(Goal.all), steps, has_rival: true)
+}
+
+test "a pick is judged afresh as the stock changes" {
+  set_time_limit(3m)
+  steps: List<Step> = [
+    :bar(7),
+    :square(20),
+    :in_other_tab(:stock(3)),
+    :change(:stock(1)),
+    :change(:cloud(6)),
+    :row(0),
+    :change(:stock(1)),
+    :square(9),
+    :change(:add_quote),
+    :change(:stock(4)),
+    :reload,
+    :change(:stock(none)),
   ]
   expect_page_follows(each(Goal.all), steps, has_rival: true)
 }
