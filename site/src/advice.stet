@@ -65,14 +65,17 @@ pub spec fn lacks_stock(proposal: Proposal, hours: StudyHours) -> Bool {
 pub spec fn is_cheapest(proposal: Proposal, hours: StudyHours, system: System) -> Bool {
   works_in_stock(proposal, hours, system) and every other: System {
     saving = proposal.equipment.cost(system) - proposal.equipment.cost(other)
-    if works_in_stock(proposal, hours, other) { saving < 0 or (saving == 0 and wins_a_tie(system, other)) }
+    if works_in_stock(proposal, hours, other) {
+      saving < 0 or (saving == 0 and wins_a_tie(system, other))
+    }
   }
 }
 
 pub spec fn buys_at_most(proposal: Proposal, most: Int) -> Bool {
   every hours: StudyHours {
     every system: System {
-      if works_in_stock(proposal, hours, system) and proposal.equipment.cost(system) <= proposal.budget {
+      if works_in_stock(proposal, hours, system)
+          and proposal.equipment.cost(system) <= proposal.budget {
         hours <= most
       }
     }
@@ -154,7 +157,11 @@ pub fn Workings.is_short_of_stock(self, hours: StudyHours) -> Bool {
   proved require @ladder is not none or hours == @hours
   claim result == lacks_stock(@proposal, hours)
 
-  if @ladder is some(ladder) { ladder.rung(hours).is_short_of_stock } else { @sizing.is_short_of_stock }
+  if @ladder is some(ladder) {
+    ladder.rung(hours).is_short_of_stock
+  } else {
+    @sizing.is_short_of_stock
+  }
 }
 
 fn why_none(sizing: Sizing) -> Advice {

@@ -13,8 +13,10 @@ pub view Answer() {
   <div class="answer" role="status">
     <p class="eyebrow">
       match school.plan.goal {
-        :cheapest_system if school.plan.quotes.any(quote => quote.equipment.stock is not none) =>
-          "The cheapest system in stock that works"
+        :cheapest_system
+          if school.plan.quotes.any(
+            quote => quote.equipment.stock is not none
+          ) => "The cheapest system in stock that works"
         :cheapest_system => "The cheapest system that works"
         :fixed_budget => "What {words.money(school.plan.currency, school.plan.budget)} buys"
       }
