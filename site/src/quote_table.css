@@ -9,6 +9,17 @@
 /* On a phone each row is a card, which has room for only one figure on a line. */
 .quotes :global(td + td) { flex-basis: 100% }
 
+.amount { display: inline-block }
+
+/* Here the rows aren't cards, and a column would shrink to its longest word. So an amount asks for
+   its whole width, up to an equal share of what the names, systems and gaps can spare. */
+@media (width > 48rem) {
+  .quotes { container-type: inline-size; --amount-columns: 2 }
+  .quotes:has(:global(th:nth-child(5))) { --amount-columns: 3 }
+  .quotes :global(:is(th, td):not(:first-child)) { padding-inline-start: 0.25rem }
+  .amount { width: max-content; min-width: min-content; max-width: calc((100cqi - 11.25rem) / var(--amount-columns)) }
+}
+
 .price { font-variant-numeric: tabular-nums }
 
 @media print {

@@ -72,14 +72,14 @@ view Cell(quote: Quote, standing: Standing, field: Str) {
     } else {
       "No small system is enough"
     }
-    "price" => if standing.offer is some(offer) { <b class="price">{money(offer.cost)}</b> }
+    "price" => if standing.offer is some(offer) { <b class="price"><Amount of={offer.cost}/></b> }
     "extra" => if standing.extra is some(extra) and not standing.is_winner {
-      if extra == 0 { "The same price" } else { "{money(extra)} more" }
+      if extra == 0 { "The same price" } else { <span><Amount of={extra}/>" more"</span> }
     }
-    "ten_years" => if standing.ten_year_cost is some(cost) { "{money(cost)}" }
+    "ten_years" => if standing.ten_year_cost is some(cost) { <Amount of={cost}/> }
     else => match standing.advice {
       :affords(hours, _, _) => "{words.hours(hours)}"
-      :too_little(shortfall) => "One hour needs {money(shortfall)} more"
+      :too_little(shortfall) => <span>"One hour needs " <Amount of={shortfall}/> " more"</span>
       else => {}
     }
   }
@@ -99,5 +99,7 @@ view Name(quote: Quote, is_winner: Bool) {
     if words.example_prices(quote.equipment) is some(note) { <small class="muted">{note}</small> }
   </div>
 }
+
+view Amount(of: Int) { <span class="amount">{money(of)}</span> }
 
 fn money(amount: Int) -> Text { words.money(school.plan.currency, amount) }

@@ -211,3 +211,33 @@ test "a price has room on a small phone, with or without the ten-year column" {
     expect tab.bounding_box(css(".quotes tr:first-child .price")).height < 30.0
   }
 }
+
+test "each amount is on one line, on a desk screen or a phone" {
+  set_time_limit(3m)
+  (goal, count) = each((plan.Goal.cheapest_system, 8), (plan.Goal.fixed_budget, 9))
+  tab = load_with(Plan { ..three_quotes(), goal, budget: 2_000_000 })
+  expect tab.count(css(".quotes .amount")) == count
+  for width in [1360, 992, 770, 320] {
+    tab.resize(width, 900)
+    expect not tab.overflows_horizontally(css(".quotes .data-table"))
+    for row in 1..=3 {
+      for column in 3..=5 {
+        amount = css(".quotes tr:nth-child({row}) td:nth-child({column}) .amount")
+        expect tab.count(amount) == 0 or tab.bounding_box(amount).height < 30.0
+      }
+    }
+  }
+}
+
+test "a long amount breaks only where there's no room for it" {
+  set_time_limit(3m)
+  var school = three_quotes()
+  school.quotes[0].equipment.other_costs = 9_999_999_999
+  tab = load_with(school)
+  for (width, is_whole) in [(1360, true), (992, false), (390, true)] {
+    tab.resize(width, 900)
+    expect not tab.overflows_horizontally(css(".quotes .data-table"))
+    expect (tab.bounding_box(css(".quotes tr:first-child .price .amount")).height < 30.0)
+      == is_whole
+  }
+}
