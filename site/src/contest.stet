@@ -106,7 +106,7 @@ spec fn no_stock_works(plan: Plan, hours: StudyHours) -> Bool {
 }
 
 // Nothing in stock works, though some quote would but for its stock.
-spec fn lacks_stock(plan: Plan, hours: StudyHours) -> Bool {
+pub spec fn lacks_stock(plan: Plan, hours: StudyHours) -> Bool {
   no_stock_works(plan, hours) and not no_quote_works(plan, hours)
 }
 

@@ -1,11 +1,13 @@
 // The page's promises, stated from end to end: each begins with the plan as it was entered. This
 // file is only for the prover, and the page doesn't import it.
+import ./advice { works }
 import ./battery { Bank, Flow }
-import ./contest { Contest, is_true_of, only_one_is_true }
+import ./contest { Contest, is_true_of, lacks_stock, only_one_is_true }
 import ./display { Display }
 import ./equipment { System }
 import ./ledger
 import ./plan { Plan, Proposal, StudyHours }
+import ./sizing { wins_a_tie }
 import ./standings { best_saving, standing }
 import ./stretch { Stretch, demand, max_loads, sunshine }
 import ./trial { Trial, is_kinder }
@@ -113,9 +115,84 @@ pub proof fn only_equipment_decides(before: Contest, after: Contest) {
     after.plan.proposal(at) == before.plan.proposal(at)
   }
 
+  prove every hours: StudyHours {
+    lacks_stock(after.plan, hours) == lacks_stock(before.plan, hours)
+  }
+
   prove is_true_of(after.headline, before.plan)
 
   only_one_is_true(before.plan, before.headline, after.headline)
+}
+
+// The supplier's batteries, strung together, make the system's voltage once for each of its sets.
+// This calls none of the code that keeps to the stock, so that a slip there can't change it too.
+spec fn can_be_supplied(proposal: Proposal, system: System) -> Bool {
+  quote = proposal.equipment
+  if quote.stock is some(stock) {
+    system.sets * quote.wiring.system.volts <= stock * quote.wiring.battery.volts
+  }
+}
+
+// One harm is to be sent for batteries that aren't there. The other is to be talked out of a better
+// buy that is.
+pub proof fn the_headline_keeps_to_the_stock(
+  contest: Contest,
+  rival: Size,
+  hours: StudyHours,
+  other: System,
+) {
+  require rival < contest.plan.quotes.size
+
+  spec plan = contest.plan
+  spec cost = plan.quotes[rival].equipment.cost(other)
+  spec is_on_sale =
+    can_be_supplied(plan.proposal(rival), other) and works(plan.proposal(rival), hours, other)
+  claim if contest.headline.winner() is some(winner) {
+    can_be_supplied(plan.proposal(winner.position), winner.system)
+  }
+
+  claim if is_on_sale and contest.headline.winner() is some(winner) and hours == winner.hours {
+    winner.cost <= cost
+  }
+
+  claim if is_on_sale
+      and plan.goal == :fixed_budget
+      and plan.proposal(rival).has_study_loads()
+      and cost <= plan.budget {
+    contest.headline.winner() is some(winner) and hours <= winner.hours
+  }
+}
+
+// A quote with its stock blank chooses among all the small systems, as it did before there was one.
+pub proof fn a_blank_stock_is_no_limit(
+  contest: Contest,
+  position: Size,
+  hours: StudyHours,
+  other: System,
+) {
+  require position < contest.plan.quotes.size
+  require contest.plan.quotes[position].equipment.stock is none
+
+  spec proposal = contest.plan.proposal(position)
+  spec row = standing(contest, position)
+  spec cost = proposal.equipment.cost(other)
+  claim row.advice != :short_of_stock
+  claim if works(proposal, hours, other) and row.offer is some(offer) and offer.hours == hours {
+    offer.cost < cost or (offer.cost == cost and wins_a_tie(offer.system, other))
+  }
+
+  claim if works(proposal, hours, other)
+      and proposal.goal == :cheapest_system
+      and hours == proposal.study_hours {
+    row.offer?.hours == hours
+  }
+
+  claim if works(proposal, hours, other)
+      and proposal.goal == :fixed_budget
+      and proposal.has_study_loads()
+      and cost <= proposal.budget {
+    row.advice is :affords(bought, _, _) and hours <= bought
+  }
 }
 
 // "Back to where it began" would be easy to meet if the battery began low. So this says the same
