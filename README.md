@@ -1,6 +1,6 @@
 # Lights for Evening Study
 
-A solar sizing calculator for a school. It follows the battery hour by hour through a spell of cloudy days, and finds the cheapest count of panels and batteries that keeps the lights on. With a fixed budget, it shows how many hours of study that buys instead. It compares up to four suppliers' quotes side by side.
+A solar sizing calculator for a school. It follows the battery hour by hour through a spell of cloudy days, and finds the cheapest count of panels and batteries that keeps the lights on. With a fixed budget, it shows how many hours of study that buys instead. It compares up to four suppliers' quotes side by side, and keeps to the batteries that each has in stock.
 
 It's a web page with no server, written in Stet. Stet's pages are experimental, and this one has only been tried in Chromium.
 
@@ -22,7 +22,7 @@ It's a web page with no server, written in Stet. Stet's pages are experimental, 
 - **A plan holds one to four quotes.** Each has a name, and its own copy of everything under Equipment except the currency. A new one is a copy of the open one, comes last, and is named "Quote N" with the lowest unused N. Any but the only one can be removed, with Undo. A plan or link from before there were quotes opens as "Quote 1".
 - **A name has 1 to 30 characters once trimmed,** and a repeated one is refused.
 - **Each quote is sized alone, and the lowest price wins.** With a budget, the most hours win, and then the lowest price. The money lacking for another hour, or the first, is the least that any quote needs. Every tie goes to the earlier quote. "No small system is enough" heads the page only when that's true of them all.
-- **With several quotes, a table has a row for each,** unless the headline is asking for a load. The headline then names the quote behind each figure.
+- **With several quotes, a table has a row for each,** unless the headline is asking for a load. The headline then names the quote behind each figure. An amount in the table stays on one line, unless it's too long for its share of the width.
 - **The cost over ten years** is shown for a quote that has a battery life, of 1 to 20 whole years. It's the price, plus all the batteries again whenever they wear out before ten years are up. It never decides the winner or counts against the budget. If the winner has that figure, and rows with the same hours have lower ones, a line under the table names the lowest and the saving.
 - **One quote is open,** and the form, picture, chart, bars, map, daily account and shopping list follow it. Unless it's the winner, it's a what-if. Choosing a row or adding a quote opens it. When a page or plan opens, or the open quote is removed, the winner opens, or else the first. An edit never switches it.
 - **An entry lands only on the quote that she saw.** If another tab has changed or removed that quote since she began typing, or without this tab hearing, the entry is refused and she's asked to try again.
@@ -48,6 +48,7 @@ The ticket for the stock left these open.
 - **Batteries still come in complete sets.** With 3 in stock and 2 to a set, the most that's shown is 2. With too few for even one set, it's 24 panels and one set, with the badge "Not in stock".
 - **The stock is blamed whatever the missing system would cost,** even if that's over the budget. With several quotes, the headline blames it if nothing in stock will do, and any one quote would but for its stock.
 - **Once a stock is given, "the cheapest that works" reads "the cheapest in stock that works",** since a cheaper square may be sufficient too.
+- **A bar whose hours lack batteries still reads "none",** and a line under the bars says that too few are in stock for the first such.
 - **The printout gives the open quote's stock,** as it does that quote's reserve and losses.
 - **The cost over ten years doesn't count replacements against the stock.**
 - **The page from before there was a stock reads today's plans and links, but ignores it,** and an edit there blanks it. Reload any tab that still has that page.
@@ -75,6 +76,7 @@ The proofs begin at the plan as it's saved, and end at the figures that are hand
 | What's proved | In site/src |
 |-|-|
 | Panels and batteries are whole numbers, and the batteries make complete sets at the system's voltage. The bank holds just what those batteries hold. | equipment.stet |
+| A system counts as in stock just when the stock is blank, or has all its batteries. | equipment.stet |
 | A system's price is that of every panel and every battery, with the other costs once. | equipment.stet |
 | The stretch has the quote's equipment and the plan's weather and study hours, with one clear day, then the cloudy days, and then the days to refill. Each hour's sunshine follows from the panels, their loss, the sun hours and the cloud. Over a day it never adds up to more than those allow. | stretch.stet |
 | Each hour's use is that of every included load that's on then, past midnight too, with the inverter's loss rounded up. | stretch.stet |
@@ -83,15 +85,17 @@ The proofs begin at the plan as it's saved, and end at the figures that are hand
 | A system is judged sufficient exactly when its charge is at or above the reserve that was entered, at the start and after every hour, and ends no lower than it began. Such a battery is full at some moment of the last day. | trial.stet, promises.stet |
 | The lowest charge that's reported is the lowest at the start or after any hour, and the dip that's reported is the first. | trial.stet |
 | A sufficient system covers the whole of every hour's load. With as much sun or more in every hour, and as much use or less, it keeps its reserve and ends ready to do so again. It's still sufficient for a shorter evening, or with more panels. | trial.stet, promises.stet |
-| The system that's found is sufficient, no sufficient one costs less, and a tie goes to fewer batteries. One is found whenever there is one. | sizing.stet |
-| The hours that a budget is said to buy come with a sufficient system within that budget, and no system within it gives more. | budget.stet |
+| The system that's found is sufficient and in stock, no other such costs less, and a tie goes to fewer batteries. One is found whenever there is one. The stock is blamed just when none is found, though some small system is sufficient. | sizing.stet |
+| The hours that a budget is said to buy come with a sufficient system that's in stock and within that budget, and no other such gives more. | budget.stet |
 | Each quote's system, price and hours are those answers for the plan's needs and that quote's equipment. | plan.stet, advice.stet |
-| The headline's system comes whole from one quote, and is sufficient by that quote's reserve and losses. No quote gives those hours for less, or more hours within the budget, and a tie goes to the earlier. | contest.stet |
-| The money that the headline says is lacking is the least that any quote needs for the next hour. It says that nothing is enough only when that's so of every quote, which with a budget means for even one hour. | contest.stet |
+| A quote with its stock blank is never short of stock. Its answer is the cheapest of all the sufficient small systems, with the same ties, and with a budget none gives more hours. | promises.stet |
+| The headline's system comes whole from one quote, is sufficient by that quote's reserve and losses, and has no more batteries than its stock. Nothing that any quote has in stock gives those hours for less, or more hours within the budget, and a tie goes to the earlier. | contest.stet, promises.stet |
+| The money that the headline says is lacking is the least that any quote needs for the next hour, from its stock. It says that nothing is enough, or gives another hour, only when that's so of every quote whatever its stock. It says that too few are in stock just when nothing in stock would do, but some quote's small system would. With a budget, enough means for even one hour. | contest.stet |
 | Each row has its own quote's answer, and with no budget, how much more that costs. Just the winner's is marked, and it agrees with the headline. | standings.stet |
 | The cost over ten years is the price, and all the batteries again for each time that they wear out before ten years are up. A saving is named just when a row with the winner's hours has a lower figure than the winner's, and it's the largest, or the earlier of equals. | quote.stet, standings.stet |
 | What's done to other quotes never changes a quote's system, hours or price. Names and battery lives never change the headline's winner or figures. | promises.stet |
-| Whichever square and bar are picked, the charted battery, the badges and each square's price, verdict, star and over-budget mark are for the open quote and the hours on show. The headline's system, for the headline's quote and hours, is sufficient, starred and not over budget, and anything else is a what-if. | display.stet |
+| Whichever square and bar are picked, the charted battery, the badges and each square's price, verdict, star and marks for the budget and the stock are for the open quote and the hours on show. A square that's not in stock is never starred. The headline's system, for the headline's quote and hours, is sufficient, starred and not over budget, and anything else is a what-if. | display.stet |
+| If nothing in stock is sufficient and no square is picked, the system on show has 24 panels and the most complete sets in stock, up to 12, or one set if there's none. | equipment.stet, display.stet |
 | The shopping list has complete sets, its lines add up to the price on the map, and the load that it asks parts for is the busiest hour's. | display.stet |
 | A day's account has that day's sunshine and use, and its charging loss is the percentage of what the battery took, give or take a milliwatt-hour an hour. Sun is spare only if the battery was full, a load is unmet only if it was empty, and neither is below nothing. The figures add up to the change in the charge. | ledger.stet |
 | None of those calculations overflows or panics. | promises.stet |
@@ -102,8 +106,8 @@ These are only tested.
 
 - **The tables that the proofs take on trust:** each hour's share of the sun, which is compared with a sine wave, and the volts that go with each voltage's name. The charges are also compared with a separate model, on generated plans.
 - **How what's typed becomes the plan:** the forms, saving and links, with Undo, the question before a plan is replaced, and that the form passes the load or quote that she saw. The limits on a plan's numbers, and on its quotes' count and names, are checked at run time, whichever way it comes in.
-- **That a plan or link from before keeps every entry,** as Quote 1, and so its answer.
-- **That the views are given the saved plan, and draw what they're given.** No proof can see a view or a live value. So school.stet has three tested claims, which every page test checks after every event. display.tests picks quotes, squares and bars and changes the plan in generated orders, from a second tab too. After each step it compares the headline, the winner's mark, badges, map, bars and shopping list with a model that tries every system.
+- **That a plan or link from before keeps every entry,** with its stock blank, and so its answer. One from before there were quotes becomes Quote 1.
+- **That the views are given the saved plan, and draw what they're given.** No proof can see a view or a live value. So school.stet has three tested claims, which every page test checks after every event. display.tests picks quotes, squares and bars and changes the plan and the stock in generated orders, from a second tab too. After each step it compares the headline, the winner's mark, badges, map, bars and shopping list with a model that tries every system.
 - **Which quote is open, and when a pick is dropped,** which that model also follows.
 - **The rest of what the page shows and does:** its words, rounding, table, the list of made-up prices, bars, chart, picture and printout. Page tests read the figures and drawings back, and try bad entries, two tabs, a small phone and random use.
 
