@@ -55,7 +55,7 @@ pub spec fn is_true_of(headline: Headline, plan: Plan) -> Bool {
   }
 }
 
-spec fn is_next_hour(next: NextHour, plan: Plan, hours: StudyHours) -> Bool {
+spec fn is_next_hour(next: NextHour, plan: Plan, hours: Int) -> Bool {
   match next {
     :too_long => hours == max_study_hours
     :beyond_any_system => hours < max_study_hours and no_quote_works(plan, hours + 1)
@@ -168,18 +168,20 @@ fn headline_for(plan: Plan, workings: [Workings]) -> Headline {
   if plan.goal == :cheapest_system {
     return match lowest_offer(plan, workings, plan.study_hours) {
       some(offer) => :cheapest(offer)
-      none if workings.any(sized => sized.is_short_of_stock(plan.study_hours)) => :short_of_stock
+      none if is_short_of_stock(plan, workings, plan.study_hours) => :short_of_stock
       none => :nothing_works
     }
   }
 
   var next = NextHour.too_long
   for hours in reverse 1..=max_study_hours {
+    invariant all_buy_at_most(plan, hours) and is_next_hour(next, plan, hours)
+
     next = match lowest_offer(plan, workings, hours) {
       some(offer) if offer.cost <= plan.budget => return :affords(offer, next)
       some(offer) =>
         :needs(Shortfall { position: offer.position, amount: offer.cost - plan.budget })
-      none if workings.any(sized => sized.is_short_of_stock(hours)) => :short_of_stock
+      none if is_short_of_stock(plan, workings, hours) => :short_of_stock
       none => :beyond_any_system
     }
   }
@@ -189,6 +191,14 @@ fn headline_for(plan: Plan, workings: [Workings]) -> Headline {
     :short_of_stock => :short_of_stock
     else => :nothing_works
   }
+}
+
+fn is_short_of_stock(plan: Plan, workings: [Workings], hours: StudyHours) -> Bool {
+  proved require are_workings_of(workings, plan) and no_stock_works(plan, hours)
+  proved require every sized in workings { sized.ladder is not none or sized.hours == hours }
+  claim result == not no_quote_works(plan, hours)
+
+  workings.any(sized => sized.is_short_of_stock(hours))
 }
 
 fn lowest_offer(plan: Plan, workings: [Workings], hours: StudyHours) -> Offer? {

@@ -71,6 +71,12 @@ pub fn Equipment.batteries(self, system: System) -> Int {
 }
 
 pub fn Equipment.has_in_stock(self, system: System) -> Bool {
+  // Strung together, the supplier's batteries make the system's voltage once for each set.
+  claim result
+    == if @stock is some(stock) {
+      system.sets * @wiring.system.volts <= stock * @wiring.battery.volts
+    }
+
   if @stock is some(stock) { @batteries(system) <= stock } else { true }
 }
 
