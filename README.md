@@ -71,35 +71,40 @@ The sizing doesn't count a battery's age or its limit on charging current, or ho
 
 ## The rules, and what's proved
 
-The proofs begin at the plan as it's saved, and end at the figures that are handed to the views. They hold for any plan of up to a million loads, a limit that's checked at run time. Energy is counted in whole milliwatt-hours.
+The proofs begin at the plan as it's saved, and end at the figures that are handed to the views. They hold for any plan of up to a million loads, a limit that's checked at run time. The rules share two limits.
+
+- **They speak only of small systems,** with up to 24 panels and 12 sets of batteries, and of up to 8 hours of study. A larger system may cost less, or work where no small one does. With small panels, it may need fewer batteries too.
+- **"Sufficient" is judged for new batteries, an hour at a time.** The charge is checked on the hour, and not in between. Energy is counted in whole milliwatt-hours, and rounded against the battery.
+
+The *stretch* is the days that a system is put through: one clear day, then the cloudy days, and then the days to refill. The *headline* is the answer at the top of the page.
 
 | What's proved | In site/src |
 |-|-|
 | Panels and batteries are whole numbers, and the batteries make complete sets at the system's voltage. The bank holds just what those batteries hold. | equipment.stet |
-| A system counts as in stock just when the stock is blank, or has all its batteries. | equipment.stet |
+| A system counts as in stock just when the stock is blank, or is at least as many batteries as it needs. | equipment.stet |
 | A system's price is that of every panel and every battery, with the other costs once. | equipment.stet |
-| The stretch has the quote's equipment and the plan's weather and study hours, with one clear day, then the cloudy days, and then the days to refill. Each hour's sunshine follows from the panels, their loss, the sun hours and the cloud. Over a day it never adds up to more than those allow. | stretch.stet |
+| The stretch has those days, with the quote's equipment and the plan's weather and study hours. Each hour's sunshine follows from the panels, their loss, the sun hours and the cloud. Over a day it never adds up to more than those allow. | stretch.stet |
 | Each hour's use is that of every included load that's on then, past midnight too, with the inverter's loss rounded up. | stretch.stet |
 | The battery starts with what a clear day leaves of a full one. The charge is never above the capacity, or below nothing. | trial.stet, promises.stet |
 | Every hour of charging loses at least the percentage that was entered, and whatever the loads lack comes out of the battery until it's empty. | battery.stet, promises.stet |
 | A system is judged sufficient exactly when its charge is at or above the reserve that was entered, at the start and after every hour, and ends no lower than it began. Such a battery is full at some moment of the last day. | trial.stet, promises.stet |
 | The lowest charge that's reported is the lowest at the start or after any hour, and the dip that's reported is the first. | trial.stet |
 | A sufficient system covers the whole of every hour's load. With as much sun or more in every hour, and as much use or less, it keeps its reserve and ends ready to do so again. It's still sufficient for a shorter evening, or with more panels. | trial.stet, promises.stet |
-| The system that's found is sufficient and in stock, no other such costs less, and a tie goes to fewer batteries. One is found whenever there is one. The stock is blamed just when none is found, though some small system is sufficient. | sizing.stet |
-| The hours that a budget is said to buy come with a sufficient system that's in stock and within that budget, and no other such gives more. | budget.stet |
-| Each quote's system, price and hours are those answers for the plan's needs and that quote's equipment. | plan.stet, advice.stet |
-| A quote with its stock blank is never short of stock. Its answer is the cheapest of all the sufficient small systems, with the same ties, and with a budget none gives more hours. | promises.stet |
-| The headline's system comes whole from one quote, is sufficient by that quote's reserve and losses, and has no more batteries than its stock. Nothing that any quote has in stock gives those hours for less, or more hours within the budget, and a tie goes to the earlier. | contest.stet, promises.stet |
-| The money that the headline says is lacking is the least that any quote needs for the next hour, from its stock. It says that nothing is enough, or gives another hour, only when that's so of every quote whatever its stock. It says that too few are in stock just when nothing in stock would do, but some quote's small system would. With a budget, enough means for even one hour. | contest.stet |
-| Each row has its own quote's answer, and with no budget, how much more that costs. Just the winner's is marked, and it agrees with the headline. | standings.stet |
-| The cost over ten years is the price, and all the batteries again for each time that they wear out before ten years are up. A saving is named just when a row with the winner's hours has a lower figure than the winner's, and it's the largest, or the earlier of equals. | quote.stet, standings.stet |
+| The system that's found is the cheapest that's sufficient and in stock, and a tie goes to fewer batteries. One is found whenever there is one. The stock is blamed just when some system is sufficient, but none that's in stock. | sizing.stet |
+| The hours that a budget is said to buy come with a system that's sufficient, in stock and within that budget. No system in stock gives more hours within it. | budget.stet |
+| Each quote's system, price and hours are found by those two rules, from the plan's needs and that quote's equipment. | plan.stet, advice.stet |
+| A quote with its stock blank is never short of stock. Its answer is the cheapest of all the sufficient systems, and a tie goes to fewer batteries. With a budget, no system gives more hours within it. | promises.stet |
+| The headline's system comes whole from one quote, is sufficient by that quote's reserve and losses, and has no more batteries than its stock. No small system that any quote has in stock gives those hours for less, or more hours within the budget. A tie goes to the earlier quote. | contest.stet, promises.stet |
+| The money that the headline says is lacking is the least that any quote needs for the next hour, from its stock. It says "No small system is enough" or "No small system gives another hour" only when that's so of every quote, whatever its stock. It says that too few batteries are in stock just when nothing in stock would do, but some quote's system would with more of them. With a budget, "enough" means enough for one hour. | contest.stet |
+| Each row of the table of quotes has its own quote's answer and, with no budget, how much more that costs than the winner's. Only the winner's row is marked, and it agrees with the headline. | standings.stet |
+| The cost over ten years is the price, and all the batteries again for each time that they wear out before ten years are up. A saving is named just when a row with the winner's hours costs less over ten years than the winner. It's the largest saving, and a tie goes to the earlier quote. | quote.stet, standings.stet |
 | What's done to other quotes never changes a quote's system, hours or price. Names and battery lives never change the headline's winner or figures. | promises.stet |
 | Whichever square and bar are picked, the charted battery, the badges and each square's price, verdict, star and marks for the budget and the stock are for the open quote and the hours on show. A square that's not in stock is never starred. The headline's system, for the headline's quote and hours, is sufficient, starred and not over budget, and anything else is a what-if. | display.stet |
-| If nothing in stock is sufficient and no square is picked, the system on show has 24 panels and the most complete sets in stock, up to 12, or one set if there's none. | equipment.stet, display.stet |
+| If nothing in stock is sufficient and no square is picked, the system on show has 24 panels and as many complete sets as the stock makes, up to 12. If it doesn't make one, one is shown anyway. | equipment.stet, display.stet |
 | The shopping list has complete sets, its lines add up to the price on the map, and the load that it asks parts for is the busiest hour's. | display.stet |
 | A day's account has that day's sunshine and use, and its charging loss is the percentage of what the battery took, give or take a milliwatt-hour an hour. Sun is spare only if the battery was full, a load is unmet only if it was empty, and neither is below nothing. The figures add up to the change in the charge. | ledger.stet |
-| None of those calculations overflows or panics. | promises.stet |
-| Changing or removing a load touches no other load, and is done just when the load is still as she saw it, and in the same place. | plan.stet |
+| None of the calculations above overflows or panics. | promises.stet |
+| Changing or removing a load touches no other load, and is done just when the load is still as the user saw it, and in the same place in the list. | plan.stet |
 | Adding, changing, removing or putting back a quote touches no other. A change or a removal is made just when the quote is still as she saw it, unless it would repeat a name or leave no quote. A copy comes last, under the lowest unused number. | quote.stet |
 
 These are only tested.
