@@ -125,15 +125,30 @@ fn over_ten_years(school: Plan, offer: Offer) -> Int? {
   cost
 }
 
-fn model_saving(school: Plan, able: [Offer]) -> Saving? {
-  winner = try able.first()
-  theirs = try over_ten_years(school, winner)
-  savings = able.filter(offer => offer.hours == winner.hours).filter_map(offer => {
-    some(Saving { position: offer.position, amount: theirs - try over_ten_years(school, offer) })
-  })
+// Tries every system of every quote, and keeps the first by the rule's own order.
+fn model_saving(school: Plan, winner: Offer?) -> Saving? {
+  hours = (try winner).hours
+  theirs = try over_ten_years(school, try winner)
+  var savers = List<(Int, Offer)>()
+  for position, quote in school.quotes {
+    stretch = Stretch(school.proposal(position), hours)
+    for sets in 1..=12 {
+      batteries = sets * quote.equipment.wiring.system.volts / quote.equipment.wiring.battery.volts
+      if quote.equipment.stock is some(stock) and batteries > stock { break }
+      for panels in 1..=24 {
+        system = System { panels, sets }
+        offer = Offer { position, hours, system, cost: quote.equipment.cost(system) }
+        amount = theirs - (over_ten_years(school, offer) else continue)
+        if amount <= 0 or (school.goal == :fixed_budget and offer.cost > school.budget) { continue }
+        if Trial(stretch, system).verdict == :sufficient { savers.push((amount, offer)) }
+      }
+    }
+  }
 
-  best = try savings.min_by(saving => (-saving.amount, saving.position))
-  if best.amount > 0 { best } else { none }
+  (amount, best) = try savers.min_by(
+    ((saved, it)) => (-saved, it.position, it.cost, it.system.sets, it.system.panels)
+  )
+  Saving { position: best.position, amount }
 }
 
 test "the contest agrees with the model" (goal: Goal, purse: Purse, bids: Bids) {
@@ -142,7 +157,7 @@ test "the contest agrees with the model" (goal: Goal, purse: Purse, bids: Bids) 
   contest = Contest(school)
   able = entries(school)
   expect contest.headline == model_headline(school, able.first())
-  expect best_saving(contest) == model_saving(school, able)
+  expect best_saving(contest) == model_saving(school, able.first())
 
   least_hours: StudyHours = if goal == :fixed_budget { 1 } else { school.study_hours }
   (in_stock, unlimited) =
@@ -158,6 +173,42 @@ test "the contest agrees with the model" (goal: Goal, purse: Purse, bids: Bids) 
     expect row.ten_year_cost == over_ten_years(school, own)
     expect goal == :fixed_budget or row.extra == own.cost - able[0].cost
   }
+}
+
+// Prices are in steps of 100,000, and may be nothing, so that every kind of tie comes up.
+type Price = Int where 0 <= it <= 5
+
+data Terms { panel: Price, battery: Price, life: Life?, stock: Shelf? }
+
+type Market = List<Terms> where 1 <= it.size <= 3
+
+type Allowance = Int where 20 <= it <= 60
+
+// Some sun gets through the example's cloud, so more panels can take the place of batteries.
+test "the saving agrees with the model, where panels and batteries trade off" (
+  hours: StudyHours,
+  budget: Allowance?,
+  market: Market,
+) {
+  set_time_limit(2m)
+  var school = Plan { ..plan.example(), study_hours: hours }
+  if budget is some(steps) {
+    (school.goal, school.budget) = (:fixed_budget, steps * 100_000)
+  }
+
+  var quotes = List<Quote>()
+  for at, terms in market {
+    var quote = Quote { ..school.quotes[0], id: "{at}", name: "Shop {at}" }
+    quote.equipment.panel_price = terms.panel * 100_000
+    quote.equipment.battery_price = terms.battery * 100_000
+    quote.equipment.stock = terms.stock.map(count => Int(count))
+    quote.battery_life = terms.life.map(years => Int(years))
+    quotes.push(quote)
+  }
+
+  school.quotes = quotes
+  contest = Contest(school)
+  expect best_saving(contest) == model_saving(school, contest.headline.winner())
 }
 
 test "a tie goes to the earlier quote, for the winner and for the money that's lacking" {

@@ -163,6 +163,21 @@ pub proof fn the_headline_keeps_to_the_stock(
   }
 }
 
+// The harm is to be pointed at one buy for the long run, or at none, while a better one is on sale.
+pub proof fn nothing_on_sale_saves_more(contest: Contest, rival: Size, other: System) {
+  require rival < contest.plan.quotes.size
+
+  spec plan = contest.plan
+  claim if contest.headline.winner() is some(winner)
+      and plan.quotes[winner.position].ten_year_cost(winner.system) is some(theirs)
+      and plan.quotes[rival].ten_year_cost(other) is some(own)
+      and can_be_supplied(plan.proposal(rival), other)
+      and works(plan.proposal(rival), winner.hours, other)
+      and (plan.goal == :cheapest_system or plan.quotes[rival].equipment.cost(other) <= plan.budget) {
+    theirs - own <= (best_saving(contest)?.amount else 0)
+  }
+}
+
 // A quote with its stock blank chooses among all the small systems, as it did before there was one.
 pub proof fn a_blank_stock_is_no_limit(
   contest: Contest,
