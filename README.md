@@ -23,7 +23,8 @@ It's a web page with no server, written in Stet. Stet's pages are experimental, 
 - **A name has 1 to 30 characters once trimmed,** and a repeated one is refused.
 - **Each quote is sized alone, and the lowest price wins.** With a budget, the most hours win, and then the lowest price. The money lacking for another hour, or the first, is the least that any quote needs. Every tie goes to the earlier quote. "No small system is enough" heads the page only when that's true of them all.
 - **With several quotes, a table has a row for each,** unless the headline is asking for a load. The headline then names the quote behind each figure. An amount in the table stays on one line, unless it's too long for its share of the width.
-- **The cost over ten years** is shown for a quote that has a battery life, of 1 to 20 whole years. It's the price, plus all the batteries again whenever they wear out before ten years are up. It never decides the winner or counts against the budget. If the winner has that figure, and rows with the same hours have lower ones, a line under the table names the lowest and the saving.
+- **The cost over ten years** is shown for a quote that has a battery life, of 1 to 20 whole years. It's the price, plus all the batteries again whenever they wear out before ten years are up. It never decides the winner or counts against the budget.
+- **A line under the table names the small system that costs least over ten years,** if the winner has a ten-year cost and this one is lower. It may come from any quote with a battery life, the winner's included, and needn't be any row's system. It's sufficient for the headline's hours, in stock, and within any budget. A tie goes to the earlier quote, then the lower price, then fewer batteries, then fewer panels. The line gives the system, its quote, the saving and its price.
 - **One quote is open,** and the form, picture, chart, bars, map, daily account and shopping list follow it. Unless it's the winner, it's a what-if. Choosing a row or adding a quote opens it. When a page or plan opens, or the open quote is removed, the winner opens, or else the first. An edit never switches it.
 - **An entry lands only on the quote that she saw.** If another tab has changed or removed that quote since she began typing, or without this tab hearing, the entry is refused and she's asked to try again.
 
@@ -31,7 +32,7 @@ The ticket for quotes left these open.
 
 - **Names are compared exactly,** so "Acme" and "ACME" are two names. A character is a Unicode code point.
 - **Undo puts a quote back without opening it.** If its name has been taken meanwhile, it comes back as the lowest unused "Quote N". If there are four again, it can't come back. She's told in both cases.
-- **A row whose quote can't buy one hour** gives the system and prices for one hour, beside what it lacks. It has no hours, so the line under the table never names it.
+- **A row whose quote can't buy one hour** gives the system and prices for one hour, beside what it lacks. That system is over the budget, so the line under the table never names it.
 - **The page from before there were quotes can't read today's plans or links.** Reload any tab that still has it.
 - **A plan that's opened in another tab counts here as an edit.** The open quote stays open if the new plan has it too, and every plan begins with the same first quote.
 
@@ -97,7 +98,8 @@ The *stretch* is the days that a system is put through: one clear day, then the 
 | The headline's system comes whole from one quote, is sufficient by that quote's reserve and losses, and has no more batteries than its stock. No small system that any quote has in stock gives those hours for less, or more hours within the budget. A tie goes to the earlier quote. | contest.stet, promises.stet |
 | The money that the headline says is lacking is the least that any quote needs for the next hour, from its stock. It says "No small system is enough" or "No small system gives another hour" only when that's so of every quote, whatever its stock. It says that too few batteries are in stock just when nothing in stock would do, but some quote's system would with more of them. With a budget, "enough" means enough for one hour. | contest.stet |
 | Each row of the table of quotes has its own quote's answer and, with no budget, how much more that costs than the winner's. Only the winner's row is marked, and it agrees with the headline. | standings.stet |
-| The cost over ten years is the price, and all the batteries again for each time that they wear out before ten years are up. A saving is named just when a row with the winner's hours costs less over ten years than the winner. It's the largest saving, and a tie goes to the earlier quote. | quote.stet, standings.stet |
+| The cost over ten years is the price, and all the batteries again for each time that they wear out before ten years are up. | quote.stet |
+| A system that's said to save over ten years is sufficient for the headline's hours, in stock and within any budget, and its price and saving are right. No other such system, from any quote with a battery life, costs less over ten years, and ties go as listed above. One is named whenever the winner has a ten-year cost and any such system's is lower. | standings.stet, promises.stet |
 | What's done to other quotes never changes a quote's system, hours or price. Names and battery lives never change the headline's winner or figures. | promises.stet |
 | Whichever square and bar are picked, the charted battery, the badges and each square's price, verdict, star and marks for the budget and the stock are for the open quote and the hours on show. A square that's not in stock is never starred. The headline's system, for the headline's quote and hours, is sufficient, starred and not over budget, and anything else is a what-if. | display.stet |
 | If nothing in stock is sufficient and no square is picked, the system on show has 24 panels and as many complete sets as the stock makes, up to 12. If it doesn't make one, one is shown anyway. | equipment.stet, display.stet |

@@ -2,7 +2,7 @@
 import ./budget { Ladder }
 import ./equipment { System }
 import ./plan { Proposal, StudyHours }
-import ./sizing { Sizing, is_sufficient, wins_a_tie }
+import ./sizing { Sizing, is_candidate, is_sufficient, wins_a_tie }
 import ./stretch { Stretch, max_loads }
 
 // A shortfall is the money that the budget lacks for one hour of study.
@@ -161,6 +161,17 @@ pub fn Workings.is_short_of_stock(self, hours: StudyHours) -> Bool {
     ladder.rung(hours).is_short_of_stock
   } else {
     @sizing.is_short_of_stock
+  }
+}
+
+pub fn Workings.can_offer(self, hours: StudyHours, system: System) -> Bool {
+  proved require @ladder is not none or hours == @hours
+  claim result == works_in_stock(@proposal, hours, system)
+
+  if @ladder is some(ladder) {
+    is_candidate(ladder.rung(hours).stretch, system)
+  } else {
+    is_candidate(@sizing.stretch, system)
   }
 }
 

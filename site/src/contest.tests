@@ -148,7 +148,7 @@ fn model_saving(school: Plan, winner: Offer?) -> Saving? {
   (amount, best) = try savers.min_by(
     ((saved, it)) => (-saved, it.position, it.cost, it.system.sets, it.system.panels)
   )
-  Saving { position: best.position, amount }
+  Saving { position: best.position, system: best.system, cost: best.cost, amount }
 }
 
 test "the contest agrees with the model" (goal: Goal, purse: Purse, bids: Bids) {

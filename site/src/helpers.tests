@@ -33,6 +33,13 @@ pub fn cells(tab: BrowserTab, number: Int) -> List<Text> {
   tab.texts(css(".quotes tbody td:nth-child({number})"))
 }
 
+// The line under the table of quotes, or "" if there's none.
+pub fn saving(tab: BrowserTab) -> Text { tab.texts(css(".saving")).join("") }
+
+pub fn saving_line(system: Str, saved: Str, price: Str) -> Text {
+  "Over ten years, {system} save MWK {saved} against the winner. That system costs MWK {price} to buy."
+}
+
 // The answer's headline, and the lines below it.
 pub fn answer(tab: BrowserTab) -> List<Text> { tab.texts(css(".answer > :not(.eyebrow)")) }
 

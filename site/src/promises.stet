@@ -8,7 +8,7 @@ import ./equipment { System }
 import ./ledger
 import ./plan { Plan, Proposal, StudyHours }
 import ./sizing { wins_a_tie }
-import ./standings { best_saving, standing }
+import ./standings { Saving, best_saving, qualifies, standing }
 import ./stretch { Stretch, demand, max_loads, sunshine }
 import ./trial { Trial, is_kinder }
 
@@ -173,8 +173,31 @@ pub proof fn nothing_on_sale_saves_more(contest: Contest, rival: Size, other: Sy
       and plan.quotes[rival].ten_year_cost(other) is some(own)
       and can_be_supplied(plan.proposal(rival), other)
       and works(plan.proposal(rival), winner.hours, other)
-      and (plan.goal == :cheapest_system or plan.quotes[rival].equipment.cost(other) <= plan.budget) {
+      and (plan.goal == :cheapest_system
+        or plan.quotes[rival].equipment.cost(other) <= plan.budget) {
     theirs - own <= (best_saving(contest)?.amount else 0)
+  }
+
+  if contest.headline.winner() is some(winner)
+      and plan.quotes[winner.position].ten_year_cost(winner.system) is some(theirs)
+      and plan.quotes[rival].ten_year_cost(other) is some(own) {
+    cost = plan.quotes[rival].equipment.cost(other)
+    rivals = Saving { position: rival, system: other, cost, amount: theirs - own }
+    prove if qualifies(contest, rivals) {
+      best_saving(contest) is some(best) and best.amount >= rivals.amount
+    }
+  }
+}
+
+// Nor may that buy be one that she can't make, or that leaves the school dark.
+pub proof fn the_saving_is_on_sale(contest: Contest) {
+  spec plan = contest.plan
+  claim if best_saving(contest) is some(best) {
+    contest.headline.winner() is some(winner)
+      and works(plan.proposal(best.position), winner.hours, best.system)
+      and can_be_supplied(plan.proposal(best.position), best.system)
+      and (plan.goal == :cheapest_system
+        or plan.quotes[best.position].equipment.cost(best.system) <= plan.budget)
   }
 }
 

@@ -54,9 +54,11 @@ view Quotes() {
       }
     </data_table.Table>
     if best_saving(school.contest) is some(saving) {
+      quote = school.plan.quotes[saving.position]
       <p class="saving">
-        "Over ten years, " <b>{school.plan.quotes[saving.position].name}</b>
-        " saves {money(saving.amount)} against the winner."
+        "Over ten years, " <b>"{words.system(quote.equipment, saving.system)} from {quote.name}"</b>
+        " save {money(saving.amount)} against the winner. "
+        "That system costs {money(saving.cost)} to buy."
       </p>
     }
   </section>

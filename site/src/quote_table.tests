@@ -1,5 +1,8 @@
 import test_tabs { BrowserTab, css, open_tab }
-import ./helpers { answer, cells, enter, load_with, open_quote, saved_plan, three_quotes, winner }
+import ./helpers {
+  answer, cells, enter, load_with, open_quote, saved_plan, saving, saving_line, three_quotes,
+  winner,
+}
 import ./plan { Plan }
 import ./equipment
 import ./link
@@ -139,12 +142,11 @@ test "the table prints, and fits a small phone" {
   expect not tab.overflows_horizontally(css(".quotes .data-table"))
 }
 
-fn saving(tab: BrowserTab) -> Text { tab.texts(css(".saving")).join("") }
-
 test "a battery life gives the cost over ten years, and the row that saves the most" {
   tab = load_with(three_quotes())
   expect cells(tab, 5) == ["MWK 5,290,000", "MWK 5,160,000", "MWK 2,950,000"]
-  expect saving(tab) == "Over ten years, Quote 3 saves MWK 2,210,000 against the winner."
+  lithium = "3 panels and 1 battery from Quote 3"
+  expect saving(tab) == saving_line(lithium, "2,210,000", "2,950,000")
 
   tab.click("Equipment")
   for (life, cost, saved) in [
@@ -154,13 +156,7 @@ test "a battery life gives the cost over ten years, and the row that saves the m
   ] {
     enter(tab, "Battery life", life)
     expect cells(tab, 5)[1] == "MWK {cost}" and tab.texts(css(".ten-years b")) == ["MWK {cost}"]
-    expect saving(tab)
-      == if saved == "" {
-        ""
-      } else {
-        "Over ten years, Quote 3 saves MWK {saved} against the winner."
-      }
-
+    expect saving(tab) == if saved == "" { "" } else { saving_line(lithium, saved, "2,950,000") }
     expect winner(tab) == "Quote 2"
   }
 
@@ -179,9 +175,9 @@ test "a battery life that isn't 1 to 20 whole years is put back" {
   expect tab.value("Battery life") == "3" and saved_plan(tab) == three_quotes()
 }
 
-test "only a row with the winner's hours is said to save, whatever the budget" {
+test "only a system with the winner's hours is said to save, whatever the budget" {
   expect saving(with_budget(3_500_000))
-    == "Over ten years, Quote 3 saves MWK 2,210,000 against the winner."
+    == saving_line("4 panels and 1 battery from Quote 3", "2,210,000", "3,250,000")
 
   // Quote 3 now has an hour less than the winner.
   expect saving(with_budget(3_540_000)) == ""
@@ -195,7 +191,8 @@ test "only a row with the winner's hours is said to save, whatever the budget" {
 test "the earlier of two rows that save the same is named" {
   var school = three_quotes()
   school.quotes[0] = Quote { ..school.quotes[2], id: "twin", name: "Twin" }
-  expect saving(load_with(school)) == "Over ten years, Twin saves MWK 2,210,000 against the winner."
+  expect saving(load_with(school))
+    == saving_line("3 panels and 1 battery from Twin", "2,210,000", "2,950,000")
 }
 
 test "a price has room on a small phone, with or without the ten-year column" {

@@ -1,16 +1,10 @@
 // Reads back the line under the table of quotes, which names the best buy over ten years.
-import test_tabs { BrowserTab, css }
-import ./helpers { answer, cells, enter, load_with, three_quotes, winner }
+import test_tabs { css }
+import ./helpers { answer, cells, enter, load_with, saving, saving_line, three_quotes, winner }
 import ./plan { Plan, example }
 import ./quote { Quote }
 
 with test_tabs
-
-fn line(tab: BrowserTab) -> Text { tab.texts(css(".saving")).join("") }
-
-fn naming(system: Str, saved: Str, price: Str) -> Text {
-  "Over ten years, {system} save MWK {saved} against the winner. That system costs MWK {price} to buy."
-}
 
 const from_quote_1 = "Over ten years, 14 panels and 2 batteries from Quote 1 save MWK 2,410,000 against the winner. That system costs MWK 4,100,000 to buy."
 
@@ -31,7 +25,7 @@ fn with_dearer_rival() -> Plan {
 test "the winner's own quote is named if it sells the best system for less" {
   tab = load_with(with_dearer_rival())
   expect answer(tab)[..2] == ["9 panels and 4 batteries", "MWK 3,990,000 from Quote 1"]
-  expect cells(tab, 5) == ["MWK 9,030,000", "MWK 6,760,000"] and line(tab) == from_quote_1
+  expect cells(tab, 5) == ["MWK 9,030,000", "MWK 6,760,000"] and saving(tab) == from_quote_1
 
   tab.click("Open Quote 2")
   tab.click("Equipment")
@@ -44,13 +38,14 @@ test "the line follows each quote's battery life and stock" {
   tab.click("Open Quote 2")
   tab.click("Equipment")
   enter(tab, "Battery life", "5")
-  expect line(tab) == naming("14 panels and 2 batteries from Quote 2", "3,950,000", "4,240,000")
+  expect saving(tab)
+    == saving_line("14 panels and 2 batteries from Quote 2", "3,950,000", "4,240,000")
   enter(tab, "Batteries in stock", "1")
-  expect line(tab) == from_quote_1
+  expect saving(tab) == from_quote_1
 
   tab.click("Open Quote 1")
   enter(tab, "Battery life", "")
-  expect line(tab) == "" and winner(tab) == "Quote 1"
+  expect saving(tab) == "" and winner(tab) == "Quote 1"
 }
 
 test "the line names only a system that the budget covers" {
@@ -58,14 +53,14 @@ test "the line names only a system that the budget covers" {
   tab = load_with(Plan { ..with_dearer_rival(), goal: :fixed_budget, budget })
   expect answer(tab)[..2]
     == ["7 hours of study every evening", "9 panels and 4 batteries from Quote 1"]
-  expect cells(tab, 3)[0] == "MWK 3,990,000" and line(tab) == expected
+  expect cells(tab, 3)[0] == "MWK 3,990,000" and saving(tab) == expected
 }
 
 test "the line names the earlier of two quotes that are alike" {
-  expect line(load_with(twins())) == from_quote_1
+  expect saving(load_with(twins())) == from_quote_1
 }
 
 test "the line may name another row's own system" {
-  expect line(load_with(three_quotes()))
-    == naming("3 panels and 1 battery from Quote 3", "2,210,000", "2,950,000")
+  expect saving(load_with(three_quotes()))
+    == saving_line("3 panels and 1 battery from Quote 3", "2,210,000", "2,950,000")
 }

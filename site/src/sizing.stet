@@ -58,7 +58,7 @@ pub fn Sizing.new(stretch: Stretch) -> Sizing {
 
 pub fn Sizing.cost(self) -> Int? { @stretch.equipment.cost(try @best) }
 
-fn all_systems() -> List<System> {
+pub fn all_systems() -> List<System> {
   claim every system: System { result.has(system) }
   claim every later in 0..result.size {
     every earlier in 0..=later { wins_a_tie(result[earlier], result[later]) }

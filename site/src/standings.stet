@@ -1,6 +1,8 @@
-// Works out what the table of quotes says of each.
-import ./advice { Advice, is_cheapest, is_true_of, none_in_stock_works }
+// Works out what the table of quotes says of each, and what the line under it names.
+import ./advice { Advice, is_cheapest, is_true_of, none_in_stock_works, works_in_stock }
 import ./contest { Contest, Offer }
+import ./equipment { System }
+import ./sizing { all_systems }
 
 pub data Standing {
   advice: Advice,
@@ -71,52 +73,103 @@ pub fn standing(contest: Contest, position: Size) -> Standing {
   Standing { advice: workings.advice, offer, is_winner, extra, ten_year_cost }
 }
 
-// How much less than the winner a quote costs over ten years.
-pub data Saving { position: Size, amount: Int }
+// A quote's system, with its price, and how much less than the winner it costs over ten years.
+pub data Saving { position: Size, system: System, cost: Int, amount: Int }
 
-pub fn best_saving(contest: Contest) -> Saving? {
-  claim if result is some(best) {
-    best.position < contest.plan.quotes.size
-      and best.amount > 0
-      and saving_of(contest, best.position) == best.amount
-  }
-
-  // No row saves more, no earlier one saves as much, and one is named whenever any saves.
-  claim every at in 0..contest.plan.quotes.size {
-    if saving_of(contest, at) is some(amount) and amount > 0 {
-      result is some(best)
-        and (best.amount > amount or (best.amount == amount and best.position <= at))
-    }
-  }
-
-  var best: Saving? = none
-  for position in 0..contest.plan.quotes.size {
-    amount = saving_of(contest, position) else continue
-    if amount > (best?.amount else 0) { best = Saving { position, amount } }
-  }
-
-  best
+// The largest saving comes first, and the rest break a tie.
+fn Saving.rank(self) -> (Int, Int, Int, Int, Int) {
+  (-@amount, @position, @cost, @system.sets, @system.panels)
 }
 
-fn saving_of(contest: Contest, position: Size) -> Int? {
-  require position < contest.plan.quotes.size
+// The figures are right, it does save, and its price is within any budget.
+spec fn adds_up(contest: Contest, winner: Offer, saving: Saving) -> Bool {
+  plan = contest.plan
+  saving.position < plan.quotes.size
+    and saving.cost == plan.quotes[saving.position].equipment.cost(saving.system)
+    and (plan.goal == :cheapest_system or saving.cost <= plan.budget)
+    and plan.quotes[winner.position].ten_year_cost(winner.system) is some(theirs)
+    and plan.quotes[saving.position].ten_year_cost(saving.system) is some(own)
+    and saving.amount == theirs - own
+    and saving.amount > 0
+}
 
-  // A row is compared just when it has the winner's hours, and both have a ten-year cost.
-  spec row = standing(contest, position)
-  claim if contest.headline.winner() is some(winner)
-      and standing(contest, winner.position).ten_year_cost is some(theirs)
-      and row.ten_year_cost is some(own)
-      and (row.advice is :cheapest(_, _)
-        or (row.advice is :affords(hours, _, _) and hours == winner.hours)) {
-    result == theirs - own
-  } else {
-    result is none
+pub spec fn qualifies(contest: Contest, saving: Saving) -> Bool {
+  contest.headline.winner() is some(winner)
+    and adds_up(contest, winner, saving)
+    and works_in_stock(contest.plan.proposal(saving.position), winner.hours, saving.system)
+}
+
+// Any small system may be the best over ten years, and not just a quote's cheapest to buy.
+pub fn best_saving(contest: Contest) -> Saving? {
+  claim if result is some(best) { qualifies(contest, best) }
+
+  // One is named whenever any qualifies, and none comes before it.
+  claim every other: Saving {
+    if qualifies(contest, other) { result is some(best) and best.rank() <= other.rank() }
   }
 
   winner = try contest.headline.winner()
-  rival = standing(contest, position)
 
-  // A row that can't buy one hour has an offer for one hour all the same.
-  if rival.advice is :too_little(_) or rival.offer?.hours != winner.hours { return none }
-  (try standing(contest, winner.position).ten_year_cost) - (try rival.ten_year_cost)
+  // Trials are slow, and nothing that's cheaper to buy than the winner can pass one.
+  prove every other: Saving {
+    if qualifies(contest, other) { other.cost >= winner.cost }
+  }
+
+  ranked = untried_savings(contest, winner)
+    .filter(saving => saving.cost >= winner.cost)
+    .sorted_by(saving => saving.rank())
+  prove every other: Saving {
+    if qualifies(contest, other) { ranked.has(other) }
+  }
+
+  prove every saving in ranked { adds_up(contest, winner, saving) }
+
+  prove every later in 0..ranked.size {
+    every earlier in 0..=later { ranked[earlier].rank() <= ranked[later].rank() }
+  }
+
+  for at, saving in ranked {
+    invariant every earlier in 0..at { not qualifies(contest, ranked[earlier]) }
+
+    if contest.workings[saving.position].can_offer(winner.hours, saving.system) { return saving }
+  }
+
+  none
+}
+
+// The systems that would save, going by their prices alone.
+fn untried_savings(contest: Contest, winner: Offer) -> List<Saving> {
+  proved require winner.position < contest.plan.quotes.size
+  claim every saving in result { adds_up(contest, winner, saving) }
+  claim every saving: Saving {
+    if adds_up(contest, winner, saving) { result.has(saving) }
+  }
+
+  theirs = contest.plan.quotes[winner.position].ten_year_cost(winner.system) else return []
+  var savings = List<Saving>()
+  systems = all_systems()
+  for position, quote in contest.plan.quotes {
+    invariant every saving in savings { adds_up(contest, winner, saving) }
+    invariant every saving: Saving {
+      if adds_up(contest, winner, saving) and saving.position < position { savings.has(saving) }
+    }
+
+    for at, system in systems {
+      invariant every saving in savings { adds_up(contest, winner, saving) }
+      invariant every saving: Saving {
+        if adds_up(contest, winner, saving)
+            and (saving.position < position
+              or (saving.position == position and systems[..at].has(saving.system))) {
+          savings.has(saving)
+        }
+      }
+
+      amount = theirs - (quote.ten_year_cost(system) else break)
+      if amount > 0 and not contest.workings[position].proposal.is_over_budget(system) {
+        savings.push(Saving { position, system, cost: quote.equipment.cost(system), amount })
+      }
+    }
+  }
+
+  savings
 }
