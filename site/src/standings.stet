@@ -81,10 +81,12 @@ fn Saving.rank(self) -> (Int, Int, Int, Int, Int) {
   (-@amount, @position, @cost, @system.sets, @system.panels)
 }
 
-// The figures are right, it does save, and its price is within any budget.
-spec fn adds_up(contest: Contest, winner: Offer, saving: Saving) -> Bool {
+// She can buy the system, it gives the winner's hours, and it does save that much.
+pub spec fn qualifies(contest: Contest, saving: Saving) -> Bool {
   plan = contest.plan
-  saving.position < plan.quotes.size
+  contest.headline.winner() is some(winner)
+    and saving.position < plan.quotes.size
+    and works_in_stock(plan.proposal(saving.position), winner.hours, saving.system)
     and saving.cost == plan.quotes[saving.position].equipment.cost(saving.system)
     and (plan.goal == :cheapest_system or saving.cost <= plan.budget)
     and plan.quotes[winner.position].ten_year_cost(winner.system) is some(theirs)
@@ -93,83 +95,45 @@ spec fn adds_up(contest: Contest, winner: Offer, saving: Saving) -> Bool {
     and saving.amount > 0
 }
 
-pub spec fn qualifies(contest: Contest, saving: Saving) -> Bool {
-  contest.headline.winner() is some(winner)
-    and adds_up(contest, winner, saving)
-    and works_in_stock(contest.plan.proposal(saving.position), winner.hours, saving.system)
+spec fn is_no_worse(best: Saving?, other: Saving) -> Bool {
+  best is some(saving) and saving.rank() <= other.rank()
 }
 
 // Any small system may be the best over ten years, and not just a quote's cheapest to buy.
 pub fn best_saving(contest: Contest) -> Saving? {
   claim if result is some(best) { qualifies(contest, best) }
-
-  // One is named whenever any qualifies, and none comes before it.
   claim every other: Saving {
-    if qualifies(contest, other) { result is some(best) and best.rank() <= other.rank() }
+    if qualifies(contest, other) { is_no_worse(result, other) }
   }
 
   winner = try contest.headline.winner()
-
-  // Trials are slow, and nothing that's cheaper to buy than the winner can pass one.
-  prove every other: Saving {
-    if qualifies(contest, other) { other.cost >= winner.cost }
-  }
-
-  ranked = untried_savings(contest, winner)
-    .filter(saving => saving.cost >= winner.cost)
-    .sorted_by(saving => saving.rank())
-  prove every other: Saving {
-    if qualifies(contest, other) { ranked.has(other) }
-  }
-
-  prove every saving in ranked { adds_up(contest, winner, saving) }
-
-  prove every later in 0..ranked.size {
-    every earlier in 0..=later { ranked[earlier].rank() <= ranked[later].rank() }
-  }
-
-  for at, saving in ranked {
-    invariant every earlier in 0..at { not qualifies(contest, ranked[earlier]) }
-
-    if contest.workings[saving.position].can_offer(winner.hours, saving.system) { return saving }
-  }
-
-  none
-}
-
-// The systems that would save, going by their prices alone.
-fn untried_savings(contest: Contest, winner: Offer) -> List<Saving> {
-  proved require winner.position < contest.plan.quotes.size
-  claim every saving in result { adds_up(contest, winner, saving) }
-  claim every saving: Saving {
-    if adds_up(contest, winner, saving) { result.has(saving) }
-  }
-
-  theirs = contest.plan.quotes[winner.position].ten_year_cost(winner.system) else return []
-  var savings = List<Saving>()
+  theirs = try contest.plan.quotes[winner.position].ten_year_cost(winner.system)
   systems = all_systems()
+  var best: Saving? = none
   for position, quote in contest.plan.quotes {
-    invariant every saving in savings { adds_up(contest, winner, saving) }
-    invariant every saving: Saving {
-      if adds_up(contest, winner, saving) and saving.position < position { savings.has(saving) }
+    invariant if best is some(found) { qualifies(contest, found) }
+    invariant every other: Saving {
+      if qualifies(contest, other) and other.position < position { is_no_worse(best, other) }
     }
 
+    workings = contest.workings[position]
     for at, system in systems {
-      invariant every saving in savings { adds_up(contest, winner, saving) }
-      invariant every saving: Saving {
-        if adds_up(contest, winner, saving)
-            and (saving.position < position
-              or (saving.position == position and systems[..at].has(saving.system))) {
-          savings.has(saving)
-        }
+      invariant if best is some(found) { qualifies(contest, found) }
+      invariant every other: Saving {
+        is_tried = other.position < position
+          or (other.position == position and systems[..at].has(other.system))
+        if qualifies(contest, other) and is_tried { is_no_worse(best, other) }
       }
 
       amount = theirs - (quote.ten_year_cost(system) else break)
-      if amount > 0 and not contest.workings[position].proposal.is_over_budget(system) {
-        savings.push(Saving { position, system, cost: quote.equipment.cost(system), amount })
-      }
+      saving = Saving { position, system, cost: quote.equipment.cost(system), amount }
+      if amount <= 0 or workings.proposal.is_over_budget(system) { continue }
+      if best is some(found) and found.rank() <= saving.rank() { continue }
+
+      // Trials are slow, and nothing that's cheaper to buy than the winner can pass one.
+      if saving.cost >= winner.cost and workings.can_offer(winner.hours, system) { best = saving }
     }
   }
 
-  savings
+  best
 }
