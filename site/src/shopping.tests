@@ -1,5 +1,5 @@
-import test_tabs { css, open_tab }
-import ./helpers { enter }
+import test_tabs { BrowserTab, css, open_tab }
+import ./helpers { answer, enter }
 
 with test_tabs
 
@@ -67,4 +67,29 @@ test "with a battery life, the list has the ten-year cost of the system on show"
   tab.click("4 panels and 6 batteries, MWK 3,880,000. Sufficient")
   expect tab.texts(css(".ten-years"))
     == ["Over ten years it costs MWK 8,920,000, with batteries that last 4 years."]
+}
+
+const idle_warning = "The sizing counts on the inverter being switched off whenever the loads that need it are off. If it stays on, you must add what it uses while idle as a load."
+
+fn warns(tab: BrowserTab) -> Bool { tab.has_text(css(".shopping"), idle_warning) }
+
+test "the list and its printout warn that an idle inverter isn't counted" {
+  tab = open_tab("/")
+  expect warns(tab) and answer(tab)[0] == "7 panels and 2 batteries"
+  tab.set_printing(true)
+  expect warns(tab)
+}
+
+test "the warning goes with the laptops, and idle use can be added as a load" {
+  tab = open_tab("/")
+  tab.click("Include Laptops")
+  expect not warns(tab)
+  tab.click("Include Laptops")
+  expect warns(tab)
+
+  tab.click("Add a load")
+  tab.click("Something else")
+  enter(tab, "Each uses", "15")
+  tab.type("On for", "24")
+  expect answer(tab)[..2] == ["10 panels and 2 batteries", "MWK 3,340,000"]
 }
