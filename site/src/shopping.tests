@@ -1,5 +1,6 @@
 import test_tabs { BrowserTab, css, open_tab }
-import ./helpers { answer, enter }
+import ./helpers { answer, enter, open_with, plain_school }
+import ./plan { Goal, Load, Plan }
 
 with test_tabs
 
@@ -92,4 +93,31 @@ test "the warning goes with the laptops, and idle use can be added as a load" {
   enter(tab, "Each uses", "15")
   tab.type("On for", "24")
   expect answer(tab)[..2] == ["10 panels and 2 batteries", "MWK 3,340,000"]
+}
+
+data Appliance { is_included: Bool, uses_inverter: Bool, is_for_study: Bool }
+
+type Appliances = List<Appliance> where it.size <= 3
+
+test "any list warns just when an included load needs the inverter" (
+  goal: Goal,
+  appliances: Appliances,
+  is_what_if: Bool,
+) {
+  set_time_limit(3m)
+  var school = Plan { ..plain_school(), goal }
+  for it in appliances {
+    school.loads.push(Load {
+      name: "Appliance",
+      count: 1,
+      watts: 40,
+      is_included: it.is_included,
+      uses_inverter: it.uses_inverter,
+      is_for_study: it.is_for_study,
+    })
+  }
+
+  tab = open_with(school)
+  if is_what_if { tab.click(css("tr:last-child td:last-child .square")) }
+  expect warns(tab) == appliances.any(it => it.is_included and it.uses_inverter)
 }
