@@ -70,6 +70,8 @@ The brief leaves these open.
 
 The sizing doesn't count a battery's age or its limit on charging current, or how panels are wired. It's an estimate to take to an installer.
 
+**Nor does it count what an inverter uses while idle,** which the page can't know. It counts on the inverter being switched off whenever the loads that need it are off. If it stays on, its idle use has to be added as a load: at 15 W, the example needs 10 panels in place of 7. Whenever an included load needs the inverter, the shopping list warns of this, on screen and on paper.
+
 ## The rules, and what's proved
 
 The proofs begin at the plan as it's saved, and end at the figures that are handed to the views. They hold for any plan of up to a million loads, a limit that's checked at run time. The rules share two limits.

@@ -124,6 +124,10 @@ pub fn Proposal.has_study_loads(self) -> Bool {
   @loads.any(load => load.is_included and load.is_for_study)
 }
 
+pub fn Proposal.needs_inverter(self) -> Bool {
+  @loads.any(load => load.is_included and load.uses_inverter)
+}
+
 pub fn Proposal.is_over_budget(self, system: System) -> Bool {
   @goal == :fixed_budget and @equipment.cost(system) > @budget
 }

@@ -43,6 +43,12 @@ pub view ShoppingList() {
         ", with batteries that last {words.years(life)}."
       </p>
     }
+    if school.proposal.needs_inverter() {
+      <p class="alert warning">
+        "The sizing counts on the inverter being switched off whenever the loads that need it are "
+        "off. If it stays on, you must add what it uses while idle as a load."
+      </p>
+    }
     if words.example_prices(@quote) is some(note) { <small class="muted">{note}</small> }
   </section>
 }
