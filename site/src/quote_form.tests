@@ -1,5 +1,5 @@
 import json
-import test_tabs { BrowserTab, css, open_tab }
+import test_tabs { BrowserTab, css, open_tab, wait }
 import ./helpers { answer, cells, enter, load_with, open_quote, saved_plan, three_quotes, winner }
 import ./plan { Plan, example }
 
@@ -213,4 +213,35 @@ test "one tap can finish an entry and open another quote" {
   expect saved_plan(tab).quotes.map(quote => Int(quote.equipment.panel_price))
     == [190_000, 310_000, 300_000]
   expect open_quote(tab) == "Quote 3" and tab.value("Panel price") == "300,000"
+}
+
+fn undos(tab: BrowserTab) -> Int { tab.count(css(".toast button", text: "Undo")) }
+
+test "a double click or a double tap removes one quote, with one Undo" {
+  tab = form_for(three_quotes())
+  if each(true, false) {
+    tab.double_click("Remove this quote")
+  } else {
+    for _ in 0..2 { tab.tap("Remove this quote") }
+  }
+
+  expect names(tab) == ["Quote 1", "Quote 3"] and undos(tab) == 1
+  tab.click("Undo")
+  expect saved_plan(tab) == three_quotes()
+}
+
+test "presses that are a second or more apart remove one quote each" {
+  (tab, gap, way) = (form_for(three_quotes()), each(1s, 2s), each("click", "tap", "enter"))
+  tab.focus("Remove this quote")
+  for _ in 0..2 {
+    match way {
+      "click" => tab.click("Remove this quote")
+      "tap" => tab.tap("Remove this quote")
+      else => tab.press("enter")
+    }
+
+    wait(gap)
+  }
+
+  expect names(tab) == ["Quote 3"] and undos(tab) == 2
 }
