@@ -1,0 +1,57 @@
+// A removal moves the page under the pointer, so its second press may land on anything.
+import test_tabs { BrowserTab, css, wait }
+import ./helpers { load_with, saved_plan, three_quotes }
+import ./plan { Plan }
+
+with test_tabs
+
+type Thing = quote | quote_of_two | load
+
+type Way = mouse | finger | slow_finger | keyboard
+
+// Returns the label of the button that removes it.
+fn open(tab: BrowserTab, thing: Thing) -> Text {
+  tab.click(if thing == :load { "Edit Classroom lights" } else { "Equipment" })
+  if thing == :load { "Remove" } else { "Remove this quote" }
+}
+
+// Every press is at the same place in the window, whatever has come to be there.
+fn press(tab: BrowserTab, label: Str, way: Way, times: Int) {
+  tab.hover(label)
+  button = tab.bounding_box(label)
+  if way == :mouse {
+    return if times == 1 { tab.click(label) } else { tab.double_click(label) }
+  }
+
+  if way == :keyboard { tab.focus(label) }
+  for _ in 0..times {
+    if way == :keyboard {
+      tab.press("enter")
+    } else {
+      page = tab.bounding_box(css("body"))
+      (x, y) = (button.x + button.width / 2.0, button.y + button.height / 2.0)
+      tab.finger_down(css("body"), x - page.x, y - page.y)
+      tab.finger_up()
+    }
+
+    wait(if way == :slow_finger { 700ms } else { 100ms })
+  }
+}
+
+test "a double press on a removal does just what a single one does" {
+  set_time_limit(3m)
+  (thing, way, width) = (each(Thing.all), each(Way.all), each(360, 1280))
+  var school = three_quotes()
+  if thing == :quote_of_two { school.quotes = school.quotes[..2] }
+
+  var outcomes = List<(Plan, Text, Int)>()
+  for times in [1, 2] {
+    tab = load_with(school)
+    tab.resize(width, 700)
+    press(tab, open(tab, thing), way, times)
+    outcomes.push((saved_plan(tab), tab.screen(), tab.count(css("input:focus, select:focus"))))
+    tab.close()
+  }
+
+  expect outcomes[0].0 != school and outcomes[1] == outcomes[0]
+}
