@@ -20,6 +20,7 @@ It's a web page with no server, written in Stet. Stet's pages are experimental, 
 ## Quotes
 
 - **A plan holds one to four quotes.** Each has a name, and its own copy of everything under Equipment except the currency. A new one is a copy of the open one, comes last, and is named "Quote N" with the lowest unused N. Any but the only one can be removed, with Undo. A plan or link from before there were quotes opens as "Quote 1".
+- **A double click or double tap removes only the open quote, and does nothing else.** A second press within 0.9 seconds is dropped, whatever has moved under it, and so is a second Enter. The same goes for removing a load.
 - **A name has 1 to 30 characters once trimmed,** and a repeated one is refused.
 - **Each quote is sized alone, and the lowest price wins.** With a budget, the most hours win, and then the lowest price. The money lacking for another hour, or the first, is the least that any quote needs. Every tie goes to the earlier quote. "No small system is enough" heads the page only when that's true of them all.
 - **With several quotes, a table has a row for each,** unless the headline is asking for a load. The headline then names the quote behind each figure. An amount in the table stays on one line, unless it's too long for its share of the width.

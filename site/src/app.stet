@@ -3,6 +3,7 @@ import widgets/toasts
 import ./answer { Answer }
 import ./comparison { Comparison }
 import ./day_table { DayTable }
+import ./double_press { DoublePressGuard }
 import ./method { Method }
 import ./outlook { Outlook }
 import ./planner { Planner }
@@ -14,7 +15,7 @@ import ./shopping { Basis, ShoppingList }
 import ./tools { Tools }
 
 view Page() {
-  <div class="page">
+  <DoublePressGuard class="page">
     <header class="masthead">
       <span class="logo"><Icon name={icons.lightbulb}/></span>
       <hgroup>
@@ -42,5 +43,5 @@ view Page() {
     </main>
     <Method/>
     <toasts.ToastList/>
-  </div>
+  </DoublePressGuard>
 }

@@ -17,7 +17,9 @@ fn open(tab: BrowserTab, thing: Thing) -> Text {
 
 // Every press is at the same place in the window, whatever has come to be there.
 fn press(tab: BrowserTab, label: Str, way: Way, times: Int) {
+  // This lifts the button clear of the answer that's kept at the foot of a phone's screen.
   tab.hover(label)
+  tab.scroll_by(label, 0.0, 200.0)
   button = tab.bounding_box(label)
   if way == :mouse {
     return if times == 1 { tab.click(label) } else { tab.double_click(label) }

@@ -2,6 +2,7 @@
 import icons { Icon }
 import widgets/menus
 import widgets/toasts
+import ./double_press { may_remove }
 import ./equipment { max_watts }
 import ./fields { Field, HourOptions, WholeField }
 import ./plan { Load, Row, Span, max_count }
@@ -154,7 +155,7 @@ view Editor(row: Row) {
       />
       "Needs mains power, from the inverter"
     </label>
-    <button class="small ghost" on.click={remove(row)}>
+    <button class="small ghost" on.click={if may_remove(event) { remove(row) }}>
       <Icon name={icons.trash_2}/>"Remove"
     </button>
   </div>

@@ -2,6 +2,7 @@
 import icons { Icon }
 import page
 import widgets/toasts
+import ./double_press { may_remove }
 import ./equipment { Equipment }
 import ./fields { Field, refuse }
 import ./quote as quotes
@@ -85,7 +86,10 @@ pub view QuoteForm(children: view()) {
         <Icon name={icons.plus}/>"Add a quote"
       </button>
       if @count > 1 {
-        <button class="small ghost end remove" on.click={remove(school.quote, school.position)}>
+        <button
+          class="small ghost end remove"
+          on.click={if may_remove(event) { remove(school.quote, school.position) }}
+        >
           <Icon name={icons.trash_2}/>"Remove this quote"
         </button>
       }
