@@ -1,0 +1,43 @@
+// Checks that what she enters can be read back, and that the controls fit, however wide the window.
+import test_tabs { BoundingBox, BrowserTab, css, open_blank_tab }
+import ./helpers { enter }
+
+with test_tabs
+
+const money_fields: List<Text> = ["Budget", "Panel price", "Battery price", "Other costs"]
+
+// A touch screen has larger text in its fields.
+fn open_prices(has_touch: Bool) -> BrowserTab {
+  tab = open_blank_tab()
+  if has_touch { tab.add_touch_screen() }
+  tab.visit("/")
+  tab.click("I have a budget")
+  tab.click("Equipment")
+  tab
+}
+
+fn is_inside(inner: BoundingBox, outer: BoundingBox) -> Bool {
+  outer.x <= inner.x and inner.x + inner.width <= outer.x + outer.width
+}
+
+fn spilling(tab: BrowserTab, parts: Str, holder: Str) -> List<BoundingBox> {
+  outer = tab.bounding_box(css(holder))
+  tab.bounding_boxes(css("{holder} :is({parts})")).filter(box => not is_inside(box, outer))
+}
+
+test "the amounts can be read whole, and both goals are inside their panel" {
+  set_time_limit(3m)
+  width = each(320, 360, 375, 1000, 1360)
+  tab = open_prices(width < 1000)
+  tab.resize(width, 800)
+  for is_largest in [false, true] {
+    if is_largest {
+      for label in money_fields { enter(tab, label, "99,999,999") }
+    }
+
+    expect money_fields.filter(label => tab.overflows_horizontally(label)) == []
+    expect tab.count(css(".unit", text: "MWK")) == 4
+    expect spilling(tab, ".segmented button, .unit", ".planner") == []
+    expect not tab.overflows_horizontally(css("html"))
+  }
+}
