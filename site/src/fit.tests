@@ -41,3 +41,29 @@ test "the amounts can be read whole, and both goals are inside their panel" {
     expect not tab.overflows_horizontally(css("html"))
   }
 }
+
+// The map's squares are left out, since they scroll within their panel.
+const controls = "button, select, input:not([name=combination]), .unit"
+
+test "at any width, no field cuts its entry short and no control sticks out" {
+  set_time_limit(3m)
+  (tab, part) = (open_prices(each(true, false)), each("Equipment", "Weather", "Loads"))
+  tab.click("Add a quote")
+  for label in money_fields { enter(tab, label, "99,999,999") }
+  for label in ["Panel size", "Battery size"] { enter(tab, label, "5,000") }
+  enter(tab, "Currency", each("MWK", "Kwacha"))
+  tab.click(part)
+  if part == "Loads" { tab.click("Edit Laptops") }
+
+  phones = List.filled_by(16, step => 320 + step * 10)
+  for width in phones + [576, 768, 991, 992, 1360, 2560] {
+    tab.resize(width, 800)
+    expect not tab.overflows_horizontally(css("html, .planner, .input, .input input"))
+    expect not tab.overflows_horizontally(css(".segmented, [role=tablist], .planner button"))
+    for panel in [
+      ".planner", ".quotes", ".outlook", ".panel:has(.bars)", ".comparison", ".day-table",
+    ] {
+      expect spilling(tab, controls, panel) == []
+    }
+  }
+}
