@@ -67,6 +67,7 @@ The brief leaves these open.
 - **A square that's picked stays as the plan changes, and is judged afresh.** A new goal, budget, bar or whole plan drops it, and so does choosing, adding or removing a quote. A bar that's picked is dropped by those, and by any change. A change from another tab drops neither.
 - **Only the headline is advice.** For any other quote, system or hours, the picture says "if you had", and the shopping list says that it's a what-if. With a budget, the chart, the map and the list each name the hours that their verdicts are for.
 - **A typed entry counts once it's finished,** by Enter or by leaving the field. A reload before then drops it.
+- **From 320 pixels wide, a money field shows any amount up to 99,999,999 whole,** with its currency. It takes a line to itself where half of one is too little. No control sticks out of its panel.
 - **A change is made only to the load that she saw.** If another tab has moved or changed that load, its editor closes, or the change is refused and she's asked to try again.
 
 The sizing doesn't count a battery's age or its limit on charging current, or how panels are wired. It's an estimate to take to an installer.

@@ -99,20 +99,28 @@ html, body { background: var(--paper) }
   & > header + p { margin-top: -0.45rem; color: var(--muted-foreground) }
 }
 
+/* Two fields share a line, unless one of them needs more than half of it. */
 .pairs {
-  display: grid;
-  grid-template-columns: repeat(2, minmax(0, 1fr));
+  display: flex;
+  flex-wrap: wrap;
   align-items: start;
   gap: 0.6rem 0.75rem;
 
-  & > small { grid-column: 1 / -1; color: var(--muted-foreground) }
-  & > * { margin: 0 }
+  & > * { flex: 1 1 calc(50% - 0.4rem); min-width: 0; margin: 0 }
+  & > small { flex-basis: 100%; color: var(--muted-foreground) }
+  & > :has(.money) { min-width: min-content }
 }
 
 .planner {
   & .segmented { display: flex; width: 100% }
   & [role=tab], & .segmented > * { flex: 1; justify-content: center }
+  & .segmented > * { height: auto; padding-inline: 0.25rem; white-space: normal }
+  & [role=tablist] { flex-wrap: wrap }
   & legend { margin-bottom: 0.4rem; font-weight: 700 }
+}
+
+@media (width < 23rem) {
+  .planner [role=tab] svg { display: none }
 }
 
 .beside-chart { overflow: hidden; border-radius: var(--radius); color: white }

@@ -1,6 +1,12 @@
 .field { display: grid; gap: 0.25rem }
 .field small { color: var(--muted-foreground) }
 .input input { min-width: 0 }
+
+/* A money field insists on room for 99,999,999 and its currency, side by side. */
+label:has(.money) { display: flex; flex-direction: column; align-items: stretch; min-width: auto }
+.input:has(.money) { flex-wrap: nowrap }
+.input .money { box-sizing: content-box; width: 0; min-width: 10ch }
+
 .unit { color: var(--muted-foreground); font-weight: 400; white-space: nowrap }
 
 .slider > span { display: flex; justify-content: space-between; gap: 1rem }

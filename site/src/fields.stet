@@ -31,6 +31,7 @@ pub view WholeField(
   low: Int = 1,
   high: Int,
   on.enter: Int,
+  ...input,
 ) {
   fn enter(typed: Str) {
     if entry.read_whole(typed, low, high) is some(entered) {
@@ -47,6 +48,7 @@ pub view WholeField(
     text={number.with_commas()}
     inputmode="numeric"
     on.enter={enter(value)}
+    ...
   />
 }
 
@@ -70,6 +72,7 @@ pub view OptionalField(label: Str, unit: Str = "", number: Int?, high: Int, on.e
 
 pub view MoneyField(label: Str, currency: Str, amount: Money, on.enter: Money) {
   <WholeField
+    class="money"
     label={label}
     unit={currency}
     number={amount}

@@ -37,6 +37,7 @@ test "the amounts can be read whole, and both goals are inside their panel" {
 
     expect money_fields.filter(label => tab.overflows_horizontally(label)) == []
     expect tab.count(css(".unit", text: "MWK")) == 4
+    expect tab.bounding_boxes(css(".input")).all(field => field.height < 50.0)
     expect spilling(tab, ".segmented button, .unit", ".planner") == []
     expect not tab.overflows_horizontally(css("html"))
   }

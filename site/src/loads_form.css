@@ -32,5 +32,5 @@
 .left-out .strip { opacity: 0.35 }
 
 .editor { padding: 0.75rem; border-top: 1px solid var(--border) }
-.editor > button { grid-column: 2; justify-self: end; color: var(--bad) }
-.whole-row { grid-column: 1 / -1 }
+.editor > button { flex: none; margin-inline-start: auto; color: var(--bad) }
+.editor > .whole-row { flex-basis: 100% }
