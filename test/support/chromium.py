@@ -46,12 +46,12 @@ class Tab:
         assert "exceptionDetails" not in reply, reply
         return reply["result"].get("value")
 
-    def open(self, width, media):
-        """Opens the page as on a first visit, in a window that's tall enough for all of it."""
+    def open(self, width, height, media):
+        """Opens the page as on a first visit. Only what's in the window can be photographed."""
         features = [{"name": name, "value": value} for name, value in media.items()]
         self.call("Emulation.setEmulatedMedia", features=features)
         self.call("Emulation.setDeviceMetricsOverride",
-                  width=width, height=6000, deviceScaleFactor=SCALE, mobile=False)
+                  width=width, height=height, deviceScaleFactor=SCALE, mobile=False)
         self.call("Storage.clearDataForOrigin", origin=self.address, storageTypes="all")
         self.call("Page.navigate", url=self.address)
 
