@@ -68,6 +68,7 @@ The brief leaves these open.
 - **Only the headline is advice.** For any other quote, system or hours, the picture says "if you had", and the shopping list says that it's a what-if. With a budget, the chart, the map and the list each name the hours that their verdicts are for.
 - **A typed entry counts once it's finished,** by Enter or by leaving the field. A reload before then drops it.
 - **From 320 pixels wide, a money field shows any amount up to 99,999,999 whole,** with its currency. It takes a line to itself where half of one is too little. No control sticks out of its panel.
+- **In high contrast, light or dark, every bar, label and mark can be seen.** A bar within the budget is solid and one over it is hollow, a square that's over budget has a dashed edge, and the chart's study hours are blocks along its floor. The marks of the legend and the key differ in shape.
 - **A change is made only to the load that she saw.** If another tab has moved or changed that load, its editor closes, or the change is refused and she's asked to try again.
 
 The sizing doesn't count a battery's age or its limit on charging current, or how panels are wired. It's an estimate to take to an installer.

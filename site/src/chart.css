@@ -98,3 +98,11 @@
   background: color-mix(in srgb, var(--foreground) 12%, transparent);
   pointer-events: none;
 }
+
+/* A pale tint is too faint here, so the sunshine is outlined, and study is a block on the floor. */
+@media (forced-colors: active) {
+  .days :global(svg) { color: inherit }
+  .study { fill: CanvasText; opacity: 1; transform: scaleY(0.04); transform-origin: bottom }
+  .made { stroke: CanvasText }
+  .lowest { background: CanvasText }
+}

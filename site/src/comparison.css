@@ -80,3 +80,9 @@ label.square:hover { box-shadow: inset 0 0 0 1px currentColor }
   .square { min-width: 2.1rem; font-size: 0.66rem }
   .square .not-in-stock { top: 1px; inset-inline-end: 1px; font-size: 0.75em }
 }
+
+/* Backgrounds and shadows are dropped here, and a solid line already marks the chosen square. */
+@media (forced-colors: active) {
+  .square { border: 2px solid Canvas }
+  .over-budget { border: 2px dashed CanvasText }
+}

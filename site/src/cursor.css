@@ -39,3 +39,11 @@
 .key-study { --key: color-mix(in srgb, var(--lamp) 45%, transparent) }
 .key-made { --key: var(--sun) }
 .key-used { --key: var(--use) }
+
+/* The chart keeps its colours here, so its key does too. Each mark also has its drawing's shape. */
+@media (forced-colors: active) {
+  .readout li:not(.when)::before { forced-color-adjust: none; vertical-align: middle }
+  .readout li.key-made::before { border: 1px solid CanvasText; border-radius: 50% 50% 0 0 }
+  .readout li.key-charge::before { height: 3px; rotate: -45deg }
+  .readout li.key-study::before { height: 0.4rem; border-radius: 0; background: CanvasText }
+}

@@ -34,3 +34,8 @@
 .editor { padding: 0.75rem; border-top: 1px solid var(--border) }
 .editor > button { flex: none; margin-inline-start: auto; color: var(--bad) }
 .editor > .whole-row { flex-basis: 100% }
+
+@media (forced-colors: active) {
+  .strip i { border: 1px solid CanvasText }
+  .strip .on, .strip.for-study .on { background: CanvasText }
+}

@@ -36,3 +36,12 @@
 }
 
 .affordable .fill { background: var(--lamp) }
+
+/* A bar within the budget is solid. The rest are hollow, so that the line shows through them. */
+@media (forced-colors: active) {
+  .bar { border: 0 }
+  .bar[aria-pressed=true] { background: Canvas; color: CanvasText; outline-color: CanvasText }
+  .bar small { color: inherit }
+  .fill { border: 2px solid CanvasText; background: Canvas }
+  .affordable .fill { border-color: Highlight; background: Highlight }
+}

@@ -25,3 +25,8 @@
 @media print {
   .hint { display: none }
 }
+
+@media (forced-colors: active) {
+  .name button { padding-inline: 0.25rem }
+  .name [aria-current=true] { background: Highlight; color: HighlightText }
+}
