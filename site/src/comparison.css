@@ -83,6 +83,6 @@ label.square:hover { box-shadow: inset 0 0 0 1px currentColor }
 
 /* Backgrounds and shadows are dropped here, and a solid line already marks the chosen square. */
 @media (forced-colors: active) {
-  .square { border: 2px solid Canvas }
+  .square { padding-inline: 2px; border: 2px solid Canvas }
   .over-budget { border: 2px dashed CanvasText }
 }
