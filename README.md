@@ -7,6 +7,7 @@ It's a web page with no server, written in Stet. Stet's pages are experimental, 
     stet run --watch    # serves it at http://127.0.0.1:8080, and needs Node 22.15 or later
     stet prove          # proves the claims
     stet test           # runs the tests, some of them in Chromium
+    stet test --scripts # checks high contrast too, and needs Python 3.10 or later
     stet release        # writes the site to site/dist
 
 ## Using it
@@ -121,11 +122,12 @@ These are only tested.
 - **That a plan or link from before keeps every entry,** with its stock blank, and so its answer. One from before there were quotes becomes Quote 1.
 - **That the views are given the saved plan, and draw what they're given.** No proof can see a view or a live value. So school.stet has three tested claims, which every page test checks after every event. display.tests picks quotes, squares and bars and changes the plan and the stock in generated orders, from a second tab too. After each step it compares the headline, the winner's mark, badges, map, bars and shopping list with a model that tries every system.
 - **Which quote is open, and when a pick is dropped,** which that model also follows.
-- **The rest of what the page shows and does:** its words, rounding, table, the list of made-up prices, bars, chart, picture and printout. Page tests read the figures and drawings back, and try bad entries, two tabs, a small phone and random use.
+- **The rest of what the page shows and does:** its words, rounding, table, the list of made-up prices, the warning about the inverter, bars, chart, picture and printout. Page tests read the figures and drawings back, and try bad entries, two tabs, double presses, widths from 320 to 2,560 pixels and random use.
+- **High contrast.** test/high_contrast.py reads the page's pixels under Chromium's own light and dark forced colours. It hasn't been tried on Windows.
 
 ## The code
 
-The files in the table are the rules, and have no vars or views. They size one `Proposal` at a time, which is the school's needs with one quote's equipment, and contest.stet compares the results. promises.stet is only for the prover. school.stet holds the plan and the picks, and passes them to the rules. entry.stet, link.stet, plot.stet and words.stet read and write text, and the rest draw the page, starting from app.stet.
+The files in the table are the rules, and have no vars or views. They size one `Proposal` at a time, which is the school's needs with one quote's equipment, and contest.stet compares the results. promises.stet is only for the prover. school.stet holds the plan and the picks, and passes them to the rules. entry.stet, link.stet, plot.stet and words.stet read and write text, double_press.stet guards the removals, and the rest draw the page, starting from app.stet.
 
 The page uses Stet's look, icons, tabs, menus, toasts, dialog and data_table. It leaves these parts where they might have fitted:
 
