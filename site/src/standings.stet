@@ -2,7 +2,7 @@
 import ./advice { Advice, is_cheapest, is_true_of, none_in_stock_works, works_in_stock }
 import ./contest { Contest, Offer }
 import ./equipment { System }
-import ./sizing { all_systems }
+import ./sizing { all_systems, wins_a_tie }
 
 pub data Standing {
   advice: Advice,
@@ -95,8 +95,13 @@ pub spec fn qualifies(contest: Contest, saving: Saving) -> Bool {
     and saving.amount > 0
 }
 
+// A tie goes to the earlier quote, then the lower price, then fewer batteries, then fewer panels.
 spec fn is_no_worse(best: Saving?, other: Saving) -> Bool {
-  best is some(saving) and saving.rank() <= other.rank()
+  saving = best else return false
+  if saving.amount != other.amount { return saving.amount > other.amount }
+  if saving.position != other.position { return saving.position < other.position }
+  if saving.cost != other.cost { return saving.cost < other.cost }
+  wins_a_tie(saving.system, other.system)
 }
 
 // Any small system may be the best over ten years, and not just a quote's cheapest to buy.
