@@ -1,17 +1,17 @@
 import test_tabs { css }
-import ./helpers { answer, open_with, three_quotes }
+import ./helpers { answer_lines, open_then_receive, three_quotes }
 
 with test_tabs
 
 fn answer_for(budget: equipment.Money) -> List<Text> {
-  answer(open_with(Plan { ..three_quotes(), goal: :fixed_budget, budget }))
+  answer_lines(open_then_receive(Plan { ..three_quotes(), goal: :fixed_budget, budget }))
 }
 
 test "the lowest price wins, and the headline names its quote" {
-  tab = open_with(three_quotes())
-  expect answer(tab)[..2] == ["4 panels and 2 batteries", "MWK 2,640,000 from Quote 2"]
+  tab = open_then_receive(three_quotes())
+  expect answer_lines(tab)[..2] == ["4 panels and 2 batteries", "MWK 2,640,000 from Quote 2"]
   tab.resize(340, 640)
-  expect tab.texts(css(".running-answer > *")) == answer(tab)[..2]
+  expect tab.texts(css(".running-answer > *")) == answer_lines(tab)[..2]
 }
 
 test "with a budget the most hours win, and then the lowest price" {
@@ -41,7 +41,7 @@ test "the first hour's shortfall is the least of any quote's" {
 test "no small system is enough only when that's so for every quote" {
   var school = Plan { ..three_quotes(), goal: each(plan.Goal.all), budget: 0 }
   for at in 0..2 { school.quotes[at].equipment.panel_watts = 10 }
-  expect answer(open_with(school))[0]
+  expect answer_lines(open_then_receive(school))[0]
     == if school.goal == :fixed_budget {
       "No study hours to count on"
     } else {
@@ -49,7 +49,7 @@ test "no small system is enough only when that's so for every quote" {
     }
 
   school.quotes[2].equipment.panel_watts = 10
-  expect answer(open_with(school)) == [
+  expect answer_lines(open_then_receive(school)) == [
     "No small system is enough",
     "Even 24 panels and 12 sets of batteries fall short, with every quote. Try larger ones, fewer loads or fewer cloudy days.",
   ]

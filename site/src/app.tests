@@ -1,11 +1,11 @@
 import test_tabs { css, open_tab }
-import ./helpers { answer, enter, open_with, saved_plan, three_quotes }
+import ./helpers { answer_lines, enter, open_then_receive, saved_plan, three_quotes }
 import ./plan
 
 with test_tabs
 
 test "the first visit shows the example school's answer" {
-  expect answer(open_tab("/")) == [
+  expect answer_lines(open_tab("/")) == [
     "7 panels and 2 batteries",
     "MWK 2,770,000",
     "Enough for 3 hours of study every evening, even through 3 cloudy days in a row.",
@@ -15,7 +15,7 @@ test "the first visit shows the example school's answer" {
 test "it says so when no system is enough" {
   var school = plan.example()
   school.loads[0].count = 500
-  expect answer(open_with(school))[0] == "No small system is enough"
+  expect answer_lines(open_then_receive(school))[0] == "No small system is enough"
 }
 
 test "the prices are called examples until she enters her own" {
@@ -68,13 +68,13 @@ test "two tabs keep each other's changes" {
 
   saved = saved_plan(first)
   expect saved.study_hours == 5 and saved.study_start == 17 and saved.loads.size == 2
-  expect answer(first) == answer(second)
+  expect answer_lines(first) == answer_lines(second)
 }
 
 test "it fits a small phone, with the answer in sight below the forms" {
   var school = plan.example()
   (school.weather.cloudy_days, school.weather.refill_days, school.goal) = (10, 7, :fixed_budget)
-  tab = open_with(school)
+  tab = open_then_receive(school)
   tab.resize(340, 640)
   for part in ["Show all 288", "Show each day", "Edit Laptops", "Weather", "Equipment"] {
     tab.click(part)
@@ -82,7 +82,7 @@ test "it fits a small phone, with the answer in sight below the forms" {
   }
 
   enter(tab, "Budget", "9,000,000")
-  expect tab.texts(css(".running-answer > *")) == answer(tab)[..2]
+  expect tab.texts(css(".running-answer > *")) == answer_lines(tab)[..2]
 }
 
 test "nothing breaks under random use" {
@@ -92,7 +92,7 @@ test "nothing breaks under random use" {
 
 test "nothing breaks under random use of several quotes" {
   set_time_limit(3m)
-  tab = open_with(three_quotes())
+  tab = open_then_receive(three_quotes())
   tab.click("Equipment")
   tab.run_random_steps(80)
 }

@@ -1,5 +1,5 @@
 import test_tabs { BrowserTab, css }
-import ./helpers { answer, open_with, plain_school }
+import ./helpers { answer_lines, open_then_receive, plain_school }
 
 with test_tabs
 
@@ -14,7 +14,7 @@ test "each square has its price and its verdict" {
   // Five evenings take 1,500 Wh. One set can't spare that, and two panels can't put it back.
   var school = plain_school()
   school.weather.cloudy_days = 4
-  tab = open_with(school)
+  tab = open_then_receive(school)
   expect tab.texts(css(".comparison tbody th")) == ["2", "4", "6", "8"]
   expect tab.texts(css(".comparison th[scope=col]"))[1..]
     == ["1", "2", "3", "4", "5", "6", "7", "8"]
@@ -26,7 +26,7 @@ test "each square has its price and its verdict" {
 }
 
 test "choosing a square shows its battery, and leaves the answer alone" {
-  tab = open_with(plain_school())
+  tab = open_then_receive(plain_school())
   tab.click("2 panels and 2 batteries, MWK 1,820,000. Refills too slowly")
   expect tab.texts(css(".outlook h2")) == ["2 panels and 2 batteries, hour by hour"]
   expect tab.texts(css(".finding")) == [
@@ -35,7 +35,7 @@ test "choosing a square shows its battery, and leaves the answer alone" {
   expect tab.is_visible(
     "2 panels and 2 batteries: MWK 1,820,000, which is 190,000 less than the cheapest that works"
   )
-  expect answer(tab)[0] == "3 panels and 2 batteries"
+  expect answer_lines(tab)[0] == "3 panels and 2 batteries"
 
   tab.click("Back to the cheapest")
   expect tab.is_checked("3 panels and 2 batteries, MWK 2,010,000. Sufficient")
@@ -43,7 +43,7 @@ test "choosing a square shows its battery, and leaves the answer alone" {
 }
 
 test "a chosen system is judged afresh when the plan changes" {
-  tab = open_with(plain_school())
+  tab = open_then_receive(plain_school())
   tab.click("5 panels and 2 batteries, MWK 2,390,000. Sufficient")
   expect tab.is_visible(
     "5 panels and 2 batteries: MWK 2,390,000, which is 380,000 more than the cheapest that works"
@@ -57,7 +57,7 @@ test "a chosen system is judged afresh when the plan changes" {
 }
 
 test "every combination that was tried can be seen" {
-  tab = open_with(plain_school())
+  tab = open_then_receive(plain_school())
   tab.click("Show all 288")
   expect tab.count(css("td .square")) == 288
   tab.click("24 panels and 24 batteries, MWK 15,240,000. Sufficient")

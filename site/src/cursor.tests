@@ -1,5 +1,5 @@
 import test_tabs { BrowserTab, css, wait }
-import ./helpers { open_with, plain_school }
+import ./helpers { open_then_receive, plain_school }
 
 with test_tabs
 
@@ -7,7 +7,7 @@ fn readout(tab: BrowserTab) -> List<Text> { tab.texts(css(".readout li"))[..4] }
 
 test "it starts on the last cloudy evening, and the slider reads any hour" {
   // 1,100 Wh of the 2,400 have gone by 20:00.
-  tab = open_with(plain_school())
+  tab = open_then_receive(plain_school())
   expect readout(tab)
     == ["Day 4, 19:00 to 20:00", "Panels make 0 W", "Loads use 100 W", "Battery 54%"]
 
@@ -18,7 +18,7 @@ test "it starts on the last cloudy evening, and the slider reads any hour" {
 }
 
 test "pointing at the chart reads that hour, even when a drag leaves it" {
-  tab = open_with(plain_school())
+  tab = open_then_receive(plain_school())
   width = tab.bounding_box(css(".chart")).width
   tab.point_at(css(".chart"), width * 30.5 / 120.0, 100.0)
   expect readout(tab)[0] == "Day 2, 06:00 to 07:00"
@@ -29,7 +29,7 @@ test "pointing at the chart reads that hour, even when a drag leaves it" {
 }
 
 test "playing runs from the first hour to the last, and can be done again" {
-  tab = open_with(plain_school())
+  tab = open_then_receive(plain_school())
   tab.click("Play the days")
   wait(time_per_hour * 10 + 50ms)
   expect tab.value("Hour") == "10"
@@ -43,7 +43,7 @@ test "playing runs from the first hour to the last, and can be done again" {
 }
 
 test "the slider takes over from playing" {
-  tab = open_with(plain_school())
+  tab = open_then_receive(plain_school())
   tab.click("Play the days")
   tab.type("Hour", "50")
   wait(1s)
@@ -51,7 +51,7 @@ test "the slider takes over from playing" {
 }
 
 test "playing ends if the stretch is cut short under it" {
-  tab = open_with(plain_school())
+  tab = open_then_receive(plain_school())
   tab.click("Weather")
   tab.click("Play the days")
   wait(time_per_hour * 80)

@@ -1,5 +1,5 @@
 import test_tabs { BrowserTab, css }
-import ./helpers { open_with, plain_school }
+import ./helpers { open_then_receive, plain_school }
 
 with test_tabs
 
@@ -11,7 +11,7 @@ fn day(tab: BrowserTab, name: Str) -> List<Text> {
 
 test "each day's figures are those worked out by hand" {
   // Putting back 300 Wh takes 353 Wh of sun, and putting back 1,200 Wh takes 1,412.
-  tab = open_with(plain_school())
+  tab = open_then_receive(plain_school())
   tab.click("Show each day")
   expect day(tab, "1, clear") == ["1,800", "300", "53", "1,447", "0", "87%"]
   expect day(tab, "3, cloudy") == ["0", "300", "0", "0", "0", "62%"]
@@ -23,7 +23,7 @@ test "an empty battery leaves loads unmet" {
   // At 750 Wh an evening, only 150 Wh are left for the fourth.
   var school = plain_school()
   school.loads[0].count = 25
-  tab = open_with(school)
+  tab = open_then_receive(school)
   tab.click("Show each day")
   tab.click("6 panels and 2 batteries, MWK 2,580,000. Dips below the reserve")
   expect day(tab, "4, cloudy") == ["0", "750", "0", "0", "600", "0%"]

@@ -3,7 +3,9 @@
 // `Trial` and the price with the page, which have their own proofs, but none of the choosing or the
 // words.
 import test_tabs { BrowserTab, css, open_tab }
-import ./helpers { answer, enter, load_with, open_quote, plain_school, saved_plan, winner }
+import ./helpers {
+  answer_lines, enter, open_saved, name_of_open_quote, plain_school, saved_plan, winner,
+}
 import ./plan { Goal, Load, Plan, Span }
 import ./quote { Quote }
 
@@ -249,7 +251,7 @@ fn Model.take_step(edit self, tab: BrowserTab, step: Step) {
 // The system that the headline names, if it's for the quote and hours on show, after checking its
 // words.
 fn Model.expect_headline(self, tab: BrowserTab) -> System? {
-  lines = answer(tab)
+  lines = answer_lines(tab)
   leader = Model { plan: @plan, open: @winner() else 0 }
   if @plan.goal == :cheapest_system and leader.cheapest(@plan.study_hours) is some(best) {
     expect lines[..2] == [name(best), kwacha(leader.cost(best)) + leader.from_quote()]
@@ -332,12 +334,12 @@ fn Model.expect_bars(self, tab: BrowserTab, shown_hours: StudyHours) {
 
 fn Model.expect_shown(self, tab: BrowserTab) {
   expect saved_plan(tab) == @plan
-  expect open_quote(tab) == if @has_table() { "{@plan.quotes[@open].name}" } else { "" }
+  expect name_of_open_quote(tab) == if @has_table() { "{@plan.quotes[@open].name}" } else { "" }
   expect winner(tab)
     == if @has_table() and @winner() is some(at) { "{@plan.quotes[at].name}" } else { "" }
 
   if not @plan.proposal(0).has_loads() {
-    expect answer(tab)[0] == "There's nothing to power yet"
+    expect answer_lines(tab)[0] == "There's nothing to power yet"
     expect tab.count(css(".badge, .square, .bar, .shopping")) == 0
     return
   }
@@ -402,7 +404,7 @@ fn expect_page_follows(goal: Goal, steps: [Step], has_rival: Bool = false) {
 
   var model = Model { plan: school, open: 0 }
   model.open = model.winner() else 0
-  tab = load_with(school)
+  tab = open_saved(school)
   for step in steps {
     model.take_step(tab, step)
     model.expect_shown(tab)

@@ -1,6 +1,6 @@
 // A removal moves the page under the pointer, so its second press may land on anything.
 import test_tabs { BrowserTab, css, wait }
-import ./helpers { load_with, saved_plan, three_quotes }
+import ./helpers { open_saved, saved_plan, three_quotes }
 import ./plan { Plan }
 
 with test_tabs
@@ -48,7 +48,7 @@ test "a double press on a removal does just what a single one does" {
 
   var outcomes = List<(Plan, Text, Int)>()
   for times in [1, 2] {
-    tab = load_with(school)
+    tab = open_saved(school)
     tab.resize(width, 700)
     press(tab, open(tab, thing), way, times)
     outcomes.push((saved_plan(tab), tab.screen(), tab.count(css("input:focus, select:focus"))))

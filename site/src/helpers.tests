@@ -4,23 +4,23 @@ import ./equipment { Equipment, Wiring }
 import ./plan { Load, Plan, Weather, example }
 import ./quote { Quote }
 
-// Opens the page with this plan already saved.
-pub fn open_with(school: Plan) -> BrowserTab {
+// Opens the page on the example school, and then gives it this plan as another tab would. So the
+// first quote stays open.
+pub fn open_then_receive(school: Plan) -> BrowserTab {
   tab = open_blank_tab()
   tab.visit("/")
   tab.store(:local, "plan", json.encode(school))
   tab
 }
 
-// The same, but the page opens with the plan, and doesn't hear of it from another tab.
-pub fn load_with(school: Plan) -> BrowserTab {
-  tab = open_with(school)
+// Opens the page with this plan already saved, so that the winner is open.
+pub fn open_saved(school: Plan) -> BrowserTab {
+  tab = open_then_receive(school)
   tab.reload()
   tab
 }
 
-// The name on the row that's marked as open.
-pub fn open_quote(tab: BrowserTab) -> Text {
+pub fn name_of_open_quote(tab: BrowserTab) -> Text {
   tab.texts(css(".quotes [aria-current=true]")).join("")
 }
 
@@ -41,7 +41,7 @@ pub fn saving_line(system: Str, saved: Str, price: Str) -> Text {
 }
 
 // The answer's headline, and the lines below it.
-pub fn answer(tab: BrowserTab) -> List<Text> { tab.texts(css(".answer > :not(.eyebrow)")) }
+pub fn answer_lines(tab: BrowserTab) -> List<Text> { tab.texts(css(".answer > :not(.eyebrow)")) }
 
 // A school whose figures are easy to work out by hand. Its lights use 300 Wh an evening, and no sun
 // gets through its three cloudy days. A panel stores 510 Wh on a clear day, and a set holds 2,400

@@ -1,11 +1,11 @@
 import json
 import test_tabs { BrowserTab, css, open_tab }
-import ./helpers { answer, enter, open_with, plain_school, saved_plan }
+import ./helpers { answer_lines, enter, open_then_receive, plain_school, saved_plan }
 import ./link
 
 with test_tabs
 
-fn names(tab: BrowserTab) -> List<Text> { tab.texts(css(".summary b")) }
+fn load_names(tab: BrowserTab) -> List<Text> { tab.texts(css(".summary b")) }
 
 test "each load shows its hours and a day's energy" {
   tab = open_tab("/")
@@ -24,7 +24,7 @@ test "each load shows its hours and a day's energy" {
 }
 
 test "a new load opens, and each field changes that load alone" {
-  tab = open_with(plain_school())
+  tab = open_then_receive(plain_school())
   tab.click("Add a load")
   tab.click("Laptop")
   enter(tab, "Name", " Printer ")
@@ -39,7 +39,7 @@ test "a new load opens, and each field changes that load alone" {
   expect saved_plan(tab).loads == plain_school().loads + [printer]
 
   // Four nights of 420 Wh are more than one set can spare, or than three panels put back.
-  expect answer(tab)[0] == "4 panels and 4 batteries"
+  expect answer_lines(tab)[0] == "4 panels and 4 batteries"
 }
 
 test "a blank name and half a lamp are put back" {
@@ -88,7 +88,7 @@ test "Remove doesn't take another load in a tab that missed a change" {
   _ = newer.loads.remove(0)
   tab.store(:local, "plan", json.encode(newer), is_heard: false)
   tab.click("Remove")
-  expect saved_plan(tab) == newer and names(tab) == ["Laptops", "Security light"]
+  expect saved_plan(tab) == newer and load_names(tab) == ["Laptops", "Security light"]
   expect tab.is_visible("The loads were changed in another tab, so please try that again.")
 }
 
@@ -133,7 +133,7 @@ test "a load that's removed can be put back in its place" {
   tab = open_tab("/")
   tab.click("Edit Laptops")
   tab.click("Remove")
-  expect names(tab) == ["Classroom lights", "Security light"]
+  expect load_names(tab) == ["Classroom lights", "Security light"]
   tab.click("Undo")
   expect saved_plan(tab) == plan.example()
 }
@@ -147,7 +147,7 @@ test "Undo still works after the rest of the list has gone" {
 
   expect tab.is_visible("There are no loads yet. Start with the lights that pupils will study by.")
   tab.click(css(".toast:last-child button", text: "Undo"))
-  expect names(tab) == ["Security light"]
+  expect load_names(tab) == ["Security light"]
 }
 
 test "Undo doesn't add a second copy of a load after starting over" {
@@ -157,7 +157,7 @@ test "Undo doesn't add a second copy of a load after starting over" {
   tab.click("Start over")
   tab.click("Replace my plan")
   if tab.is_visible("Undo") { tab.click("Undo") }
-  expect names(tab) == ["Classroom lights", "Laptops", "Security light"]
+  expect load_names(tab) == ["Classroom lights", "Laptops", "Security light"]
 }
 
 test "a removal can be undone in a tab that only then hears of another's change" {
@@ -197,10 +197,10 @@ test "however the plan is replaced, no earlier removal can be undone into it" {
 test "the answer doesn't promise study when nothing is on for it" {
   tab = open_tab("/")
   tab.click("Include Classroom lights")
-  expect answer(tab)[2]
+  expect answer_lines(tab)[2]
     == "Enough for these loads, even through 3 cloudy days in a row. None of them is set to be on for study."
   expect tab.count(css(".chart")) == 1
   tab.click("Include Laptops")
   tab.click("Include Security light")
-  expect answer(tab)[0] == "There's nothing to power yet" and tab.count(css(".chart")) == 0
+  expect answer_lines(tab)[0] == "There's nothing to power yet" and tab.count(css(".chart")) == 0
 }

@@ -1,10 +1,10 @@
 import test_tabs { css }
-import ./helpers { open_with, plain_school }
+import ./helpers { open_then_receive, plain_school }
 
 with test_tabs
 
 test "the chart draws the charge that was worked out by hand" {
-  tab = open_with(plain_school())
+  tab = open_then_receive(plain_school())
   line = tab.attribute(css(".line:not(.too-low)"), "points") else ""
   points = line.split(' ').list()
 
@@ -22,7 +22,7 @@ test "the chart draws the charge that was worked out by hand" {
 test "the chart marks the cloud, the study hours and the reserve" {
   var school = plain_school()
   school.quotes[0].equipment.reserve = 30
-  tab = open_with(school)
+  tab = open_then_receive(school)
   expect tab.texts(css(".days .sr-only"))
     == [", clear", ", cloudy", ", cloudy", ", cloudy", ", clear"]
   expect tab.attribute(css("rect.cloud"), "width") == "72"
@@ -33,7 +33,7 @@ test "the chart marks the cloud, the study hours and the reserve" {
 
 test "the sunshine and the use are drawn to one scale" {
   // At noon, three panels make 1,800 Wh × 12.9% = 232.2 W. The lights' 100 W are 43.1% of that.
-  tab = open_with(plain_school())
+  tab = open_then_receive(plain_school())
   expect tab.texts(css(".power .tick")) == ["232 W"]
   expect (tab.attribute(css(".made"), "points") else "").contains(" 12,0.0 13,0.0 ")
   expect (tab.attribute(css(".used"), "points") else "").contains(" 18,100.0 18,56.9 19,56.9 ")
@@ -43,7 +43,7 @@ test "when nothing is enough, the largest system shows why" {
   // 50 kW empties the 28.8 kWh of twelve sets in the first hour of the evening before.
   var school = plain_school()
   (school.loads[0].count, school.loads[0].watts) = (500, 100)
-  tab = open_with(school)
+  tab = open_then_receive(school)
   expect tab.texts(css(".outlook h2")) == ["24 panels and 24 batteries, hour by hour"]
   expect tab.texts(css(".outlook .badge")) == ["Dips below the reserve"]
   expect tab.texts(css(".finding"))
@@ -52,7 +52,7 @@ test "when nothing is enough, the largest system shows why" {
 
 test "the lowest point and the cursor are drawn where they belong" {
   // With two sets, the 93rd of the 120 hours ends with three quarters left.
-  tab = open_with(plain_school())
+  tab = open_then_receive(plain_school())
   tab.click("3 panels and 4 batteries, MWK 2,850,000. Sufficient")
   tab.type("Hour", "30")
   expect tab.attribute(css(".lowest"), "style") == "left: 77.5%; bottom: 75%;"

@@ -1,7 +1,7 @@
 import codec
 import json
 import test_tabs { open_tab }
-import ./helpers { answer, saved_plan }
+import ./helpers { answer_lines, saved_plan }
 import ./link
 
 // The example, just as the page saved it before a plan could hold several quotes.
@@ -32,7 +32,7 @@ test "a plan or link from before opens with the answer that it had" with test_ta
     tab.visit("/#{link_to(saved)}")
   }
 
-  expect answer(tab)[..2] == [headline, figure]
+  expect answer_lines(tab)[..2] == [headline, figure]
   tab.click("Equipment")
   expect tab.value("Batteries in stock") == ""
 
@@ -40,7 +40,7 @@ test "a plan or link from before opens with the answer that it had" with test_ta
   tab.type("Study starts at", "17")
   tab.type("Study starts at", "18")
   tab.reload()
-  expect answer(tab)[..2] == [headline, figure]
+  expect answer_lines(tab)[..2] == [headline, figure]
   expect saved_plan(tab).quotes.map(quote => "{quote.name}") == ["Quote 1"]
 }
 

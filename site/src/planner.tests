@@ -1,17 +1,17 @@
 import test_tabs { css, open_tab }
 import ./equipment { Equipment, Wiring }
-import ./helpers { answer, enter, open_with, plain_school, saved_plan }
+import ./helpers { answer_lines, enter, open_then_receive, plain_school, saved_plan }
 import ./plan { Weather }
 
 with test_tabs
 
 test "another cloudy day takes another set of batteries, even after a reload" {
-  tab = open_with(plain_school())
-  expect answer(tab)[..2] == ["3 panels and 2 batteries", "MWK 2,010,000"]
+  tab = open_then_receive(plain_school())
+  expect answer_lines(tab)[..2] == ["3 panels and 2 batteries", "MWK 2,010,000"]
   tab.click("Weather")
   tab.type("Cloudy days in a row", "4")
   tab.reload()
-  expect answer(tab)[..2] == ["3 panels and 4 batteries", "MWK 2,850,000"]
+  expect answer_lines(tab)[..2] == ["3 panels and 4 batteries", "MWK 2,850,000"]
 }
 
 test "each study and weather field sets its own part of the plan" {
@@ -57,7 +57,7 @@ test "each equipment field sets its own part of the plan, up to its limit" {
     inverter_loss: 7,
   }
 
-  expect answer(tab)[..2] == ["1 panel and 8 batteries", "$ 80,000,000,067"]
+  expect answer_lines(tab)[..2] == ["1 panel and 8 batteries", "$ 80,000,000,067"]
 }
 
 test "the charging loss can't be left out" {
@@ -66,7 +66,7 @@ test "the charging loss can't be left out" {
   tab.click("Equipment")
   enter(tab, "Charging loss", typed)
   expect tab.is_visible("“Charging loss” has to be a whole number from 1 to 60, so it's still 15.")
-  expect tab.value("Charging loss") == "15" and answer(tab)[1] == "MWK 2,770,000"
+  expect tab.value("Charging loss") == "15" and answer_lines(tab)[1] == "MWK 2,770,000"
 }
 
 test "sunshine that's impossible is put back" {
@@ -85,7 +85,7 @@ test "an entry counts if she moves to another part without pressing Enter" {
   tab.click("Equipment")
   tab.type("Other costs", "0")
   tab.click("Weather")
-  expect answer(tab)[1] == "MWK 2,170,000"
+  expect answer_lines(tab)[1] == "MWK 2,170,000"
 }
 
 test "voltages that can't make a complete set can't be chosen" {
@@ -99,5 +99,5 @@ test "voltages that can't make a complete set can't be chosen" {
   )
 
   // A set now costs half as much, so two sets and four panels beat one set and seven.
-  expect answer(tab)[..2] == ["4 panels and 2 batteries", "MWK 2,200,000"]
+  expect answer_lines(tab)[..2] == ["4 panels and 2 batteries", "MWK 2,200,000"]
 }

@@ -1,12 +1,12 @@
 import test_tabs { BrowserTab, css }
-import ./helpers { answer, enter, load_with, open_with, plain_school, three_quotes }
+import ./helpers { answer_lines, enter, open_saved, open_then_receive, plain_school, three_quotes }
 
 with test_tabs
 
 // Four evenings take 400 Wh for each hour of study. A panel puts back 510 Wh, and a set spares
 // 1,200.
 fn open_with_budget(amount: Str) -> BrowserTab {
-  tab = open_with(plain_school())
+  tab = open_then_receive(plain_school())
   tab.click("I have a budget")
   enter(tab, "Budget", amount)
   tab
@@ -15,7 +15,7 @@ fn open_with_budget(amount: Str) -> BrowserTab {
 test "a budget gives the study hours, and the price of one more" {
   tab = open_with_budget("3,000,000")
   expect tab.texts(css(".eyebrow")) == ["What MWK 3,000,000 buys"]
-  expect answer(tab) == [
+  expect answer_lines(tab) == [
     "3 hours of study every evening",
     "3 panels and 2 batteries",
     "The whole system costs MWK 2,010,000. It keeps the lights on even through 3 cloudy days in a row. Another hour needs MWK 40,000 more in the budget.",
@@ -23,7 +23,7 @@ test "a budget gives the study hours, and the price of one more" {
 
   // That's exactly enough for four panels and a second set, which stretch to a fifth hour too.
   enter(tab, "Budget", "3,040,000")
-  expect answer(tab)[..2] == ["5 hours of study every evening", "4 panels and 4 batteries"]
+  expect answer_lines(tab)[..2] == ["5 hours of study every evening", "4 panels and 4 batteries"]
   expect tab.texts(css(".outlook h2")) == ["4 panels and 4 batteries, for 5 hours of study"]
   expect tab.texts(css(".outlook .badge")) == ["Sufficient"]
   expect tab.texts(css(".energy")) == ["500 Wh a day"]
@@ -45,7 +45,7 @@ test "a longer evening can be looked at, and is marked as over budget" {
   tab.click("6 hours: MWK 3,230,000, over budget")
   expect tab.texts(css(".outlook h2")) == ["5 panels and 4 batteries, for 6 hours of study"]
   expect tab.texts(css(".outlook .badge")) == ["Sufficient", "Over budget"]
-  expect answer(tab)[0] == "3 hours of study every evening"
+  expect answer_lines(tab)[0] == "3 hours of study every evening"
 
   tab.click("8 panels and 8 batteries, MWK 5,480,000, over budget. Sufficient")
   enter(tab, "Budget", "1,900,000")
@@ -54,14 +54,14 @@ test "a longer evening can be looked at, and is marked as over budget" {
 
 test "a budget may be too small for one hour, or enough for the longest" {
   tab = open_with_budget("1,629,999")
-  expect answer(tab) == [
+  expect answer_lines(tab) == [
     "No study hours to count on",
     "One hour needs MWK 1 more in the budget. Try leaving out a load that can wait.",
   ]
   expect tab.texts(css(".hero .time")) == ["Day 4 · 18:00 · if you had 1 panel and 2 batteries"]
   enter(tab, "Budget", "9,000,000")
-  expect answer(tab)[0] == "8 hours of study every evening"
-  expect answer(tab)[2].ends_with("That's the longest evening that this page tries.")
+  expect answer_lines(tab)[0] == "8 hours of study every evening"
+  expect answer_lines(tab)[2].ends_with("That's the longest evening that this page tries.")
 }
 
 test "money can't buy an hour that no small system gives" {
@@ -69,8 +69,8 @@ test "money can't buy an hour that no small system gives" {
   tab = open_with_budget("999,000,000")
   tab.click("Edit Lights")
   enter(tab, "How many", "100")
-  expect answer(tab)[..2] == ["3 hours of study every evening", "24 panels and 20 batteries"]
-  expect answer(tab)[2].ends_with("No small system gives another hour.")
+  expect answer_lines(tab)[..2] == ["3 hours of study every evening", "24 panels and 20 batteries"]
+  expect answer_lines(tab)[2].ends_with("No small system gives another hour.")
   expect tab.is_visible("4 hours: no small system is enough")
 }
 
@@ -78,7 +78,7 @@ test "no hours are promised when nothing is on for study" {
   tab = open_with_budget("3,000,000")
   tab.click("Edit Lights")
   tab.click("On for as long as study lasts")
-  expect answer(tab)[0] == "Nothing is on for study"
+  expect answer_lines(tab)[0] == "Nothing is on for study"
   expect tab.count(css(".bar")) == 0 and tab.count(css("rect.study")) == 0
   expect tab.texts(css(".hero .time"))[0].contains(" · if you had ")
 }
@@ -104,7 +104,7 @@ test "a budget can't buy even one hour that no small system gives" {
   tab = open_with_budget("999,000,000")
   tab.click("Edit Lights")
   enter(tab, "How many", "500")
-  expect answer(tab)[0] == "No small system is enough"
+  expect answer_lines(tab)[0] == "No small system is enough"
   expect tab.is_visible("No small system is enough for even one hour of study.")
   expect tab.count(css(".bars")) == 0
 }
@@ -112,7 +112,7 @@ test "a budget can't buy even one hour that no small system gives" {
 test "the bars give way to a sentence only for a quote that has none" {
   var school = three_quotes()
   (school.goal, school.quotes[0].equipment.panel_watts) = (:fixed_budget, 10)
-  tab = load_with(school)
+  tab = open_saved(school)
   expect tab.count(css(".bar")) == 8
   tab.click("Open Quote 1")
   expect tab.is_visible("No small system from Quote 1 is enough for even one hour of study.")

@@ -1,16 +1,20 @@
 import json
 import test_tabs { BrowserTab, css, open_tab, wait }
-import ./helpers { answer, cells, enter, load_with, open_quote, saved_plan, three_quotes, winner }
+import ./helpers {
+  answer_lines, cells, enter, open_saved, name_of_open_quote, saved_plan, three_quotes, winner,
+}
 import ./plan { Plan, example }
 
 with test_tabs
 
 const try_again = "The quotes were changed in another tab, so please try that again."
 
-fn names(tab: BrowserTab) -> List<Text> { saved_plan(tab).quotes.map(quote => "{quote.name}") }
+fn quote_names(tab: BrowserTab) -> List<Text> {
+  saved_plan(tab).quotes.map(quote => "{quote.name}")
+}
 
 fn form_for(school: Plan) -> BrowserTab {
-  tab = load_with(school)
+  tab = open_saved(school)
   tab.click("Equipment")
   tab
 }
@@ -25,7 +29,7 @@ test "a new quote is a copy that opens, and loses the tie" {
   expect tab.value("Quote name") == "Quote 1" and not tab.is_visible("Remove this quote")
   tab.click("4 panels and 6 batteries, MWK 3,880,000. Sufficient")
   tab.click("Add a quote")
-  expect tab.value("Quote name") == "Quote 2" and open_quote(tab) == "Quote 2"
+  expect tab.value("Quote name") == "Quote 2" and name_of_open_quote(tab) == "Quote 2"
   expect cells(tab, 3) == ["MWK 2,770,000", "MWK 2,770,000"] and winner(tab) == "Quote 1"
   expect cells(tab, 4) == ["", "The same price"]
   expect tab.texts(css(".shopping h2, .total b")) == ["Shopping list from Quote 2", "MWK 2,770,000"]
@@ -67,9 +71,9 @@ test "a name is trimmed and counted in characters, and frees its number" {
   tab = form_for(three_quotes())
   tab.click("Open Quote 1")
   enter(tab, "Quote name", "  {name} ")
-  expect open_quote(tab) == name and tab.is_focused("Panel size")
+  expect name_of_open_quote(tab) == name and tab.is_focused("Panel size")
   tab.click("Add a quote")
-  expect names(tab) == [name, "Quote 2", "Quote 3", "Quote 1"]
+  expect quote_names(tab) == [name, "Quote 2", "Quote 3", "Quote 1"]
 }
 
 test "removing the open quote opens the winner, and Undo puts it back in its place" {
@@ -78,21 +82,23 @@ test "removing the open quote opens the winner, and Undo puts it back in its pla
   tab.click("Add a quote")
   enter(tab, "Panel size", "10")
   expect cells(tab, 2)[3] == "No small system is enough"
-  expect answer(tab)[..2] == ["4 panels and 2 batteries", "MWK 2,640,000 from Quote 2"]
+  expect answer_lines(tab)[..2] == ["4 panels and 2 batteries", "MWK 2,640,000 from Quote 2"]
 
   four = saved_plan(tab)
   remove_quote(tab, "Quote 2")
-  expect winner(tab) == "Quote 1" and open_quote(tab) == "Quote 1"
+  expect winner(tab) == "Quote 1" and name_of_open_quote(tab) == "Quote 1"
   tab.click("Undo")
-  expect saved_plan(tab) == four and winner(tab) == "Quote 2" and open_quote(tab) == "Quote 1"
+  expect saved_plan(tab) == four
+    and winner(tab) == "Quote 2"
+    and name_of_open_quote(tab) == "Quote 1"
 
   remove_quote(tab, "Quote 2")
   tab.click("Add a quote")
-  expect names(tab) == ["Quote 1", "Quote 3", "Quote 4", "Quote 2"]
+  expect quote_names(tab) == ["Quote 1", "Quote 3", "Quote 4", "Quote 2"]
 
   tab.click("Undo")
   expect tab.is_visible("There's no room for it, since a plan holds up to 4 quotes.")
-  expect names(tab) == ["Quote 1", "Quote 3", "Quote 4", "Quote 2"]
+  expect quote_names(tab) == ["Quote 1", "Quote 3", "Quote 4", "Quote 2"]
 }
 
 test "a quote whose name has been taken comes back under another" {
@@ -100,7 +106,7 @@ test "a quote whose name has been taken comes back under another" {
   remove_quote(tab, "Quote 2")
   tab.click("Add a quote")
   tab.click("Undo")
-  expect names(tab) == ["Quote 1", "Quote 4", "Quote 3", "Quote 2"]
+  expect quote_names(tab) == ["Quote 1", "Quote 4", "Quote 3", "Quote 2"]
   expect saved_plan(tab).quotes[1].equipment == three_quotes().quotes[1].equipment
   expect tab.is_visible("Another quote is now called “Quote 2”, so this one is back as “Quote 4”.")
 }
@@ -108,7 +114,7 @@ test "a quote whose name has been taken comes back under another" {
 test "a quote can't be put back into a plan that it never came from" {
   tab = form_for(three_quotes())
   remove_quote(tab, "Quote 3")
-  expect tab.is_visible("Undo") and open_quote(tab) == "Quote 2"
+  expect tab.is_visible("Undo") and name_of_open_quote(tab) == "Quote 2"
   replacer = if each(true, false) { open_tab("/") } else { tab }
   replacer.click("Start over")
   replacer.click("Replace my plan")
@@ -129,7 +135,7 @@ test "an entry reaches the open quote after another tab removes one above it" {
 
   if not is_typed_first { first.type("Panel price", "310,000") }
   first.press("enter")
-  expect names(first) == ["Quote 2", "Quote 3"] and open_quote(first) == "Quote 2"
+  expect quote_names(first) == ["Quote 2", "Quote 3"] and name_of_open_quote(first) == "Quote 2"
   expect saved_plan(first).quotes.map(quote => Int(quote.equipment.panel_price))
     == [310_000, 300_000]
 }
@@ -138,11 +144,11 @@ test "another tab's rename doesn't switch the open quote, but its removal does" 
   (first, second) = (form_for(three_quotes()), form_for(three_quotes()))
   for tab in [first, second] { tab.click("Open Quote 3") }
   enter(second, "Quote name", "Lithium")
-  expect open_quote(first) == "Lithium"
+  expect name_of_open_quote(first) == "Lithium"
   second.click("Remove this quote")
-  expect open_quote(first) == "Quote 2"
+  expect name_of_open_quote(first) == "Quote 2"
   second.click("Undo")
-  expect open_quote(first) == "Quote 2"
+  expect name_of_open_quote(first) == "Quote 2"
 }
 
 // What another tab may do to Quote 2, which this one has open.
@@ -212,7 +218,7 @@ test "one tap can finish an entry and open another quote" {
   tab.tap("Open Quote 3")
   expect saved_plan(tab).quotes.map(quote => Int(quote.equipment.panel_price))
     == [190_000, 310_000, 300_000]
-  expect open_quote(tab) == "Quote 3" and tab.value("Panel price") == "300,000"
+  expect name_of_open_quote(tab) == "Quote 3" and tab.value("Panel price") == "300,000"
 }
 
 fn undos(tab: BrowserTab) -> Int { tab.count(css(".toast button", text: "Undo")) }
@@ -225,7 +231,7 @@ test "a double click or a double tap removes one quote, with one Undo" {
     for _ in 0..2 { tab.tap("Remove this quote") }
   }
 
-  expect names(tab) == ["Quote 1", "Quote 3"] and undos(tab) == 1
+  expect quote_names(tab) == ["Quote 1", "Quote 3"] and undos(tab) == 1
   tab.click("Undo")
   expect saved_plan(tab) == three_quotes()
 }
@@ -243,5 +249,5 @@ test "presses that are a second or more apart remove one quote each" {
     wait(gap)
   }
 
-  expect names(tab) == ["Quote 3"] and undos(tab) == 2
+  expect quote_names(tab) == ["Quote 3"] and undos(tab) == 2
 }

@@ -1,7 +1,7 @@
 import test_tabs { BrowserTab, css, open_tab }
 import ./helpers {
-  answer, cells, enter, load_with, open_quote, saved_plan, saving, saving_line, three_quotes,
-  winner,
+  answer_lines, cells, enter, open_saved, name_of_open_quote, saved_plan, saving, saving_line,
+  three_quotes, winner,
 }
 import ./plan { Plan }
 import ./equipment
@@ -11,19 +11,19 @@ with test_tabs
 
 const what_if = "This list is only a what-if. It isn't the answer at the top of the page."
 
-fn prices(tab: BrowserTab) -> List<Text> { tab.texts(css(".quotes .price")) }
+fn row_prices(tab: BrowserTab) -> List<Text> { tab.texts(css(".quotes .price")) }
 
 fn with_budget(budget: equipment.Money) -> BrowserTab {
-  load_with(Plan { ..three_quotes(), goal: :fixed_budget, budget })
+  open_saved(Plan { ..three_quotes(), goal: :fixed_budget, budget })
 }
 
 test "each quote has a row, with how much more it costs and what's still made up" {
-  tab = load_with(three_quotes())
+  tab = open_saved(three_quotes())
   expect tab.texts(css(".quotes .name button")) == ["Quote 1", "Quote 2", "Quote 3"]
   expect winner(tab) == "Quote 2" and tab.texts(css(".quotes .badge")) == ["Winner"]
   expect cells(tab, 2)
     == ["7 panels and 2 batteries", "4 panels and 2 batteries", "3 panels and 1 battery"]
-  expect prices(tab) == ["MWK 2,770,000", "MWK 2,640,000", "MWK 2,950,000"]
+  expect row_prices(tab) == ["MWK 2,770,000", "MWK 2,640,000", "MWK 2,950,000"]
   expect cells(tab, 4) == ["MWK 130,000 more", "", "MWK 310,000 more"]
   expect List.filled_by(3, at => tab.texts(css(".quotes tr:nth-child({at + 1}) small")).join(""))
     == [
@@ -36,7 +36,7 @@ test "each quote has a row, with how much more it costs and what's still made up
 test "with a budget, a row has its hours" {
   tab = with_budget(3_500_000)
   expect cells(tab, 4) == ["5 hours", "6 hours", "6 hours"] and winner(tab) == "Quote 2"
-  expect prices(tab) == ["MWK 3,340,000", "MWK 2,940,000", "MWK 3,250,000"]
+  expect row_prices(tab) == ["MWK 3,340,000", "MWK 2,940,000", "MWK 3,250,000"]
 
   tab.click("Open Quote 1")
   expect tab.texts(css(".outlook h2"))
@@ -48,33 +48,33 @@ test "if the budget buys nothing, each row has what it lacks, and the first is o
   tab = with_budget(2_000_000)
   expect cells(tab, 4)
     == ["390,000", "40,000", "650,000"].map(amount => "One hour needs MWK {amount} more")
-  expect prices(tab) == ["MWK 2,390,000", "MWK 2,040,000", "MWK 2,650,000"]
-  expect winner(tab) == "" and open_quote(tab) == "Quote 1" and tab.is_visible(what_if)
+  expect row_prices(tab) == ["MWK 2,390,000", "MWK 2,040,000", "MWK 2,650,000"]
+  expect winner(tab) == "" and name_of_open_quote(tab) == "Quote 1" and tab.is_visible(what_if)
 }
 
 test "a quote with nothing sufficient says so" {
   var school = Plan { ..three_quotes(), goal: each(plan.Goal.all) }
   school.quotes[0].equipment.panel_watts = 10
-  tab = load_with(school)
+  tab = open_saved(school)
   expect cells(tab, 2)[0] == "No small system is enough" and cells(tab, 4)[0] == ""
-  expect prices(tab).size == 2 and winner(tab) == "Quote 2"
+  expect row_prices(tab).size == 2 and winner(tab) == "Quote 2"
 }
 
 test "there's no table for one quote, or while the headline asks for a load" {
   expect open_tab("/").count(css(".quotes")) == 0
   tab = with_budget(3_500_000)
   tab.click("Include Classroom lights")
-  expect answer(tab)[0] == "Nothing is on for study" and tab.count(css(".quotes")) == 0
+  expect answer_lines(tab)[0] == "Nothing is on for study" and tab.count(css(".quotes")) == 0
   tab.click("Find the cheapest")
   expect tab.count(css(".quotes")) == 1
   tab.click("Include Laptops")
   tab.click("Include Security light")
-  expect answer(tab)[0] == "There's nothing to power yet" and tab.count(css(".quotes")) == 0
+  expect answer_lines(tab)[0] == "There's nothing to power yet" and tab.count(css(".quotes")) == 0
 }
 
 test "the winner opens, and choosing another row shows that quote as a what-if" {
-  tab = load_with(three_quotes())
-  expect open_quote(tab) == "Quote 2" and tab.texts(css(".lowest")) == ["Lowest 66%"]
+  tab = open_saved(three_quotes())
+  expect name_of_open_quote(tab) == "Quote 2" and tab.texts(css(".lowest")) == ["Lowest 66%"]
   expect not tab.is_visible(what_if)
   tab.click("3 panels and 2 batteries, MWK 2,340,000. Dips below the reserve")
 
@@ -85,7 +85,7 @@ test "the winner opens, and choosing another row shows that quote as a what-if" 
   expect tab.texts(css(".shopping h2, .total b")) == ["Shopping list from Quote 3", "MWK 2,950,000"]
   expect tab.texts(css(".hero .time"))[0]
     .ends_with("if you had 3 panels and 1 battery from Quote 3")
-  expect answer(tab)[..2] == ["4 panels and 2 batteries", "MWK 2,640,000 from Quote 2"]
+  expect answer_lines(tab)[..2] == ["4 panels and 2 batteries", "MWK 2,640,000 from Quote 2"]
 
   // Three panels make 990 W × 5.5 h × 80% on a clear day.
   tab.click("Show each day")
@@ -93,7 +93,7 @@ test "the winner opens, and choosing another row shows that quote as a what-if" 
   tab.click("Equipment")
   expect tab.value("Battery price") == "1,400,000"
   tab.reload()
-  expect open_quote(tab) == "Quote 2"
+  expect name_of_open_quote(tab) == "Quote 2"
 }
 
 test "choosing a row drops a bar that was picked" {
@@ -104,10 +104,12 @@ test "choosing a row drops a bar that was picked" {
 }
 
 test "an edit changes the open quote alone, which stays open though it no longer wins" {
-  tab = load_with(three_quotes())
+  tab = open_saved(three_quotes())
   tab.click("Equipment")
   enter(tab, "Panel price", "500,000")
-  expect winner(tab) == "Quote 1" and open_quote(tab) == "Quote 2" and tab.is_visible(what_if)
+  expect winner(tab) == "Quote 1"
+    and name_of_open_quote(tab) == "Quote 2"
+    and tab.is_visible(what_if)
 
   var expected = three_quotes()
   expected.quotes[1].equipment.panel_price = 500_000
@@ -115,11 +117,11 @@ test "an edit changes the open quote alone, which stays open though it no longer
 }
 
 test "a link holds every quote, and opens the winner" {
-  tab = load_with(Plan { ..three_quotes(), study_hours: 4 })
+  tab = open_saved(Plan { ..three_quotes(), study_hours: 4 })
   tab.click("Open Quote 1")
   tab.visit("/#{link.pack(three_quotes())}")
   tab.click("Open it")
-  expect saved_plan(tab) == three_quotes() and open_quote(tab) == "Quote 2"
+  expect saved_plan(tab) == three_quotes() and name_of_open_quote(tab) == "Quote 2"
 }
 
 test "the table prints, and fits a small phone" {
@@ -127,7 +129,7 @@ test "the table prints, and fits a small phone" {
   var school = Plan { ..three_quotes(), goal: each(plan.Goal.all), budget: 2_500_000 }
   school.quotes[1].name = "W".repeat(30)
   school.quotes[2].equipment.battery_price = 9_999_999_999
-  tab = load_with(school)
+  tab = open_saved(school)
   tab.click("Equipment")
   for width in [320, 660, 1000] {
     tab.resize(width, 640)
@@ -138,12 +140,12 @@ test "the table prints, and fits a small phone" {
 
   tab.resize(700, 1000)
   tab.set_printing(true)
-  expect prices(tab).size == 3 and winner(tab) == school.quotes[1].name
+  expect row_prices(tab).size == 3 and winner(tab) == school.quotes[1].name
   expect not tab.overflows_horizontally(css(".quotes .data-table"))
 }
 
 test "a battery life gives the cost over ten years, and the row that saves the most" {
-  tab = load_with(three_quotes())
+  tab = open_saved(three_quotes())
   expect cells(tab, 5) == ["MWK 5,290,000", "MWK 5,160,000", "MWK 2,950,000"]
   lithium = "3 panels and 1 battery from Quote 3"
   expect saving(tab) == saving_line(lithium, "2,210,000", "2,950,000")
@@ -166,7 +168,7 @@ test "a battery life gives the cost over ten years, and the row that saves the m
 }
 
 test "a battery life that isn't 1 to 20 whole years is put back" {
-  tab = load_with(three_quotes())
+  tab = open_saved(three_quotes())
   tab.click("Equipment")
   enter(tab, "Battery life", each("0", "21", "2.5"))
   expect tab.is_visible(
@@ -191,7 +193,7 @@ test "only a system with the winner's hours is said to save, whatever the budget
 test "the earlier of two rows that save the same is named" {
   var school = three_quotes()
   school.quotes[0] = Quote { ..school.quotes[2], id: "twin", name: "Twin" }
-  expect saving(load_with(school))
+  expect saving(open_saved(school))
     == saving_line("3 panels and 1 battery from Twin", "2,210,000", "2,950,000")
 }
 
@@ -202,7 +204,7 @@ test "a price has room on a small phone, with or without the ten-year column" {
     for at in 0..3 { school.quotes[at].battery_life = none }
   }
 
-  tab = load_with(school)
+  tab = open_saved(school)
   for width in [320, 340, 390] {
     tab.resize(width, 640)
     expect tab.bounding_box(css(".quotes tr:first-child .price")).height < 30.0
@@ -212,7 +214,7 @@ test "a price has room on a small phone, with or without the ten-year column" {
 test "each amount is on one line, on a desk screen or a phone" {
   set_time_limit(3m)
   (goal, count) = each((plan.Goal.cheapest_system, 8), (plan.Goal.fixed_budget, 9))
-  tab = load_with(Plan { ..three_quotes(), goal, budget: 2_000_000 })
+  tab = open_saved(Plan { ..three_quotes(), goal, budget: 2_000_000 })
   expect tab.count(css(".quotes .amount")) == count
   for width in [1360, 992, 770, 320] {
     tab.resize(width, 900)
@@ -230,7 +232,7 @@ test "a long amount breaks only where there's no room for it" {
   set_time_limit(3m)
   var school = three_quotes()
   school.quotes[0].equipment.other_costs = 9_999_999_999
-  tab = load_with(school)
+  tab = open_saved(school)
   for (width, is_whole) in [(1360, true), (992, false), (390, true)] {
     tab.resize(width, 900)
     expect not tab.overflows_horizontally(css(".quotes .data-table"))

@@ -1,6 +1,8 @@
 // Reads back the line under the table of quotes, which names the best buy over ten years.
 import test_tabs { css }
-import ./helpers { answer, cells, enter, load_with, saving, saving_line, three_quotes, winner }
+import ./helpers {
+  answer_lines, cells, enter, open_saved, saving, saving_line, three_quotes, winner,
+}
 import ./plan { Plan, example }
 import ./quote { Quote }
 
@@ -23,8 +25,8 @@ fn with_dearer_rival() -> Plan {
 }
 
 test "the winner's own quote is named if it sells the best system for less" {
-  tab = load_with(with_dearer_rival())
-  expect answer(tab)[..2] == ["9 panels and 4 batteries", "MWK 3,990,000 from Quote 1"]
+  tab = open_saved(with_dearer_rival())
+  expect answer_lines(tab)[..2] == ["9 panels and 4 batteries", "MWK 3,990,000 from Quote 1"]
   expect cells(tab, 5) == ["MWK 9,030,000", "MWK 6,760,000"] and saving(tab) == from_quote_1
 
   tab.click("Open Quote 2")
@@ -34,7 +36,7 @@ test "the winner's own quote is named if it sells the best system for less" {
 }
 
 test "the line follows each quote's battery life and stock" {
-  tab = load_with(with_dearer_rival())
+  tab = open_saved(with_dearer_rival())
   tab.click("Open Quote 2")
   tab.click("Equipment")
   enter(tab, "Battery life", "5")
@@ -50,17 +52,17 @@ test "the line follows each quote's battery life and stock" {
 
 test "the line names only a system that the budget covers" {
   (budget, expected) = each((4_099_999, ""), (4_100_000, from_quote_1))
-  tab = load_with(Plan { ..with_dearer_rival(), goal: :fixed_budget, budget })
-  expect answer(tab)[..2]
+  tab = open_saved(Plan { ..with_dearer_rival(), goal: :fixed_budget, budget })
+  expect answer_lines(tab)[..2]
     == ["7 hours of study every evening", "9 panels and 4 batteries from Quote 1"]
   expect cells(tab, 3)[0] == "MWK 3,990,000" and saving(tab) == expected
 }
 
 test "the line names the earlier of two quotes that are alike" {
-  expect saving(load_with(twins())) == from_quote_1
+  expect saving(open_saved(twins())) == from_quote_1
 }
 
 test "the line may name another row's own system" {
-  expect saving(load_with(three_quotes()))
+  expect saving(open_saved(three_quotes()))
     == saving_line("3 panels and 1 battery from Quote 3", "2,210,000", "2,950,000")
 }

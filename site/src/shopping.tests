@@ -1,5 +1,5 @@
 import test_tabs { BrowserTab, css, open_tab }
-import ./helpers { answer, enter, open_with, plain_school }
+import ./helpers { answer_lines, enter, open_then_receive, plain_school }
 import ./plan { Goal, Load, Plan }
 
 with test_tabs
@@ -76,7 +76,7 @@ fn warns(tab: BrowserTab) -> Bool { tab.has_text(css(".shopping"), idle_warning)
 
 test "the list and its printout warn that an idle inverter isn't counted" {
   tab = open_tab("/")
-  expect warns(tab) and answer(tab)[0] == "7 panels and 2 batteries"
+  expect warns(tab) and answer_lines(tab)[0] == "7 panels and 2 batteries"
   tab.set_printing(true)
   expect warns(tab)
 }
@@ -92,7 +92,7 @@ test "the warning goes with the laptops, and idle use can be added as a load" {
   tab.click("Something else")
   enter(tab, "Each uses", "15")
   tab.type("On for", "24")
-  expect answer(tab)[..2] == ["10 panels and 2 batteries", "MWK 3,340,000"]
+  expect answer_lines(tab)[..2] == ["10 panels and 2 batteries", "MWK 3,340,000"]
 }
 
 data Appliance { is_included: Bool, uses_inverter: Bool, is_for_study: Bool }
@@ -117,7 +117,7 @@ test "any list warns just when an included load needs the inverter" (
     })
   }
 
-  tab = open_with(school)
+  tab = open_then_receive(school)
   if is_what_if { tab.click(css("tr:last-child td:last-child .square")) }
   expect warns(tab) == appliances.any(it => it.is_included and it.uses_inverter)
 }

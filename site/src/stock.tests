@@ -1,6 +1,8 @@
 // Follows a supplier's stock of batteries through the whole page.
 import test_tabs { BrowserTab, css, open_tab }
-import ./helpers { answer, cells, enter, load_with, plain_school, saved_plan, three_quotes, winner }
+import ./helpers {
+  answer_lines, cells, enter, open_saved, plain_school, saved_plan, three_quotes, winner,
+}
 import ./plan { Plan, example }
 
 with test_tabs
@@ -13,7 +15,7 @@ fn set_stock(tab: BrowserTab, typed: Str) {
 }
 
 fn open_for(hours: plan.StudyHours, stock: Str) -> BrowserTab {
-  tab = load_with(Plan { ..example(), study_hours: hours })
+  tab = open_saved(Plan { ..example(), study_hours: hours })
   set_stock(tab, stock)
   tab
 }
@@ -24,14 +26,14 @@ fn stocks(tab: BrowserTab) -> List<Text> {
 }
 
 test "a stock that's enough leaves the answer alone" {
-  (tab, typed) = (load_with(example()), each("", "2", "100", "999"))
+  (tab, typed) = (open_saved(example()), each("", "2", "100", "999"))
   set_stock(tab, typed)
   expect stocks(tab) == [typed]
-  expect answer(tab)[..2] == ["7 panels and 2 batteries", "MWK 2,770,000"]
+  expect answer_lines(tab)[..2] == ["7 panels and 2 batteries", "MWK 2,770,000"]
 }
 
 test "a stock that isn't a whole number from 1 to 999 is put back" {
-  (tab, before) = (load_with(example()), each("", "4"))
+  (tab, before) = (open_saved(example()), each("", "4"))
   set_stock(tab, before)
   set_stock(tab, each("0", "1000", "2.5"))
   kept = if before == "" { "blank" } else { before }
@@ -42,7 +44,7 @@ test "a stock that isn't a whole number from 1 to 999 is put back" {
 }
 
 test "a stock belongs to one quote, and is copied with it" {
-  tab = load_with(three_quotes())
+  tab = open_saved(three_quotes())
   set_stock(tab, "6")
   tab.click("Add a quote")
   expect stocks(tab) == ["", "6", "", "6"] and tab.value("Batteries in stock") == "6"
@@ -51,7 +53,7 @@ test "a stock belongs to one quote, and is copied with it" {
 }
 
 test "a printout gives the open quote's stock, if it has one" {
-  tab = load_with(three_quotes())
+  tab = open_saved(three_quotes())
   set_stock(tab, "6")
   is_limited = each(true, false)
   if not is_limited { tab.click("Open Quote 1") }
@@ -63,15 +65,15 @@ test "a printout gives the open quote's stock, if it has one" {
 test "more panels make up for batteries that aren't in stock" {
   unlimited: List<Text> = ["9 panels and 4 batteries", "MWK 3,990,000"]
   tab = open_for(7, each("", "4"))
-  expect answer(tab)[..2] == unlimited
+  expect answer_lines(tab)[..2] == unlimited
 
   // A third battery is no use, since a set takes two.
   set_stock(tab, each("2", "3"))
-  expect answer(tab)[..2] == ["14 panels and 2 batteries", "MWK 4,100,000"]
+  expect answer_lines(tab)[..2] == ["14 panels and 2 batteries", "MWK 4,100,000"]
   expect tab.texts(css(".lowest")) == ["Lowest 50%"]
 
   set_stock(tab, "")
-  expect answer(tab)[..2] == unlimited
+  expect answer_lines(tab)[..2] == unlimited
 }
 
 test "a reload, a link and a printout all keep the stock" {
@@ -81,7 +83,7 @@ test "a reload, a link and a printout all keep the stock" {
   other = open_tab("/#{address.cut('#').1 else ""}", browser: "phone")
   tab.reload()
   for opened in [tab, other] {
-    expect answer(opened)[..2] == ["14 panels and 2 batteries", "MWK 4,100,000"]
+    expect answer_lines(opened)[..2] == ["14 panels and 2 batteries", "MWK 4,100,000"]
     expect stocks(opened) == ["2"]
   }
 
@@ -93,7 +95,7 @@ test "a budget buys only what's in stock" {
   tab = open_for(3, "2")
   tab.click("I have a budget")
   enter(tab, "Budget", "4,000,000")
-  expect answer(tab) == [
+  expect answer_lines(tab) == [
     "6 hours of study every evening",
     "11 panels and 2 batteries",
     "The whole system costs MWK 3,530,000. It keeps the lights on even through 3 cloudy days in a row. Another hour needs MWK 100,000 more in the budget.",
@@ -101,22 +103,22 @@ test "a budget buys only what's in stock" {
   expect tab.texts(css(".bar small"))[5..] == ["3.53M", "4.10M", "none"]
 
   set_stock(tab, "")
-  expect answer(tab)[0] == "7 hours of study every evening"
+  expect answer_lines(tab)[0] == "7 hours of study every evening"
   enter(tab, "Budget", "4,400,000")
-  expect answer(tab)[0] == "8 hours of study every evening"
+  expect answer_lines(tab)[0] == "8 hours of study every evening"
 }
 
 test "when no system is enough, the chart has the complete sets in stock, up to twelve" {
   (stock, shown) = each(("2", 2), ("5", 4), ("23", 22), ("24", 24), ("100", 24))
   tab = open_for(3, stock)
   enter(tab, "Panel size", "10")
-  expect answer(tab)[0] == "No small system is enough"
+  expect answer_lines(tab)[0] == "No small system is enough"
   expect tab.texts(css(".outlook h2")) == ["24 panels and {shown} batteries, hour by hour"]
 }
 
 test "when too few are in stock, it says so, and shows the most that the supplier can do" {
   tab = open_for(8, "2")
-  expect answer(tab)[0] == too_few
+  expect answer_lines(tab)[0] == too_few
   expect tab.texts(css(".outlook h2, .outlook .badge, .lowest"))
     == ["24 panels and 2 batteries, hour by hour", "Dips below the reserve", "Lowest 47%"]
   expect tab.texts(css(".hero .time"))[0].ends_with("if you had 24 panels and 2 batteries")
@@ -128,7 +130,7 @@ test "too few may be in stock for another hour, whether or not she could pay for
   tab = open_for(3, "2")
   tab.click("I have a budget")
   enter(tab, "Budget", each("4,400,000", "4,100,000"))
-  expect answer(tab) == [
+  expect answer_lines(tab) == [
     "7 hours of study every evening",
     "14 panels and 2 batteries",
     "The whole system costs MWK 4,100,000. It keeps the lights on even through 3 cloudy days in a row. {too_few} for another hour.",
@@ -143,18 +145,18 @@ test "the stock is blamed only for hours that more batteries would give" {
   // back 12,240.
   var school = Plan { ..plain_school(), goal: :fixed_budget, budget: 999_000_000 }
   school.loads[0].count = 100
-  tab = load_with(school)
+  tab = open_saved(school)
   set_stock(tab, "20")
-  expect answer(tab)[2].ends_with("No small system gives another hour.")
+  expect answer_lines(tab)[2].ends_with("No small system gives another hour.")
   expect not tab.has_text(css("body"), too_few)
 
   set_stock(tab, "19")
-  expect answer(tab)[2].ends_with("{too_few} for another hour.")
+  expect answer_lines(tab)[2].ends_with("{too_few} for another hour.")
   expect tab.is_visible("3 hours: too few batteries are in stock")
   expect tab.is_visible("4 hours: no small system is enough")
 
   set_stock(tab, "7")
-  expect answer(tab)[0] == too_few and tab.count(css(".bars")) == 0
+  expect answer_lines(tab)[0] == too_few and tab.count(css(".bars")) == 0
   expect tab.is_visible("{too_few} for even one hour of study.")
 }
 
@@ -163,11 +165,11 @@ test "a quote with too few in stock says so, and loses" {
   tab.click("Add a quote")
   enter(tab, "Panel size", "330")
   enter(tab, "Panel price", "300,000")
-  expect answer(tab)[..2] == ["5 panels and 4 batteries", "MWK 3,780,000 from Quote 2"]
+  expect answer_lines(tab)[..2] == ["5 panels and 4 batteries", "MWK 3,780,000 from Quote 2"]
 
   set_stock(tab, "2")
   expect cells(tab, 2) == ["11 panels and 4 batteries", too_few] and winner(tab) == "Quote 1"
-  expect answer(tab)[..2] == ["11 panels and 4 batteries", "MWK 4,370,000 from Quote 1"]
+  expect answer_lines(tab)[..2] == ["11 panels and 4 batteries", "MWK 4,370,000 from Quote 1"]
 
   tab.click("Add a quote")
   expect stocks(tab) == ["", "2", "2"]
@@ -177,8 +179,8 @@ test "the headline blames the stock if any one quote would do but for that" {
   var school = Plan { ..three_quotes(), goal: each(plan.Goal.all) }
   for at in [0, 2] { school.quotes[at].equipment.panel_watts = 10 }
   school.quotes[1].equipment.stock = 1
-  tab = load_with(school)
-  expect answer(tab)[0] == too_few
+  tab = open_saved(school)
+  expect answer_lines(tab)[0] == too_few
   expect cells(tab, 2) == ["No small system is enough", too_few, "No small system is enough"]
 }
 
@@ -199,7 +201,7 @@ test "a square that's not in stock is marked and never starred, but can be picke
     == ["Sufficient", "Not in stock", "MWK 3,990,000"]
   expect tab.has_text(css(".shopping"), "only a what-if")
   expect tab.has_text(css(".chosen"), "110,000 less than the cheapest in stock that works")
-  expect answer(tab)[..2] == ["14 panels and 2 batteries", "MWK 4,100,000"]
+  expect answer_lines(tab)[..2] == ["14 panels and 2 batteries", "MWK 4,100,000"]
   expect tab.texts(css(".eyebrow")) == ["The cheapest system in stock that works"]
 
   set_stock(tab, "")
@@ -209,7 +211,7 @@ test "a square that's not in stock is marked and never starred, but can be picke
 
 test "with too few for one set, one set is shown as not in stock" {
   tab = open_for(3, "1")
-  expect answer(tab)[0] == too_few and tab.count(css("td .best")) == 0
+  expect answer_lines(tab)[0] == too_few and tab.count(css("td .best")) == 0
   expect tab.texts(css(".outlook h2, .outlook .badge"))
     == ["24 panels and 2 batteries, hour by hour", "Sufficient", "Not in stock"]
   expect tab.has_text(css(".shopping"), "only a what-if")

@@ -1,23 +1,23 @@
 import json
 import test_tabs { css, open_tab }
-import ./helpers { answer, open_with, plain_school, saved_plan }
+import ./helpers { answer_lines, open_then_receive, plain_school, saved_plan }
 
 with test_tabs
 
 test "a copied link opens the same plan on another device" {
-  tab = open_with(plain_school())
+  tab = open_then_receive(plain_school())
   tab.click("Copy link")
   address = tab.copied() else panic("nothing was copied")
   expect address.starts_with("http")
 
   other = open_tab("/#{address.cut('#').1 else ""}", browser: "phone")
   expect saved_plan(other) == plain_school() and other.address() == "/"
-  expect answer(other)[0] == "3 panels and 2 batteries"
+  expect answer_lines(other)[0] == "3 panels and 2 batteries"
 }
 
 test "a link replaces her own plan only if she agrees" {
   agrees = each(true, false)
-  tab = open_with(plain_school())
+  tab = open_then_receive(plain_school())
   shared = Plan { ..example(), study_hours: 5 }
   tab.visit("/#{link.pack(shared)}")
   tab.click(if agrees { "Open it" } else { "Cancel" })
@@ -27,14 +27,14 @@ test "a link replaces her own plan only if she agrees" {
 }
 
 test "a link that was cut short changes nothing" {
-  tab = open_with(plain_school())
+  tab = open_then_receive(plain_school())
   tab.visit("/#{link.pack(example()).first_bytes(200)}")
   expect tab.is_visible("That link is damaged, so its plan couldn't be opened.")
   expect saved_plan(tab) == plain_school()
 }
 
 test "starting over asks first, and forgets the system that was picked" {
-  tab = open_with(plain_school())
+  tab = open_then_receive(plain_school())
   tab.click("5 panels and 2 batteries, MWK 2,390,000. Sufficient")
   tab.click("Start over")
   tab.click("Cancel")
@@ -55,7 +55,7 @@ test "a tab that still shows the example asks before replacing work that it hasn
 
   expect saved_plan(tab) == plain_school()
   tab.click("Cancel")
-  expect answer(tab)[0] == "3 panels and 2 batteries"
+  expect answer_lines(tab)[0] == "3 panels and 2 batteries"
 }
 
 test "starting over asks about work that couldn't be saved" {
