@@ -1,11 +1,7 @@
-import test_tabs { css }
-import ./helpers { answer_lines, open_then_receive, three_quotes }
+import test_tabs { css, wait }
+import ./helpers { answer_lines, open_then_receive, three_quotes, with_budget }
 
 with test_tabs
-
-fn answer_for(budget: equipment.Money) -> List<Text> {
-  answer_lines(open_then_receive(Plan { ..three_quotes(), goal: :fixed_budget, budget }))
-}
 
 test "the lowest price wins, and the headline names its quote" {
   tab = open_then_receive(three_quotes())
@@ -15,24 +11,27 @@ test "the lowest price wins, and the headline names its quote" {
 }
 
 test "with a budget the most hours win, and then the lowest price" {
-  expect answer_for(3_500_000)[..2]
+  tab = open_then_receive(with_budget(three_quotes(), 3_500_000))
+  expect answer_lines(tab)[..2]
     == ["6 hours of study every evening", "5 panels and 2 batteries from Quote 2"]
 }
 
 test "another hour may be nearest with another quote" {
-  lines = answer_for(3_540_000)
+  lines = answer_lines(open_then_receive(with_budget(three_quotes(), 3_540_000)))
   expect lines[..2] == ["7 hours of study every evening", "7 panels and 2 batteries from Quote 2"]
   expect lines[2].contains("MWK 3,540,000")
   expect lines[2].ends_with("Another hour needs MWK 10,000 more in the budget, with Quote 3.")
 }
 
 test "the quote with the most hours wins though it costs more" {
-  expect answer_for(3_550_000)[..2]
+  tab = open_then_receive(with_budget(three_quotes(), 3_550_000))
+  expect answer_lines(tab)[..2]
     == ["8 hours of study every evening", "5 panels and 1 battery from Quote 3"]
 }
 
 test "the first hour's shortfall is the least of any quote's" {
-  expect answer_for(2_000_000) == [
+  tab = open_then_receive(with_budget(three_quotes(), 2_000_000))
+  expect answer_lines(tab) == [
     "No study hours to count on",
     "One hour needs MWK 40,000 more in the budget, with Quote 2. Try leaving out a load that can wait.",
   ]

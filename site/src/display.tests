@@ -4,7 +4,7 @@
 // words.
 import test_tabs { BrowserTab, css, open_tab }
 import ./helpers {
-  answer_lines, enter, open_saved, name_of_open_quote, plain_school, saved_plan, winner,
+  answer_lines, enter, name_of_open_quote, open_saved, plain_school, saved_plan, winner,
 }
 import ./plan { Goal, Load, Plan, Span }
 import ./quote { Quote }

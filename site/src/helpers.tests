@@ -1,8 +1,10 @@
 import json
-import test_tabs { BrowserTab, css, open_blank_tab }
-import ./equipment { Equipment, Wiring }
+import test_tabs { BrowserTab, css, open_blank_tab, open_tab }
+import ./equipment { Equipment, Money, Wiring }
 import ./plan { Load, Plan, Weather, example }
 import ./quote { Quote }
+
+pub const what_if_note = "This list is only a what-if. It isn't the answer at the top of the page."
 
 // Opens the page on the example school, and then gives it this plan as another tab would. So the
 // first quote stays open.
@@ -18,6 +20,14 @@ pub fn open_saved(school: Plan) -> BrowserTab {
   tab = open_then_receive(school)
   tab.reload()
   tab
+}
+
+// Copies the tab's link, and follows it on another device.
+pub fn open_copied_link(tab: BrowserTab) -> BrowserTab {
+  tab.click("Copy link")
+  address = tab.copied() else panic("nothing was copied")
+  expect address.starts_with("http")
+  open_tab("/#{address.cut('#').1 else ""}", browser: "phone")
 }
 
 pub fn name_of_open_quote(tab: BrowserTab) -> Text {
@@ -43,9 +53,11 @@ pub fn saving_line(system: Str, saved: Str, price: Str) -> Text {
 // The answer's headline, and the lines below it.
 pub fn answer_lines(tab: BrowserTab) -> List<Text> { tab.texts(css(".answer > :not(.eyebrow)")) }
 
+pub fn count_undos(tab: BrowserTab) -> Int { tab.count(css(".toast button", text: "Undo")) }
+
 // A school whose figures are easy to work out by hand. Its lights use 300 Wh an evening, and no sun
-// gets through its three cloudy days. A panel stores 510 Wh on a clear day, and a set holds 2,400
-// Wh.
+// gets through its three cloudy days. So each hour of study takes 400 Wh over four evenings. A
+// panel stores 510 Wh on a clear day, and a set holds 2,400 Wh, of which it can spare half.
 pub fn plain_school() -> Plan {
   Plan {
     ..example(),
@@ -77,9 +89,18 @@ pub fn three_quotes() -> Plan {
   }
 }
 
+pub fn with_budget(school: Plan, budget: Money) -> Plan {
+  Plan { ..school, goal: :fixed_budget, budget }
+}
+
 pub fn enter(tab: BrowserTab, label: Str, text: Str) {
   tab.type(label, text)
   tab.press("tab")
+}
+
+pub fn enter_budget(tab: BrowserTab, typed: Str) {
+  tab.click("I have a budget")
+  enter(tab, "Budget", typed)
 }
 
 pub fn saved_plan(tab: BrowserTab) -> Plan {

@@ -1,6 +1,6 @@
 import json
 import test_tabs { BrowserTab, css, open_tab }
-import ./helpers { answer_lines, enter, open_then_receive, plain_school, saved_plan }
+import ./helpers { answer_lines, count_undos, enter, open_then_receive, plain_school, saved_plan }
 import ./link
 
 with test_tabs
@@ -180,7 +180,7 @@ test "however the plan is replaced, no earlier removal can be undone into it" {
     tab.click("Remove")
   }
 
-  expect tab.count(css(".toast button", text: "Undo")) == removals
+  expect count_undos(tab) == removals
   replacer = if is_in_other_tab { open_tab("/") } else { tab }
   if way == :start_over {
     replacer.click("Start over")

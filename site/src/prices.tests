@@ -1,19 +1,13 @@
-import test_tabs { BrowserTab, css }
-import ./helpers { answer_lines, enter, open_saved, open_then_receive, plain_school, three_quotes }
+import test_tabs { css, wait }
+import ./helpers {
+  answer_lines, enter, enter_budget, open_saved, open_then_receive, plain_school, three_quotes,
+}
 
 with test_tabs
 
-// Four evenings take 400 Wh for each hour of study. A panel puts back 510 Wh, and a set spares
-// 1,200.
-fn open_with_budget(amount: Str) -> BrowserTab {
-  tab = open_then_receive(plain_school())
-  tab.click("I have a budget")
-  enter(tab, "Budget", amount)
-  tab
-}
-
 test "a budget gives the study hours, and the price of one more" {
-  tab = open_with_budget("3,000,000")
+  tab = open_then_receive(plain_school())
+  enter_budget(tab, "3,000,000")
   expect tab.texts(css(".eyebrow")) == ["What MWK 3,000,000 buys"]
   expect answer_lines(tab) == [
     "3 hours of study every evening",
@@ -30,7 +24,8 @@ test "a budget gives the study hours, and the price of one more" {
 }
 
 test "the bars show each length's price against the budget" {
-  tab = open_with_budget("2,010,000")
+  tab = open_then_receive(plain_school())
+  enter_budget(tab, "2,010,000")
   expect tab.texts(css(".bar small"))
     == ["1.63M", "1.82M", "2.01M", "3.04M", "3.04M", "3.23M", "4.26M", "4.45M"]
   expect tab.texts(css(".bar.affordable b")) == ["1 h", "2 h", "3 h"]
@@ -40,7 +35,8 @@ test "the bars show each length's price against the budget" {
 }
 
 test "a longer evening can be looked at, and is marked as over budget" {
-  tab = open_with_budget("3,000,000")
+  tab = open_then_receive(plain_school())
+  enter_budget(tab, "3,000,000")
   tab.click("2 panels and 2 batteries, MWK 1,820,000. Refills too slowly")
   tab.click("6 hours: MWK 3,230,000, over budget")
   expect tab.texts(css(".outlook h2")) == ["5 panels and 4 batteries, for 6 hours of study"]
@@ -53,7 +49,8 @@ test "a longer evening can be looked at, and is marked as over budget" {
 }
 
 test "a budget may be too small for one hour, or enough for the longest" {
-  tab = open_with_budget("1,629,999")
+  tab = open_then_receive(plain_school())
+  enter_budget(tab, "1,629,999")
   expect answer_lines(tab) == [
     "No study hours to count on",
     "One hour needs MWK 1 more in the budget. Try leaving out a load that can wait.",
@@ -66,7 +63,8 @@ test "a budget may be too small for one hour, or enough for the longest" {
 
 test "money can't buy an hour that no small system gives" {
   // 24 panels put back 12,240 Wh, which is four evenings of 1,000 W for three hours.
-  tab = open_with_budget("999,000,000")
+  tab = open_then_receive(plain_school())
+  enter_budget(tab, "999,000,000")
   tab.click("Edit Lights")
   enter(tab, "How many", "100")
   expect answer_lines(tab)[..2] == ["3 hours of study every evening", "24 panels and 20 batteries"]
@@ -75,7 +73,8 @@ test "money can't buy an hour that no small system gives" {
 }
 
 test "no hours are promised when nothing is on for study" {
-  tab = open_with_budget("3,000,000")
+  tab = open_then_receive(plain_school())
+  enter_budget(tab, "3,000,000")
   tab.click("Edit Lights")
   tab.click("On for as long as study lasts")
   expect answer_lines(tab)[0] == "Nothing is on for study"
@@ -84,7 +83,8 @@ test "no hours are promised when nothing is on for study" {
 }
 
 test "going back to the cheapest system keeps the hours that she asked for" {
-  tab = open_with_budget("9,000,000")
+  tab = open_then_receive(plain_school())
+  enter_budget(tab, "9,000,000")
   tab.click("9 panels and 6 batteries, MWK 4,830,000. Sufficient")
   tab.click("Find the cheapest")
   expect tab.value("Study lasts") == "3"
@@ -92,7 +92,8 @@ test "going back to the cheapest system keeps the hours that she asked for" {
 }
 
 test "the picture is a what-if for any bar but the answer's own" {
-  tab = open_with_budget("3,000,000")
+  tab = open_then_receive(plain_school())
+  enter_budget(tab, "3,000,000")
   tab.click("2 hours: MWK 1,820,000")
   expect tab.texts(css(".hero .time")) == ["Day 4 · 19:00 · if you had 2 panels and 2 batteries"]
   tab.click("3 hours: MWK 2,010,000")
@@ -101,7 +102,8 @@ test "the picture is a what-if for any bar but the answer's own" {
 
 test "a budget can't buy even one hour that no small system gives" {
   // 24 panels put back 12,240 Wh, and four evenings of 5,000 W for one hour take 20,000.
-  tab = open_with_budget("999,000,000")
+  tab = open_then_receive(plain_school())
+  enter_budget(tab, "999,000,000")
   tab.click("Edit Lights")
   enter(tab, "How many", "500")
   expect answer_lines(tab)[0] == "No small system is enough"

@@ -1,7 +1,8 @@
 import json
 import test_tabs { BrowserTab, css, open_tab, wait }
 import ./helpers {
-  answer_lines, cells, enter, open_saved, name_of_open_quote, saved_plan, three_quotes, winner,
+  answer_lines, cells, count_undos, enter, name_of_open_quote, open_saved, saved_plan, three_quotes,
+  winner,
 }
 import ./plan { Plan, example }
 
@@ -221,8 +222,6 @@ test "one tap can finish an entry and open another quote" {
   expect name_of_open_quote(tab) == "Quote 3" and tab.value("Panel price") == "300,000"
 }
 
-fn undos(tab: BrowserTab) -> Int { tab.count(css(".toast button", text: "Undo")) }
-
 test "a double click or a double tap removes one quote, with one Undo" {
   tab = form_for(three_quotes())
   if each(true, false) {
@@ -231,7 +230,7 @@ test "a double click or a double tap removes one quote, with one Undo" {
     for _ in 0..2 { tab.tap("Remove this quote") }
   }
 
-  expect quote_names(tab) == ["Quote 1", "Quote 3"] and undos(tab) == 1
+  expect quote_names(tab) == ["Quote 1", "Quote 3"] and count_undos(tab) == 1
   tab.click("Undo")
   expect saved_plan(tab) == three_quotes()
 }
@@ -249,5 +248,5 @@ test "presses that are a second or more apart remove one quote each" {
     wait(gap)
   }
 
-  expect quote_names(tab) == ["Quote 3"] and undos(tab) == 2
+  expect quote_names(tab) == ["Quote 3"] and count_undos(tab) == 2
 }

@@ -1,21 +1,14 @@
 import test_tabs { BrowserTab, css, open_tab }
 import ./helpers {
-  answer_lines, cells, enter, open_saved, name_of_open_quote, saved_plan, saving, saving_line,
-  three_quotes, winner,
+  answer_lines, cells, enter, name_of_open_quote, open_saved, saved_plan, saving, saving_line,
+  three_quotes, what_if_note, winner, with_budget,
 }
 import ./plan { Plan }
-import ./equipment
 import ./link
 
 with test_tabs
 
-const what_if = "This list is only a what-if. It isn't the answer at the top of the page."
-
 fn row_prices(tab: BrowserTab) -> List<Text> { tab.texts(css(".quotes .price")) }
-
-fn with_budget(budget: equipment.Money) -> BrowserTab {
-  open_saved(Plan { ..three_quotes(), goal: :fixed_budget, budget })
-}
 
 test "each quote has a row, with how much more it costs and what's still made up" {
   tab = open_saved(three_quotes())
@@ -34,22 +27,22 @@ test "each quote has a row, with how much more it costs and what's still made up
 }
 
 test "with a budget, a row has its hours" {
-  tab = with_budget(3_500_000)
+  tab = open_saved(with_budget(three_quotes(), 3_500_000))
   expect cells(tab, 4) == ["5 hours", "6 hours", "6 hours"] and winner(tab) == "Quote 2"
   expect row_prices(tab) == ["MWK 3,340,000", "MWK 2,940,000", "MWK 3,250,000"]
 
   tab.click("Open Quote 1")
   expect tab.texts(css(".outlook h2"))
     == ["10 panels and 2 batteries from Quote 1, for 5 hours of study"]
-  expect tab.is_visible("5 hours: MWK 3,340,000") and tab.is_visible(what_if)
+  expect tab.is_visible("5 hours: MWK 3,340,000") and tab.is_visible(what_if_note)
 }
 
 test "if the budget buys nothing, each row has what it lacks, and the first is open" {
-  tab = with_budget(2_000_000)
+  tab = open_saved(with_budget(three_quotes(), 2_000_000))
   expect cells(tab, 4)
     == ["390,000", "40,000", "650,000"].map(amount => "One hour needs MWK {amount} more")
   expect row_prices(tab) == ["MWK 2,390,000", "MWK 2,040,000", "MWK 2,650,000"]
-  expect winner(tab) == "" and name_of_open_quote(tab) == "Quote 1" and tab.is_visible(what_if)
+  expect winner(tab) == "" and name_of_open_quote(tab) == "Quote 1" and tab.is_visible(what_if_note)
 }
 
 test "a quote with nothing sufficient says so" {
@@ -62,7 +55,7 @@ test "a quote with nothing sufficient says so" {
 
 test "there's no table for one quote, or while the headline asks for a load" {
   expect open_tab("/").count(css(".quotes")) == 0
-  tab = with_budget(3_500_000)
+  tab = open_saved(with_budget(three_quotes(), 3_500_000))
   tab.click("Include Classroom lights")
   expect answer_lines(tab)[0] == "Nothing is on for study" and tab.count(css(".quotes")) == 0
   tab.click("Find the cheapest")
@@ -75,13 +68,13 @@ test "there's no table for one quote, or while the headline asks for a load" {
 test "the winner opens, and choosing another row shows that quote as a what-if" {
   tab = open_saved(three_quotes())
   expect name_of_open_quote(tab) == "Quote 2" and tab.texts(css(".lowest")) == ["Lowest 66%"]
-  expect not tab.is_visible(what_if)
+  expect not tab.is_visible(what_if_note)
   tab.click("3 panels and 2 batteries, MWK 2,340,000. Dips below the reserve")
 
   tab.click("Open Quote 3")
   expect tab.texts(css(".outlook h2, .outlook .badge, .lowest"))
     == ["3 panels and 1 battery from Quote 3, hour by hour", "Sufficient", "Lowest 54%"]
-  expect tab.is_visible("Reserve 20%") and tab.is_visible(what_if)
+  expect tab.is_visible("Reserve 20%") and tab.is_visible(what_if_note)
   expect tab.texts(css(".shopping h2, .total b")) == ["Shopping list from Quote 3", "MWK 2,950,000"]
   expect tab.texts(css(".hero .time"))[0]
     .ends_with("if you had 3 panels and 1 battery from Quote 3")
@@ -97,7 +90,7 @@ test "the winner opens, and choosing another row shows that quote as a what-if" 
 }
 
 test "choosing a row drops a bar that was picked" {
-  tab = with_budget(3_500_000)
+  tab = open_saved(with_budget(three_quotes(), 3_500_000))
   tab.click(css(".bar:nth-child(2)"))
   tab.click(each("Open Quote 2", "Open Quote 3"))
   expect tab.texts(css(".bar[aria-pressed=true] b")) == ["6 h"]
@@ -109,7 +102,7 @@ test "an edit changes the open quote alone, which stays open though it no longer
   enter(tab, "Panel price", "500,000")
   expect winner(tab) == "Quote 1"
     and name_of_open_quote(tab) == "Quote 2"
-    and tab.is_visible(what_if)
+    and tab.is_visible(what_if_note)
 
   var expected = three_quotes()
   expected.quotes[1].equipment.panel_price = 500_000
@@ -178,14 +171,14 @@ test "a battery life that isn't 1 to 20 whole years is put back" {
 }
 
 test "only a system with the winner's hours is said to save, whatever the budget" {
-  expect saving(with_budget(3_500_000))
+  expect saving(open_saved(with_budget(three_quotes(), 3_500_000)))
     == saving_line("4 panels and 1 battery from Quote 3", "2,210,000", "3,250,000")
 
   // Quote 3 now has an hour less than the winner.
-  expect saving(with_budget(3_540_000)) == ""
+  expect saving(open_saved(with_budget(three_quotes(), 3_540_000))) == ""
 
   // The winner has one hour, and Quote 3 lacks the money for one.
-  tab = with_budget(2_040_000)
+  tab = open_saved(with_budget(three_quotes(), 2_040_000))
   expect cells(tab, 4)[1..] == ["1 hour", "One hour needs MWK 610,000 more"]
   expect cells(tab, 5)[1..] == ["MWK 4,560,000", "MWK 2,650,000"] and saving(tab) == ""
 }

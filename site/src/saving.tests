@@ -1,7 +1,7 @@
 // Reads back the line under the table of quotes, which names the best buy over ten years.
 import test_tabs { css }
 import ./helpers {
-  answer_lines, cells, enter, open_saved, saving, saving_line, three_quotes, winner,
+  answer_lines, cells, enter, open_saved, saving, saving_line, three_quotes, winner, with_budget,
 }
 import ./plan { Plan, example }
 import ./quote { Quote }
@@ -52,7 +52,7 @@ test "the line follows each quote's battery life and stock" {
 
 test "the line names only a system that the budget covers" {
   (budget, expected) = each((4_099_999, ""), (4_100_000, from_quote_1))
-  tab = open_saved(Plan { ..with_dearer_rival(), goal: :fixed_budget, budget })
+  tab = open_saved(with_budget(with_dearer_rival(), budget))
   expect answer_lines(tab)[..2]
     == ["7 hours of study every evening", "9 panels and 4 batteries from Quote 1"]
   expect cells(tab, 3)[0] == "MWK 3,990,000" and saving(tab) == expected

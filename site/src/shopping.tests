@@ -1,5 +1,5 @@
 import test_tabs { BrowserTab, css, open_tab }
-import ./helpers { answer_lines, enter, open_then_receive, plain_school }
+import ./helpers { answer_lines, enter, open_then_receive, plain_school, what_if_note }
 import ./plan { Goal, Load, Plan }
 
 with test_tabs
@@ -52,12 +52,11 @@ test "a list for a shorter evening than the headline's says how short" {
 }
 
 test "a printed list says when it isn't the headline's" {
-  note = "This list is only a what-if. It isn't the answer at the top of the page."
   tab = open_tab("/")
-  expect not tab.is_visible(note)
+  expect not tab.is_visible(what_if_note)
   tab.click("4 panels and 6 batteries, MWK 3,880,000. Sufficient")
   tab.set_printing(true)
-  expect tab.is_visible(note)
+  expect tab.is_visible(what_if_note)
 }
 
 test "with a battery life, the list has the ten-year cost of the system on show" {

@@ -1,30 +1,28 @@
 import ./equipment { Wiring }
+import ./helpers { plain_school }
 import ./plan { Load, Proposal, Span, Weather }
 
 fn best_for(school: Proposal) -> System? { Sizing(Stretch(school, school.study_hours)).best }
 
-// One 100 W load for three hours after dark, and cloud that lets no sun through at all.
-fn plain_school(cloudy_days: plan.CloudyDays) -> Proposal {
-  Proposal {
-    ..plan.example().proposal(0),
-    loads: [Load { name: "Lights", count: 10, watts: 10, is_for_study: true }],
-    weather: Weather { sun_hours: 5.0, cloudy_days, cloudy_percent: 0, refill_days: 1 },
-  }
+fn under_cloud(days: plan.CloudyDays) -> Proposal {
+  var school = plain_school()
+  school.weather.cloudy_days = days
+  school.proposal(0)
 }
 
 test "the answer matches one worked out by hand" {
   // A panel stores 150 W × 5 h × 80% × 85% = 510 Wh a day, and a set can spare 1,200 Wh.
   // Three dark days are four evenings, or just 1,200 Wh. Putting that back takes three panels.
-  expect best_for(plain_school(3)) == System { panels: 3, sets: 1 }
+  expect best_for(under_cloud(3)) == System { panels: 3, sets: 1 }
 
   // A fourth makes 1,500 Wh, which takes another set. Three panels still put back 1,530 Wh.
-  expect best_for(plain_school(4)) == System { panels: 3, sets: 2 }
-  expect best_for(plain_school(5)) == System { panels: 4, sets: 2 }
-  expect best_for(plain_school(0)) == System { panels: 1, sets: 1 }
+  expect best_for(under_cloud(4)) == System { panels: 3, sets: 2 }
+  expect best_for(under_cloud(5)) == System { panels: 4, sets: 2 }
+  expect best_for(under_cloud(0)) == System { panels: 1, sets: 1 }
 }
 
 test "charging losses can cost a panel" {
-  var school = plain_school(4)
+  var school = under_cloud(4)
   school.equipment.charging_loss = 17
   expect best_for(school) == System { panels: 4, sets: 2 }
 }
@@ -56,7 +54,7 @@ test "with equipment that's donated, it asks for as few batteries as will do" {
 }
 
 test "the largest numbers that can be entered don't overflow" {
-  var school = plain_school(10)
+  var school = under_cloud(10)
   load = Load {
     name: "",
     count: 500,

@@ -1,7 +1,8 @@
 // Follows a supplier's stock of batteries through the whole page.
-import test_tabs { BrowserTab, css, open_tab }
+import test_tabs { BrowserTab, css }
 import ./helpers {
-  answer_lines, cells, enter, open_saved, plain_school, saved_plan, three_quotes, winner,
+  answer_lines, cells, enter, enter_budget, open_copied_link, open_saved, plain_school, saved_plan,
+  three_quotes, winner, with_budget,
 }
 import ./plan { Plan, example }
 
@@ -78,9 +79,7 @@ test "more panels make up for batteries that aren't in stock" {
 
 test "a reload, a link and a printout all keep the stock" {
   tab = open_for(7, "2")
-  tab.click("Copy link")
-  address = tab.copied() else panic("nothing was copied")
-  other = open_tab("/#{address.cut('#').1 else ""}", browser: "phone")
+  other = open_copied_link(tab)
   tab.reload()
   for opened in [tab, other] {
     expect answer_lines(opened)[..2] == ["14 panels and 2 batteries", "MWK 4,100,000"]
@@ -93,8 +92,7 @@ test "a reload, a link and a printout all keep the stock" {
 
 test "a budget buys only what's in stock" {
   tab = open_for(3, "2")
-  tab.click("I have a budget")
-  enter(tab, "Budget", "4,000,000")
+  enter_budget(tab, "4,000,000")
   expect answer_lines(tab) == [
     "6 hours of study every evening",
     "11 panels and 2 batteries",
@@ -128,8 +126,7 @@ test "when too few are in stock, it says so, and shows the most that the supplie
 
 test "too few may be in stock for another hour, whether or not she could pay for it" {
   tab = open_for(3, "2")
-  tab.click("I have a budget")
-  enter(tab, "Budget", each("4,400,000", "4,100,000"))
+  enter_budget(tab, each("4,400,000", "4,100,000"))
   expect answer_lines(tab) == [
     "7 hours of study every evening",
     "14 panels and 2 batteries",
@@ -143,7 +140,7 @@ test "too few may be in stock for another hour, whether or not she could pay for
 test "the stock is blamed only for hours that more batteries would give" {
   // Four evenings of 1,000 W take 4,000 Wh for each hour. A set spares 1,200, and 24 panels put
   // back 12,240.
-  var school = Plan { ..plain_school(), goal: :fixed_budget, budget: 999_000_000 }
+  var school = with_budget(plain_school(), 999_000_000)
   school.loads[0].count = 100
   tab = open_saved(school)
   set_stock(tab, "20")

@@ -1,16 +1,11 @@
 import json
 import test_tabs { css, open_tab }
-import ./helpers { answer_lines, open_then_receive, plain_school, saved_plan }
+import ./helpers { answer_lines, open_copied_link, open_then_receive, plain_school, saved_plan }
 
 with test_tabs
 
 test "a copied link opens the same plan on another device" {
-  tab = open_then_receive(plain_school())
-  tab.click("Copy link")
-  address = tab.copied() else panic("nothing was copied")
-  expect address.starts_with("http")
-
-  other = open_tab("/#{address.cut('#').1 else ""}", browser: "phone")
+  other = open_copied_link(open_then_receive(plain_school()))
   expect saved_plan(other) == plain_school() and other.address() == "/"
   expect answer_lines(other)[0] == "3 panels and 2 batteries"
 }
