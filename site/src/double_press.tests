@@ -1,6 +1,8 @@
 // A removal moves the page under the pointer, so its second press may land on anything.
 import test_tabs { BrowserTab, css, wait }
-import ./helpers { open_saved, saved_plan, three_quotes }
+import ./helpers {
+  count_undos, open_equipment_form, open_saved, saved_plan, saved_quote_names, three_quotes,
+}
 import ./plan { Plan }
 
 with test_tabs
@@ -56,4 +58,34 @@ test "a double press on a removal does just what a single one does" {
   }
 
   expect outcomes[0].0 != school and outcomes[1] == outcomes[0]
+}
+
+test "a double click or a double tap removes one quote, with one Undo" {
+  tab = open_equipment_form(three_quotes())
+  if each(true, false) {
+    tab.double_click("Remove this quote")
+  } else {
+    for _ in 0..2 { tab.tap("Remove this quote") }
+  }
+
+  expect saved_quote_names(tab) == ["Quote 1", "Quote 3"] and count_undos(tab) == 1
+  tab.click("Undo")
+  expect saved_plan(tab) == three_quotes()
+}
+
+test "presses that are a second or more apart remove one quote each" {
+  (tab, gap, way) =
+    (open_equipment_form(three_quotes()), each(1s, 2s), each("click", "tap", "enter"))
+  tab.focus("Remove this quote")
+  for _ in 0..2 {
+    match way {
+      "click" => tab.click("Remove this quote")
+      "tap" => tab.tap("Remove this quote")
+      else => tab.press("enter")
+    }
+
+    wait(gap)
+  }
+
+  expect saved_quote_names(tab) == ["Quote 3"] and count_undos(tab) == 2
 }

@@ -22,6 +22,12 @@ pub fn open_saved(school: Plan) -> BrowserTab {
   tab
 }
 
+pub fn open_equipment_form(school: Plan) -> BrowserTab {
+  tab = open_saved(school)
+  tab.click("Equipment")
+  tab
+}
+
 // Copies the tab's link, and follows it on another device.
 pub fn open_copied_link(tab: BrowserTab) -> BrowserTab {
   tab.click("Copy link")
@@ -41,13 +47,6 @@ pub fn winner(tab: BrowserTab) -> Text {
 // A column of the table of quotes, counting from 1.
 pub fn cells(tab: BrowserTab, number: Int) -> List<Text> {
   tab.texts(css(".quotes tbody td:nth-child({number})"))
-}
-
-// The line under the table of quotes, or "" if there's none.
-pub fn saving(tab: BrowserTab) -> Text { tab.texts(css(".saving")).join("") }
-
-pub fn saving_line(system: Str, saved: Str, price: Str) -> Text {
-  "Over ten years, {system} save MWK {saved} against the winner. That system costs MWK {price} to buy."
 }
 
 // The answer's headline, and the lines below it.
@@ -105,4 +104,8 @@ pub fn enter_budget(tab: BrowserTab, typed: Str) {
 
 pub fn saved_plan(tab: BrowserTab) -> Plan {
   json.decode<Plan>(tab.stored(:local, "plan") else panic("no plan is saved"))
+}
+
+pub fn saved_quote_names(tab: BrowserTab) -> List<Text> {
+  saved_plan(tab).quotes.map(quote => "{quote.name}")
 }

@@ -1,6 +1,8 @@
 import test_tabs { css, open_tab }
 import ./equipment { Equipment, Wiring }
-import ./helpers { answer_lines, enter, open_then_receive, plain_school, saved_plan }
+import ./helpers {
+  answer_lines, enter, open_saved, open_then_receive, plain_school, saved_plan, three_quotes,
+}
 import ./plan { Weather }
 
 with test_tabs
@@ -67,6 +69,16 @@ test "the charging loss can't be left out" {
   enter(tab, "Charging loss", typed)
   expect tab.is_visible("“Charging loss” has to be a whole number from 1 to 60, so it's still 15.")
   expect tab.value("Charging loss") == "15" and answer_lines(tab)[1] == "MWK 2,770,000"
+}
+
+test "a battery life that isn't 1 to 20 whole years is put back" {
+  tab = open_saved(three_quotes())
+  tab.click("Equipment")
+  enter(tab, "Battery life", each("0", "21", "2.5"))
+  expect tab.is_visible(
+    "“Battery life” has to be blank or a whole number from 1 to 20, so it's still 3."
+  )
+  expect tab.value("Battery life") == "3" and saved_plan(tab) == three_quotes()
 }
 
 test "sunshine that's impossible is put back" {

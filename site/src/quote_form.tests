@@ -1,8 +1,8 @@
 import json
-import test_tabs { BrowserTab, css, open_tab, wait }
+import test_tabs { BrowserTab, css, open_tab }
 import ./helpers {
-  answer_lines, cells, count_undos, enter, name_of_open_quote, open_saved, saved_plan, three_quotes,
-  winner,
+  answer_lines, cells, enter, name_of_open_quote, open_equipment_form, saved_plan,
+  saved_quote_names, three_quotes, winner,
 }
 import ./plan { Plan, example }
 
@@ -10,23 +10,13 @@ with test_tabs
 
 const try_again = "The quotes were changed in another tab, so please try that again."
 
-fn quote_names(tab: BrowserTab) -> List<Text> {
-  saved_plan(tab).quotes.map(quote => "{quote.name}")
-}
-
-fn form_for(school: Plan) -> BrowserTab {
-  tab = open_saved(school)
-  tab.click("Equipment")
-  tab
-}
-
 fn remove_quote(tab: BrowserTab, name: Str) {
   tab.click("Open {name}")
   tab.click("Remove this quote")
 }
 
 test "a new quote is a copy that opens, and loses the tie" {
-  tab = form_for(example())
+  tab = open_equipment_form(example())
   expect tab.value("Quote name") == "Quote 1" and not tab.is_visible("Remove this quote")
   tab.click("4 panels and 6 batteries, MWK 3,880,000. Sufficient")
   tab.click("Add a quote")
@@ -38,7 +28,7 @@ test "a new quote is a copy that opens, and loses the tie" {
 }
 
 test "a fifth quote can't be added, even by a tab that hasn't heard of the fourth" {
-  tab = form_for(three_quotes())
+  tab = open_equipment_form(three_quotes())
   tab.click("Add a quote")
   expect tab.is_disabled("Add a quote")
   four = saved_plan(tab)
@@ -61,7 +51,7 @@ test "a name that's repeated, blank or too long is put back" {
     ("x".repeat(31), length),
   )
 
-  tab = form_for(three_quotes())
+  tab = open_equipment_form(three_quotes())
   enter(tab, "Quote name", typed)
   expect tab.is_visible("“Quote name” has to be {rule}, so it's still Quote 2.")
   expect tab.value("Quote name") == "Quote 2" and saved_plan(tab) == three_quotes()
@@ -69,16 +59,16 @@ test "a name that's repeated, blank or too long is put back" {
 
 test "a name is trimmed and counted in characters, and frees its number" {
   name = "ŵ".repeat(30)
-  tab = form_for(three_quotes())
+  tab = open_equipment_form(three_quotes())
   tab.click("Open Quote 1")
   enter(tab, "Quote name", "  {name} ")
   expect name_of_open_quote(tab) == name and tab.is_focused("Panel size")
   tab.click("Add a quote")
-  expect quote_names(tab) == [name, "Quote 2", "Quote 3", "Quote 1"]
+  expect saved_quote_names(tab) == [name, "Quote 2", "Quote 3", "Quote 1"]
 }
 
 test "removing the open quote opens the winner, and Undo puts it back in its place" {
-  tab = form_for(three_quotes())
+  tab = open_equipment_form(three_quotes())
   tab.click("Open Quote 1")
   tab.click("Add a quote")
   enter(tab, "Panel size", "10")
@@ -95,25 +85,25 @@ test "removing the open quote opens the winner, and Undo puts it back in its pla
 
   remove_quote(tab, "Quote 2")
   tab.click("Add a quote")
-  expect quote_names(tab) == ["Quote 1", "Quote 3", "Quote 4", "Quote 2"]
+  expect saved_quote_names(tab) == ["Quote 1", "Quote 3", "Quote 4", "Quote 2"]
 
   tab.click("Undo")
   expect tab.is_visible("There's no room for it, since a plan holds up to 4 quotes.")
-  expect quote_names(tab) == ["Quote 1", "Quote 3", "Quote 4", "Quote 2"]
+  expect saved_quote_names(tab) == ["Quote 1", "Quote 3", "Quote 4", "Quote 2"]
 }
 
 test "a quote whose name has been taken comes back under another" {
-  tab = form_for(three_quotes())
+  tab = open_equipment_form(three_quotes())
   remove_quote(tab, "Quote 2")
   tab.click("Add a quote")
   tab.click("Undo")
-  expect quote_names(tab) == ["Quote 1", "Quote 4", "Quote 3", "Quote 2"]
+  expect saved_quote_names(tab) == ["Quote 1", "Quote 4", "Quote 3", "Quote 2"]
   expect saved_plan(tab).quotes[1].equipment == three_quotes().quotes[1].equipment
   expect tab.is_visible("Another quote is now called “Quote 2”, so this one is back as “Quote 4”.")
 }
 
 test "a quote can't be put back into a plan that it never came from" {
-  tab = form_for(three_quotes())
+  tab = open_equipment_form(three_quotes())
   remove_quote(tab, "Quote 3")
   expect tab.is_visible("Undo") and name_of_open_quote(tab) == "Quote 2"
   replacer = if each(true, false) { open_tab("/") } else { tab }
@@ -123,7 +113,7 @@ test "a quote can't be put back into a plan that it never came from" {
 }
 
 test "an entry reaches the open quote after another tab removes one above it" {
-  (first, is_typed_first) = (form_for(three_quotes()), each(true, false))
+  (first, is_typed_first) = (open_equipment_form(three_quotes()), each(true, false))
   if is_typed_first { first.type("Panel price", "310,000") }
   if each(true, false) {
     second = open_tab("/")
@@ -136,13 +126,14 @@ test "an entry reaches the open quote after another tab removes one above it" {
 
   if not is_typed_first { first.type("Panel price", "310,000") }
   first.press("enter")
-  expect quote_names(first) == ["Quote 2", "Quote 3"] and name_of_open_quote(first) == "Quote 2"
+  expect saved_quote_names(first) == ["Quote 2", "Quote 3"]
+    and name_of_open_quote(first) == "Quote 2"
   expect saved_plan(first).quotes.map(quote => Int(quote.equipment.panel_price))
     == [310_000, 300_000]
 }
 
 test "another tab's rename doesn't switch the open quote, but its removal does" {
-  (first, second) = (form_for(three_quotes()), form_for(three_quotes()))
+  (first, second) = (open_equipment_form(three_quotes()), open_equipment_form(three_quotes()))
   for tab in [first, second] { tab.click("Open Quote 3") }
   enter(second, "Quote name", "Lithium")
   expect name_of_open_quote(first) == "Lithium"
@@ -179,7 +170,7 @@ test "whatever another tab does, a change reaches the quote that she saw or none
   // A button acts on what's on show, so only a typed entry can be out of date in a tab that hears.
   is_heard = deed != :remove_it and each(true, false)
   (seen, newer) = (three_quotes().quotes[1], after(meddling))
-  tab = form_for(three_quotes())
+  tab = open_equipment_form(three_quotes())
   if deed == :reprice { tab.type("Panel price", "310,000") }
   if deed == :rename_it { tab.type("Quote name", "Hers") }
   tab.store(:local, "plan", json.encode(newer), is_heard: is_heard)
@@ -203,7 +194,7 @@ test "whatever another tab does, a change reaches the quote that she saw or none
 }
 
 test "an entry that she takes back leaves nothing behind" {
-  tab = form_for(three_quotes())
+  tab = open_equipment_form(three_quotes())
   tab.type("Panel price", "1")
   tab.type("Panel price", "300,000")
   tab.click("Open Quote 3")
@@ -214,39 +205,10 @@ test "an entry that she takes back leaves nothing behind" {
 }
 
 test "one tap can finish an entry and open another quote" {
-  tab = form_for(three_quotes())
+  tab = open_equipment_form(three_quotes())
   tab.type("Panel price", "310,000")
   tab.tap("Open Quote 3")
   expect saved_plan(tab).quotes.map(quote => Int(quote.equipment.panel_price))
     == [190_000, 310_000, 300_000]
   expect name_of_open_quote(tab) == "Quote 3" and tab.value("Panel price") == "300,000"
-}
-
-test "a double click or a double tap removes one quote, with one Undo" {
-  tab = form_for(three_quotes())
-  if each(true, false) {
-    tab.double_click("Remove this quote")
-  } else {
-    for _ in 0..2 { tab.tap("Remove this quote") }
-  }
-
-  expect quote_names(tab) == ["Quote 1", "Quote 3"] and count_undos(tab) == 1
-  tab.click("Undo")
-  expect saved_plan(tab) == three_quotes()
-}
-
-test "presses that are a second or more apart remove one quote each" {
-  (tab, gap, way) = (form_for(three_quotes()), each(1s, 2s), each("click", "tap", "enter"))
-  tab.focus("Remove this quote")
-  for _ in 0..2 {
-    match way {
-      "click" => tab.click("Remove this quote")
-      "tap" => tab.tap("Remove this quote")
-      else => tab.press("enter")
-    }
-
-    wait(gap)
-  }
-
-  expect quote_names(tab) == ["Quote 3"] and count_undos(tab) == 2
 }

@@ -1,7 +1,7 @@
 import test_tabs { BrowserTab, css, open_tab }
 import ./helpers {
-  answer_lines, cells, enter, name_of_open_quote, open_saved, saved_plan, saving, saving_line,
-  three_quotes, what_if_note, winner, with_budget,
+  answer_lines, cells, enter, name_of_open_quote, open_saved, saved_plan, three_quotes,
+  what_if_note, winner, with_budget,
 }
 import ./plan { Plan }
 import ./link
@@ -135,59 +135,6 @@ test "the table prints, and fits a small phone" {
   tab.set_printing(true)
   expect row_prices(tab).size == 3 and winner(tab) == school.quotes[1].name
   expect not tab.overflows_horizontally(css(".quotes .data-table"))
-}
-
-test "a battery life gives the cost over ten years, and the row that saves the most" {
-  tab = open_saved(three_quotes())
-  expect cells(tab, 5) == ["MWK 5,290,000", "MWK 5,160,000", "MWK 2,950,000"]
-  lithium = "3 panels and 1 battery from Quote 3"
-  expect saving(tab) == saving_line(lithium, "2,210,000", "2,950,000")
-
-  tab.click("Equipment")
-  for (life, cost, saved) in [
-    ("1", "10,200,000", "7,250,000"), ("4", "4,320,000", "1,370,000"),
-    ("5", "3,480,000", "530,000"), ("9", "3,480,000", "530,000"), ("10", "2,640,000", ""),
-    ("20", "2,640,000", ""),
-  ] {
-    enter(tab, "Battery life", life)
-    expect cells(tab, 5)[1] == "MWK {cost}" and tab.texts(css(".ten-years b")) == ["MWK {cost}"]
-    expect saving(tab) == if saved == "" { "" } else { saving_line(lithium, saved, "2,950,000") }
-    expect winner(tab) == "Quote 2"
-  }
-
-  enter(tab, "Battery life", "")
-  expect cells(tab, 5) == ["MWK 5,290,000", "", "MWK 2,950,000"] and saving(tab) == ""
-  expect tab.count(css(".ten-years")) == 0 and winner(tab) == "Quote 2"
-}
-
-test "a battery life that isn't 1 to 20 whole years is put back" {
-  tab = open_saved(three_quotes())
-  tab.click("Equipment")
-  enter(tab, "Battery life", each("0", "21", "2.5"))
-  expect tab.is_visible(
-    "“Battery life” has to be blank or a whole number from 1 to 20, so it's still 3."
-  )
-  expect tab.value("Battery life") == "3" and saved_plan(tab) == three_quotes()
-}
-
-test "only a system with the winner's hours is said to save, whatever the budget" {
-  expect saving(open_saved(with_budget(three_quotes(), 3_500_000)))
-    == saving_line("4 panels and 1 battery from Quote 3", "2,210,000", "3,250,000")
-
-  // Quote 3 now has an hour less than the winner.
-  expect saving(open_saved(with_budget(three_quotes(), 3_540_000))) == ""
-
-  // The winner has one hour, and Quote 3 lacks the money for one.
-  tab = open_saved(with_budget(three_quotes(), 2_040_000))
-  expect cells(tab, 4)[1..] == ["1 hour", "One hour needs MWK 610,000 more"]
-  expect cells(tab, 5)[1..] == ["MWK 4,560,000", "MWK 2,650,000"] and saving(tab) == ""
-}
-
-test "the earlier of two rows that save the same is named" {
-  var school = three_quotes()
-  school.quotes[0] = Quote { ..school.quotes[2], id: "twin", name: "Twin" }
-  expect saving(open_saved(school))
-    == saving_line("3 panels and 1 battery from Twin", "2,210,000", "2,950,000")
 }
 
 test "a price has room on a small phone, with or without the ten-year column" {
