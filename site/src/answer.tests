@@ -1,7 +1,98 @@
-import test_tabs { css, wait }
-import ./helpers { answer_lines, open_then_receive, three_quotes, with_budget }
+// Reads back every kind of headline, with one quote and then with several.
+import test_tabs { css, open_tab, wait }
+import ./helpers {
+  answer_lines, enter, enter_budget, open_then_receive, plain_school, three_quotes, with_budget,
+}
 
 with test_tabs
+
+test "the first visit shows the example school's answer" {
+  expect answer_lines(open_tab("/")) == [
+    "7 panels and 2 batteries",
+    "MWK 2,770,000",
+    "Enough for 3 hours of study every evening, even through 3 cloudy days in a row.",
+  ]
+}
+
+test "it says so when no system is enough" {
+  var school = plan.example()
+  school.loads[0].count = 500
+  expect answer_lines(open_then_receive(school))[0] == "No small system is enough"
+}
+
+test "the answer doesn't promise study when nothing is on for it" {
+  tab = open_tab("/")
+  tab.click("Include Classroom lights")
+  expect answer_lines(tab)[2]
+    == "Enough for these loads, even through 3 cloudy days in a row. None of them is set to be on for study."
+  expect tab.count(css(".chart")) == 1
+  tab.click("Include Laptops")
+  tab.click("Include Security light")
+  expect answer_lines(tab)[0] == "There's nothing to power yet" and tab.count(css(".chart")) == 0
+}
+
+test "a budget gives the study hours, and the price of one more" {
+  tab = open_then_receive(plain_school())
+  enter_budget(tab, "3,000,000")
+  expect tab.texts(css(".eyebrow")) == ["What MWK 3,000,000 buys"]
+  expect answer_lines(tab) == [
+    "3 hours of study every evening",
+    "3 panels and 2 batteries",
+    "The whole system costs MWK 2,010,000. It keeps the lights on even through 3 cloudy days in a row. Another hour needs MWK 40,000 more in the budget.",
+  ]
+
+  // That's exactly enough for four panels and a second set, which stretch to a fifth hour too.
+  enter(tab, "Budget", "3,040,000")
+  expect answer_lines(tab)[..2] == ["5 hours of study every evening", "4 panels and 4 batteries"]
+  expect tab.texts(css(".outlook h2")) == ["4 panels and 4 batteries, for 5 hours of study"]
+  expect tab.texts(css(".outlook .badge")) == ["Sufficient"]
+  expect tab.texts(css(".energy")) == ["500 Wh a day"]
+}
+
+test "a budget may be too small for one hour, or enough for the longest" {
+  tab = open_then_receive(plain_school())
+  enter_budget(tab, "1,629,999")
+  expect answer_lines(tab) == [
+    "No study hours to count on",
+    "One hour needs MWK 1 more in the budget. Try leaving out a load that can wait.",
+  ]
+  expect tab.texts(css(".hero .time")) == ["Day 4 · 18:00 · if you had 1 panel and 2 batteries"]
+  enter(tab, "Budget", "9,000,000")
+  expect answer_lines(tab)[0] == "8 hours of study every evening"
+  expect answer_lines(tab)[2].ends_with("That's the longest evening that this page tries.")
+}
+
+test "money can't buy an hour that no small system gives" {
+  // 24 panels put back 12,240 Wh, which is four evenings of 1,000 W for three hours.
+  tab = open_then_receive(plain_school())
+  enter_budget(tab, "999,000,000")
+  tab.click("Edit Lights")
+  enter(tab, "How many", "100")
+  expect answer_lines(tab)[..2] == ["3 hours of study every evening", "24 panels and 20 batteries"]
+  expect answer_lines(tab)[2].ends_with("No small system gives another hour.")
+  expect tab.is_visible("4 hours: no small system is enough")
+}
+
+test "a budget can't buy even one hour that no small system gives" {
+  // 24 panels put back 12,240 Wh, and four evenings of 5,000 W for one hour take 20,000.
+  tab = open_then_receive(plain_school())
+  enter_budget(tab, "999,000,000")
+  tab.click("Edit Lights")
+  enter(tab, "How many", "500")
+  expect answer_lines(tab)[0] == "No small system is enough"
+  expect tab.is_visible("No small system is enough for even one hour of study.")
+  expect tab.count(css(".bars")) == 0
+}
+
+test "no hours are promised when nothing is on for study" {
+  tab = open_then_receive(plain_school())
+  enter_budget(tab, "3,000,000")
+  tab.click("Edit Lights")
+  tab.click("On for as long as study lasts")
+  expect answer_lines(tab)[0] == "Nothing is on for study"
+  expect tab.count(css(".bar")) == 0 and tab.count(css("rect.study")) == 0
+  expect tab.texts(css(".hero .time"))[0].contains(" · if you had ")
+}
 
 test "the lowest price wins, and the headline names its quote" {
   tab = open_then_receive(three_quotes())

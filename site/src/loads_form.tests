@@ -193,14 +193,3 @@ test "however the plan is replaced, no earlier removal can be undone into it" {
   expect not tab.is_visible("Undo")
   expect saved_plan(tab) == if way == :start_over { plan.example() } else { plain_school() }
 }
-
-test "the answer doesn't promise study when nothing is on for it" {
-  tab = open_tab("/")
-  tab.click("Include Classroom lights")
-  expect answer_lines(tab)[2]
-    == "Enough for these loads, even through 3 cloudy days in a row. None of them is set to be on for study."
-  expect tab.count(css(".chart")) == 1
-  tab.click("Include Laptops")
-  tab.click("Include Security light")
-  expect answer_lines(tab)[0] == "There's nothing to power yet" and tab.count(css(".chart")) == 0
-}
