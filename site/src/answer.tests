@@ -1,8 +1,10 @@
 // Reads back every kind of headline, with one quote and then with several.
-import test_tabs { css, open_tab, wait }
+import test_tabs { css, open_tab }
 import ./helpers {
-  answer_lines, enter, enter_budget, open_then_receive, plain_school, three_quotes, with_budget,
+  answer_lines, cells, enter, enter_budget, enter_stock, open_saved, open_then_receive,
+  open_with_stock, plain_school, saved_stocks, three_quotes, too_few, with_budget,
 }
+import ./plan { example }
 
 with test_tabs
 
@@ -15,7 +17,7 @@ test "the first visit shows the example school's answer" {
 }
 
 test "it says so when no system is enough" {
-  var school = plan.example()
+  var school = example()
   school.loads[0].count = 500
   expect answer_lines(open_then_receive(school))[0] == "No small system is enough"
 }
@@ -94,6 +96,76 @@ test "no hours are promised when nothing is on for study" {
   expect tab.texts(css(".hero .time"))[0].contains(" · if you had ")
 }
 
+test "a stock that's enough leaves the answer alone" {
+  (tab, typed) = (open_saved(example()), each("", "2", "100", "999"))
+  enter_stock(tab, typed)
+  expect saved_stocks(tab) == [typed]
+  expect answer_lines(tab)[..2] == ["7 panels and 2 batteries", "MWK 2,770,000"]
+}
+
+test "more panels make up for batteries that aren't in stock" {
+  unlimited: List<Text> = ["9 panels and 4 batteries", "MWK 3,990,000"]
+  tab = open_with_stock(7, each("", "4"))
+  expect answer_lines(tab)[..2] == unlimited
+
+  // A third battery is no use, since a set takes two.
+  enter_stock(tab, each("2", "3"))
+  expect answer_lines(tab)[..2] == ["14 panels and 2 batteries", "MWK 4,100,000"]
+  expect tab.texts(css(".lowest")) == ["Lowest 50%"]
+
+  enter_stock(tab, "")
+  expect answer_lines(tab)[..2] == unlimited
+}
+
+test "a budget buys only what's in stock" {
+  tab = open_with_stock(3, "2")
+  enter_budget(tab, "4,000,000")
+  expect answer_lines(tab) == [
+    "6 hours of study every evening",
+    "11 panels and 2 batteries",
+    "The whole system costs MWK 3,530,000. It keeps the lights on even through 3 cloudy days in a row. Another hour needs MWK 100,000 more in the budget.",
+  ]
+  expect tab.texts(css(".bar small"))[5..] == ["3.53M", "4.10M", "none"]
+
+  enter_stock(tab, "")
+  expect answer_lines(tab)[0] == "7 hours of study every evening"
+  enter(tab, "Budget", "4,400,000")
+  expect answer_lines(tab)[0] == "8 hours of study every evening"
+}
+
+test "too few may be in stock for another hour, whether or not she could pay for it" {
+  tab = open_with_stock(3, "2")
+  enter_budget(tab, each("4,400,000", "4,100,000"))
+  expect answer_lines(tab) == [
+    "7 hours of study every evening",
+    "14 panels and 2 batteries",
+    "The whole system costs MWK 4,100,000. It keeps the lights on even through 3 cloudy days in a row. {too_few} for another hour.",
+  ]
+  expect tab.is_visible("{too_few} for 8 hours.")
+  tab.click("8 hours: too few batteries are in stock")
+  expect tab.texts(css(".outlook h2")) == ["24 panels and 2 batteries, for 8 hours of study"]
+}
+
+test "the stock is blamed only for hours that more batteries would give" {
+  // Four evenings of 1,000 W take 4,000 Wh for each hour. A set spares 1,200, and 24 panels put
+  // back 12,240.
+  var school = with_budget(plain_school(), 999_000_000)
+  school.loads[0].count = 100
+  tab = open_saved(school)
+  enter_stock(tab, "20")
+  expect answer_lines(tab)[2].ends_with("No small system gives another hour.")
+  expect not tab.has_text(css("body"), too_few)
+
+  enter_stock(tab, "19")
+  expect answer_lines(tab)[2].ends_with("{too_few} for another hour.")
+  expect tab.is_visible("3 hours: too few batteries are in stock")
+  expect tab.is_visible("4 hours: no small system is enough")
+
+  enter_stock(tab, "7")
+  expect answer_lines(tab)[0] == too_few and tab.count(css(".bars")) == 0
+  expect tab.is_visible("{too_few} for even one hour of study.")
+}
+
 test "the lowest price wins, and the headline names its quote" {
   tab = open_then_receive(three_quotes())
   expect answer_lines(tab)[..2] == ["4 panels and 2 batteries", "MWK 2,640,000 from Quote 2"]
@@ -143,4 +215,13 @@ test "no small system is enough only when that's so for every quote" {
     "No small system is enough",
     "Even 24 panels and 12 sets of batteries fall short, with every quote. Try larger ones, fewer loads or fewer cloudy days.",
   ]
+}
+
+test "the headline blames the stock if any one quote would do but for that" {
+  var school = Plan { ..three_quotes(), goal: each(plan.Goal.all) }
+  for at in [0, 2] { school.quotes[at].equipment.panel_watts = 10 }
+  school.quotes[1].equipment.stock = 1
+  tab = open_saved(school)
+  expect answer_lines(tab)[0] == too_few
+  expect cells(tab, 2) == ["No small system is enough", too_few, "No small system is enough"]
 }

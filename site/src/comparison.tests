@@ -1,5 +1,5 @@
 import test_tabs { BrowserTab, css }
-import ./helpers { answer_lines, open_then_receive, plain_school }
+import ./helpers { answer_lines, enter_stock, open_then_receive, open_with_stock, plain_school }
 
 with test_tabs
 
@@ -64,4 +64,29 @@ test "every combination that was tried can be seen" {
   tab.click("Show the nearest")
   expect tab.count(css("td .square")) == 32
   expect tab.texts(css(".chosen b")) == ["24 panels and 24 batteries"]
+}
+
+test "a square that's not in stock is marked and never starred, but can be picked" {
+  square = "9 panels and 4 batteries, MWK 3,990,000, not in stock. Sufficient"
+  tab = open_with_stock(7, "2")
+  tab.click("Show all 288")
+  expect tab.name_of(css("td .best input"))
+    == "14 panels and 2 batteries, MWK 4,100,000. Sufficient"
+  expect tab.count(css("tr:first-child .not-in-stock")) == 0
+  expect tab.count(css("td .not-in-stock")) == 11 * 24
+  expect tab.texts(css(".marks li:has(.not-in-stock)")) == ["Not in stock"]
+  expect tab.texts(css(".shopping .badge")) == ["Sufficient"]
+
+  tab.click(square)
+  expect tab.texts(css(".square.sufficient:has(:checked):has(.not-in-stock)")) == ["3.99M"]
+  expect tab.texts(css(".shopping .badge, .total b"))
+    == ["Sufficient", "Not in stock", "MWK 3,990,000"]
+  expect tab.has_text(css(".shopping"), "only a what-if")
+  expect tab.has_text(css(".chosen"), "110,000 less than the cheapest in stock that works")
+  expect answer_lines(tab)[..2] == ["14 panels and 2 batteries", "MWK 4,100,000"]
+  expect tab.texts(css(".eyebrow")) == ["The cheapest system in stock that works"]
+
+  enter_stock(tab, "")
+  expect tab.count(css(".not-in-stock")) == 0 and not tab.has_text(css(".results"), "in stock")
+  expect tab.texts(css(".eyebrow")) == ["The cheapest system that works"]
 }

@@ -1,6 +1,6 @@
 // Checks that what she enters can be read back, and that the controls fit, however wide the window.
 import test_tabs { BoundingBox, BrowserTab, css, open_blank_tab }
-import ./helpers { enter }
+import ./helpers { enter, open_with_stock }
 
 with test_tabs
 
@@ -66,5 +66,17 @@ test "at any width, no field cuts its entry short and no control sticks out" {
     ] {
       expect spilling(tab, controls, panel) == []
     }
+  }
+}
+
+test "a system with three badges fits a small phone" {
+  tab = open_with_stock(3, "1")
+  tab.click("I have a budget")
+  enter(tab, "Panel size", "10")
+  tab.resize(320, 640)
+  expect tab.texts(css(".shopping .badge"))
+    == ["Dips below the reserve", "Over budget", "Not in stock"]
+  for part in ["html", ".outlook", ".comparison", ".shopping"] {
+    expect not tab.overflows_horizontally(css(part))
   }
 }

@@ -1,9 +1,10 @@
 import json
 import test_tabs { BrowserTab, css, open_blank_tab, open_tab }
 import ./equipment { Equipment, Money, Wiring }
-import ./plan { Load, Plan, Weather, example }
+import ./plan { Load, Plan, StudyHours, Weather, example }
 import ./quote { Quote }
 
+pub const too_few = "Too few batteries are in stock"
 pub const what_if_note = "This list is only a what-if. It isn't the answer at the top of the page."
 
 // Opens the page on the example school, and then gives it this plan as another tab would. So the
@@ -25,6 +26,13 @@ pub fn open_saved(school: Plan) -> BrowserTab {
 pub fn open_equipment_form(school: Plan) -> BrowserTab {
   tab = open_saved(school)
   tab.click("Equipment")
+  tab
+}
+
+// Opens the example school with that much study, and enters its stock.
+pub fn open_with_stock(hours: StudyHours, stock: Str) -> BrowserTab {
+  tab = open_saved(Plan { ..example(), study_hours: hours })
+  enter_stock(tab, stock)
   tab
 }
 
@@ -102,10 +110,20 @@ pub fn enter_budget(tab: BrowserTab, typed: Str) {
   enter(tab, "Budget", typed)
 }
 
+pub fn enter_stock(tab: BrowserTab, typed: Str) {
+  tab.click("Equipment")
+  enter(tab, "Batteries in stock", typed)
+}
+
 pub fn saved_plan(tab: BrowserTab) -> Plan {
   json.decode<Plan>(tab.stored(:local, "plan") else panic("no plan is saved"))
 }
 
 pub fn saved_quote_names(tab: BrowserTab) -> List<Text> {
   saved_plan(tab).quotes.map(quote => "{quote.name}")
+}
+
+// Each saved quote's stock, as its field would have it.
+pub fn saved_stocks(tab: BrowserTab) -> List<Text> {
+  saved_plan(tab).quotes.map(quote => quote.equipment.stock?.with_commas() else "")
 }

@@ -1,5 +1,5 @@
 import test_tabs { css }
-import ./helpers { open_then_receive, plain_school }
+import ./helpers { answer_lines, enter, open_then_receive, open_with_stock, plain_school, too_few }
 
 with test_tabs
 
@@ -48,6 +48,37 @@ test "when nothing is enough, the largest system shows why" {
   expect tab.texts(css(".outlook .badge")) == ["Dips below the reserve"]
   expect tab.texts(css(".finding"))
     == ["The battery is below its 50% reserve by 00:00 on day 1, and falls to 0%."]
+}
+
+test "when no system is enough, the chart has the complete sets in stock, up to twelve" {
+  (stock, shown) = each(("2", 2), ("5", 4), ("23", 22), ("24", 24), ("100", 24))
+  tab = open_with_stock(3, stock)
+  enter(tab, "Panel size", "10")
+  expect answer_lines(tab)[0] == "No small system is enough"
+  expect tab.texts(css(".outlook h2")) == ["24 panels and {shown} batteries, hour by hour"]
+}
+
+test "when too few are in stock, it says so, and shows the most that the supplier can do" {
+  tab = open_with_stock(8, "2")
+  expect answer_lines(tab)[0] == too_few
+  expect tab.texts(css(".outlook h2, .outlook .badge, .lowest"))
+    == ["24 panels and 2 batteries, hour by hour", "Dips below the reserve", "Lowest 47%"]
+  expect tab.texts(css(".hero .time"))[0].ends_with("if you had 24 panels and 2 batteries")
+  expect tab.has_text(css(".shopping"), "only a what-if")
+  expect tab.texts(css(".total b")) == ["MWK 6,000,000"]
+}
+
+test "with too few for one set, one set is shown as not in stock" {
+  tab = open_with_stock(3, "1")
+  expect answer_lines(tab)[0] == too_few and tab.count(css("td .best")) == 0
+  expect tab.texts(css(".outlook h2, .outlook .badge"))
+    == ["24 panels and 2 batteries, hour by hour", "Sufficient", "Not in stock"]
+  expect tab.has_text(css(".shopping"), "only a what-if")
+
+  // At 12 V one battery is a whole set, and can spare 600 Wh for a night that takes 552.
+  tab.type("System voltage", "12 V")
+  expect tab.texts(css(".outlook h2, .outlook .badge"))
+    == ["15 panels and 1 battery, hour by hour", "Sufficient"]
 }
 
 test "the lowest point and the cursor are drawn where they belong" {

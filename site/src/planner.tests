@@ -1,9 +1,10 @@
 import test_tabs { css, open_tab }
 import ./equipment { Equipment, Wiring }
 import ./helpers {
-  answer_lines, enter, open_saved, open_then_receive, plain_school, saved_plan, three_quotes,
+  answer_lines, enter, enter_stock, open_saved, open_then_receive, plain_school, saved_plan,
+  saved_stocks, three_quotes,
 }
-import ./plan { Weather }
+import ./plan { Weather, example }
 
 with test_tabs
 
@@ -79,6 +80,17 @@ test "a battery life that isn't 1 to 20 whole years is put back" {
     "“Battery life” has to be blank or a whole number from 1 to 20, so it's still 3."
   )
   expect tab.value("Battery life") == "3" and saved_plan(tab) == three_quotes()
+}
+
+test "a stock that isn't a whole number from 1 to 999 is put back" {
+  (tab, before) = (open_saved(example()), each("", "4"))
+  enter_stock(tab, before)
+  enter_stock(tab, each("0", "1000", "2.5"))
+  kept = if before == "" { "blank" } else { before }
+  expect tab.is_visible(
+    "“Batteries in stock” has to be blank or a whole number from 1 to 999, so it's still {kept}."
+  )
+  expect tab.value("Batteries in stock") == before and saved_stocks(tab) == [before]
 }
 
 test "sunshine that's impossible is put back" {

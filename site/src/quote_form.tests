@@ -1,8 +1,8 @@
 import json
 import test_tabs { BrowserTab, css, open_tab }
 import ./helpers {
-  answer_lines, cells, enter, name_of_open_quote, open_equipment_form, saved_plan,
-  saved_quote_names, three_quotes, winner,
+  answer_lines, cells, enter, enter_stock, name_of_open_quote, open_equipment_form, open_saved,
+  saved_plan, saved_quote_names, saved_stocks, three_quotes, winner,
 }
 import ./plan { Plan, example }
 
@@ -25,6 +25,15 @@ test "a new quote is a copy that opens, and loses the tie" {
   expect cells(tab, 4) == ["", "The same price"]
   expect tab.texts(css(".shopping h2, .total b")) == ["Shopping list from Quote 2", "MWK 2,770,000"]
   expect tab.has_text(css(".shopping"), "only a what-if")
+}
+
+test "a stock belongs to one quote, and is copied with it" {
+  tab = open_saved(three_quotes())
+  enter_stock(tab, "6")
+  tab.click("Add a quote")
+  expect saved_stocks(tab) == ["", "6", "", "6"] and tab.value("Batteries in stock") == "6"
+  enter_stock(tab, " ")
+  expect saved_stocks(tab) == ["", "6", "", ""]
 }
 
 test "a fifth quote can't be added, even by a tab that hasn't heard of the fourth" {

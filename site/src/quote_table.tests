@@ -1,7 +1,7 @@
 import test_tabs { BrowserTab, css, open_tab }
 import ./helpers {
-  answer_lines, cells, enter, name_of_open_quote, open_saved, saved_plan, three_quotes,
-  what_if_note, winner, with_budget,
+  answer_lines, cells, enter, enter_stock, name_of_open_quote, open_saved, open_with_stock,
+  saved_plan, saved_stocks, three_quotes, too_few, what_if_note, winner, with_budget,
 }
 import ./plan { Plan }
 import ./link
@@ -51,6 +51,21 @@ test "a quote with nothing sufficient says so" {
   tab = open_saved(school)
   expect cells(tab, 2)[0] == "No small system is enough" and cells(tab, 4)[0] == ""
   expect row_prices(tab).size == 2 and winner(tab) == "Quote 2"
+}
+
+test "a quote with too few in stock says so, and loses" {
+  tab = open_with_stock(8, "")
+  tab.click("Add a quote")
+  enter(tab, "Panel size", "330")
+  enter(tab, "Panel price", "300,000")
+  expect answer_lines(tab)[..2] == ["5 panels and 4 batteries", "MWK 3,780,000 from Quote 2"]
+
+  enter_stock(tab, "2")
+  expect cells(tab, 2) == ["11 panels and 4 batteries", too_few] and winner(tab) == "Quote 1"
+  expect answer_lines(tab)[..2] == ["11 panels and 4 batteries", "MWK 4,370,000 from Quote 1"]
+
+  tab.click("Add a quote")
+  expect saved_stocks(tab) == ["", "2", "2"]
 }
 
 test "there's no table for one quote, or while the headline asks for a load" {

@@ -1,5 +1,8 @@
 import test_tabs { BrowserTab, css, open_tab }
-import ./helpers { answer_lines, enter, open_then_receive, plain_school, what_if_note }
+import ./helpers {
+  answer_lines, enter, enter_stock, open_saved, open_then_receive, plain_school, three_quotes,
+  what_if_note,
+}
 import ./plan { Goal, Load, Plan }
 
 with test_tabs
@@ -39,6 +42,16 @@ test "a printout has what the plan counts on, in place of the forms" {
     "5.5 peak sun hours, and 25% of that for 3 cloudy days, with 2 clear days to refill",
     "A reserve of 50%, and losses of 15% in charging, 20% at the panels and 10% in the inverter",
   ]
+}
+
+test "a printout gives the open quote's stock, if it has one" {
+  tab = open_saved(three_quotes())
+  enter_stock(tab, "6")
+  is_limited = each(true, false)
+  if not is_limited { tab.click("Open Quote 1") }
+  tab.set_printing(true)
+  expect tab.texts(css(".basis li")).filter(line => line.contains("stock")).join("")
+    == if is_limited { "6 batteries in stock from Quote 2" } else { "" }
 }
 
 test "a list for a shorter evening than the headline's says how short" {

@@ -1,6 +1,9 @@
 import json
 import test_tabs { css, open_tab }
-import ./helpers { answer_lines, open_copied_link, open_then_receive, plain_school, saved_plan }
+import ./helpers {
+  answer_lines, open_copied_link, open_then_receive, open_with_stock, plain_school, saved_plan,
+  saved_stocks,
+}
 
 with test_tabs
 
@@ -8,6 +11,19 @@ test "a copied link opens the same plan on another device" {
   other = open_copied_link(open_then_receive(plain_school()))
   expect saved_plan(other) == plain_school() and other.address() == "/"
   expect answer_lines(other)[0] == "3 panels and 2 batteries"
+}
+
+test "a reload, a link and a printout all keep the stock" {
+  tab = open_with_stock(7, "2")
+  other = open_copied_link(tab)
+  tab.reload()
+  for opened in [tab, other] {
+    expect answer_lines(opened)[..2] == ["14 panels and 2 batteries", "MWK 4,100,000"]
+    expect saved_stocks(opened) == ["2"]
+  }
+
+  tab.set_printing(true)
+  expect tab.is_visible("2 batteries in stock")
 }
 
 test "a link replaces her own plan only if she agrees" {
