@@ -1,5 +1,6 @@
 // Reads back every kind of headline, with one quote and then with several.
 import test_tabs { css, open_tab }
+import ./equipment { Wiring }
 import ./helpers {
   answer_lines, cells, enter, enter_budget, enter_stock, open_saved, open_then_receive,
   open_with_stock, plain_school, saved_stocks, three_quotes, too_few, with_budget,
@@ -14,6 +15,18 @@ test "the first visit shows the example school's answer" {
     "MWK 2,770,000",
     "Enough for 3 hours of study every evening, even through 3 cloudy days in a row.",
   ]
+}
+
+test "the answer says how much cloud it gets through, even if that's none" {
+  (days, system, price, ending) = each(
+    (0, "2 panels and 2 batteries", "MWK 1,820,000", "as long as the sky stays clear."),
+    (1, "4 panels and 2 batteries", "MWK 2,200,000", "even through a cloudy day."),
+  )
+
+  tab = open_tab("/")
+  tab.click("Weather")
+  tab.type("Cloudy days in a row", "{days}")
+  expect answer_lines(tab) == [system, price, "Enough for 3 hours of study every evening, {ending}"]
 }
 
 test "it says so when no system is enough" {
@@ -115,6 +128,23 @@ test "more panels make up for batteries that aren't in stock" {
 
   enter_stock(tab, "")
   expect answer_lines(tab)[..2] == unlimited
+}
+
+test "the stock is counted in whole sets, here of eight batteries" {
+  var school = example()
+  edit equipment = school.quotes[0].equipment
+  equipment.wiring = Wiring { system: :v48, battery: :v6 }
+  (equipment.battery_amp_hours, equipment.battery_price) = (30, 60_000)
+  tab = open_saved(school)
+  expect answer_lines(tab)[..2] == ["7 panels and 16 batteries", "MWK 2,890,000"]
+
+  enter_stock(tab, "15")
+  expect answer_lines(tab)[..2] == ["11 panels and 8 batteries", "MWK 3,170,000"]
+
+  enter_stock(tab, "7")
+  expect answer_lines(tab)[0] == too_few
+  expect tab.texts(css(".chosen b, .shopping .badge, .total b"))
+    == ["24 panels and 8 batteries", "Sufficient", "Not in stock", "MWK 5,640,000"]
 }
 
 test "a budget buys only what's in stock" {

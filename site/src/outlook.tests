@@ -1,5 +1,9 @@
 import test_tabs { css }
-import ./helpers { answer_lines, enter, open_then_receive, open_with_stock, plain_school, too_few }
+import ./helpers {
+  answer_lines, enter, open_saved, open_then_receive, open_with_stock, plain_school, too_few,
+  what_if_note, with_budget,
+}
+import ./plan
 
 with test_tabs
 
@@ -79,6 +83,15 @@ test "with too few for one set, one set is shown as not in stock" {
   tab.type("System voltage", "12 V")
   expect tab.texts(css(".outlook h2, .outlook .badge"))
     == ["15 panels and 1 battery, hour by hour", "Sufficient"]
+}
+
+test "with a budget but nothing on for study, the other loads are sized as a what-if" {
+  tab = open_saved(with_budget(plan.example(), 2_000_000))
+  tab.click("Include Classroom lights")
+  expect answer_lines(tab)[0] == "Nothing is on for study" and tab.count(css(".bar")) == 0
+  expect tab.texts(css(".outlook h2, .outlook .badge"))
+    == ["3 panels and 2 batteries, hour by hour", "Sufficient", "Over budget"]
+  expect tab.is_visible(what_if_note) and tab.texts(css(".total b")) == ["MWK 2,010,000"]
 }
 
 test "the lowest point and the cursor are drawn where they belong" {

@@ -1,6 +1,7 @@
-import test_tabs { css }
+import test_tabs { css, open_tab }
 import ./helpers {
-  answer_lines, enter, enter_budget, open_saved, open_then_receive, plain_school, three_quotes,
+  answer_lines, enter, enter_budget, enter_stock, open_saved, open_then_receive, plain_school,
+  three_quotes, too_few,
 }
 
 with test_tabs
@@ -14,6 +15,19 @@ test "the bars show each length's price against the budget" {
   expect tab.texts(css("td .square:not(.over-budget)")) == ["1.63M", "1.82M", "2.01M"]
   expect (tab.attribute(css(".bars"), "style") else "").contains("0.4516")
   expect (tab.attribute(css(".bar:first-child .fill"), "style") else "").contains("36.629")
+}
+
+test "with a budget of 0 and free equipment, a bar reads 0 unless it lacks batteries" {
+  tab = open_tab("/")
+  enter_budget(tab, "0")
+  tab.click("Equipment")
+  for label in ["Panel price", "Battery price", "Other costs"] { enter(tab, label, "0") }
+  expect answer_lines(tab)[..2] == ["8 hours of study every evening", "11 panels and 4 batteries"]
+
+  enter_stock(tab, "2")
+  expect answer_lines(tab)[..2] == ["7 hours of study every evening", "14 panels and 2 batteries"]
+  expect answer_lines(tab)[2].ends_with("{too_few} for another hour.")
+  expect tab.texts(css(".bar small")) == ["0", "0", "0", "0", "0", "0", "0", "none"]
 }
 
 test "a longer evening can be looked at, and is marked as over budget" {

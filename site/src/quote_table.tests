@@ -1,7 +1,8 @@
 import test_tabs { BrowserTab, css, open_tab }
 import ./helpers {
-  answer_lines, cells, enter, enter_stock, name_of_open_quote, open_saved, open_with_stock,
-  saved_plan, saved_stocks, three_quotes, too_few, what_if_note, winner, with_budget,
+  answer_lines, cells, enter, enter_stock, name_of_open_quote, open_equipment_form, open_saved,
+  open_with_stock, saved_plan, saved_stocks, three_quotes, too_few, what_if_note, winner,
+  with_budget,
 }
 import ./plan { Plan }
 import ./link
@@ -24,6 +25,15 @@ test "each quote has a row, with how much more it costs and what's still made up
       "Still as in the made-up example: battery price, other costs.",
       "",
     ]
+}
+
+test "with the currency blank, the amounts stand alone" {
+  tab = open_equipment_form(three_quotes())
+  enter(tab, "Currency", "")
+  expect answer_lines(tab)[1] == "2,640,000 from Quote 2" and cells(tab, 4)[0] == "130,000 more"
+  expect tab.texts(css(".saving")) == [
+    "Over ten years, 3 panels and 1 battery from Quote 3 save 2,210,000 against the winner. That system costs 2,950,000 to buy.",
+  ]
 }
 
 test "with a budget, a row has its hours" {

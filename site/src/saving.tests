@@ -115,3 +115,16 @@ test "the line may name another row's own system" {
   expect line_shown(open_saved(three_quotes()))
     == line_for("3 panels and 1 battery from Quote 3", "2,210,000", "2,950,000")
 }
+
+test "another quote, bar and square change the list, but not the headline or the line" {
+  tab = open_saved(with_budget(three_quotes(), 3_500_000))
+  tab.click("Open Quote 1")
+  tab.click(css(".bar:nth-child(2)"))
+  tab.click("4 panels and 2 batteries, MWK 2,200,000. Dips below the reserve")
+  expect tab.texts(css(".shopping .badge, .total b, .ten-years b"))
+    == ["Dips below the reserve", "MWK 2,200,000", "MWK 4,720,000"]
+  expect answer_lines(tab)[..2]
+    == ["6 hours of study every evening", "5 panels and 2 batteries from Quote 2"]
+  expect line_shown(tab)
+    == line_for("4 panels and 1 battery from Quote 3", "2,210,000", "3,250,000")
+}

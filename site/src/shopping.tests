@@ -44,6 +44,20 @@ test "a printout has what the plan counts on, in place of the forms" {
   ]
 }
 
+test "a printout has study that runs past midnight, and a load that's never off" {
+  tab = open_tab("/")
+  tab.type("Study starts at", "22")
+  tab.type("Study lasts", "4")
+  tab.click("Edit Security light")
+  tab.type("On for", "24")
+  expect answer_lines(tab)[..2] == ["9 panels and 2 batteries", "MWK 3,150,000"]
+  expect tab.texts(css(".lowest")) == ["Lowest 52%"]
+
+  tab.set_printing(true)
+  expect tab.is_visible("Classroom lights: 16 × 9 W, 22:00 to 02:00")
+  expect tab.is_visible("Security light: 1 × 10 W, day and night")
+}
+
 test "a printout gives the open quote's stock, if it has one" {
   tab = open_saved(three_quotes())
   enter_stock(tab, "6")
