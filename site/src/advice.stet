@@ -2,15 +2,14 @@
 import ./budget { Ladder }
 import ./equipment { System }
 import ./plan { Proposal, StudyHours }
-import ./sizing { Sizing, is_candidate, is_sufficient, wins_a_tie }
+import ./sizing { Obstacle, Sizing, is_candidate, is_sufficient, wins_a_tie }
 import ./stretch { Stretch, max_loads }
 
 // A shortfall is the money that the budget lacks for one hour of study.
 pub type Advice =
   | no_loads
   | no_study_loads
-  | nothing_works
-  | short_of_stock
+  | blocked(Obstacle)
   | cheapest(system: System, cost: Int)
   | too_little(shortfall: Int)
   | affords(hours: StudyHours, system: System, cost: Int)
@@ -25,10 +24,8 @@ pub spec fn is_true_of(advice: Advice, proposal: Proposal) -> Bool {
   match advice {
     :no_loads => not has_loads
     :no_study_loads => has_loads and not has_study and proposal.goal == :fixed_budget
-    :nothing_works => (asks_price and none_works(proposal, proposal.study_hours))
-      or (asks_hours and buys_at_most(proposal, 0) and none_works(proposal, 1))
-    :short_of_stock => (asks_price and lacks_stock(proposal, proposal.study_hours))
-      or (asks_hours and buys_at_most(proposal, 0) and lacks_stock(proposal, 1))
+    :blocked(obstacle) => (asks_price and is_blocked(proposal, proposal.study_hours, obstacle))
+      or (asks_hours and buys_at_most(proposal, 0) and is_blocked(proposal, 1, obstacle))
     :cheapest(system, cost) => asks_price
       and is_cheapest(proposal, proposal.study_hours, system)
       and cost == proposal.equipment.cost(system)
@@ -58,8 +55,11 @@ pub spec fn none_in_stock_works(proposal: Proposal, hours: StudyHours) -> Bool {
   every system: System { not works_in_stock(proposal, hours, system) }
 }
 
-pub spec fn lacks_stock(proposal: Proposal, hours: StudyHours) -> Bool {
-  none_in_stock_works(proposal, hours) and not none_works(proposal, hours)
+spec fn is_blocked(proposal: Proposal, hours: StudyHours, obstacle: Obstacle) -> Bool {
+  match obstacle {
+    :nothing_works => none_works(proposal, hours)
+    :short_of_stock => none_in_stock_works(proposal, hours) and not none_works(proposal, hours)
+  }
 }
 
 pub spec fn is_cheapest(proposal: Proposal, hours: StudyHours, system: System) -> Bool {
@@ -133,10 +133,11 @@ pub fn Workings.new(proposal: Proposal) -> Workings {
     :no_loads
   } else if proposal.goal == :fixed_budget {
     :no_study_loads
-  } else if sizing.best is some(best) {
-    :cheapest(best, proposal.equipment.cost(best))
   } else {
-    why_none(sizing)
+    match sizing.finding {
+      :found(best) => :cheapest(best, proposal.equipment.cost(best))
+      :blocked(obstacle) => :blocked(obstacle)
+    }
   }
 
   Workings { proposal, ladder: none, hours: proposal.study_hours, sizing, advice }
@@ -150,17 +151,17 @@ pub fn Workings.cheapest_for(self, hours: StudyHours) -> System? {
     none_in_stock_works(@proposal, hours)
   }
 
-  if @ladder is some(ladder) { cheapest_for(ladder, hours) } else { @sizing.best }
+  if @ladder is some(ladder) { cheapest_for(ladder, hours) } else { @sizing.best() }
 }
 
 pub fn Workings.is_short_of_stock(self, hours: StudyHours) -> Bool {
   proved require @ladder is not none or hours == @hours
-  claim result == lacks_stock(@proposal, hours)
+  claim result == is_blocked(@proposal, hours, :short_of_stock)
 
   if @ladder is some(ladder) {
-    ladder.rung(hours).is_short_of_stock
+    ladder.rung(hours).finding == :blocked(:short_of_stock)
   } else {
-    @sizing.is_short_of_stock
+    @sizing.finding == :blocked(:short_of_stock)
   }
 }
 
@@ -175,41 +176,28 @@ pub fn Workings.can_offer(self, hours: StudyHours, system: System) -> Bool {
   }
 }
 
-fn why_none(sizing: Sizing) -> Advice {
-  if sizing.is_short_of_stock { :short_of_stock } else { :nothing_works }
-}
-
 fn for_budget(ladder: Ladder) -> Advice {
   proved require ladder.proposal.goal == :fixed_budget and ladder.proposal.has_study_loads()
   claim is_true_of(result, ladder.proposal)
   claim if result is :affords(hours, _, _) { ladder.affordable_hours() == hours }
 
   proposal = ladder.proposal
-  hours = ladder.affordable_hours()
-    else return :too_little(shortfall_for(ladder, 1) else return why_none(ladder.rung(1)))
-
-  system = cheapest_for(ladder, hours) else panic("hours that are affordable have a system")
-  :affords(hours, system, proposal.equipment.cost(system))
-}
-
-fn shortfall_for(ladder: Ladder, hours: StudyHours) -> Int? {
-  proved require buys_at_most(ladder.proposal, hours - 1)
-  claim if result is some(shortfall) {
-    lacks(ladder.proposal, hours, shortfall)
-  } else {
-    none_in_stock_works(ladder.proposal, hours)
+  bought = ladder.affordable_hours()
+  match ladder.rung(bought else 1).finding {
+    :blocked(obstacle) => :blocked(obstacle)
+    :found(system) if bought is some(hours) =>
+      :affords(hours, system, proposal.equipment.cost(system))
+    :found(system) => :too_little(proposal.equipment.cost(system) - proposal.budget)
   }
-
-  ladder.proposal.equipment.cost(try cheapest_for(ladder, hours)) - ladder.proposal.budget
 }
 
 fn cheapest_for(ladder: Ladder, hours: StudyHours) -> System? {
-  claim result == ladder.rung(hours).best
+  claim result == ladder.rung(hours).best()
   claim if result is some(system) {
     is_cheapest(ladder.proposal, hours, system)
   } else {
     none_in_stock_works(ladder.proposal, hours)
   }
 
-  ladder.rung(hours).best
+  ladder.rung(hours).best()
 }

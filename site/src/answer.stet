@@ -3,6 +3,7 @@ import ./contest { Headline, NextHour, Offer, Shortfall }
 import ./equipment { max_panels, max_sets }
 import ./plan { Plan }
 import ./school
+import ./sizing { Obstacle }
 import ./words
 
 data Wording { headline: Text, figure: Text = "", detail: Text }
@@ -36,7 +37,6 @@ pub view RunningAnswer() {
 
 fn put_in_words(headline: Headline, plan: Plan) -> Wording {
   cloud = through_cloud(plan.weather.cloudy_days)
-  whichever = if plan.quotes.size > 1 { ", with every quote" } else { "" }
   match headline {
     :no_loads => Wording {
       headline: "There's nothing to power yet",
@@ -46,13 +46,9 @@ fn put_in_words(headline: Headline, plan: Plan) -> Wording {
       headline: "Nothing is on for study",
       detail: "To count study hours, set a load to be on for as long as study lasts.",
     }
-    :nothing_works => Wording {
-      headline: "No small system is enough",
-      detail: "Even {max_panels} panels and {max_sets} sets of batteries fall short{whichever}. Try larger ones, fewer loads or fewer cloudy days.",
-    }
-    :short_of_stock => Wording {
-      headline: "Too few batteries are in stock",
-      detail: "Every small system that's enough needs more batteries than its supplier has. Try another supplier, larger batteries, fewer loads or fewer cloudy days.",
+    :blocked(obstacle) => Wording {
+      headline: words.obstacle(obstacle),
+      detail: explain(obstacle, plan),
     }
     :cheapest(winner) => Wording {
       headline: system_of(winner, plan),
@@ -75,6 +71,14 @@ fn put_in_words(headline: Headline, plan: Plan) -> Wording {
   }
 }
 
+fn explain(obstacle: Obstacle, plan: Plan) -> Text {
+  whichever = if plan.quotes.size > 1 { ", with every quote" } else { "" }
+  match obstacle {
+    :nothing_works => "Even {max_panels} panels and {max_sets} sets of batteries fall short{whichever}. Try larger ones, fewer loads or fewer cloudy days."
+    :short_of_stock => "Every small system that's enough needs more batteries than its supplier has. Try another supplier, larger batteries, fewer loads or fewer cloudy days."
+  }
+}
+
 fn system_of(offer: Offer, plan: Plan) -> Text {
   words.system(plan.quotes[offer.position].equipment, offer.system)
 }
@@ -91,8 +95,8 @@ fn more_money(shortfall: Shortfall, plan: Plan) -> Text {
 fn next_hour(next: NextHour, plan: Plan) -> Text {
   match next {
     :too_long => "That's the longest evening that this page tries."
-    :beyond_any_system => "No small system gives another hour."
-    :short_of_stock => "Too few batteries are in stock for another hour."
+    :blocked(:nothing_works) => "No small system gives another hour."
+    :blocked(:short_of_stock) => "{words.obstacle(:short_of_stock)} for another hour."
     :needs(shortfall) => "Another hour needs {more_money(shortfall, plan)}."
   }
 }

@@ -5,7 +5,7 @@ import ./sizing { Sizing, is_candidate }
 import ./stretch { Stretch, max_loads }
 
 // The proposal, sized for each length of study from one hour up.
-pub type Ladder { pub readonly proposal: Proposal, rungs: List<Sizing> }
+pub type Ladder { pub readonly proposal: Proposal, pub readonly rungs: List<Sizing> }
   claim @rungs.size == max_study_hours
   claim every hours: StudyHours { @rungs[hours - 1].stretch == Stretch(@proposal, hours) }
   // Each of those stretches could be worked out, so other claims can speak of them.
@@ -32,7 +32,7 @@ spec fn Ladder.buys(self, hours: StudyHours, system: System) -> Bool {
 // The hours of study that the budget buys for every evening, or none if it can't buy even one.
 pub fn Ladder.affordable_hours(self) -> StudyHours? {
   // The system that's offered for those hours is sufficient, in stock and within the budget.
-  claim if result is some(hours) { @rung(hours).best is some(system) and @buys(hours, system) }
+  claim if result is some(hours) { @rung(hours).best() is some(system) and @buys(hours, system) }
 
   // No system that's in stock and within the budget gives more.
   claim every hours: StudyHours {

@@ -21,7 +21,7 @@ test "a system that covers an evening covers any shorter one" (
 ) {
   ladder = Ladder(Proposal { ..plan.example().proposal(0), weather, study_start })
   for hours in 2..=max_study_hours {
-    if ladder.rung(hours).best is some(system) {
+    if ladder.rung(hours).best() is some(system) {
       expect sizing.is_sufficient(ladder.rung(hours - 1).stretch, system)
     }
   }

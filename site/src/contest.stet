@@ -4,6 +4,7 @@ import ./advice {
 }
 import ./equipment { System }
 import ./plan { Plan, StudyHours, max_study_hours }
+import ./sizing { Finding, Obstacle }
 import ./stretch { max_loads }
 
 // A quote's system for some hours of study. `position` is that quote's place in the plan.
@@ -13,13 +14,12 @@ pub data Offer { position: Size, hours: StudyHours, system: System, cost: Int }
 pub data Shortfall { position: Size, amount: Int }
 
 // What one more hour of study would take.
-pub type NextHour = too_long | beyond_any_system | short_of_stock | needs(Shortfall)
+pub type NextHour = too_long | blocked(Obstacle) | needs(Shortfall)
 
 pub type Headline =
   | no_loads
   | no_study_loads
-  | nothing_works
-  | short_of_stock
+  | blocked(Obstacle)
   | cheapest(Offer)
   | too_little(Shortfall)
   | affords(Offer, NextHour)
@@ -41,10 +41,8 @@ pub spec fn is_true_of(headline: Headline, plan: Plan) -> Bool {
   match headline {
     :no_loads => not has_loads
     :no_study_loads => has_loads and not has_study and plan.goal == :fixed_budget
-    :nothing_works => (asks_price and no_quote_works(plan, plan.study_hours))
-      or (asks_hours and all_buy_at_most(plan, 0) and no_quote_works(plan, 1))
-    :short_of_stock => (asks_price and lacks_stock(plan, plan.study_hours))
-      or (asks_hours and all_buy_at_most(plan, 0) and lacks_stock(plan, 1))
+    :blocked(obstacle) => (asks_price and all_are_blocked(plan, plan.study_hours, obstacle))
+      or (asks_hours and all_buy_at_most(plan, 0) and all_are_blocked(plan, 1, obstacle))
     :cheapest(offer) => asks_price and offer.hours == plan.study_hours and is_lowest(plan, offer)
     :too_little(shortfall) => asks_hours and all_buy_at_most(plan, 0) and lacks(plan, 1, shortfall)
     :affords(offer, next) => asks_hours
@@ -58,8 +56,7 @@ pub spec fn is_true_of(headline: Headline, plan: Plan) -> Bool {
 spec fn is_next_hour(next: NextHour, plan: Plan, hours: Int) -> Bool {
   match next {
     :too_long => hours == max_study_hours
-    :beyond_any_system => hours < max_study_hours and no_quote_works(plan, hours + 1)
-    :short_of_stock => hours < max_study_hours and lacks_stock(plan, hours + 1)
+    :blocked(obstacle) => hours < max_study_hours and all_are_blocked(plan, hours + 1, obstacle)
     :needs(shortfall) => hours < max_study_hours and lacks(plan, hours + 1, shortfall)
   }
 }
@@ -105,9 +102,12 @@ spec fn no_stock_works(plan: Plan, hours: StudyHours) -> Bool {
   every at in 0..plan.quotes.size { none_in_stock_works(plan.proposal(at), hours) }
 }
 
-// Nothing in stock works, though some quote would but for its stock.
-pub spec fn lacks_stock(plan: Plan, hours: StudyHours) -> Bool {
-  no_stock_works(plan, hours) and not no_quote_works(plan, hours)
+// The stock is blamed if nothing in stock works, though some quote would but for its stock.
+pub spec fn all_are_blocked(plan: Plan, hours: StudyHours, obstacle: Obstacle) -> Bool {
+  match obstacle {
+    :nothing_works => no_quote_works(plan, hours)
+    :short_of_stock => no_stock_works(plan, hours) and not no_quote_works(plan, hours)
+  }
 }
 
 spec fn all_buy_at_most(plan: Plan, most: Int) -> Bool {
@@ -167,9 +167,8 @@ fn headline_for(plan: Plan, workings: [Workings]) -> Headline {
   if workings[0].advice == :no_study_loads { return :no_study_loads }
   if plan.goal == :cheapest_system {
     return match lowest_offer(plan, workings, plan.study_hours) {
-      some(offer) => :cheapest(offer)
-      none if is_short_of_stock(plan, workings, plan.study_hours) => :short_of_stock
-      none => :nothing_works
+      :found(offer) => :cheapest(offer)
+      :blocked(obstacle) => :blocked(obstacle)
     }
   }
 
@@ -178,36 +177,26 @@ fn headline_for(plan: Plan, workings: [Workings]) -> Headline {
     invariant all_buy_at_most(plan, hours) and is_next_hour(next, plan, hours)
 
     next = match lowest_offer(plan, workings, hours) {
-      some(offer) if offer.cost <= plan.budget => return :affords(offer, next)
-      some(offer) =>
+      :found(offer) if offer.cost <= plan.budget => return :affords(offer, next)
+      :found(offer) =>
         :needs(Shortfall { position: offer.position, amount: offer.cost - plan.budget })
-      none if is_short_of_stock(plan, workings, hours) => :short_of_stock
-      none => :beyond_any_system
+      :blocked(obstacle) => :blocked(obstacle)
     }
   }
 
   match next {
     :needs(shortfall) => :too_little(shortfall)
-    :short_of_stock => :short_of_stock
-    else => :nothing_works
+    :blocked(obstacle) => :blocked(obstacle)
+    :too_long => panic("one hour has been tried")
   }
 }
 
-fn is_short_of_stock(plan: Plan, workings: [Workings], hours: StudyHours) -> Bool {
-  proved require are_workings_of(workings, plan) and no_stock_works(plan, hours)
-  proved require every sized in workings { sized.ladder is not none or sized.hours == hours }
-  claim result == not no_quote_works(plan, hours)
-
-  workings.any(sized => sized.is_short_of_stock(hours))
-}
-
-fn lowest_offer(plan: Plan, workings: [Workings], hours: StudyHours) -> Offer? {
+fn lowest_offer(plan: Plan, workings: [Workings], hours: StudyHours) -> Finding<Offer> {
   proved require are_workings_of(workings, plan)
   proved require every sized in workings { sized.ladder is not none or sized.hours == hours }
-  claim if result is some(offer) {
-    offer.hours == hours and is_lowest(plan, offer)
-  } else {
-    no_stock_works(plan, hours)
+  claim match result {
+    :found(offer) => offer.hours == hours and is_lowest(plan, offer)
+    :blocked(obstacle) => all_are_blocked(plan, hours, obstacle)
   }
 
   var lowest: Offer? = none
@@ -227,5 +216,7 @@ fn lowest_offer(plan: Plan, workings: [Workings], hours: StudyHours) -> Offer? {
     lowest = Offer { position, hours, system, cost }
   }
 
-  lowest
+  if lowest is some(offer) { return :found(offer) }
+  is_short = workings.any(sized => sized.is_short_of_stock(hours))
+  :blocked(if is_short { :short_of_stock } else { :nothing_works })
 }

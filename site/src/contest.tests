@@ -96,20 +96,20 @@ fn offers_with_no_limit(school: Plan, hours: StudyHours) -> List<Offer> {
   offers_for(unlimited, hours)
 }
 
-fn excuse(school: Plan, hours: StudyHours) -> Headline {
+fn excuse(school: Plan, hours: StudyHours) -> Obstacle {
   if offers_with_no_limit(school, hours).is_empty() { :nothing_works } else { :short_of_stock }
 }
 
 fn model_headline(school: Plan, winner: Offer?) -> Headline {
   if school.goal == :cheapest_system {
-    return :cheapest(winner else return excuse(school, school.study_hours))
+    return :cheapest(winner else return :blocked(excuse(school, school.study_hours)))
   }
 
-  best = winner else return :too_little(least_lacking(school, 1) else return excuse(school, 1))
+  best =
+    winner else return :too_little(least_lacking(school, 1) else return :blocked(excuse(school, 1)))
   if best.hours == 8 { return :affords(best, :too_long) }
   if least_lacking(school, best.hours + 1) is some(next) { return :affords(best, :needs(next)) }
-  is_short = excuse(school, best.hours + 1) == :short_of_stock
-  :affords(best, if is_short { :short_of_stock } else { :beyond_any_system })
+  :affords(best, :blocked(excuse(school, best.hours + 1)))
 }
 
 // Walks through the years, and buys the batteries again each time that they've worn out.
@@ -164,7 +164,7 @@ test "the contest agrees with the model" (goal: Goal, purse: Purse, bids: Bids) 
     (offers_for(school, least_hours), offers_with_no_limit(school, least_hours))
   for position in 0..bids.size {
     row = standing(contest, position)
-    expect (row.advice == :short_of_stock)
+    expect (row.advice == :blocked(:short_of_stock))
       == (unlimited.any(offer => offer.position == position)
         and not in_stock.any(offer => offer.position == position))
 

@@ -49,7 +49,9 @@ pub fn Display.new(contest: Contest, position: Size, picked_hours: StudyHours?) 
 }
 
 // If no system in stock is sufficient, the largest shows how far short they fall.
-pub fn Display.suggested(self) -> System { @sizing.best else @proposal.equipment.largest_system() }
+pub fn Display.suggested(self) -> System {
+  @sizing.best() else @proposal.equipment.largest_system()
+}
 
 // The system that's on show, put through the plan's stretch.
 pub fn Display.trial(self, picked: System?) -> Trial {
@@ -118,7 +120,7 @@ pub fn Display.rate(self, system: System) -> Rating {
   Rating {
     cost: @proposal.equipment.cost(system),
     verdict: Trial(@sizing.stretch, system).verdict,
-    is_best: @sizing.best == system,
+    is_best: @sizing.best() == system,
     is_over_budget: @proposal.is_over_budget(system),
     is_in_stock: @proposal.equipment.has_in_stock(system),
   }

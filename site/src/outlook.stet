@@ -16,7 +16,7 @@ pub view Outlook() {
         <ForHours/>
       </h2>
       <Badges/>
-      if school.sizing.best is some(best) and best != school.trial.system {
+      if school.sizing.best() is some(best) and best != school.trial.system {
         <button class="link end" on.click={school.pick(best)}>"Back to the cheapest"</button>
       }
     </header>

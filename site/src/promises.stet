@@ -2,7 +2,7 @@
 // file is only for the prover, and the page doesn't import it.
 import ./advice { works }
 import ./battery { Bank, Flow }
-import ./contest { Contest, is_true_of, lacks_stock, only_one_is_true }
+import ./contest { Contest, all_are_blocked, is_true_of, only_one_is_true }
 import ./display { Display }
 import ./equipment { System }
 import ./ledger
@@ -116,7 +116,8 @@ pub proof fn only_equipment_decides(before: Contest, after: Contest) {
   }
 
   prove every hours: StudyHours {
-    lacks_stock(after.plan, hours) == lacks_stock(before.plan, hours)
+    all_are_blocked(after.plan, hours, :short_of_stock)
+      == all_are_blocked(before.plan, hours, :short_of_stock)
   }
 
   prove is_true_of(after.headline, before.plan)
@@ -214,7 +215,7 @@ pub proof fn a_blank_stock_is_no_limit(
   spec proposal = contest.plan.proposal(position)
   spec row = standing(contest, position)
   spec cost = proposal.equipment.cost(other)
-  claim row.advice != :short_of_stock
+  claim row.advice != :blocked(:short_of_stock)
   claim if works(proposal, hours, other) and row.offer is some(offer) and offer.hours == hours {
     offer.cost < cost or (offer.cost == cost and wins_a_tie(offer.system, other))
   }

@@ -69,10 +69,8 @@ view Cell(quote: Quote, standing: Standing, field: Str) {
     "name" => <Name quote={quote} is_winner={standing.is_winner}/>
     "system" => if standing.offer is some(offer) {
       {words.system(quote.equipment, offer.system)}
-    } else if standing.advice == :short_of_stock {
-      "Too few batteries are in stock"
-    } else {
-      "No small system is enough"
+    } else if standing.advice is :blocked(obstacle) {
+      {words.obstacle(obstacle)}
     }
     "price" => if standing.offer is some(offer) { <b class="price"><Amount of={offer.cost}/></b> }
     "extra" => if standing.extra is some(extra) and not standing.is_winner {

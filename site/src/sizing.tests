@@ -2,7 +2,7 @@ import ./equipment { Wiring }
 import ./helpers { plain_school }
 import ./plan { Load, Proposal, Span, Weather }
 
-fn best_for(school: Proposal) -> System? { Sizing(Stretch(school, school.study_hours)).best }
+fn best_for(school: Proposal) -> System? { Sizing(Stretch(school, school.study_hours)).best() }
 
 fn under_cloud(days: plan.CloudyDays) -> Proposal {
   var school = plain_school()

@@ -20,7 +20,7 @@ pub fn standing(contest: Contest, position: Size) -> Standing {
   spec proposal = contest.plan.proposal(position)
   spec hours = match result.advice {
     :affords(bought, _, _) => bought
-    :too_little(_) | :nothing_works | :short_of_stock if proposal.goal == :fixed_budget => 1
+    :too_little(_) | :blocked(_) if proposal.goal == :fixed_budget => 1
     else => proposal.study_hours
   }
 
@@ -50,7 +50,7 @@ pub fn standing(contest: Contest, position: Size) -> Standing {
   }
 
   workings = contest.workings[position]
-  offer = workings.sizing.best.map(system => Offer {
+  offer = workings.sizing.best().map(system => Offer {
     position,
     hours: workings.hours,
     system,

@@ -1,6 +1,7 @@
 // How the page writes its numbers.
 import ./equipment { Equipment, System }
 import ./plan { Plan, Span, example }
+import ./sizing { Obstacle }
 import ./trial { Verdict }
 
 pub fn money(currency: Str, amount: Int) -> Text { "{currency} {amount.with_commas()}".trim() }
@@ -31,6 +32,14 @@ pub fn system(quote: Equipment, chosen: System) -> Text {
 // Ends a phrase with the name of a quote, if there's more than one that it could be about.
 pub fn from_quote(plan: Plan, position: Int) -> Text {
   if plan.quotes.size == 1 { "" } else { " from {plan.quotes[position].name}" }
+}
+
+// Begins a sentence on why there's no system. `source` is as `from_quote` gives it.
+pub fn obstacle(cause: Obstacle, source: Str = "") -> Text {
+  match cause {
+    :nothing_works => "No small system{source} is enough"
+    :short_of_stock => "Too few batteries{source} are in stock"
+  }
 }
 
 // Names the prices that she hasn't yet replaced with her own, if there are any.
