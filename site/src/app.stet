@@ -33,7 +33,7 @@ view Page() {
       <div class="results">
         if school.proposal.has_loads() {
           <Outlook/>
-          if school.ladder is some(ladder) { <Prices ladder={ladder}/> }
+          if school.proposal.counts_study_hours() { <Prices/> }
           <Comparison/>
           <ShoppingList/>
           <Basis/>

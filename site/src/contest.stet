@@ -1,8 +1,7 @@
 // Sizes each of a plan's quotes, finds the winner, and decides what the headline says.
-import ./advice {
-  Workings, buys_at_most, is_cheapest, none_in_stock_works, none_works, works_in_stock,
-}
+import ./advice { Workings, buys_at_most }
 import ./equipment { System }
+import ./ladder { asks_about, is_cheapest, none_in_stock_works, none_works, works_in_stock }
 import ./plan { Plan, StudyHours, max_study_hours }
 import ./sizing { Finding, Obstacle }
 import ./stretch { max_loads }
@@ -139,7 +138,7 @@ pub type Contest {
 
 spec fn are_workings_of(workings: [Workings], plan: Plan) -> Bool {
   workings.size == plan.quotes.size
-    and every at in 0..workings.size { workings[at].proposal == plan.proposal(at) }
+    and every at in 0..workings.size { workings[at].ladder.proposal == plan.proposal(at) }
 }
 
 pub fn Contest.new(plan: Plan) -> Contest {
@@ -192,8 +191,7 @@ fn headline_for(plan: Plan, workings: [Workings]) -> Headline {
 }
 
 fn lowest_offer(plan: Plan, workings: [Workings], hours: StudyHours) -> Finding<Offer> {
-  proved require are_workings_of(workings, plan)
-  proved require every sized in workings { sized.ladder is not none or sized.hours == hours }
+  proved require are_workings_of(workings, plan) and asks_about(plan.proposal(0), hours)
   claim match result {
     :found(offer) => offer.hours == hours and is_lowest(plan, offer)
     :blocked(obstacle) => all_are_blocked(plan, hours, obstacle)
@@ -210,13 +208,13 @@ fn lowest_offer(plan: Plan, workings: [Workings], hours: StudyHours) -> Finding<
       every at in 0..position { none_in_stock_works(plan.proposal(at), hours) }
     }
 
-    system = sized.cheapest_for(hours) else continue
-    cost = sized.proposal.equipment.cost(system)
+    system = sized.ladder.rung(hours).best() else continue
+    cost = plan.quotes[position].equipment.cost(system)
     if lowest is some(earlier) and earlier.cost <= cost { continue }
     lowest = Offer { position, hours, system, cost }
   }
 
   if lowest is some(offer) { return :found(offer) }
-  is_short = workings.any(sized => sized.is_short_of_stock(hours))
+  is_short = workings.any(sized => sized.ladder.rung(hours).finding == :blocked(:short_of_stock))
   :blocked(if is_short { :short_of_stock } else { :nothing_works })
 }

@@ -1,9 +1,9 @@
 // Works out what the chart, the badges, the map and the shopping list show. Each is a function of
 // the plan and of what has been picked, and its claims hold whatever that is. So no order of
 // picking and changing the plan can leave one of them speaking of another plan.
-import ./advice { is_cheapest, none_in_stock_works, works, works_in_stock }
 import ./contest { Contest, Headline, is_true_of }
 import ./equipment { System }
+import ./ladder { is_cheapest, none_in_stock_works, works, works_in_stock }
 import ./plan { Plan, Proposal, StudyHours }
 import ./sizing { Sizing }
 import ./stretch { Stretch, demand }
@@ -28,7 +28,7 @@ pub fn Display.new(contest: Contest, position: Size, picked_hours: StudyHours?) 
   require position < contest.plan.quotes.size
   claim result.plan == contest.plan and result.headline == contest.headline
   claim result.position == position
-  claim if contest.workings[position].ladder is not none and picked_hours is some(hours) {
+  claim if result.proposal.counts_study_hours() and picked_hours is some(hours) {
     result.hours == hours
   } else {
     result.hours == contest.workings[position].hours
@@ -39,13 +39,16 @@ pub fn Display.new(contest: Contest, position: Size, picked_hours: StudyHours?) 
     if winner.position == position { result.hours == winner.hours }
   }
 
-  (plan, headline, workings) = (contest.plan, contest.headline, contest.workings[position])
-  proposal = workings.proposal
-  if workings.ladder is some(ladder) and picked_hours is some(hours) {
-    Display { plan, headline, position, proposal, hours, sizing: ladder.rung(hours) }
+  workings = contest.workings[position]
+  proposal = workings.ladder.proposal
+  hours = if proposal.counts_study_hours() {
+    picked_hours else workings.hours
   } else {
-    Display { plan, headline, position, proposal, hours: workings.hours, sizing: workings.sizing }
+    workings.hours
   }
+
+  sizing = workings.ladder.rung(hours)
+  Display { plan: contest.plan, headline: contest.headline, position, proposal, hours, sizing }
 }
 
 // If no system in stock is sufficient, the largest shows how far short they fall.

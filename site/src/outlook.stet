@@ -12,7 +12,7 @@ pub view Outlook() {
       <h2>
         {words.system(school.proposal.equipment, school.trial.system)}
         {school.from_quote}
-        if school.ladder is none { ", hour by hour" }
+        if not school.proposal.counts_study_hours() { ", hour by hour" }
         <ForHours/>
       </h2>
       <Badges/>
@@ -37,7 +37,7 @@ pub view Outlook() {
 // Ends the heading of a panel that has a verdict. With a budget, that may be for other hours than
 // the headline's.
 pub view ForHours() {
-  if school.ladder is not none { ", for {words.hours(school.display.hours)} of study" }
+  if school.proposal.counts_study_hours() { ", for {words.hours(school.display.hours)} of study" }
 }
 
 pub view Badges() {

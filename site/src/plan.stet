@@ -124,6 +124,14 @@ pub fn Proposal.has_study_loads(self) -> Bool {
   @loads.any(load => load.is_included and load.is_for_study)
 }
 
+// Whether the question is how many hours of study the budget buys.
+pub fn Proposal.counts_study_hours(self) -> Bool {
+  claim result
+    == (@goal == :fixed_budget and any load in @loads { load.is_included and load.is_for_study })
+
+  @goal == :fixed_budget and @has_study_loads()
+}
+
 pub fn Proposal.needs_inverter(self) -> Bool {
   @loads.any(load => load.is_included and load.uses_inverter)
 }

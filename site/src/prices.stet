@@ -1,52 +1,53 @@
 // What each length of study costs, as bars against the budget.
-import ./budget { Ladder }
-import ./plan { StudyHours }
 import ./school
 import ./sizing { Sizing }
 import ./words
 
 live budget = school.plan.budget
+live rungs = school.ladder.rungs
 
-pub view Prices(ladder: Ladder) {
-  live dearest = ladder.rungs.filter_map(sizing => sizing.cost()).max()
+pub view Prices() {
+  live dearest = @rungs.filter_map(sizing => sizing.cost()).max()
   live tallest = max(max(1, @budget), @dearest else 0)
 
   <section class="panel">
     <header><h2>"What each hour of study costs{school.from_quote}"</h2></header>
-    if @dearest is none and ladder.rungs[0].finding is :blocked(obstacle) {
+    if @dearest is none and @rungs[0].finding is :blocked(obstacle) {
       <p>"{words.obstacle(obstacle, source: school.from_quote)} for even one hour of study."</p>
     } else {
       <p>"The dashed line is your budget. Choose a bar to see the system that it takes."</p>
       <div class="bars" style.--budget={F64(@budget) / F64(@tallest)}>
-        for at, sizing in ladder.rungs key at {
-          <Bar hours={at + 1} sizing={sizing} tallest={@tallest}/>
+        for at, sizing in @rungs key at {
+          <Bar sizing={sizing} tallest={@tallest}/>
         }
       </div>
-      if ladder.rungs.find_where(sizing => sizing.finding == :blocked(:short_of_stock))
-          is some(at) {
-        <small class="muted">"{words.obstacle(:short_of_stock)} for {words.hours(at + 1)}."</small>
+      if @rungs.first_where(it => it.finding == :blocked(:short_of_stock)) is some(short) {
+        <small class="muted">
+          "{words.obstacle(:short_of_stock)} for {words.hours(short.stretch.study.hours)}."
+        </small>
       }
     }
   </section>
 }
 
-view Bar(hours: StudyHours, sizing: Sizing, tallest: Int) {
+view Bar(sizing: Sizing, tallest: Int) {
+  live hours = sizing.stretch.study.hours
   live cost = sizing.cost()
   live is_affordable = @cost is some(amount) and amount <= @budget
 
   <button
     class="plain bar"
     class.affordable={@is_affordable}
-    aria-label="{words.hours(hours)}: {describe(sizing, school.plan.currency, @is_affordable)}"
-    aria-pressed={school.sizing.stretch.study.hours == hours}
-    on.click={school.pick_hours(hours)}
+    aria-label="{words.hours(@hours)}: {describe(sizing, school.plan.currency, @is_affordable)}"
+    aria-pressed={school.display.hours == @hours}
+    on.click={school.pick_hours(@hours)}
   >
     <span class="track">
       if @cost is some(amount) {
         <span class="fill" style.height="{F64(amount) * 100.0 / F64(tallest)}%"></span>
       }
     </span>
-    <b>"{hours} h"</b>
+    <b>"{@hours} h"</b>
     <small>
       if @cost is some(amount) { {words.short_number(amount)} } else { "none" }
     </small>

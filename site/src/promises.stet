@@ -1,10 +1,10 @@
 // The page's promises, stated from end to end: each begins with the plan as it was entered. This
 // file is only for the prover, and the page doesn't import it.
-import ./advice { works }
 import ./battery { Bank, Flow }
 import ./contest { Contest, all_are_blocked, is_true_of, only_one_is_true }
 import ./display { Display }
 import ./equipment { System }
+import ./ladder { works }
 import ./ledger
 import ./plan { Plan, Proposal, StudyHours }
 import ./sizing { wins_a_tie }

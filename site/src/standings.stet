@@ -1,8 +1,9 @@
 // Works out what the table of quotes says of each, and what the line under it names.
-import ./advice { Advice, is_cheapest, is_true_of, none_in_stock_works, works_in_stock }
+import ./advice { Advice, is_true_of }
 import ./contest { Contest, Offer }
 import ./equipment { System }
-import ./sizing { all_systems, wins_a_tie }
+import ./ladder { is_cheapest, none_in_stock_works, works_in_stock }
+import ./sizing { all_systems, is_candidate, wins_a_tie }
 
 pub data Standing {
   advice: Advice,
@@ -50,11 +51,11 @@ pub fn standing(contest: Contest, position: Size) -> Standing {
   }
 
   workings = contest.workings[position]
-  offer = workings.sizing.best().map(system => Offer {
+  offer = workings.ladder.rung(workings.hours).best().map(system => Offer {
     position,
     hours: workings.hours,
     system,
-    cost: workings.proposal.equipment.cost(system),
+    cost: contest.plan.quotes[position].equipment.cost(system),
   })
 
   extra: Int? = if contest.headline is :cheapest(winner) and offer is some(own) {
@@ -121,7 +122,8 @@ pub fn best_saving(contest: Contest) -> Saving? {
       if qualifies(contest, other) and other.position < position { is_no_worse(best, other) }
     }
 
-    workings = contest.workings[position]
+    ladder = contest.workings[position].ladder
+    stretch = ladder.rung(winner.hours).stretch
     for at, system in systems {
       invariant if best is some(found) { qualifies(contest, found) }
       invariant every other: Saving {
@@ -132,11 +134,11 @@ pub fn best_saving(contest: Contest) -> Saving? {
 
       amount = theirs - (quote.ten_year_cost(system) else break)
       saving = Saving { position, system, cost: quote.equipment.cost(system), amount }
-      if amount <= 0 or workings.proposal.is_over_budget(system) { continue }
+      if amount <= 0 or ladder.proposal.is_over_budget(system) { continue }
       if best is some(found) and found.rank() <= saving.rank() { continue }
 
       // Trials are slow, and nothing that's cheaper to buy than the winner can pass one.
-      if saving.cost >= winner.cost and workings.can_offer(winner.hours, system) { best = saving }
+      if saving.cost >= winner.cost and is_candidate(stretch, system) { best = saving }
     }
   }
 
