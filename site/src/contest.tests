@@ -3,7 +3,8 @@
 import ./helpers { plain_school, three_quotes }
 import ./plan { Goal, Weather }
 import ./quote { Quote }
-import ./standings { Saving, best_saving, standing }
+import ./saving { Saving, best_saving }
+import ./standings { standing }
 import ./stretch { Stretch }
 import ./trial { Trial }
 
@@ -128,7 +129,7 @@ fn over_ten_years(school: Plan, offer: Offer) -> Int? {
 // Tries every system of every quote, and keeps the first by the rule's own order.
 fn model_saving(school: Plan, winner: Offer?) -> Saving? {
   hours = (try winner).hours
-  theirs = try over_ten_years(school, try winner)
+  winner_ten_years = try over_ten_years(school, try winner)
   var savers = List<(Int, Offer)>()
   for position, quote in school.quotes {
     stretch = Stretch(school.proposal(position), hours)
@@ -138,7 +139,7 @@ fn model_saving(school: Plan, winner: Offer?) -> Saving? {
       for panels in 1..=24 {
         system = System { panels, sets }
         offer = Offer { position, hours, system, cost: quote.equipment.cost(system) }
-        amount = theirs - (over_ten_years(school, offer) else continue)
+        amount = winner_ten_years - (over_ten_years(school, offer) else continue)
         if amount <= 0 or (school.goal == :fixed_budget and offer.cost > school.budget) { continue }
         if Trial(stretch, system).verdict == :sufficient { savers.push((amount, offer)) }
       }
@@ -148,7 +149,7 @@ fn model_saving(school: Plan, winner: Offer?) -> Saving? {
   (amount, best) = try savers.min_by(
     ((saved, it)) => (-saved, it.position, it.cost, it.system.sets, it.system.panels)
   )
-  Saving { position: best.position, system: best.system, cost: best.cost, amount }
+  Saving { offer: best, amount }
 }
 
 test "the contest agrees with the model" (goal: Goal, purse: Purse, bids: Bids) {

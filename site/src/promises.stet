@@ -1,14 +1,15 @@
 // The page's promises, stated from end to end: each begins with the plan as it was entered. This
 // file is only for the prover, and the page doesn't import it.
 import ./battery { Bank, Flow }
-import ./contest { Contest, all_are_blocked, is_true_of, only_one_is_true }
+import ./contest { Contest, Offer, all_are_blocked, is_true_of, only_one_is_true }
 import ./display { Display }
 import ./equipment { System }
 import ./ladder { works }
 import ./ledger
 import ./plan { Plan, Proposal, StudyHours }
+import ./saving { Saving, best_saving, qualifies }
 import ./sizing { wins_a_tie }
-import ./standings { Saving, best_saving, qualifies, standing }
+import ./standings { standing }
 import ./stretch { Stretch, demand, max_loads, sunshine }
 import ./trial { Trial, is_kinder }
 
@@ -170,22 +171,23 @@ pub proof fn nothing_on_sale_saves_more(contest: Contest, rival: Size, other: Sy
 
   spec plan = contest.plan
   claim if contest.headline.winner() is some(winner)
-      and plan.quotes[winner.position].ten_year_cost(winner.system) is some(theirs)
-      and plan.quotes[rival].ten_year_cost(other) is some(own)
+      and plan.quotes[winner.position].ten_year_cost(winner.system) is some(winner_ten_years)
+      and plan.quotes[rival].ten_year_cost(other) is some(rival_ten_years)
       and can_be_supplied(plan.proposal(rival), other)
       and works(plan.proposal(rival), winner.hours, other)
       and (plan.goal == :cheapest_system
         or plan.quotes[rival].equipment.cost(other) <= plan.budget) {
-    theirs - own <= (best_saving(contest)?.amount else 0)
+    winner_ten_years - rival_ten_years <= (best_saving(contest)?.amount else 0)
   }
 
   if contest.headline.winner() is some(winner)
-      and plan.quotes[winner.position].ten_year_cost(winner.system) is some(theirs)
-      and plan.quotes[rival].ten_year_cost(other) is some(own) {
+      and plan.quotes[winner.position].ten_year_cost(winner.system) is some(winner_ten_years)
+      and plan.quotes[rival].ten_year_cost(other) is some(rival_ten_years) {
     cost = plan.quotes[rival].equipment.cost(other)
-    rivals = Saving { position: rival, system: other, cost, amount: theirs - own }
-    prove if qualifies(contest, rivals) {
-      best_saving(contest) is some(best) and best.amount >= rivals.amount
+    offer = Offer { position: rival, hours: winner.hours, system: other, cost }
+    saving = Saving { offer, amount: winner_ten_years - rival_ten_years }
+    prove if qualifies(contest, saving) {
+      best_saving(contest) is some(best) and best.amount >= saving.amount
     }
   }
 }
@@ -195,10 +197,10 @@ pub proof fn the_saving_is_on_sale(contest: Contest) {
   spec plan = contest.plan
   claim if best_saving(contest) is some(best) {
     contest.headline.winner() is some(winner)
-      and works(plan.proposal(best.position), winner.hours, best.system)
-      and can_be_supplied(plan.proposal(best.position), best.system)
+      and works(plan.proposal(best.offer.position), winner.hours, best.offer.system)
+      and can_be_supplied(plan.proposal(best.offer.position), best.offer.system)
       and (plan.goal == :cheapest_system
-        or plan.quotes[best.position].equipment.cost(best.system) <= plan.budget)
+        or plan.quotes[best.offer.position].equipment.cost(best.offer.system) <= plan.budget)
   }
 }
 

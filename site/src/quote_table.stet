@@ -2,8 +2,9 @@
 import fields as records
 import extra/data_table
 import ./quote { Quote }
+import ./saving { best_saving }
 import ./school
-import ./standings { Standing, best_saving, standing }
+import ./standings { Standing, standing }
 import ./words
 
 // The table is given only the quotes' places, and each cell looks up its own figures.
@@ -54,11 +55,12 @@ view Quotes() {
       }
     </data_table.Table>
     if best_saving(school.contest) is some(saving) {
-      quote = school.plan.quotes[saving.position]
+      quote = school.plan.quotes[saving.offer.position]
       <p class="saving">
-        "Over ten years, " <b>"{words.system(quote.equipment, saving.system)} from {quote.name}"</b>
+        "Over ten years, "
+        <b>"{words.system(quote.equipment, saving.offer.system)} from {quote.name}"</b>
         " save {money(saving.amount)} against the winner. "
-        "That system costs {money(saving.cost)} to buy."
+        "That system costs {money(saving.offer.cost)} to buy."
       </p>
     }
   </section>
