@@ -9,10 +9,10 @@ import ./words
 const nearby_panels = 8
 const nearby_sets = 4
 
-live quote = school.proposal.equipment
+live equipment = school.proposal.equipment
 
 // A square that isn't in stock may work too, and cost less than the star's.
-live in_stock = if @quote.stock is none { "" } else { " in stock" }
+live in_stock = if @equipment.stock is none { "" } else { " in stock" }
 
 // That many counts in a row, from 1 to `limit`, with `middle` as near their middle as it can be.
 fn counts_around(middle: Int, size: Int, limit: Int) -> List<Int> {
@@ -55,7 +55,7 @@ pub view Comparison() {
         <tbody>
           for sets in @set_counts {
             <tr>
-              <th scope="row">"{sets * @quote.wiring.set_size()}"</th>
+              <th scope="row">"{sets * @equipment.wiring.set_size()}"</th>
               for panels in @panel_counts { <Square system={System { panels, sets }}/> }
             </tr>
           }
@@ -82,7 +82,7 @@ view Square(system: System) {
       <input
         type="radio"
         name="combination"
-        aria-label="{words.system(@quote, system)}, {@price}. {words.verdict(@rating.verdict)}"
+        aria-label="{words.system(@equipment, system)}, {@price}. {words.verdict(@rating.verdict)}"
         checked={school.trial.system == system}
         on.change={school.pick(system)}
       />
@@ -115,7 +115,7 @@ view Legend() {
     if school.plan.goal == :fixed_budget {
       <li><span class="square over-budget"></span>"Over budget"</li>
     }
-    if @quote.stock is not none { <li><NotInStock/>"Not in stock"</li> }
+    if @equipment.stock is not none { <li><NotInStock/>"Not in stock"</li> }
   </ul>
 }
 
@@ -124,7 +124,7 @@ view Chosen() {
 
   <p class="chosen">
     <span>
-      <b>{words.system(@quote, school.trial.system)}</b>
+      <b>{words.system(@equipment, school.trial.system)}</b>
       ": {words.money(school.plan.currency, @cost)}"
       if school.sizing.cost() is some(least) and least != @cost {
         ", which is {(@cost - least).abs().with_commas()} "

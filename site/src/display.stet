@@ -143,30 +143,29 @@ pub data Order {
 
 // The shopping list for a system.
 pub fn Display.order(self, system: System) -> Order {
-  spec quote = @proposal.equipment
+  spec equipment = @proposal.equipment
   claim result.panels.count == system.panels
-  claim result.batteries.count * quote.wiring.battery.volts
-    == system.sets * quote.wiring.system.volts
-  claim result.panels.cost == result.panels.count * quote.panel_price
-  claim result.batteries.cost == result.batteries.count * quote.battery_price
-  claim result.other_costs == quote.other_costs
+  claim result.batteries.count * equipment.wiring.battery.volts
+    == system.sets * equipment.wiring.system.volts
+  claim result.panels.cost == result.panels.count * equipment.panel_price
+  claim result.batteries.cost == result.batteries.count * equipment.battery_price
+  claim result.other_costs == equipment.other_costs
 
   // The lines add up to the total, which is the price on the map.
   claim result.total == result.panels.cost + result.batteries.cost + result.other_costs
-  claim result.total == quote.cost(system)
+  claim result.total == equipment.cost(system)
   claim result.ten_year_cost == @plan.quotes[@position].ten_year_cost(system)
 
   // The parts that she's told to ask for can take the busiest hour's loads.
   claim every at in 0..@sizing.stretch.flows.size { demand(@proposal, @hours, at) <= result.peak }
   claim any at in 0..@sizing.stretch.flows.size { demand(@proposal, @hours, at) == result.peak }
 
-  equipment = @proposal.equipment
-  batteries = equipment.batteries(system)
+  batteries = @proposal.equipment.batteries(system)
   Order {
-    panels: Line { count: system.panels, cost: system.panels * equipment.panel_price },
-    batteries: Line { count: batteries, cost: batteries * equipment.battery_price },
-    other_costs: equipment.other_costs,
-    total: equipment.cost(system),
+    panels: Line { count: system.panels, cost: system.panels * @proposal.equipment.panel_price },
+    batteries: Line { count: batteries, cost: batteries * @proposal.equipment.battery_price },
+    other_costs: @proposal.equipment.other_costs,
+    total: @proposal.equipment.cost(system),
     ten_year_cost: @plan.quotes[@position].ten_year_cost(system),
     peak: @sizing.stretch.flows.map(flow => flow.used).max() else panic("a stretch has hours"),
   }

@@ -113,7 +113,7 @@ fn Model.rank(self) -> (Int, Int)? {
 }
 
 fn Model.winner(self) -> Int? {
-  ranks = @each_quote().filter_map(quote => some((try quote.rank(), quote.open)))
+  ranks = @each_quote().filter_map(model => some((try model.rank(), model.open)))
   (try ranks.min()).1
 }
 
@@ -179,10 +179,10 @@ fn make(tab: BrowserTab, edit plan: Plan, open: Int, change: Change) -> Bool {
       load.is_included = not load.is_included
     }
     :swap_battery_price => {
-      edit quote = plan.quotes[open].equipment
-      quote.battery_price = if quote.battery_price == 420_000 { 95_000 } else { 420_000 }
+      edit equipment = plan.quotes[open].equipment
+      equipment.battery_price = if equipment.battery_price == 420_000 { 95_000 } else { 420_000 }
       tab.click("Equipment")
-      enter(tab, "Battery price", "{quote.battery_price}")
+      enter(tab, "Battery price", "{equipment.battery_price}")
     }
     :stock(count) => {
       stock: equipment.Stock? = count.map(number => Int(number))
@@ -271,9 +271,9 @@ fn Model.expect_headline(self, tab: BrowserTab) -> System? {
   expect lines[0]
     == if @plan.goal == :fixed_budget and not @has_bars() {
       "Nothing is on for study"
-    } else if @has_bars() and @each_quote().any(quote => quote.cheapest(1) is not none) {
+    } else if @has_bars() and @each_quote().any(model => model.cheapest(1) is not none) {
       "No study hours to count on"
-    } else if @each_quote().any(quote => quote.is_short_of_stock(least_hours)) {
+    } else if @each_quote().any(model => model.is_short_of_stock(least_hours)) {
       "Too few batteries are in stock"
     } else {
       "No small system is enough"

@@ -113,11 +113,12 @@ pub fn Equipment.bank(self, system: System) -> Bank {
 
 // The harm to rule out is a price that leaves the school short. Nothing is thrown in for free: a
 // larger system costs more by at least the price of its extra panels and of a battery for each set.
-pub proof fn more_equipment_costs_more(quote: Equipment, smaller: System, larger: System) {
+pub proof fn more_equipment_costs_more(equipment: Equipment, smaller: System, larger: System) {
   require smaller.panels <= larger.panels and smaller.sets <= larger.sets
 
-  spec extra_panels = (larger.panels - smaller.panels) * quote.panel_price
-  spec extra_sets = (larger.sets - smaller.sets) * quote.battery_price
-  claim quote.cost(larger) >= quote.cost(smaller) + extra_panels + extra_sets
-  claim quote.cost(smaller) >= quote.panel_price + quote.battery_price + quote.other_costs
+  spec extra_panels = (larger.panels - smaller.panels) * equipment.panel_price
+  spec extra_sets = (larger.sets - smaller.sets) * equipment.battery_price
+  claim equipment.cost(larger) >= equipment.cost(smaller) + extra_panels + extra_sets
+  claim equipment.cost(smaller)
+    >= equipment.panel_price + equipment.battery_price + equipment.other_costs
 }

@@ -1,11 +1,11 @@
 import ./plan
 
 test "a 24 V system buys its 12 V batteries in pairs" {
-  quote = plan.example().quotes[0].equipment
+  equipment = plan.example().quotes[0].equipment
   system = System { panels: 5, sets: 3 }
-  expect quote.batteries(system) == 6
-  expect quote.bank(system).capacity == 7_200_000
-  expect quote.cost(system) == 950_000 + 2_520_000 + 600_000
+  expect equipment.batteries(system) == 6
+  expect equipment.bank(system).capacity == 7_200_000
+  expect equipment.cost(system) == 950_000 + 2_520_000 + 600_000
 }
 
 test "a battery's voltage can't be above the system's" {

@@ -9,7 +9,7 @@ import ./quote_form { QuoteForm, change_equipment, change_quote }
 import ./school
 import ./words
 
-live quote = school.proposal.equipment
+live equipment = school.proposal.equipment
 live currency = school.plan.currency
 
 pub view EquipmentForm() {
@@ -28,7 +28,7 @@ pub view EquipmentForm() {
       <MoneyField
         label="Other costs"
         currency={@currency}
-        amount={@quote.other_costs}
+        amount={@equipment.other_costs}
         on.enter={change_equipment(it => it.other_costs = value)}
       />
       <small>"The charge controller, inverter, cables, lamps and labour."</small>
@@ -43,14 +43,14 @@ view Panel() {
     <WholeField
       label="Panel size"
       unit="W"
-      number={@quote.panel_watts}
+      number={@equipment.panel_watts}
       high={max_watts}
       on.enter={change_equipment(it => it.panel_watts = value)}
     />
     <MoneyField
       label="Panel price"
       currency={@currency}
-      amount={@quote.panel_price}
+      amount={@equipment.panel_price}
       on.enter={change_equipment(it => it.panel_price = value)}
     />
   </fieldset>
@@ -62,17 +62,17 @@ view Battery() {
     <WholeField
       label="Battery size"
       unit="Ah"
-      number={@quote.battery_amp_hours}
+      number={@equipment.battery_amp_hours}
       high={max_amp_hours}
       on.enter={change_equipment(it => it.battery_amp_hours = value)}
     />
     <MoneyField
       label="Battery price"
       currency={@currency}
-      amount={@quote.battery_price}
+      amount={@equipment.battery_price}
       on.enter={change_equipment(it => it.battery_price = value)}
     />
-    <Voltages wiring={@quote.wiring}/>
+    <Voltages wiring={@equipment.wiring}/>
     <OptionalField
       label="Battery life"
       unit="years"
@@ -82,7 +82,7 @@ view Battery() {
     />
     <OptionalField
       label="Batteries in stock"
-      number={@quote.stock}
+      number={@equipment.stock}
       high={max_stock}
       on.enter={change_equipment(it => it.stock = value)}
     />
@@ -133,26 +133,26 @@ view Losses() {
       label="Reserve"
       unit="%"
       hint="Never used. About 50 for lead-acid, 20 for lithium."
-      number={@quote.reserve}
+      number={@equipment.reserve}
       high={max_reserve}
       on.enter={change_equipment(it => it.reserve = value)}
     />
     <LossField
       label="Charging loss"
       hint="About 15 for lead-acid, 5 for lithium."
-      loss={@quote.charging_loss}
+      loss={@equipment.charging_loss}
       on.enter={change_equipment(it => it.charging_loss = value)}
     />
     <LossField
       label="Panel loss"
       hint="Heat, dust, cables and the controller."
-      loss={@quote.panel_loss}
+      loss={@equipment.panel_loss}
       on.enter={change_equipment(it => it.panel_loss = value)}
     />
     <LossField
       label="Inverter loss"
       hint="Only for loads that need mains power."
-      loss={@quote.inverter_loss}
+      loss={@equipment.inverter_loss}
       on.enter={change_equipment(it => it.inverter_loss = value)}
     />
   </fieldset>

@@ -15,8 +15,8 @@ import ./trial { Trial, is_kinder }
 
 // The milliwatt-hours that the batteries on the shopping list hold.
 spec fn held(proposal: Proposal, system: System) -> Int {
-  quote = proposal.equipment
-  quote.batteries(system) * quote.wiring.battery.volts * quote.battery_amp_hours * 1000
+  equipment = proposal.equipment
+  equipment.batteries(system) * equipment.wiring.battery.volts * equipment.battery_amp_hours * 1000
 }
 
 spec fn is_trial_of(trial: Trial, proposal: Proposal, hours: StudyHours) -> Bool {
@@ -129,9 +129,9 @@ pub proof fn only_equipment_decides(before: Contest, after: Contest) {
 // The supplier's batteries, strung together, make the system's voltage once for each of its sets.
 // This calls none of the code that keeps to the stock, so that a slip there can't change it too.
 spec fn can_be_supplied(proposal: Proposal, system: System) -> Bool {
-  quote = proposal.equipment
-  if quote.stock is some(stock) {
-    system.sets * quote.wiring.system.volts <= stock * quote.wiring.battery.volts
+  equipment = proposal.equipment
+  if equipment.stock is some(stock) {
+    system.sets * equipment.wiring.system.volts <= stock * equipment.wiring.battery.volts
   }
 }
 

@@ -4,13 +4,13 @@ import ./school
 import ./stretch { hours_of }
 import ./words
 
-live quote = school.proposal.equipment
+live equipment = school.proposal.equipment
 live system = school.trial.system
 
 pub view ShoppingList() {
   live order = school.display.order(@system)
-  live volts = @quote.wiring.system.volts
-  live array_watts = @order.panels.count * @quote.panel_watts
+  live volts = @equipment.wiring.system.volts
+  live array_watts = @order.panels.count * @equipment.panel_watts
 
   <section class="panel shopping">
     <header><h2>"Shopping list{school.from_quote}"<ForHours/></h2><Badges/></header>
@@ -19,13 +19,13 @@ pub view ShoppingList() {
     }
     <ul class="list">
       <Item
-        name="{words.panels(@order.panels.count)} of {@quote.panel_watts.with_commas()} W"
-        note="{@array_watts.with_commas()} W in all, at {@quote.panel_price.with_commas()} each"
+        name="{words.panels(@order.panels.count)} of {@equipment.panel_watts.with_commas()} W"
+        note="{@array_watts.with_commas()} W in all, at {@equipment.panel_price.with_commas()} each"
         cost={@order.panels.cost}
       />
       <Item
-        name="{words.batteries(@order.batteries.count)} of {@quote.wiring.battery.volts} V, {@quote.battery_amp_hours.with_commas()} Ah"
-        note="{@system.sets.with_noun("set", "sets")} of {@quote.wiring.set_size()} for {@volts} V, holding {words.whole_units(school.trial.bank.capacity)} Wh, at {@quote.battery_price.with_commas()} each"
+        name="{words.batteries(@order.batteries.count)} of {@equipment.wiring.battery.volts} V, {@equipment.battery_amp_hours.with_commas()} Ah"
+        note="{@system.sets.with_noun("set", "sets")} of {@equipment.wiring.set_size()} for {@volts} V, holding {words.whole_units(school.trial.bank.capacity)} Wh, at {@equipment.battery_price.with_commas()} each"
         cost={@order.batteries.cost}
       />
       <Item
@@ -49,7 +49,7 @@ pub view ShoppingList() {
         "off. If it stays on, you must add what it uses while idle as a load."
       </p>
     }
-    if words.example_prices(@quote) is some(note) { <small class="muted">{note}</small> }
+    if words.example_prices(@equipment) is some(note) { <small class="muted">{note}</small> }
   </section>
 }
 
@@ -76,11 +76,11 @@ pub view Basis() {
         "{words.cloudy_days(@weather.cloudy_days)}, with {words.clear_days(@weather.refill_days)} to refill"
       </li>
       <li>
-        "A reserve of {@quote.reserve}%, and losses of {@quote.charging_loss}% in charging, "
-        "{@quote.panel_loss}% at the panels and {@quote.inverter_loss}% in the inverter"
+        "A reserve of {@equipment.reserve}%, and losses of {@equipment.charging_loss}% in charging, "
+        "{@equipment.panel_loss}% at the panels and {@equipment.inverter_loss}% in the inverter"
         if school.plan.quotes.size > 1 { ", as in {school.quote.name}" }
       </li>
-      if @quote.stock is some(stock) {
+      if @equipment.stock is some(stock) {
         <li>"{words.batteries(stock)} in stock{school.from_quote}"</li>
       }
     </ul>

@@ -65,9 +65,9 @@ test "the largest numbers that can be entered don't overflow" {
 
   school.loads = List.filled(100, load)
   school.weather = Weather { sun_hours: 10.0, cloudy_days: 10, cloudy_percent: 100, refill_days: 7 }
-  edit quote = school.equipment
-  (quote.panel_watts, quote.battery_amp_hours, quote.inverter_loss) = (5000, 5000, 60)
-  (quote.panel_price, quote.battery_price) = (9_999_999_999, 9_999_999_999)
-  quote.wiring = Wiring { system: :v48, battery: :v2 }
+  edit equipment = school.equipment
+  (equipment.panel_watts, equipment.battery_amp_hours, equipment.inverter_loss) = (5000, 5000, 60)
+  (equipment.panel_price, equipment.battery_price) = (9_999_999_999, 9_999_999_999)
+  equipment.wiring = Wiring { system: :v48, battery: :v2 }
   expect best_for(school) is none
 }

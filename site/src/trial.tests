@@ -21,14 +21,14 @@ test "a large battery doesn't make up for too few panels" {
 // This model is written from the page's description, in floating point, and shares no code with
 // the rules. It gives the charges in watt-hours.
 fn model_charges(school: Proposal, system: System) -> List<F64> {
-  (weather, quote) = (school.weather, school.equipment)
-  capacity = F64(system.sets * quote.wiring.system.volts * quote.battery_amp_hours)
+  (weather, equipment) = (school.weather, school.equipment)
+  capacity = F64(system.sets * equipment.wiring.system.volts * equipment.battery_amp_hours)
   shares = [1.7, 5.0, 7.9, 10.4, 12.1, 12.9, 12.9, 12.1, 10.4, 7.9, 5.0, 1.7]
   var used = List.filled(24, 0.0)
   for load in school.loads.filter(it => it.is_included) {
     start = if load.is_for_study { school.study_start } else { load.own_hours.start }
     hours: Int = if load.is_for_study { school.study_hours } else { load.own_hours.hours }
-    efficiency = if load.uses_inverter { 1.0 - F64(quote.inverter_loss) / 100.0 } else { 1.0 }
+    efficiency = if load.uses_inverter { 1.0 - F64(equipment.inverter_loss) / 100.0 } else { 1.0 }
     for hour in start..start + hours {
       used[hour % 24] += F64(load.count * load.watts) / efficiency
     }
@@ -36,13 +36,18 @@ fn model_charges(school: Proposal, system: System) -> List<F64> {
 
   cloud = List.filled(weather.cloudy_days, F64(weather.cloudy_percent) / 100.0)
   skies = List.filled(2, 1.0) + cloud + List.filled(weather.refill_days, 1.0)
-  clear_day = F64(system.panels * quote.panel_watts * weather.sun_hours.units) / 10.0
+  clear_day = F64(system.panels * equipment.panel_watts * weather.sun_hours.units) / 10.0
   var charge = capacity, charges = List<F64>()
   for sky in skies {
     for hour in 0..24 {
       share = if 6 <= hour < 18 { shares[hour - 6] / 100.0 } else { 0.0 }
-      spare = clear_day * sky * share * (1.0 - F64(quote.panel_loss) / 100.0) - used[hour]
-      charge += if spare > 0.0 { spare * (1.0 - F64(quote.charging_loss) / 100.0) } else { spare }
+      spare = clear_day * sky * share * (1.0 - F64(equipment.panel_loss) / 100.0) - used[hour]
+      charge += if spare > 0.0 {
+        spare * (1.0 - F64(equipment.charging_loss) / 100.0)
+      } else {
+        spare
+      }
+
       charge = charge.clamp(0.0, capacity)
       charges.push(charge)
     }

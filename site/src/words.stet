@@ -25,8 +25,8 @@ pub fn batteries(count: Int) -> Text { count.with_noun("battery", "batteries") }
 pub fn cloudy_days(count: Int) -> Text { count.with_noun("cloudy day", "cloudy days") }
 pub fn clear_days(count: Int) -> Text { count.with_noun("clear day", "clear days") }
 
-pub fn system(quote: Equipment, chosen: System) -> Text {
-  "{panels(chosen.panels)} and {batteries(quote.batteries(chosen))}"
+pub fn system(equipment: Equipment, chosen: System) -> Text {
+  "{panels(chosen.panels)} and {batteries(equipment.batteries(chosen))}"
 }
 
 // Ends a phrase with the name of a quote, if there's more than one that it could be about.
@@ -43,12 +43,12 @@ pub fn obstacle(cause: Obstacle, source: Str = "") -> Text {
 }
 
 // Names the prices that she hasn't yet replaced with her own, if there are any.
-pub fn example_prices(quote: Equipment) -> Text? {
+pub fn example_prices(equipment: Equipment) -> Text? {
   made_up = example().quotes[0].equipment
   var left = List<Text>()
-  if quote.panel_price == made_up.panel_price { left.push("panel price") }
-  if quote.battery_price == made_up.battery_price { left.push("battery price") }
-  if quote.other_costs == made_up.other_costs { left.push("other costs") }
+  if equipment.panel_price == made_up.panel_price { left.push("panel price") }
+  if equipment.battery_price == made_up.battery_price { left.push("battery price") }
+  if equipment.other_costs == made_up.other_costs { left.push("other costs") }
   if left.is_empty() { none } else { "Still as in the made-up example: {left.join(", ")}." }
 }
 
