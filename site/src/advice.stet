@@ -15,7 +15,7 @@ pub type Advice =
   | affords(hours: StudyHours, system: System, cost: Int)
 
 // What each piece of advice promises. No two of them can be true of the same proposal.
-pub spec fn is_true_of(advice: Advice, proposal: Proposal) -> Bool {
+pub spec fn is_true_advice(advice: Advice, proposal: Proposal) -> Bool {
   has_loads = any load in proposal.loads { load.is_included }
   has_study = any load in proposal.loads { load.is_included and load.is_for_study }
   asks_price = has_loads and proposal.goal == :cheapest_system
@@ -30,7 +30,7 @@ pub spec fn is_true_of(advice: Advice, proposal: Proposal) -> Bool {
       and is_cheapest(proposal, proposal.study_hours, system)
       and cost == proposal.equipment.cost(system)
     :too_little(shortfall) =>
-      asks_hours and buys_at_most(proposal, 0) and lacks(proposal, 1, shortfall)
+      asks_hours and buys_at_most(proposal, 0) and is_shortfall(proposal, 1, shortfall)
     :affords(hours, system, cost) => asks_hours
       and is_cheapest(proposal, hours, system)
       and cost == proposal.equipment.cost(system)
@@ -51,7 +51,7 @@ pub spec fn buys_at_most(proposal: Proposal, most: Int) -> Bool {
 }
 
 // With that much more in the budget, she could just pay for the cheapest system for those hours.
-pub spec fn lacks(proposal: Proposal, hours: StudyHours, shortfall: Int) -> Bool {
+pub spec fn is_shortfall(proposal: Proposal, hours: StudyHours, shortfall: Int) -> Bool {
   shortfall > 0 and any system: System {
     is_cheapest(proposal, hours, system)
       and proposal.equipment.cost(system) == proposal.budget + shortfall
@@ -66,7 +66,7 @@ pub type Workings {
   pub readonly hours: StudyHours,
   pub readonly advice: Advice,
 }
-  claim is_true_of(@advice, @ladder.proposal)
+  claim is_true_advice(@advice, @ladder.proposal)
   claim @hours == match @advice {
     :affords(bought, _, _) => bought
     else => if @ladder.proposal.counts_study_hours() { 1 } else { @ladder.proposal.study_hours }

@@ -1,5 +1,5 @@
 // Sizes each of a plan's quotes, finds the winner, and decides what the headline says.
-import ./advice { Workings, buys_at_most }
+import ./advice { Workings, buys_at_most, is_shortfall }
 import ./equipment { System }
 import ./ladder { asks_about, is_cheapest, none_in_stock_works, none_works, works_in_stock }
 import ./plan { Plan, StudyHours, max_study_hours }
@@ -31,7 +31,7 @@ pub fn Headline.winner(self) -> Offer? {
 }
 
 // What each headline promises.
-pub spec fn is_true_of(headline: Headline, plan: Plan) -> Bool {
+pub spec fn is_true_headline(headline: Headline, plan: Plan) -> Bool {
   has_loads = any load in plan.loads { load.is_included }
   has_study = any load in plan.loads { load.is_included and load.is_for_study }
   asks_price = has_loads and plan.goal == :cheapest_system
@@ -43,7 +43,8 @@ pub spec fn is_true_of(headline: Headline, plan: Plan) -> Bool {
     :blocked(obstacle) => (asks_price and all_are_blocked(plan, plan.study_hours, obstacle))
       or (asks_hours and all_buy_at_most(plan, 0) and all_are_blocked(plan, 1, obstacle))
     :cheapest(offer) => asks_price and offer.hours == plan.study_hours and is_lowest(plan, offer)
-    :too_little(shortfall) => asks_hours and all_buy_at_most(plan, 0) and lacks(plan, 1, shortfall)
+    :too_little(shortfall) =>
+      asks_hours and all_buy_at_most(plan, 0) and is_least_shortfall(plan, 1, shortfall)
     :affords(offer, next) => asks_hours
       and is_lowest(plan, offer)
       and offer.cost <= plan.budget
@@ -56,7 +57,7 @@ spec fn is_next_hour(next: NextHour, plan: Plan, hours: Int) -> Bool {
   match next {
     :too_long => hours == max_study_hours
     :blocked(obstacle) => hours < max_study_hours and all_are_blocked(plan, hours + 1, obstacle)
-    :needs(shortfall) => hours < max_study_hours and lacks(plan, hours + 1, shortfall)
+    :needs(shortfall) => hours < max_study_hours and is_least_shortfall(plan, hours + 1, shortfall)
   }
 }
 
@@ -79,17 +80,17 @@ spec fn is_unbeaten(plan: Plan, hours: StudyHours, position: Int, cost: Int) -> 
 
 spec fn beats(plan: Plan, hours: StudyHours, position: Int, cost: Int, rival: Int) -> Bool {
   every other: System {
-    saving = cost - plan.quotes[rival].equipment.cost(other)
+    other_cost = plan.quotes[rival].equipment.cost(other)
     if works_in_stock(plan.proposal(rival), hours, other) {
-      saving < 0 or (saving == 0 and position <= rival)
+      cost < other_cost or (cost == other_cost and position <= rival)
     }
   }
 }
 
 // With that much more in the budget, she could just pay for the lowest offer for those hours.
-spec fn lacks(plan: Plan, hours: StudyHours, shortfall: Shortfall) -> Bool {
+spec fn is_least_shortfall(plan: Plan, hours: StudyHours, shortfall: Shortfall) -> Bool {
   shortfall.position < plan.quotes.size
-    and advice.lacks(plan.proposal(shortfall.position), hours, shortfall.amount)
+    and is_shortfall(plan.proposal(shortfall.position), hours, shortfall.amount)
     and is_unbeaten(plan, hours, shortfall.position, plan.budget + shortfall.amount)
 }
 
@@ -115,7 +116,7 @@ spec fn all_buy_at_most(plan: Plan, most: Int) -> Bool {
 
 // Those promises leave no choice, so nothing that they don't mention can sway the headline.
 pub proof fn only_one_is_true(plan: Plan, one: Headline, other: Headline) {
-  require is_true_of(one, plan) and is_true_of(other, plan)
+  require is_true_headline(one, plan) and is_true_headline(other, plan)
   claim one == other
 
   if one.winner() is some(a) and other.winner() is some(b) {
@@ -134,7 +135,7 @@ pub type Contest {
   pub readonly headline: Headline,
 }
   claim are_workings_of(@workings, @plan)
-  claim is_true_of(@headline, @plan)
+  claim is_true_headline(@headline, @plan)
 
 spec fn are_workings_of(workings: [Workings], plan: Plan) -> Bool {
   workings.size == plan.quotes.size
@@ -159,7 +160,7 @@ pub fn Contest.leader(self) -> Size {
 
 fn headline_for(plan: Plan, workings: [Workings]) -> Headline {
   proved require are_workings_of(workings, plan)
-  claim is_true_of(result, plan)
+  claim is_true_headline(result, plan)
 
   // The loads are the same for every quote.
   if workings[0].advice == :no_loads { return :no_loads }

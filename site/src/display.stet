@@ -1,7 +1,7 @@
 // Works out what the chart, the badges, the map and the shopping list show. Each is a function of
 // the plan and of what has been picked, and its claims hold whatever that is. So no order of
 // picking and changing the plan can leave one of them speaking of another plan.
-import ./contest { Contest, Headline, is_true_of }
+import ./contest { Contest, Headline, is_true_headline }
 import ./equipment { System }
 import ./ladder { is_cheapest, none_in_stock_works, works, works_in_stock }
 import ./plan { Plan, Proposal, StudyHours }
@@ -18,7 +18,7 @@ pub type Display {
   pub readonly hours: StudyHours,
   pub readonly sizing: Sizing,
 }
-  claim is_true_of(@headline, @plan)
+  claim is_true_headline(@headline, @plan)
   claim @position < @plan.quotes.size and @proposal == @plan.proposal(@position)
   claim Stretch(@proposal, @hours) returns _ and @sizing.stretch == Stretch(@proposal, @hours)
   // A bar that was picked for a budget can't change the hours of a plan that asks for a price.

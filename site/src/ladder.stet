@@ -112,9 +112,9 @@ pub spec fn is_blocked(proposal: Proposal, hours: StudyHours, obstacle: Obstacle
 
 pub spec fn is_cheapest(proposal: Proposal, hours: StudyHours, system: System) -> Bool {
   works_in_stock(proposal, hours, system) and every other: System {
-    saving = proposal.equipment.cost(system) - proposal.equipment.cost(other)
+    (cost, other_cost) = (proposal.equipment.cost(system), proposal.equipment.cost(other))
     if works_in_stock(proposal, hours, other) {
-      saving < 0 or (saving == 0 and wins_a_tie(system, other))
+      cost < other_cost or (cost == other_cost and wins_a_tie(system, other))
     }
   }
 }

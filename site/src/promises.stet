@@ -1,7 +1,7 @@
 // The page's promises, stated from end to end: each begins with the plan as it was entered. This
 // file is only for the prover, and the page doesn't import it.
 import ./battery { Bank, Flow }
-import ./contest { Contest, Offer, all_are_blocked, is_true_of, only_one_is_true }
+import ./contest { Contest, Offer, all_are_blocked, is_true_headline, only_one_is_true }
 import ./display { Display }
 import ./equipment { System }
 import ./ladder { works }
@@ -121,7 +121,7 @@ pub proof fn only_equipment_decides(before: Contest, after: Contest) {
       == all_are_blocked(before.plan, hours, :short_of_stock)
   }
 
-  prove is_true_of(after.headline, before.plan)
+  prove is_true_headline(after.headline, before.plan)
 
   only_one_is_true(before.plan, before.headline, after.headline)
 }

@@ -1,5 +1,5 @@
 // Works out what the table of quotes says of each.
-import ./advice { Advice, is_true_of }
+import ./advice { Advice, is_true_advice }
 import ./contest { Contest, Offer }
 import ./ladder { is_cheapest, none_in_stock_works }
 
@@ -23,7 +23,7 @@ pub fn standing(contest: Contest, position: Size) -> Standing {
     else => proposal.study_hours
   }
 
-  claim is_true_of(result.advice, proposal)
+  claim is_true_advice(result.advice, proposal)
   claim if result.offer is some(offer) {
     offer.position == position
       and offer.hours == hours

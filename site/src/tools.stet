@@ -8,11 +8,12 @@ import ./link
 import ./plan { Plan, example }
 import ./school
 
-data Offer { plan: Plan, question: Text, accept: Text }
+// A plan that's waiting for her to agree that it should replace hers.
+data PendingPlan { plan: Plan, question: Text, accept: Text }
 
 // This is kept here, and not left to dialog.confirm, which takes a move in the history as a no.
 // Following a shared link from the open page can be such a move.
-var offered: Offer? = none
+var pending: PendingPlan? = none
 
 pub view Tools() {
   task open_shared_plan {
@@ -43,26 +44,26 @@ pub view Tools() {
       <Icon name={icons.rotate_ccw}/>"Start over"
     </button>
   </div>
-  if @offered is some(waiting) { <Question offer={waiting}/> }
+  if @pending is some(waiting) { <Question waiting={waiting}/> }
 }
 
 // Replaces the plan, but asks first if that would lose any of her work.
 fn propose(plan: Plan, question: Str, accept: Str) {
-  if not school.replace_untouched_plan(plan) { @offered = Offer { plan, question, accept } }
+  if not school.replace_untouched_plan(plan) { @pending = PendingPlan { plan, question, accept } }
 }
 
-view Question(offer: Offer) {
+view Question(waiting: PendingPlan) {
   fn accept() {
-    school.replace_plan(offer.plan)
-    @offered = none
+    school.replace_plan(waiting.plan)
+    @pending = none
   }
 
-  <dialog.AlertDialog class="confirm" aria-label={offer.question} on.close={@offered = none}>
-    <h2>{offer.question}</h2>
+  <dialog.AlertDialog class="confirm" aria-label={waiting.question} on.close={@pending = none}>
+    <h2>{waiting.question}</h2>
     <p>"This replaces the loads, weather and prices that you've entered."</p>
     <div class="confirm-buttons">
-      <button on.click={@offered = none}>"Cancel"</button>
-      <button class="danger" on.click={accept()}>{offer.accept}</button>
+      <button on.click={@pending = none}>"Cancel"</button>
+      <button class="danger" on.click={accept()}>{waiting.accept}</button>
     </div>
   </dialog.AlertDialog>
 }
