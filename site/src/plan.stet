@@ -32,10 +32,18 @@ pub data Load is Json {
 }
 
 pub type Tenths = Decimal(1)
-pub type SunHours = Tenths where 0.5 <= it <= 10.0
-pub type CloudyPercent = Int where 0 <= it <= 100
-pub type CloudyDays = Int where 0 <= it <= 10
-pub type RefillDays = Int where 1 <= it <= 7
+
+pub const min_sun_hours: Tenths = 0.5
+pub const max_sun_hours: Tenths = 10.0
+pub const max_cloudy_percent = 100
+pub const max_cloudy_days = 10
+pub const min_refill_days = 1
+pub const max_refill_days = 7
+
+pub type SunHours = Tenths where min_sun_hours <= it <= max_sun_hours
+pub type CloudyPercent = Int where 0 <= it <= max_cloudy_percent
+pub type CloudyDays = Int where 0 <= it <= max_cloudy_days
+pub type RefillDays = Int where min_refill_days <= it <= max_refill_days
 
 pub data Weather is Json {
   // A clear day's sunshine, as hours of full sun. It's the same number as kWh per square metre.

@@ -34,6 +34,18 @@ test "each study and weather field sets its own part of the plan" {
   expect tab.value("Sunshine on a clear day") == "4.8"
 }
 
+test "each weather slider runs between the plan's limits" {
+  tab = open_tab("/")
+  tab.click("Weather")
+  for (label, low, high) in [
+    ("Cloudy days in a row", "0", "10"),
+    ("Sun through the cloud", "0", "100"),
+    ("Clear days to refill", "1", "7"),
+  ] {
+    expect tab.attribute(label, "min") == low and tab.attribute(label, "max") == high
+  }
+}
+
 test "each equipment field sets its own part of the plan, up to its limit" {
   tab = open_tab("/")
   tab.click("Equipment")

@@ -1,8 +1,12 @@
 // The form for the local sunshine, and the cloud to get through.
 import ./entry
 import ./fields { Field, Slider, refuse }
-import ./plan { SunHours, Tenths }
+import ./plan {
+  SunHours, Tenths, max_cloudy_days, max_cloudy_percent, max_refill_days, max_sun_hours,
+  min_refill_days, min_sun_hours,
+}
 import ./school
+import ./words
 
 pub view WeatherForm() {
   live weather = school.plan.weather
@@ -14,7 +18,7 @@ pub view WeatherForm() {
       hint="The longest grey spell that study has to carry on through."
       number={@weather.cloudy_days}
       min="0"
-      max="10"
+      max={max_cloudy_days}
       on.slide={school.change(it => it.weather.cloudy_days = value)}
     />
     <Slider
@@ -23,7 +27,7 @@ pub view WeatherForm() {
       number={@weather.cloudy_percent}
       unit="%"
       min="0"
-      max="100"
+      max={max_cloudy_percent}
       step="5"
       on.slide={school.change(it => it.weather.cloudy_percent = value)}
     />
@@ -31,8 +35,8 @@ pub view WeatherForm() {
       label="Clear days to refill"
       hint="How soon after the cloud the battery has to be ready for more."
       number={@weather.refill_days}
-      min="1"
-      max="7"
+      min={min_refill_days}
+      max={max_refill_days}
       on.slide={school.change(it => it.weather.refill_days = value)}
     />
   </div>
@@ -44,7 +48,8 @@ view Sunshine(hours: SunHours) {
         and SunHours.of(Tenths.units(tenths)) is some(entered) {
       school.change(it => it.weather.sun_hours = entered)
     } else {
-      refuse("Sunshine on a clear day", "from 0.5 to 10 hours", "{hours}")
+      allowed = "from {words.tenths(min_sun_hours)} to {words.tenths(max_sun_hours)} hours"
+      refuse("Sunshine on a clear day", allowed, "{hours}")
     }
   }
 

@@ -1,6 +1,6 @@
 // How the page writes its numbers.
 import ./equipment { Equipment, System }
-import ./plan { Plan, Span, example }
+import ./plan { Plan, Span, Tenths, example }
 import ./sizing { Obstacle }
 import ./trial { Verdict }
 
@@ -17,6 +17,9 @@ pub fn short_number(number: Int) -> Text {
 
   number.with_commas()
 }
+
+// A whole number is written without its ".0".
+pub fn tenths(number: Tenths) -> Text { "{number}".replace(".0", "") }
 
 pub fn hours(count: Int) -> Text { count.with_noun("hour", "hours") }
 pub fn years(count: Int) -> Text { count.with_noun("year", "years") }
@@ -79,6 +82,7 @@ expect money("MWK", 1_250_000) == "MWK 1,250,000" and money("", 7) == "7"
 expect [0, 9999, 12_340, 190_000, 2_776_000].map(short_number)
   == ["0", "9,999", "12.3k", "190k", "2.78M"]
 
+expect tenths(0.5) == "0.5" and tenths(10.0) == "10"
 expect whole_units(1_234_499) == "1,234" and whole_units(1500) == "2"
 expect moment(0) == "00:00 on day 1" and moment(24) == "24:00 on day 1"
 expect moment(25) == "01:00 on day 2"
