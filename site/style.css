@@ -108,7 +108,6 @@ html, body { background: var(--paper) }
 
   & > * { flex: 1 1 calc(50% - 0.4rem); min-width: 0; margin: 0 }
   & > small { flex-basis: 100%; color: var(--muted-foreground) }
-  & > :has(.money) { min-width: min-content }
 }
 
 .planner {

@@ -1,5 +1,11 @@
 // A removal puts another quote or load on show, and moves the page under the pointer. This sees
-// that the second half of a double press does nothing, whatever it lands on.
+// that the second half of a double press does nothing, whatever it lands on. That takes two checks.
+//
+// - A second click or tap lands on whatever has moved under the pointer, such as a field or another
+//   load. So `DoublePressGuard` drops it, anywhere on the page.
+// - A second Enter goes to the same button, which keeps the focus and would remove the next quote.
+//   It has no mousedown for the guard to judge, so `may_remove` drops it. That also drops a second
+//   click on the button that the browser didn't count as a double click.
 import browser
 
 // The slowest double click that Windows can be set to.
@@ -21,7 +27,7 @@ fn recent_removal(event: PointerEvent) -> Press? {
 
 // A button that removes something does so only if this returns true for its click.
 pub fn may_remove(event: PointerEvent) -> Bool {
-  // The guard takes any click that reaches it for a press on something else.
+  // If this click reached the guard, it would count as a press on something else.
   event.stop_propagation()
   if recent_removal(event) is not none { return false }
   @removal = Press {
