@@ -4,6 +4,20 @@ import ./plan
 
 with test_tabs
 
+test "the example in README.md runs as shown" {
+  tab = open_tab("/")
+  expect answer_lines(tab)[0] == "7 panels and 2 batteries"
+  tab.click("Equipment")
+  enter(tab, "Panel size", "330")
+  tab.type("Panel price", "300,000")
+  tab.press("enter")
+  expect answer_lines(tab) == [
+    "4 panels and 2 batteries",
+    "MWK 2,640,000",
+    "Enough for 3 hours of study every evening, even through 3 cloudy days in a row.",
+  ]
+}
+
 test "the prices are called examples until she enters her own" {
   note = "Still as in the made-up example: panel price, battery price, other costs."
   tab = open_tab("/")
