@@ -34,7 +34,7 @@ The *headline* is the answer at the top of the page. A *system* is a count of pa
 - Panels and batteries come in whole numbers, and the batteries in complete sets for the system's voltage.
 - A system is put through a *stretch* of one clear day, the cloudy days, and a chosen number of clear days. It begins at midnight, with what a full battery would have left after a clear day.
 - The sun is half a sine wave from 06:00 to 18:00, which suits the tropics. In each hour the panels feed the loads first, and the rest charges the battery, less the charging loss and never beyond its capacity. The reserve and each loss are at least 1%.
-- A system is *sufficient* if its charge is always at or above the reserve, and ends no lower than it began. Otherwise one panel and a huge battery would pass, once, just by starting full.
+- A system is *sufficient* if its charge is at or above the reserve at the start and after every hour, and ends no lower than it began. Otherwise one panel and a huge battery would pass, once, just by starting full.
 
 ### The answer
 
@@ -72,7 +72,7 @@ The *headline* is the answer at the top of the page. A *system* is a count of pa
 ### Entering and saving
 
 - A typed entry counts once it's finished, by Enter or by leaving the field. A reload before then drops it.
-- A change lands only on the load or quote that the user saw. If another tab has changed or removed it, or moved a load, the page refuses the change and asks them to try again, or closes the load's editor. That holds whether or not this tab has heard.
+- A change lands only on the load or quote that the user saw. Another tab may have changed or removed it since they began typing, or without this tab hearing, or may have moved the load. The page then closes the load's editor, or refuses the change and asks them to try again.
 - A double click, tap or Enter on a removal removes one load or quote, and does nothing else. A second press within 0.9 seconds is dropped, whatever has moved under it.
 - A removal can be undone until the plan is replaced or another tab changes it.
 - A saved plan or a link holds every quote, with its stock. One from an older version of the page keeps its entries, with a blank stock, and its equipment becomes "Quote 1" if it had no quotes.
@@ -113,7 +113,7 @@ The proofs begin at the plan as it's saved, and end at the figures that are hand
 | The stretch has the right days. Each hour's sunshine follows from the panels and the weather, and a day never has more than those allow. Each hour's use is that of every included load that's on, with the inverter's loss. | stretch.stet |
 | The battery starts with what a clear day leaves, and stays between empty and full. Charging loses at least the percentage that was entered, and whatever the loads lack comes out of the battery until it's empty. | battery.stet, trial.stet, promises.stet |
 | A system is judged sufficient exactly by the rule above. The lowest charge that's reported is the lowest, and the dip is the first. | trial.stet |
-| A sufficient system covers every hour's load, and is full at some moment of the last day. It also holds with more sun, less use, a shorter evening or more panels. | trial.stet, promises.stet |
+| A sufficient system covers every hour's load, and is full at some moment of the last day. It keeps its reserve and refills with as much sun or more in every hour and as much use or less, and so with a shorter evening or more panels. | trial.stet, promises.stet |
 | Each quote's answer is its cheapest sufficient system in stock, ties included, and one is found whenever there is one. With a budget, it's within that budget, and nothing in stock gives more hours within it. A blank stock rules nothing out. | sizing.stet, ladder.stet, advice.stet, promises.stet |
 | The headline's system comes whole from one quote, and no quote beats it. The money lacking is the least that any quote needs, and the stock is blamed exactly by the rule above. With a budget, "enough" means enough for one hour. | contest.stet, promises.stet |
 | Other quotes never change a quote's answer. Names and battery lives never change the headline's winner or figures. | promises.stet |
